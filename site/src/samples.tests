@@ -1,0 +1,19 @@
+// Strokes for tests, written in meters.
+import ./stroke { Stroke }
+import ./world { Vector }
+
+// A place that a hand may reach, which includes some that are outside the world.
+pub data Reach { x: Int where -5_000 <= it <= 5_000, y: Int where -300 <= it <= 2_700 }
+
+pub fn place(x: Int, y: Int) -> Vector { Vector { x: F64(x), y: F64(y) } }
+
+pub fn stroke_of(places: [(Int, Int)]) -> Stroke {
+  Stroke.through(places.map(((x, y)) => place(x, y))) else panic("a stroke needs a place")
+}
+
+pub fn scribble(start: Reach, rest: [Reach]) -> Stroke {
+  var stroke = Stroke(place(start.x, start.y))
+  for reach in rest { stroke.extend(place(reach.x, reach.y)) }
+
+  stroke
+}

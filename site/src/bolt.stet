@@ -1,0 +1,151 @@
+// Grows forked lightning along a stroke. It knows nothing of the listener.
+import random { Rng }
+import ./stroke { Stroke }
+import ./world { Point, Vector, cloud_base, meter }
+
+pub const longest_segment = 8 * meter
+
+// The bolt passes through a point of the stroke about this often, and wanders in between.
+const knot_spacing = 130 * meter
+const widest_kink_meters = 60.0
+
+// A share of the trunk's current, in percent. It sets both how bright a segment is and how loud.
+pub type Strength = Int where 1 <= it <= 100
+
+// `depth` is the number of segments between this one and the cloud.
+pub data Segment { from: Point, to: Point, strength: Strength, depth: Int }
+
+// A segment's sound comes from here.
+pub fn Segment.middle(self) -> Point {
+  Point { x: (Int(@from.x) + @to.x) / 2, y: (Int(@from.y) + @to.y) / 2 }
+}
+
+fn is_short(segment: Segment) -> Bool { segment.from.distance_to(segment.to) <= longest_segment }
+
+// The trunk's segments come first, in order, and then those of the forks.
+pub type Bolt { pub readonly segments: List<Segment>, trunk_size: Size }
+  // The trunk runs from the cloud to the ground without a break.
+  claim 1 <= @trunk_size <= @segments.size
+  claim @segments[0].from.y >= cloud_base and @segments[@trunk_size - 1].to.y == 0
+  claim every i in 1..@trunk_size { @segments[i - 1].to == @segments[i].from }
+  // Every segment is short enough to count as one source of sound.
+  claim @segments.all(is_short)
+
+// The same stroke and seed always give the same bolt, which is what lets a link hold one.
+pub fn Bolt.grow(stroke: Stroke, seed: u32) -> Bolt {
+  var rng = random.new(seed)
+  path = roughen(knots_of(stroke.from_cloud_to_ground()), edit rng)
+  trunk = channel(path, strength: 100, fading: 0, depth: 0)
+
+  forks = forks_of(trunk, (trunk.size / 60).clamp(4, 16), edit rng)
+  twigs = forks_of(forks, forks.size / 70, edit rng)
+  Bolt { segments: trunk + forks + twigs, trunk_size: trunk.size }
+}
+
+pub fn Bolt.trunk(self) -> [Segment] { @segments[..@trunk_size] }
+
+// Where the bolt leaves the cloud.
+pub fn Bolt.root(self) -> Point { @segments[0].from }
+
+// Where the bolt meets the ground.
+pub fn Bolt.foot(self) -> Point { @segments[@trunk_size - 1].to }
+
+spec fn has_same_ends(a: [Point], b: [Point]) -> Bool {
+  a.first() == b.first() and a.last() == b.last()
+}
+
+// Thins out a path, keeping both of its ends.
+fn knots_of(path: [Point]) -> List<Point> {
+  require path.size >= 2
+  claim result.size >= 2 and has_same_ends(result, path)
+
+  var knots: List<Point> = [path[0]]
+  for point in path[1..path.size - 1] {
+    if point.distance_to(knots[knots.size - 1]) >= knot_spacing { knots.push(point) }
+  }
+
+  knots.push(path[path.size - 1])
+  knots
+}
+
+// Walks through the knots, and kinks each stretch again and again until all of them are short.
+fn roughen(knots: [Point], edit rng: Rng) -> List<Point> {
+  require knots.size >= 2
+  claim result.size >= 2 and has_same_ends(result, knots)
+  claim every i in 1..result.size { result[i - 1].distance_to(result[i]) <= longest_segment }
+
+  var path: List<Point> = [knots[0]]
+  var ahead = knots[1..].reversed()
+  while not ahead.is_empty() {
+    invariant if ahead.is_empty() {
+      path.size >= 2 and path.last() == knots.last()
+    } else {
+      ahead.first() == knots.last()
+    }
+
+    (here, next) = (path[path.size - 1], ahead[ahead.size - 1])
+    if here.distance_to(next) <= longest_segment {
+      path.push(next)
+      ahead.truncate(ahead.size - 1)
+    } else {
+      ahead.push(kink(here.in_meters(), next.in_meters(), edit rng))
+    }
+  }
+
+  path
+}
+
+// A point near the middle of a stretch, and off to one side. It's closer to each end than the ends
+// are to each other, so the kinking comes to an end.
+fn kink(from: Vector, to: Vector, edit rng: Rng) -> Point {
+  along = to - from
+  widest = min(along.length() * 0.3, widest_kink_meters)
+  share = 0.5 + 0.15 * wobble(edit rng)
+  Point.nearest(from + along * share + along.sideways().with_length(widest * wobble(edit rng)))
+}
+
+// The segments along a path. They lose `fading` of their strength by its end.
+fn channel(path: [Point], strength: Int, fading: Int, depth: Int) -> List<Segment> {
+  require path.size >= 2
+
+  List.filled_by(path.size - 1, i => Segment {
+    from: path[i],
+    to: path[i + 1],
+    strength: (strength - fading * i / path.size).clamp(1, 100),
+    depth: depth + i,
+  })
+}
+
+// One fork for each of `count` equal parts of the parent, so that they don't bunch up.
+fn forks_of(parent: [Segment], count: Int, edit rng: Rng) -> List<Segment> {
+  claim result.all(is_short)
+
+  var forks = List<Segment>()
+  for part in 0..count {
+    index = (part * parent.size + rng.below(parent.size)) / count
+    forks.append(fork_from(parent[index], edit rng))
+  }
+
+  forks
+}
+
+// A fork wanders outward and down, and dies out before it reaches the ground.
+fn fork_from(parent: Segment, edit rng: Rng) -> List<Segment> {
+  var place = parent.to.in_meters()
+  length = min(F64(parent.strength) * (2.5 + 5.5 * rng.float()), place.y * 0.8)
+  if length < 40.0 { return [] }
+
+  side = if rng.below(2) == 0 { -1.0 } else { 1.0 }
+  var knots: List<Point> = [parent.to]
+  for leg in 0..4 {
+    heading = Vector { x: side + 0.8 * wobble(edit rng), y: -0.5 - 0.3 * F64(leg) - rng.float() }
+    place += heading.with_length(length / 4.0)
+    knots.push(Point.nearest(place))
+  }
+
+  strength = parent.strength * 45 / 100
+  channel(roughen(knots, edit rng), strength, fading: strength * 2 / 3, depth: parent.depth + 1)
+}
+
+// A number from -1 to 1.
+fn wobble(edit rng: Rng) -> F64 { 2.0 * rng.float() - 1.0 }

@@ -1,0 +1,42 @@
+import ./samples { Reach, scribble, stroke_of }
+
+fn upright(seed: u32) -> Bolt { Bolt.grow(stroke_of([(0, 2100), (0, 0)]), seed) }
+
+test "the seed decides the bolt" {
+  expect upright(7) == upright(7)
+  expect upright(7) != upright(8)
+}
+
+test "the trunk is rough, but stays near the stroke" (seed: u32) {
+  strays = upright(seed).trunk().map(segment => Int(segment.to.x).abs())
+  expect 15 * meter < (strays.max() else 0) < 260 * meter
+}
+
+test "the trunk turns each corner of the stroke" (seed: u32) {
+  bolt = Bolt.grow(stroke_of([(0, 2100), (900, 1400), (-900, 700), (0, 0)]), seed)
+  corners = [Point { x: 900 * meter, y: 1400 * meter }, Point { x: -900 * meter, y: 700 * meter }]
+  expect corners.all(corner => bolt.trunk().any(segment => segment.to == corner))
+}
+
+test "a bolt has forks, which are weaker than its trunk and stay in the air" (seed: u32) {
+  bolt = upright(seed)
+  forks = bolt.segments[bolt.trunk_size..]
+  expect forks.size > 100
+  expect forks.all(segment => segment.strength < 50 and segment.to.y > 0)
+}
+
+test "each segment hangs from an earlier one" (start: Reach, rest: List<Reach>, seed: u32) {
+  bolt = Bolt.grow(scribble(start, rest), seed)
+  var ends = Set.of([(bolt.root(), 0)])
+  for segment in bolt.segments {
+    expect ends.has((segment.from, segment.depth))
+    ends.add((segment.to, segment.depth + 1))
+  }
+
+  expect bolt.segments.size < 9_000
+}
+
+test "a stroke along the world's edge still grows a bolt" {
+  bolt = Bolt.grow(stroke_of([(-9000, 9000), (9000, 9000), (9000, -50)]), 1)
+  expect bolt.foot() == Point { x: world.half_width, y: 0 }
+}

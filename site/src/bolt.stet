@@ -17,6 +17,8 @@ pub data Segment { from: Point, to: Point, strength: Strength, depth: Int }
 
 // A segment's sound comes from here.
 pub fn Segment.middle(self) -> Point {
+  claim (2 * result.x - @from.x - @to.x).abs() <= 1 and (2 * result.y - @from.y - @to.y).abs() <= 1
+
   Point { x: (Int(@from.x) + @to.x) / 2, y: (Int(@from.y) + @to.y) / 2 }
 }
 

@@ -1,6 +1,8 @@
 // Strokes for tests, written in meters.
+import ./bolt { Bolt }
+import ./storm { Storm }
 import ./stroke { Stroke }
-import ./world { Vector }
+import ./world { Vector, meter }
 
 // A place that a hand may reach, which includes some that are outside the world.
 pub data Reach { x: Int where -5_000 <= it <= 5_000, y: Int where -300 <= it <= 2_700 }
@@ -16,4 +18,9 @@ pub fn scribble(start: Reach, rest: [Reach]) -> Stroke {
   for reach in rest { stroke.extend(place(reach.x, reach.y)) }
 
   stroke
+}
+
+// A bolt that comes straight down at the middle of the world.
+pub fn upright_storm(listener: Int, seed: u32 = 1) -> Storm {
+  Storm(Bolt.grow(stroke_of([(0, 2100), (0, 0)]), seed), listener * meter)
 }

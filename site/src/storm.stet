@@ -1,0 +1,92 @@
+// A bolt, a listener, and the moment when each segment's sound reaches them.
+import ./bolt { Bolt, Segment }
+import ./world { Across, Point, meter }
+
+// In centimeters a second.
+pub const speed_of_sound = 343 * meter
+
+// Time is counted in samples of sound, from the flash. This many make a second.
+pub const sample_rate = 16_000
+
+// `distance` is in centimeters, and `delay` is in samples.
+pub data Arrival { segment: Segment, distance: Size, delay: Size }
+
+// The listener stands on the ground, so their place is just a distance across.
+pub type Storm {
+  pub readonly bolt: Bolt,
+  pub readonly listener: Across,
+  pub readonly arrivals: List<Arrival>,
+}
+  // Every segment is heard exactly once, and nothing else is.
+  claim is_permutation(@arrivals.map(arrival => arrival.segment), @bolt.segments)
+  // Each is delayed by its distance.
+  claim every arrival in @arrivals {
+    arrival.distance == distance_from(@listener, arrival.segment) and is_on_time(arrival)
+  }
+  // They're in order, so the first to be heard is the nearest.
+  claim @arrivals.size >= 1
+  claim every later in 0..@arrivals.size {
+    every earlier in 0..later { @arrivals[earlier].distance <= @arrivals[later].distance }
+  }
+
+// Sound at 343 meters a second covers the distance during the sample at which it's heard.
+pub spec fn is_on_time(arrival: Arrival) -> Bool {
+  arrival.delay * 34_300 <= arrival.distance * 16_000 < (arrival.delay + 1) * 34_300
+}
+
+fn distance_from(listener: Across, segment: Segment) -> Int {
+  segment.middle().distance_to(Point { x: listener, y: 0 })
+}
+
+pub fn Storm.new(bolt: Bolt, listener: Across) -> Storm {
+  claim identical(result.bolt, bolt) and result.listener == listener
+
+  Storm { bolt, listener, arrivals: arrivals_at(listener, bolt.segments) }
+}
+
+pub fn Storm.move_listener(edit self, to: Across) {
+  claim @listener == to and identical(@bolt, old @bolt)
+
+  @listener = to
+  @arrivals = arrivals_at(to, @bolt.segments)
+}
+
+fn arrivals_at(listener: Across, segments: [Segment]) -> List<Arrival> {
+  claim is_permutation(result.map(arrival => arrival.segment), segments)
+
+  var arrivals = segments.map(segment => arrival_at(listener, segment))
+  spec unsorted = arrivals
+  arrivals.sort_by(arrival => arrival.distance)
+
+  prove unsorted.map(arrival => arrival.segment) == segments
+  proof permutation_map(arrivals, unsorted, arrival => arrival.segment)
+  arrivals
+}
+
+fn arrival_at(listener: Across, segment: Segment) -> Arrival {
+  distance = distance_from(listener, segment)
+  Arrival { segment, distance, delay: distance * sample_rate / speed_of_sound }
+}
+
+pub fn Storm.ear(self) -> Point { Point { x: @listener, y: 0 } }
+
+pub fn Storm.first(self) -> Arrival {
+  // No segment of the bolt is nearer, and none is heard sooner.
+  claim every segment in @bolt.segments { result.distance <= distance_from(@listener, segment) }
+  claim every arrival in @arrivals { result.delay <= arrival.delay }
+  claim @arrivals.has(result)
+
+  proof permutation_has_same_items(@arrivals.map(arrival => arrival.segment), @bolt.segments)
+  @arrivals[0]
+}
+
+pub fn Storm.last(self) -> Arrival {
+  claim every arrival in @arrivals { arrival.delay <= result.delay }
+  claim @arrivals.has(result)
+
+  @arrivals[@arrivals.size - 1]
+}
+
+pub fn seconds(samples: Int) -> F64 { F64(samples) / F64(sample_rate) }
+
+pub fn Arrival.seconds(self) -> F64 { seconds(@delay) }

@@ -1,0 +1,39 @@
+import ./samples { Reach, scribble, upright_storm }
+
+test "a segment 343 meters away is heard after a second" {
+  segment = Segment {
+    from: Point { x: 0, y: 27_340 },
+    to: Point { x: 0, y: 27_540 },
+    strength: 100,
+    depth: 0,
+  }
+
+  // 205.8 meters across and 274.4 up make a 3-4-5 triangle.
+  expect arrival_at(20_580, segment) == Arrival { segment, distance: 34_300, delay: 16_000 }
+}
+
+test "someone at the foot of a bolt hears its foot at once, and its top some six seconds later" {
+  storm = upright_storm(listener: 0)
+  expect storm.first().segment.to == storm.bolt.foot() and storm.first().seconds() < 0.02
+  expect 6.0 < storm.last().seconds() < 6.4
+}
+
+test "the first sound agrees with a plain search" (start: Reach, rest: List<Reach>, at: Across) {
+  storm = Storm(Bolt.grow(scribble(start, rest), 3), at)
+  distances = storm.bolt.segments.map(segment => {
+    middle = (segment.from.in_meters() + segment.to.in_meters()) / 2.0
+    (middle.x - F64(at) / 100.0).hypot(middle.y)
+  })
+
+  nearest = distances.min() else panic("a bolt has segments")
+  expect storm.first().seconds().is_near(nearest / 343.0, 0.001)
+}
+
+test "walking away and back again changes the arrivals and then restores them" {
+  before = upright_storm(listener: 500)
+  var storm = copy before
+  storm.move_listener(1_500 * meter)
+  expect storm.bolt == before.bolt and storm.first().delay > before.first().delay
+  storm.move_listener(500 * meter)
+  expect storm == before
+}

@@ -1,0 +1,50 @@
+// How loud and how sharp each segment sounds from where the listener stands.
+import ./storm { Arrival, Storm, sample_rate }
+import ./voices { Dullness, dullest }
+import ./world { meter }
+
+// A gain is never 0, so no segment is lost, however faint and far off it is.
+pub type Gain = Int where 1 <= it <= 20_000
+
+pub data Tone { dullness: Dullness, left: Gain, right: Gain }
+
+// Shock waves that arrive within 25 ms of each other strike the ear as one.
+const together = sample_rate / 40
+
+pub fn tone_of(arrival: Arrival, storm: Storm) -> Tone {
+  slant = slant_of(arrival, storm)
+  crowd = crowd_around(arrival, storm.arrivals)
+
+  // Real sound fades faster with distance than this, but few speakers have the range for it.
+  nearness = 100 * 2_500 * meter / (2_500 * meter + arrival.distance)
+  facing = 4_000 / (25 + slant)
+
+  // Shock waves that arrive together add up in full, but noisy voices only add up to the square
+  // root of their number. This makes up the difference, and it's what turns a crowd into a crack.
+  in_step = (100 * (crowd + 8)).isqrt()
+  gain = arrival.segment.strength * nearness * facing * in_step / 40_000
+
+  // The air takes the high notes out of a sound that has come a long way.
+  dullness = arrival.distance / (1_500 * meter) + slant / 34 + 40 / (crowd + 8)
+  rightward = (Int(arrival.segment.middle().x) - storm.listener) * 55 / max(arrival.distance, 1)
+  Tone {
+    dullness: dullness.clamp(0, dullest),
+    left: (gain * (100 - rightward) / 100).clamp(1, 20_000),
+    right: (gain * (100 + rightward) / 100).clamp(1, 20_000),
+  }
+}
+
+// How far a segment points toward or away from the listener, from 0 for one that's side on, to 100.
+// All of a segment that's side on is heard at the same instant, so it's sharp and loud.
+fn slant_of(arrival: Arrival, storm: Storm) -> Int {
+  (from, to) = (arrival.segment.from, arrival.segment.to)
+  depth = (from.distance_to(storm.ear()) - to.distance_to(storm.ear())).abs()
+  min(depth * 100 / max(from.distance_to(to), 1), 100)
+}
+
+// How much lightning arrives together with this segment, counted in segments of the trunk.
+fn crowd_around(arrival: Arrival, arrivals: [Arrival]) -> Int {
+  later = arrivals[arrivals.partition_point(other => other.delay < arrival.delay - together)..]
+  crowd = later[..later.partition_point(other => other.delay <= arrival.delay + together)]
+  crowd.sum(other => Int(other.segment.strength)) / 100
+}

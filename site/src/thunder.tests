@@ -1,0 +1,71 @@
+import math { pi }
+import ./bolt { Bolt }
+import ./samples { stroke_of, upright_storm }
+import ./storm { sample_rate }
+import ./stroke { Stroke }
+import ./world { Vector }
+
+fn thunder_of(storm: Storm) -> Thunder { Thunder.of(storm, Voices()) }
+
+// The root mean square, as a share of the full scale.
+fn level(track: [i16]) -> F64 {
+  (F64(track.sum(sample => Int(sample) * sample)) / F64(track.size)).sqrt() / 32_767.0
+}
+
+// The level in each tenth of a second.
+fn levels(track: [i16]) -> List<F64> { track.chunks(sample_rate / 10).map(level) }
+
+fn peak(track: [i16]) -> F64 { levels(track).max() else 0.0 }
+
+// For how many tenths of a second the track is at least half as loud as its peak.
+fn loud_tenths(track: [i16]) -> Int {
+  top = peak(track)
+  levels(track).count(tenth => tenth >= top / 2.0)
+}
+
+// How fast the wave moves for its size, which is more for a higher sound.
+fn sharpness(track: [i16]) -> F64 {
+  level(List.filled_by(track.size - 1, i => track[i + 1] / 2 - track[i] / 2)) / level(track)
+}
+
+fn arc_around_listener() -> Storm {
+  angles = List.filled_by(41, i => F64(i) * pi / 80.0)
+  places = angles.map(angle => Vector { x: angle.sin(), y: angle.cos() } * 2_050.0)
+  Storm(Bolt.grow(Stroke.through(places) else panic("an arc has places"), 1), 0)
+}
+
+test "equal distances make a short, loud, sharp crack, and stretching away makes a long rumble" {
+  crack = thunder_of(arc_around_listener()).left
+  rumble = thunder_of(Storm(Bolt.grow(stroke_of([(2600, 2100), (600, 0)]), 1), 0)).left
+  expect loud_tenths(crack) <= 6 and loud_tenths(rumble) >= 20
+  expect peak(crack) > 3.0 * peak(rumble)
+  expect sharpness(crack) > 1.8 * sharpness(rumble)
+}
+
+test "a rumble is loud enough to hear" {
+  expect peak(thunder_of(upright_storm(listener: 0)).left) > 0.1
+}
+
+test "a bolt on the left is louder in the left ear, and the other way round" {
+  on_left = thunder_of(upright_storm(listener: 2_000))
+  on_right = thunder_of(upright_storm(listener: -2_000))
+  expect level(on_left.left) > 1.5 * level(on_left.right)
+  expect level(on_right.right) > 1.5 * level(on_right.left)
+}
+
+test "a step of one meter changes the thunder" {
+  at = each(-4_500, -700, 0, 1_500)
+  expect thunder_of(upright_storm(listener: at)) != thunder_of(upright_storm(listener: at + 1))
+}
+
+test "thunder fades to silence, and doesn't end with a click" {
+  track = thunder_of(arc_around_listener()).right
+  expect level(track[track.size - 160..]) < 0.0005
+}
+
+test "a greater sum is never quieter" (a: i32, b: i32) {
+  expect limited(min(a, b)) <= limited(max(a, b))
+}
+
+expect limited(7_500_000) == 16_384
+expect limited(-1_000_000_000_000) == -32_767

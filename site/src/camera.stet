@@ -1,0 +1,53 @@
+// Fits the world to the screen. Both directions have the same scale, so a distance that looks equal
+// is equal.
+import ./world { Point, Vector, half_width, meters }
+
+// What always shows, in meters: above the ground, below it, and to each side of the middle.
+const sky = 2_560.0
+const foreground = 440.0
+pub const least_reach = 1_400.0
+
+// Room for the listener's figure at each edge, in pixels.
+const margin = 20.0
+
+// Everything here is in pixels, and `scale` is the number of them in a meter.
+pub data Camera { width: F64, height: F64, scale: F64, ground: F64 }
+
+// `reach` is how many meters have to show on each side of the middle.
+pub fn Camera.fit(width: F64, height: F64, reach: F64 = least_reach) -> Camera {
+  half = max(width / 2.0 - margin, 1.0)
+  scale = min(max(height, 1.0) / (sky + foreground), half / max(reach, least_reach))
+  spare = height - (sky + foreground) * scale
+  Camera { width, height, scale, ground: height - foreground * scale - spare * 0.4 }
+}
+
+pub fn Camera.x(self, across: Int) -> F64 { @width / 2.0 + meters(across) * @scale }
+pub fn Camera.y(self, height: Int) -> F64 { @ground - meters(height) * @scale }
+pub fn Camera.pixel(self, point: Point) -> Vector { Vector { x: @x(point.x), y: @y(point.y) } }
+
+// How many meters show on each side of the middle.
+pub fn Camera.reach(self) -> F64 {
+  min(max(@width / 2.0 - margin, 1.0) / @scale, meters(half_width))
+}
+
+// The place that's under a pixel, kept from going off the sides of the screen.
+pub fn Camera.place_at(self, x: F64, y: F64) -> Vector {
+  Vector { x: ((x - @width / 2.0) / @scale).clamp(-@reach(), @reach()), y: (@ground - y) / @scale }
+}
+
+test "a wide screen is filled by the sky's height" {
+  camera = Camera.fit(1240.0, 600.0)
+  expect camera.scale == 0.2 and camera.ground == 512.0 and camera.reach() == 3_000.0
+  expect camera.pixel(Point { x: 100_000, y: 200_000 }) == Vector { x: 820.0, y: 112.0 }
+  expect camera.place_at(820.0, 112.0) == Vector { x: 1_000.0, y: 2_000.0 }
+  expect camera.place_at(-90.0, 512.0) == Vector { x: -3_000.0, y: 0.0 }
+}
+
+test "a narrow screen zooms out to show what it has to" {
+  expect Camera.fit(320.0, 600.0).scale == 0.1
+  expect Camera.fit(320.0, 600.0, reach: 2_800.0).scale == 0.05
+}
+
+test "a window of no size divides by no zero" {
+  expect Camera.fit(0.0, 0.0).place_at(5.0, 5.0).y.is_finite()
+}

@@ -140,7 +140,7 @@ fn fork_from(parent: Segment, edit rng: Rng) -> List<Segment> {
   side = if rng.below(2) == 0 { -1.0 } else { 1.0 }
   var knots: List<Point> = [parent.to]
   for leg in 0..4 {
-    heading = Vector { x: side + 0.8 * wobble(edit rng), y: -0.5 - 0.3 * F64(leg) - rng.float() }
+    heading = Vector { x: side + 0.6 * wobble(edit rng), y: -0.15 - 0.2 * F64(leg) - rng.float() }
     place += heading.with_length(length / 4.0)
     knots.push(Point.nearest(place))
   }

@@ -1,6 +1,9 @@
 .stage {
   position: relative;
   overflow: hidden;
+  cursor: crosshair;
+  touch-action: none;
+  user-select: none;
 }
 
 canvas {
@@ -23,5 +26,26 @@ h1 {
   font-size: clamp(1.3rem, 2.4vw, 1.9rem);
   font-style: italic;
   font-weight: 400;
+  pointer-events: none;
+}
+
+#halo {
+  filter: blur(7px) brightness(1.5) saturate(1.4) drop-shadow(0 0 14px #8f86ff);
+}
+
+.drawing #bolt,
+.drawing #halo {
+  opacity: 0.2;
+}
+
+.caption {
+  position: absolute;
+  inset: auto 1rem 0.6rem;
+  margin: 0;
+  font-size: clamp(0.9rem, 1.4vw, 1.05rem);
+  line-height: 1.25;
+  text-align: center;
+  text-shadow: 0 1px 6px var(--night);
+  text-wrap: balance;
   pointer-events: none;
 }

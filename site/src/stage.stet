@@ -2,8 +2,13 @@
 import browser
 import ./camera { Camera }
 import ./canvas { fresh_pen }
+import ./caption
 import ./clouds
+import ./gestures
+import ./lightning
+import ./overlay { Overlay }
 import ./scenery
+import ./session
 
 var camera = Camera.fit(1280.0, 560.0)
 var puffs = clouds.puffs()
@@ -21,10 +26,41 @@ task paint_scenery {
   if fresh_pen("flash", @camera) is some(pen) { scenery.paint(pen, @camera, @puffs, scenery.flash) }
 }
 
+task paint_lightning {
+  restart on @camera, session.storm
+
+  await next_draw()
+  pen = fresh_pen("bolt", @camera) else return
+  lightning.paint_by_time(pen, @camera, session.storm, session.storm.arrivals)
+
+  // The style sheet blurs this copy, which gives the bolt its halo.
+  halo = fresh_pen("halo", @camera) else return
+  halo.draw_image(pen.canvas, 0, 0, @camera.width, @camera.height)
+  lightning.paint_reflection(pen, @camera, halo.canvas)
+}
+
+fn press(event: PointerEvent) {
+  if event.button != 0 { return }
+
+  gestures.begin_drawing(event.id, @camera.place_at(event.x, event.y))
+}
+
 pub view Stage() {
-  <div class="stage" on.mount={follow_size(element)}>
+  <div
+    class="stage"
+    class.drawing={gestures.stroke is not none}
+    on.mount={follow_size(element)}
+    on.pointerdown={press(event)}
+    on.pointermove={gestures.move(event.id, @camera.place_at(event.x, event.y))}
+    on.pointerup={gestures.finish(event.id)}
+    on.pointercancel={gestures.lose_pointer(event.id)}
+  >
     <canvas id="night" aria-hidden="true"></canvas>
     <canvas id="flash" aria-hidden="true"></canvas>
+    <canvas id="halo" aria-hidden="true"></canvas>
+    <canvas id="bolt" role="img" aria-label="Forked lightning over a lake at night"></canvas>
+    <Overlay camera={@camera}/>
     <h1>"Draw Your Own Thunder"</h1>
+    <p class="caption" role="status">{caption.text}</p>
   </div>
 }

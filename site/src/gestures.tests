@@ -1,0 +1,65 @@
+import test_tabs { css, wait }
+import ./visitor {
+  caption, drag_through, has_bolt_at, has_opening_bolt, hold_through, open_page, pixel_of, stage,
+}
+
+with test_tabs
+
+const zigzag = [(-2000, 2100), (-1500, 1400), (-2200, 700), (-1800, -50)]
+
+test "a stroke becomes a bolt that follows it, in place of the one before" {
+  tab = open_page()
+  expect has_opening_bolt(tab) and not has_bolt_at(tab, -1500, 1400)
+  hold_through(tab, zigzag)
+  expect caption(tab) == "Let go to strike." and tab.count(css(".stroke")) == 1
+  tab.pointer_up()
+  wait(1s)
+  expect has_bolt_at(tab, -1500, 1400) and has_bolt_at(tab, -2200, 700)
+  expect not has_opening_bolt(tab) and tab.count(css(".stroke")) == 0
+}
+
+test "a click in the sky keeps the bolt, and says how to draw" {
+  tab = open_page()
+  drag_through(tab, [(-2000, 1500), (-2000, 1440)])
+  wait(1s)
+  expect caption(tab) == "That was too short. Hold, and drag from the cloud to the ground."
+  expect has_opening_bolt(tab)
+}
+
+test "Escape calls off a stroke" {
+  tab = open_page()
+  hold_through(tab, zigzag)
+  tab.press("escape")
+  tab.pointer_up()
+  wait(1s)
+  expect has_opening_bolt(tab) and tab.count(css(".stroke")) == 0
+}
+
+test "a touch that's interrupted keeps the bolt" {
+  tab = open_page()
+  tab.finger_down(stage, 200.0, 100.0)
+  tab.finger_move(stage, 220.0, 400.0)
+  tab.cancel_touch()
+  wait(1s)
+  expect has_opening_bolt(tab) and tab.count(css(".stroke")) == 0
+}
+
+test "a second finger neither bends nor ends the first one's stroke" {
+  tab = open_page()
+  (x, y) = pixel_of(tab, -2000, 1500)
+  tab.finger_down(stage, x, y)
+  tab.finger_down(stage, 1100.0, 100.0, finger: 2)
+  tab.finger_move(stage, 1100.0, 300.0, finger: 2)
+  tab.finger_up(finger: 2)
+  expect tab.attribute(css(".stroke"), "points") == "{x.round()},{y.round()}"
+  tab.finger_move(stage, x, y + 150.0)
+  tab.finger_up()
+  wait(1s)
+  expect has_bolt_at(tab, -2000, 1500)
+}
+
+test "a scribble says when it has run out of ink" {
+  tab = open_page()
+  hold_through(tab, [(-2000, 2000), (2000, 1700), (-2000, 1400), (2000, 1100), (-2000, 800)])
+  expect caption(tab) == "That's as long as a bolt can be. Let go to strike."
+}

@@ -1,0 +1,51 @@
+// What a visitor does and sees, for the page tests. Places are in meters.
+import test_tabs { BrowserTab, TestColor, css, open_tab, wait }
+
+pub const stage = css(".stage")
+
+// Few frames keep the tests quick.
+pub fn open_page(address: Str = "/") -> BrowserTab {
+  tab = open_tab(address)
+  tab.set_frame_rate(10)
+  wait(200ms)
+  tab
+}
+
+// In a wide window, the stage's height is 3,000 meters, of which 2,560 are above the ground.
+pub fn pixel_of(tab: BrowserTab, x: Int, y: Int) -> (F64, F64) {
+  box = tab.bounding_box(stage)
+  scale = box.height / 3_000.0
+  (box.width / 2.0 + F64(x) * scale, F64(2_560 - y) * scale)
+}
+
+pub fn point_to(tab: BrowserTab, x: Int, y: Int) {
+  (left, top) = pixel_of(tab, x, y)
+  tab.point_at(stage, left, top)
+}
+
+// Presses at the first place and drags through the rest, without letting go.
+pub fn hold_through(tab: BrowserTab, places: [(Int, Int)]) {
+  for i, (x, y) in places {
+    point_to(tab, x, y)
+    if i == 0 { tab.pointer_down() }
+  }
+}
+
+pub fn drag_through(tab: BrowserTab, places: [(Int, Int)]) {
+  hold_through(tab, places)
+  tab.pointer_up()
+}
+
+pub fn caption(tab: BrowserTab) -> Text { tab.texts(css(".caption")).join("") }
+
+// The most solid of the bolt's pixels at and beside a place.
+pub fn bolt_color(tab: BrowserTab, x: Int, y: Int) -> TestColor {
+  (left, top) = pixel_of(tab, x, y)
+  colors = [0.0, -1.0, 1.0].map(aside => tab.color_at(css("#bolt"), left + aside, top))
+  colors.max_by(color => color.a) else panic("there are three colors")
+}
+
+pub fn has_bolt_at(tab: BrowserTab, x: Int, y: Int) -> Bool { bolt_color(tab, x, y).a > 40 }
+
+// The bolt that the page opens with turns a corner here.
+pub fn has_opening_bolt(tab: BrowserTab) -> Bool { has_bolt_at(tab, 330, 1150) }

@@ -2,9 +2,10 @@
 // ignored. Nothing is lost if a gesture is called off.
 import ./session
 import ./stroke { Stroke }
-import ./world { Vector }
+import ./world { Across, Point, Vector, meters }
 
-type Gesture = idle | drawing(Stroke)
+// `grip` is how many meters the listener is to the right of the pointer that holds them.
+type Gesture = idle | drawing(Stroke) | walking(start: Across, grip: F64)
 
 var gesture = Gesture.idle
 var pointer_id = 0
@@ -13,18 +14,42 @@ var pointer_id = 0
 pub var was_too_short = false
 
 pub live stroke: Stroke? = if @gesture is :drawing(line) { line } else { none }
+pub live is_walking = @gesture is :walking(_, _)
 
-pub fn begin_drawing(id: Int, place: Vector) {
+pub fn begin_drawing(id: Int, place: Vector) { begin(id, :drawing(Stroke(place))) }
+
+// A listener who is picked up stays where they are, and otherwise they come to the pointer.
+pub fn begin_walking(id: Int, place: Vector, is_picked_up: Bool) {
+  start = session.storm.listener
+  begin(id, :walking(start, if is_picked_up { meters(start) - place.x } else { 0.0 }))
+}
+
+fn begin(id: Int, started: Gesture) {
   if @gesture is not :idle { return }
 
-  @gesture = :drawing(Stroke(place))
+  @gesture = started
   @pointer_id = id
   @was_too_short = false
 }
 
-pub fn move(id: Int, place: Vector) {
+// `reach` is how many meters the listener may go to each side.
+pub fn move(id: Int, place: Vector, reach: F64) {
   if id != @pointer_id { return }
+
   if edit @gesture is :drawing(line) { line.extend(place) }
+  if @gesture is :walking(_, grip) { stand_at((place.x + grip).clamp(-reach, reach)) }
+}
+
+// Moves the listener by a key.
+pub fn step_to(across: F64) {
+  if @gesture is not :idle { return }
+
+  @was_too_short = false
+  stand_at(across)
+}
+
+fn stand_at(across: F64) {
+  session.move_listener(Point.nearest(Vector { x: across.round() }).x)
 }
 
 pub fn finish(id: Int) {
@@ -38,7 +63,10 @@ pub fn finish(id: Int) {
   @gesture = :idle
 }
 
-pub fn call_off() { @gesture = :idle }
+pub fn call_off() {
+  if @gesture is :walking(start, _) { session.move_listener(start) }
+  @gesture = :idle
+}
 
 pub fn lose_pointer(id: Int) {
   if id == @pointer_id { call_off() }

@@ -2,11 +2,29 @@ svg {
   position: absolute;
   inset: 0;
   width: 100%;
-  height: 100%;
   fill: none;
   stroke-linecap: round;
   stroke-linejoin: round;
   pointer-events: none;
+}
+
+.rings {
+  opacity: 0.5;
+  transition: opacity 0.3s;
+}
+
+.rings.in-use {
+  opacity: 1;
+}
+
+.rings circle {
+  stroke: #aab4ff30;
+}
+
+.rings text {
+  fill: var(--ink);
+  font-size: 11px;
+  text-anchor: middle;
 }
 
 .stroke {

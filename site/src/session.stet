@@ -2,7 +2,7 @@
 import ./bolt { Bolt }
 import ./storm { Storm }
 import ./stroke { Stroke }
-import ./world { Vector, meter }
+import ./world { Across, Vector, meter }
 
 pub var storm = Storm(Bolt.grow(opening_stroke(), 11), -700 * meter)
 
@@ -17,4 +17,8 @@ fn opening_stroke() -> Stroke {
 
 pub fn grow_bolt(stroke: Stroke) {
   @storm = Storm(Bolt.grow(stroke, u32(Random.below(1 << 32))), @storm.listener)
+}
+
+pub fn move_listener(to: Across) {
+  if to != @storm.listener { @storm.move_listener(to) }
 }

@@ -29,12 +29,24 @@ h1 {
   pointer-events: none;
 }
 
+.shore {
+  position: absolute;
+  inset: 0;
+  cursor: ew-resize;
+}
+
 #halo {
   filter: blur(7px) brightness(1.5) saturate(1.4) drop-shadow(0 0 14px #8f86ff);
 }
 
 .drawing #bolt,
-.drawing #halo {
+.drawing .shore {
+  position: absolute;
+  inset: 0;
+  cursor: ew-resize;
+}
+
+#halo {
   opacity: 0.2;
 }
 

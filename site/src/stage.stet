@@ -6,16 +6,22 @@ import ./caption
 import ./clouds
 import ./gestures
 import ./lightning
+import ./listener { Listener }
 import ./overlay { Overlay }
 import ./scenery
 import ./session
+import ./world { meters }
 
 var camera = Camera.fit(1280.0, 560.0)
 var puffs = clouds.puffs()
 
 fn follow_size(element: HTMLElement) {
-  ResizeObserver(_ => @camera = Camera.fit(F64(element.client_width), F64(element.client_height)))
-    .observe(element)
+  ResizeObserver(_ => refit(F64(element.client_width), F64(element.client_height))).observe(element)
+}
+
+// The camera only moves when it has to, so a bolt appears just where it was drawn.
+fn refit(width: F64, height: F64) {
+  @camera = Camera.fit(width, height, reach: meters(session.storm.reach()))
 }
 
 task paint_scenery {
@@ -42,7 +48,19 @@ task paint_lightning {
 fn press(event: PointerEvent) {
   if event.button != 0 { return }
 
-  gestures.begin_drawing(event.id, @camera.place_at(event.x, event.y))
+  place = @camera.place_at(event.x, event.y)
+  is_on_listener = listener.is_under(event.x, event.y, @camera)
+  if is_on_listener or place.y <= 0.0 {
+    gestures.begin_walking(event.id, place, is_picked_up: is_on_listener)
+  } else {
+    gestures.begin_drawing(event.id, place)
+  }
+
+  drag(event)
+}
+
+fn drag(event: PointerEvent) {
+  gestures.move(event.id, @camera.place_at(event.x, event.y), @camera.reach())
 }
 
 pub view Stage() {
@@ -51,7 +69,7 @@ pub view Stage() {
     class.drawing={gestures.stroke is not none}
     on.mount={follow_size(element)}
     on.pointerdown={press(event)}
-    on.pointermove={gestures.move(event.id, @camera.place_at(event.x, event.y))}
+    on.pointermove={drag(event)}
     on.pointerup={gestures.finish(event.id)}
     on.pointercancel={gestures.lose_pointer(event.id)}
   >
@@ -59,7 +77,9 @@ pub view Stage() {
     <canvas id="flash" aria-hidden="true"></canvas>
     <canvas id="halo" aria-hidden="true"></canvas>
     <canvas id="bolt" role="img" aria-label="Forked lightning over a lake at night"></canvas>
+    <div class="shore" style.top="{@camera.ground}px"></div>
     <Overlay camera={@camera}/>
+    <Listener camera={@camera}/>
     <h1>"Draw Your Own Thunder"</h1>
     <p class="caption" role="status">{caption.text}</p>
   </div>

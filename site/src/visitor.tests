@@ -49,3 +49,9 @@ pub fn has_bolt_at(tab: BrowserTab, x: Int, y: Int) -> Bool { bolt_color(tab, x,
 
 // The bolt that the page opens with turns a corner here.
 pub fn has_opening_bolt(tab: BrowserTab) -> Bool { has_bolt_at(tab, 330, 1150) }
+
+pub const listener = "Where you stand"
+
+pub fn standing_at(tab: BrowserTab) -> Int {
+  tab.attribute(listener, "aria-valuenow")?.to_float()?.to_int() else panic("no place is given")
+}

@@ -1,0 +1,66 @@
+import test_tabs { css, wait }
+import ./visitor {
+  caption, drag_through, has_opening_bolt, hold_through, listener, open_page, pixel_of, point_to,
+  standing_at,
+}
+
+with test_tabs
+
+// A pixel is about five meters.
+fn is_about(found: Int, expected: Int) -> Bool { (found - expected).abs() <= 6 }
+
+test "a click on the ground puts the listener there, and leaves the bolt" {
+  tab = open_page()
+  drag_through(tab, [(1800, -150)])
+  wait(1s)
+  expect is_about(standing_at(tab), 1800) and has_opening_bolt(tab)
+
+  figure = tab.bounding_box(listener)
+  expect (figure.x + figure.width / 2.0).is_near(pixel_of(tab, 1800, 0).0, 2.0)
+}
+
+test "the figure can be dragged by its side without jumping, and through the sky without drawing" {
+  tab = open_page()
+  hold_through(tab, [(-650, 80)])
+  expect standing_at(tab) == -700
+  point_to(tab, 1350, 1200)
+  expect is_about(standing_at(tab), 1300) and tab.count(css(".stroke")) == 0
+  expect caption(tab) == "You're {standing_at(tab) - 640} m right of the strike."
+}
+
+test "Escape puts a listener who is being dragged back where they were" {
+  tab = open_page()
+  hold_through(tab, [(-700, 50), (1500, 50)])
+  tab.press("escape")
+  point_to(tab, 1700, 50)
+  tab.pointer_up()
+  expect standing_at(tab) == -700
+}
+
+test "the arrow keys walk the listener, as far as the edge of the screen" {
+  tab = open_page()
+  tab.press_in(listener, "right")
+  tab.press("shift+left")
+  expect standing_at(tab) == -610
+  expect tab.attribute(listener, "aria-valuetext") == "1.25 km left of the strike"
+  tab.press("end")
+  tab.press("right")
+  figure = tab.bounding_box(listener)
+  expect (figure.x + figure.width / 2.0).is_near(1260.0, 1.0)
+}
+
+test "a window that narrows still shows the listener" {
+  tab = open_page()
+  tab.press_in(listener, "home")
+  tab.resize(390, 800)
+  wait(200ms)
+  figure = tab.bounding_box(listener)
+  expect (figure.x + figure.width / 2.0).is_near(20.0, 1.0)
+}
+
+test "the ring marked 3 s is 1,029 meters from the listener" {
+  tab = open_page()
+  labels = tab.bounding_boxes(css(".rings text", text: "3 s"))
+  expect (labels[0].x + labels[0].width / 2.0).is_near(pixel_of(tab, -1729, 0).0, 1.5)
+  expect (labels[1].x + labels[1].width / 2.0).is_near(pixel_of(tab, 329, 0).0, 1.5)
+}

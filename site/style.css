@@ -21,3 +21,11 @@ main {
   background: var(--night);
   color: var(--ink);
 }
+
+.panel {
+  display: grid;
+  grid-template-columns: minmax(0, 1fr);
+  gap: 0.7rem;
+  padding: 0.8rem 1.5rem 0.9rem;
+  border-top: 1px solid #ffffff14;
+}

@@ -1,8 +1,19 @@
 import ./gestures
+import ./playback
+import ./speaker { Speaker, WebAudio }
 import ./stage { Stage }
+import ./toolbar { Toolbar }
+
+with Speaker = WebAudio {}
 
 view Page() {
-  <main class="dark" on.keydown.escape={gestures.call_off()}>
+  <main
+    class="dark"
+    on.keydown.escape={if gestures.is_idle { playback.stop() } else { gestures.call_off() }}
+  >
     <Stage/>
+    <section class="panel" aria-label="The thunder">
+      <Toolbar/>
+    </section>
   </main>
 }

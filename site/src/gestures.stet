@@ -1,5 +1,6 @@
 // What the pointer is doing on the stage. It does one thing at a time, so a second finger is
 // ignored. Nothing is lost if a gesture is called off.
+import ./playback
 import ./session
 import ./stroke { Stroke }
 import ./world { Across, Point, Vector, meters }
@@ -14,6 +15,7 @@ var pointer_id = 0
 pub var was_too_short = false
 
 pub live stroke: Stroke? = if @gesture is :drawing(line) { line } else { none }
+pub live is_idle = @gesture is :idle
 pub live is_walking = @gesture is :walking(_, _)
 
 pub fn begin_drawing(id: Int, place: Vector) { begin(id, :drawing(Stroke(place))) }
@@ -55,9 +57,14 @@ fn stand_at(across: F64) {
 pub fn finish(id: Int) {
   if id != @pointer_id { return }
 
-  if @gesture is :drawing(line) {
-    @was_too_short = not line.is_long_enough()
-    if not @was_too_short { session.grow_bolt(line) }
+  match @gesture {
+    :drawing(line) if line.is_long_enough() => {
+      session.grow_bolt(line)
+      playback.strike()
+    }
+    :drawing(_) => @was_too_short = true
+    :walking(_, _) => playback.strike()
+    :idle => {}
   }
 
   @gesture = :idle

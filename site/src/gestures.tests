@@ -11,7 +11,8 @@ test "a stroke becomes a bolt that follows it, in place of the one before" {
   tab = open_page()
   expect has_opening_bolt(tab) and not has_bolt_at(tab, -1500, 1400)
   hold_through(tab, zigzag)
-  expect caption(tab) == "Let go to strike." and tab.count(css(".stroke")) == 1
+  expect caption(tab).ends_with("for a rumble. Let go to strike.")
+    and tab.count(css(".stroke")) == 1
   tab.pointer_up()
   wait(1s)
   expect has_bolt_at(tab, -1500, 1400) and has_bolt_at(tab, -2200, 700)

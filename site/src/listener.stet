@@ -1,6 +1,7 @@
 // The figure with the lantern. It's a slider too, so the arrow keys can walk it.
 import ./camera { Camera }
 import ./gestures
+import ./playback
 import ./session
 import ./words
 import ./world { meters }
@@ -20,6 +21,7 @@ pub view Listener(camera: Camera) {
     aria-valuetext={words.bearing(session.storm.listener - session.storm.bolt.foot().x)}
     style.left="{camera.x(session.storm.listener)}px"
     style.top="{camera.ground}px"
+    on.keydown.enter={playback.strike()}
     on.keydown={
       stride = if event.shift { 10.0 } else { 100.0 }
       target = match event.key {

@@ -13,7 +13,7 @@ const together = sample_rate / 40
 
 pub fn tone_of(arrival: Arrival, storm: Storm) -> Tone {
   slant = slant_of(arrival, storm)
-  crowd = crowd_around(arrival, storm.arrivals)
+  crowd = crowd_around(arrival, storm)
 
   // Real sound fades faster with distance than this, but few speakers have the range for it.
   nearness = 100 * 2_500 * meter / (2_500 * meter + arrival.distance)
@@ -43,8 +43,7 @@ fn slant_of(arrival: Arrival, storm: Storm) -> Int {
 }
 
 // How much lightning arrives together with this segment, counted in segments of the trunk.
-fn crowd_around(arrival: Arrival, arrivals: [Arrival]) -> Int {
-  later = arrivals[arrivals.partition_point(other => other.delay < arrival.delay - together)..]
-  crowd = later[..later.partition_point(other => other.delay <= arrival.delay + together)]
+fn crowd_around(arrival: Arrival, storm: Storm) -> Int {
+  crowd = storm.arriving(arrival.delay - together, arrival.delay + together)
   crowd.sum(other => Int(other.segment.strength)) / 100
 }

@@ -1,10 +1,17 @@
 // The storm that's on the page. Only this file can change it.
+import worker
 import ./bolt { Bolt }
+import ./playback
 import ./storm { Storm }
 import ./stroke { Stroke }
+import ./thunder { Thunder }
+import ./voices { Voices }
 import ./world { Across, Vector, meter }
 
 pub var storm = Storm(Bolt.grow(opening_stroke(), 11), -700 * meter)
+
+// This is none while it's being worked out.
+pub var thunder: Thunder? = none
 
 fn opening_stroke() -> Stroke {
   var stroke = Stroke(Vector { x: 150.0, y: 2_150.0 })
@@ -17,8 +24,28 @@ fn opening_stroke() -> Stroke {
 
 pub fn grow_bolt(stroke: Stroke) {
   @storm = Storm(Bolt.grow(stroke, u32(Random.below(1 << 32))), @storm.listener)
+  forget_thunder()
 }
 
 pub fn move_listener(to: Across) {
-  if to != @storm.listener { @storm.move_listener(to) }
+  if to == @storm.listener { return }
+
+  @storm.move_listener(to)
+  forget_thunder()
+}
+
+// The sound of one storm must never be played over the picture of another.
+fn forget_thunder() {
+  @thunder = none
+  playback.stop()
+}
+
+task synthesize {
+  run while @thunder is none
+  restart on @storm
+
+  // A listener who is being dragged will have moved on before this is over.
+  await sleep(80ms)
+  heard = copy @storm
+  @thunder = await worker.run(() => Thunder.of(heard, Voices())) else Thunder.of(heard, Voices())
 }

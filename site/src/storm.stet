@@ -92,6 +92,12 @@ pub fn Storm.last(self) -> Arrival {
   @arrivals[@arrivals.size - 1]
 }
 
+// The arrivals from the sample `from` up to, but not including, the sample `to`.
+pub fn Storm.arriving(self, from: Int, to: Int) -> [Arrival] {
+  later = @arrivals[@arrivals.partition_point(arrival => arrival.delay < from)..]
+  later[..later.partition_point(arrival => arrival.delay < to)]
+}
+
 pub fn seconds(samples: Int) -> F64 { F64(samples) / F64(sample_rate) }
 
 pub fn Arrival.seconds(self) -> F64 { seconds(@delay) }

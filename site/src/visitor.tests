@@ -1,5 +1,7 @@
 // What a visitor does and sees, for the page tests. Places are in meters.
 import test_tabs { BrowserTab, TestColor, css, open_tab, wait }
+import ./bolt { Bolt }
+import ./samples { stroke_of }
 
 pub const stage = css(".stage")
 
@@ -55,3 +57,21 @@ pub const listener = "Where you stand"
 pub fn standing_at(tab: BrowserTab) -> Int {
   tab.attribute(listener, "aria-valuenow")?.to_float()?.to_int() else panic("no place is given")
 }
+
+pub fn opening_bolt() -> Bolt {
+  Bolt.grow(stroke_of([(150, 2150), (420, 1600), (330, 1150), (720, 600), (640, 0)]), 11)
+}
+
+// How many seconds each segment of the opening bolt takes to be heard, worked out the plain way.
+pub fn opening_delays(standing: Int) -> List<F64> {
+  opening_bolt().segments.map(segment => {
+    middle = (segment.from.in_meters() + segment.to.in_meters()) / 2.0
+    (middle.x - F64(standing)).hypot(middle.y) / 343.0
+  })
+}
+
+pub fn first_delay(standing: Int) -> F64 {
+  opening_delays(standing).min() else panic("no segments")
+}
+
+pub fn last_delay(standing: Int) -> F64 { opening_delays(standing).max() else panic("no segments") }

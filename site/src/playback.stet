@@ -1,0 +1,77 @@
+// Runs a strike: the leader feels its way down, the bolt flashes, and the thunder arrives.
+import ./session
+import ./speaker { Speaker }
+import ./storm { sample_rate }
+import ./thunder { length_of }
+
+// The leader also covers the time that it takes to work out the thunder.
+const leader_ms = 500.0
+
+// A leader's number is how far it has got, from 0 to 1. After the flash, it's the time in samples.
+pub type Phase = resting | leader(F64) | after_flash(Int)
+
+pub var phase = Phase.resting
+pub var has_played = false
+pub var was_silent = false
+pub var volume = 80
+
+pub fn strike() { play(none) }
+
+pub fn stop() {
+  play.stop()
+  Speaker.hush()
+  @phase = :resting
+}
+
+pub fn set_volume(percent: Int) {
+  @volume = percent
+
+  // The ear hears equal steps along a curve, and not along a line.
+  Speaker.set_volume((F64(percent) / 100.0).powi(2))
+}
+
+// Plays from a number of samples after the flash, or from the leader if that's none.
+action play(start: Size?) {
+  restart if running
+
+  Speaker.hush()
+  Speaker.wake()
+  set_volume(@volume)
+  if start is none { await grow_leader() }
+  await until session.thunder is not none
+  await roll_thunder(start else 0)
+  @phase = :resting
+  @has_played = true
+}
+
+fn grow_leader() {
+  @phase = :leader(0.0)
+  began = await Window.next_frame()
+  loop {
+    progress = ((await Window.next_frame()) - began) / leader_ms
+    @phase = :leader(min(progress, 1.0))
+    if progress >= 1.0 { return }
+  }
+}
+
+// The time is always taken from the start, so a slow or hidden tab doesn't fall behind its sound.
+fn roll_thunder(start: Size) {
+  began = await Window.next_frame()
+  lag = samples_in(Speaker.lag() * 1_000.0)
+  var elapsed = 0, is_sounding = false
+  while start + elapsed - lag < length_of(session.storm) {
+    if not is_sounding and session.thunder is some(sound) {
+      is_sounding = Speaker.play(sound, start + elapsed)
+    }
+
+    // The picture waits for the speaker.
+    if elapsed >= lag { @phase = :after_flash(start + elapsed - lag) }
+    elapsed = samples_in((await Window.next_frame()) - began)
+  }
+
+  @was_silent = not is_sounding
+}
+
+fn samples_in(milliseconds: F64) -> Size {
+  (milliseconds * F64(sample_rate) / 1_000.0).to_int_clamped(0, 1 << 40)
+}

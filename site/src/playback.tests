@@ -1,0 +1,152 @@
+import test_tabs { becomes_true, wait }
+import ./thunder { Thunder }
+import ./visitor {
+  caption, drag_through, first_delay, hold_through, listener, open_page, standing_at,
+}
+
+// `begins` is the first sample that isn't silent.
+data Played { begins: Int, start: Int, checksum: Int }
+
+shared type FakeSpeaker {
+  played: List<Played> = [],
+  sounding: Int = 0,
+  level: F64 = 1.0,
+  is_allowed: Bool = true,
+  lag_seconds: F64 = 0.0,
+}
+
+FakeSpeaker is Speaker {
+  fn wake(self) {}
+  fn lag(self) -> F64 { @lag_seconds }
+  fn hush(edit self) { @sounding = 0 }
+  fn set_volume(edit self, level: F64) { @level = level }
+
+  fn play(edit self, thunder: Thunder, start: Size) -> Bool {
+    if not @is_allowed { return false }
+
+    begins = thunder.left.find_where(sample => sample != 0) else -1
+    @played.push(Played { begins, start, checksum: thunder.left.sum(sample => Int(sample).abs()) })
+    @sounding += 1
+    true
+  }
+}
+
+with test_tabs, Speaker = FakeSpeaker {}
+
+test "nothing plays until it's asked for" {
+  tab = open_page()
+  wait(3s)
+  expect Speaker.played.is_empty()
+  tab.click("Strike")
+  wait(1s)
+  expect Speaker.played.size == 1
+}
+
+fn begins_after(played: Played, seconds: F64) -> Bool {
+  played.start == 0 and (F64(played.begins) / 16_000.0).is_near(seconds, 0.001)
+}
+
+test "the sound is silent until the nearest segment is due, wherever the listener stands" {
+  tab = open_page()
+  tab.click("Strike")
+  wait(1s)
+  drag_through(tab, [(2200, -100)])
+  wait(1s)
+  [here, there] = Speaker.played else panic("two thunders should have played")
+  expect begins_after(here, first_delay(-700))
+  expect begins_after(there, first_delay(standing_at(tab)))
+  expect Speaker.sounding == 1
+}
+
+test "a step changes the sound, and stepping back restores it" {
+  tab = open_page()
+  for key in ["right", "shift+left", "shift+right"] {
+    tab.press_in(listener, key)
+    tab.press("enter")
+    wait(1s)
+  }
+
+  [first, second, third] = Speaker.played else panic("three thunders should have played")
+  expect first != second and first == third
+}
+
+test "a strike counts, then rolls, and then ends by itself" {
+  tab = open_page()
+  tab.click("Strike")
+  wait(Duration.from_ms((first_delay(-700) * 1000.0).to_int_clamped() + 400))
+  expect caption(tab) == "Count the seconds. The sound is on its way."
+  wait(500ms)
+  expect caption(tab) == "Each part glows as its sound reaches you."
+  expect becomes_true(6s, () => tab.is_visible("Strike"))
+  expect caption(tab) == "Now hear the same bolt from somewhere else, or draw another."
+  expect Speaker.played.size == 1
+}
+
+test "Stop, Escape and moving each silence the thunder" {
+  tab = open_page()
+  tab.click("Strike")
+  wait(1s)
+  expect Speaker.sounding == 1
+  match each("stop", "escape", "key", "drag") {
+    "stop" => tab.click("Stop")
+    "escape" => tab.press("escape")
+    "key" => tab.press_in(listener, "left")
+    else => hold_through(tab, [(1500, -100)])
+  }
+
+  wait(1s)
+  expect Speaker.sounding == 0 and tab.is_visible("Strike")
+}
+
+test "of two bolts drawn in a hurry, only the second is heard" {
+  tab = open_page()
+  drag_through(tab, [(2500, 2100), (2500, 0)])
+  wait(200ms)
+  drag_through(tab, [(-700, 2100), (-700, 0)])
+  wait(2s)
+  [played] = Speaker.played else panic("one thunder should have played")
+  expect played.begins < 400
+}
+
+test "a tab that was hidden catches up with its sound" {
+  tab = open_page()
+  tab.click("Strike")
+  wait(1s)
+  tab.hide()
+  wait(20s)
+  tab.show()
+  wait(300ms)
+  expect tab.is_visible("Strike") and Speaker.played.size == 1
+}
+
+test "sound that's allowed late joins in step" with Speaker = FakeSpeaker { is_allowed: false } {
+  tab = open_page()
+  tab.click("Strike")
+  wait(2600ms)
+  Speaker.is_allowed = true
+  wait(1s)
+  expect Speaker.played.size == 1 and 30_000 < Speaker.played[0].start < 35_000
+}
+
+test "a browser that allows no sound is reported" with Speaker = FakeSpeaker { is_allowed: false } {
+  tab = open_page()
+  tab.click("Strike")
+  wait(10s)
+  expect caption(tab) == "This browser didn't let the thunder sound. Try Strike."
+}
+
+test "the picture waits for slow headphones" with Speaker = FakeSpeaker { lag_seconds: 0.5 } {
+  tab = open_page()
+  tab.click("Strike")
+  wait(Duration.from_ms((first_delay(-700) * 1000.0).to_int_clamped() + 900))
+  expect caption(tab) == "Count the seconds. The sound is on its way."
+  wait(500ms)
+  expect caption(tab) == "Each part glows as its sound reaches you."
+  expect begins_after(Speaker.played[0], first_delay(-700))
+}
+
+test "the volume follows its slider" {
+  tab = open_page()
+  tab.type("Volume", "50")
+  expect Speaker.level == 0.25
+}

@@ -1,0 +1,27 @@
+import icons { Icon }
+import ./playback
+
+pub view Toolbar() {
+  live is_playing = playback.phase != :resting
+
+  <div class="toolbar">
+    <button
+      class="primary"
+      on.click={if @is_playing { playback.stop() } else { playback.strike() }}
+    >
+      <Icon name={if @is_playing { icons.square } else { icons.zap }}/>
+      if @is_playing { "Stop" } else { "Strike" }
+    </button>
+    <div class="volume">
+      <Icon name={if playback.volume == 0 { icons.volume_x } else { icons.volume_2 }}/>
+      <input
+        type="range"
+        aria-label="Volume"
+        min="0"
+        max="100"
+        value={playback.volume}
+        on.input={playback.set_volume(value)}
+      />
+    </div>
+  </div>
+}

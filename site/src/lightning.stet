@@ -1,14 +1,18 @@
-// Paints the bolt.
+// Paints the bolt, at each phase of a strike.
 import browser
 import ./bolt { Segment }
 import ./camera { Camera }
-import ./storm { Arrival, Storm }
+import ./playback { Phase }
+import ./storm { Arrival, Storm, sample_rate, seconds }
 
 // Segments are painted in batches, since each change of the pen takes time.
 const color_bands = 40
 
 // Each row has the strengths that it covers, a width in pixels and an opacity.
 const weights = [(61, 100, 2.4, 1.0), (26, 60, 1.3, 0.85), (13, 25, 1.0, 0.62), (1, 12, 0.8, 0.45)]
+
+// How long each layer of a glow lasts, its opacity and its boldness. The briefest is the brightest.
+const glow_layers = [(600, 0.3, 2.0), (330, 0.5, 2.8), (140, 0.8, 3.6)]
 
 // The first sound is gold, and later ones pass through pink to blue.
 pub fn hue_at(delay: Int, storm: Storm) -> F64 {
@@ -17,20 +21,55 @@ pub fn hue_at(delay: Int, storm: Storm) -> F64 {
   (46.0 - 195.0 * share).floor_mod(360.0)
 }
 
-// Colors each of these arrivals, which are in order, by when it's heard.
-pub fn paint_by_time(
-  pen: CanvasRenderingContext2D,
-  camera: Camera,
-  storm: Storm,
-  arrivals: [Arrival],
-) {
-  for band in arrivals.chunks(storm.arrivals.size / color_bands + 1) {
-    color = "hsl({hue_at(band[band.size / 2].delay, storm)} 100% 74%)"
-    paint_segments(pen, camera, band.map(arrival => arrival.segment), color)
+// How bright the flash still is, from 0 to 1. It never flickers.
+pub fn flash_at(phase: Phase) -> F64 {
+  if phase is :after_flash(now) { (-seconds(now) / 0.4).exp() } else { 0.0 }
+}
+
+pub fn paint(pen: CanvasRenderingContext2D, camera: Camera, storm: Storm, phase: Phase) {
+  match phase {
+    :resting => paint_by_time(pen, camera, storm, storm.arrivals)
+    :leader(progress) => {
+      reached = storm.bolt.segments.filter(segment => {
+        F64(segment.depth) < progress * F64(storm.bolt.trunk().size)
+      })
+
+      paint_segments(pen, camera, reached, "#b9b3ff", opacity: 0.8, boldness: 0.6)
+    }
+    :after_flash(now) => {
+      paint_hearing(pen, camera, storm, now)
+      flash = flash_at(phase)
+      if flash < 0.02 { return }
+      paint_segments(pen, camera, storm.bolt.segments, "white", flash.sqrt(), 0.6 + 0.9 * flash)
+    }
   }
 }
 
-pub fn paint_segments(
+// What's yet to be heard is gray, what has been heard has its color, and what's arriving glows.
+fn paint_hearing(pen: CanvasRenderingContext2D, camera: Camera, storm: Storm, now: Int) {
+  heard = storm.arriving(0, now + 1)
+  paint_segments(pen, camera, segments_of(storm.arrivals[heard.size..]), "#7f86b5", opacity: 0.55)
+  paint_by_time(pen, camera, storm, heard)
+
+  for (color, thickness) in [("hsl({hue_at(now, storm)} 100% 72%)", 1.0), ("white", 0.45)] {
+    for (milliseconds, opacity, boldness) in glow_layers {
+      glowing = segments_of(storm.arriving(now - milliseconds * sample_rate / 1_000, now + 1))
+      paint_segments(pen, camera, glowing, color, opacity, boldness * thickness)
+    }
+  }
+}
+
+// Colors the earliest arrivals, or all of them, by when they're heard.
+fn paint_by_time(pen: CanvasRenderingContext2D, camera: Camera, storm: Storm, heard: [Arrival]) {
+  for band in heard.chunks(storm.arrivals.size / color_bands + 1) {
+    color = "hsl({hue_at(band[0].delay, storm)} 100% 74%)"
+    paint_segments(pen, camera, segments_of(band), color)
+  }
+}
+
+fn segments_of(arrivals: [Arrival]) -> List<Segment> { arrivals.map(arrival => arrival.segment) }
+
+fn paint_segments(
   pen: CanvasRenderingContext2D,
   camera: Camera,
   segments: [Segment],

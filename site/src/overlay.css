@@ -38,3 +38,45 @@ svg {
   stroke-width: 1.5;
   stroke-dasharray: 2 7;
 }
+
+.nearest {
+  stroke: var(--lantern);
+  animation: appear 0.7s ease-in;
+}
+
+@keyframes appear {
+  from {
+    opacity: 0;
+  }
+}
+
+.nearest line {
+  stroke-dasharray: 1 6;
+}
+
+.nearest text,
+.count {
+  fill: var(--lantern);
+  stroke: #0b0f22b0;
+  stroke-width: 4;
+  paint-order: stroke;
+  font-size: 14px;
+  text-anchor: middle;
+}
+
+.count {
+  font: italic 46px var(--font-heading);
+  animation: count 1s ease-in both;
+}
+
+@keyframes count {
+  to {
+    opacity: 0.6;
+    translate: 0 -6px;
+  }
+}
+
+.front {
+  stroke: #ffffff59;
+  stroke-width: 1.5;
+}

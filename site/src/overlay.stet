@@ -1,15 +1,28 @@
 // The guides that are drawn over the landscape.
 import ./camera { Camera }
 import ./gestures
+import ./playback
 import ./session
-import ./storm { speed_of_sound }
+import ./storm { sample_rate, seconds, speed_of_sound }
 import ./stroke { Stroke }
+import ./words
 import ./world { Point, meters }
 
 pub view Overlay(camera: Camera) {
   <svg aria-hidden="true" style.height="{camera.ground}px">
     <Rings camera={camera}/>
-    if gestures.stroke is some(stroke) { <Line stroke={stroke} camera={camera}/> }
+    if gestures.stroke is some(stroke) {
+      <Line stroke={stroke} camera={camera}/>
+    } else if playback.phase is :after_flash(now) {
+      if now < session.storm.first().delay {
+        <Nearest camera={camera}/>
+        <Count whole_seconds={now / sample_rate} camera={camera}/>
+      } else if now <= session.storm.last().delay {
+        <Front now={now} camera={camera}/>
+      }
+    } else if gestures.is_walking {
+      <Nearest camera={camera}/>
+    }
   </svg>
 }
 
@@ -23,12 +36,49 @@ view Rings(camera: Camera) {
     for second in 1..=28 {
       radius = F64(second) * @spacing
       <circle cx={@middle} cy={camera.ground} r={radius}/>
-      if second % @label_every == 0 {
-        <text x={@middle - radius} y={camera.ground - 7.0}>"{second} s"</text>
-        <text x={@middle + radius} y={camera.ground - 7.0}>"{second} s"</text>
+      for side, x in [@middle - radius, @middle + radius] key side {
+        if second % @label_every == 0 and 14.0 < x < camera.width - 14.0 {
+          <text x={x} y={camera.ground - 7.0}>"{second} s"</text>
+        }
       }
     }
   </g>
+}
+
+// The way that the first sound will come.
+view Nearest(camera: Camera) {
+  live source = camera.pixel(session.storm.first().segment.middle())
+  live ear = camera.pixel(session.storm.ear())
+  live label = @ear + (@source - @ear) * 0.62
+
+  <g class="nearest">
+    <line x1={@source.x} y1={@source.y} x2={@ear.x} y2={@ear.y}/>
+    <circle cx={@source.x} cy={@source.y} r="5"/>
+    if (@source - @ear).length() > 70.0 {
+      <text x={@label.x} y={@label.y - 16.0}>{words.distance(session.storm.first().distance)}</text>
+    }
+  </g>
+}
+
+// The listener counts aloud.
+view Count(whole_seconds: Int, camera: Camera) {
+  if whole_seconds > 0 {
+    <text
+      class="count"
+      key={whole_seconds}
+      x={camera.x(session.storm.listener)}
+      y={camera.ground - 52.0}
+    >
+      "{whole_seconds}"
+    </text>
+  }
+}
+
+// The sound that's arriving now set out from somewhere on this circle.
+view Front(now: Int, camera: Camera) {
+  radius = seconds(now) * meters(speed_of_sound) * camera.scale
+
+  <circle class="front" cx={camera.x(session.storm.listener)} cy={camera.ground} r={radius}/>
 }
 
 // The dashes show how the line would be completed if the pointer were let go now.

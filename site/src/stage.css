@@ -15,7 +15,19 @@ canvas {
 }
 
 #flash {
-  opacity: 0;
+  opacity: calc(0.1 + 0.9 * var(--flash));
+  mask-image: radial-gradient(
+    ellipse max(48vw, 20rem) 130% at var(--root) 15%,
+    #000,
+    #0009 35%,
+    #0002
+  );
+}
+
+@media (prefers-reduced-motion: reduce) {
+  #flash {
+    opacity: 0.1;
+  }
 }
 
 h1 {

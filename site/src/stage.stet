@@ -8,6 +8,8 @@ import ./gestures
 import ./lightning
 import ./listener { Listener }
 import ./overlay { Overlay }
+import ./playback
+import ./ripples
 import ./scenery
 import ./session
 import ./world { meters }
@@ -33,16 +35,17 @@ task paint_scenery {
 }
 
 task paint_lightning {
-  restart on @camera, session.storm
+  restart on @camera, session.storm, playback.phase
 
   await next_draw()
   pen = fresh_pen("bolt", @camera) else return
-  lightning.paint_by_time(pen, @camera, session.storm, session.storm.arrivals)
+  lightning.paint(pen, @camera, session.storm, playback.phase)
 
   // The style sheet blurs this copy, which gives the bolt its halo.
   halo = fresh_pen("halo", @camera) else return
   halo.draw_image(pen.canvas, 0, 0, @camera.width, @camera.height)
   lightning.paint_reflection(pen, @camera, halo.canvas)
+  if playback.phase is :after_flash(now) { ripples.paint(pen, @camera, session.storm, now) }
 }
 
 fn press(event: PointerEvent) {
@@ -74,7 +77,12 @@ pub view Stage() {
     on.pointercancel={gestures.lose_pointer(event.id)}
   >
     <canvas id="night" aria-hidden="true"></canvas>
-    <canvas id="flash" aria-hidden="true"></canvas>
+    <canvas
+      id="flash"
+      aria-hidden="true"
+      style.--flash={lightning.flash_at(playback.phase)}
+      style.--root="{@camera.x(session.storm.bolt.root().x)}px"
+    ></canvas>
     <canvas id="halo" aria-hidden="true"></canvas>
     <canvas id="bolt" role="img" aria-label="Forked lightning over a lake at night"></canvas>
     <div class="shore" style.top="{@camera.ground}px"></div>

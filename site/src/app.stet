@@ -1,3 +1,4 @@
+import ./figures { Figures }
 import ./gestures
 import ./playback
 import ./speaker { Speaker, WebAudio }
@@ -13,6 +14,7 @@ view Page() {
   >
     <Stage/>
     <section class="panel" aria-label="The thunder">
+      <Figures/>
       <Toolbar/>
     </section>
   </main>

@@ -15,6 +15,7 @@ test "the landscape is dark, and fills the window at any size" {
 
 test "the browser's own speaker plays a thunder to its end" {
   tab = open_page()
+  tab.set_frame_rate(2)
   tab.click("Strike")
   wait(10s)
   expect caption(tab) == "Now hear the same bolt from somewhere else, or draw another."

@@ -130,6 +130,7 @@ test "sound that's allowed late joins in step" with Speaker = FakeSpeaker { is_a
 
 test "a browser that allows no sound is reported" with Speaker = FakeSpeaker { is_allowed: false } {
   tab = open_page()
+  tab.set_frame_rate(2)
   tab.click("Strike")
   wait(10s)
   expect caption(tab) == "This browser didn't let the thunder sound. Try Strike."

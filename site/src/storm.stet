@@ -99,5 +99,3 @@ pub fn Storm.arriving(self, from: Int, to: Int) -> [Arrival] {
 }
 
 pub fn seconds(samples: Int) -> F64 { F64(samples) / F64(sample_rate) }
-
-pub fn Arrival.seconds(self) -> F64 { seconds(@delay) }

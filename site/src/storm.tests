@@ -14,8 +14,8 @@ test "a segment 343 meters away is heard after a second" {
 
 test "someone at the foot of a bolt hears its foot at once, and its top some six seconds later" {
   storm = upright_storm(listener: 0)
-  expect storm.first().segment.to == storm.bolt.foot() and storm.first().seconds() < 0.02
-  expect 6.0 < storm.last().seconds() < 6.4
+  expect storm.first().segment.to == storm.bolt.foot() and seconds(storm.first().delay) < 0.02
+  expect 6.0 < seconds(storm.last().delay) < 6.4
 }
 
 test "the first sound agrees with a plain search" (start: Reach, rest: List<Reach>, at: Across) {
@@ -26,7 +26,7 @@ test "the first sound agrees with a plain search" (start: Reach, rest: List<Reac
   })
 
   nearest = distances.min() else panic("a bolt has segments")
-  expect storm.first().seconds().is_near(nearest / 343.0, 0.001)
+  expect seconds(storm.first().delay).is_near(nearest / 343.0, 0.001)
 }
 
 test "walking away and back again changes the arrivals and then restores them" {

@@ -1,0 +1,22 @@
+// What the thunder is like, in words and numbers.
+import ./session
+import ./summary
+import ./words
+
+pub view Figures() {
+  live first = session.storm.first()
+  live together = summary.percent_together(session.storm)
+
+  <div class="figures">
+    <hgroup>
+      <h2>{summary.character(@together)}</h2>
+      <p>"{@together}% of it arrives in one half second"</p>
+    </hgroup>
+    <dl>
+      <div><dt>"Nearest"</dt><dd>{words.distance(@first.distance)}</dd></div>
+      <div><dt>"First heard"</dt><dd>{words.time(@first.delay)}</dd></div>
+      <div><dt>"Last heard"</dt><dd>{words.time(session.storm.last().delay)}</dd></div>
+      <div><dt>"Segments"</dt><dd>{session.storm.bolt.segments.size.with_commas()}</dd></div>
+    </dl>
+  </div>
+}

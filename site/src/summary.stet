@@ -1,0 +1,42 @@
+// The figures that describe a thunder, for the timeline and the list beside it.
+import ./storm { Storm, sample_rate }
+
+// A tenth of a second, in samples.
+pub const slot_length = sample_rate / 10
+
+// How many segments arrive in each tenth of a second after the flash.
+pub fn segments_by_slot(storm: Storm) -> List<Int> {
+  claim every slot in 0..result.size {
+    result[slot] == storm.arrivals.count(arrival => arrival.delay / slot_length == slot)
+  }
+
+  claim result.sum() == storm.bolt.segments.size
+
+  var counts = List.filled(storm.last().delay / slot_length + 1, 0)
+  for arrival in storm.arrivals { counts[arrival.delay / slot_length] += 1 }
+
+  counts
+}
+
+// The most of the bolt's strength that arrives within any half second, in percent.
+pub fn percent_together(storm: Storm) -> Int {
+  arrivals = storm.arrivals
+  var earliest = 0, within = 0, most = 0
+  for arrival in arrivals {
+    within += arrival.segment.strength
+    while arrivals[earliest].delay <= arrival.delay - sample_rate / 2 {
+      within -= arrivals[earliest].segment.strength
+      earliest += 1
+    }
+
+    most = max(most, within)
+  }
+
+  100 * most / arrivals.sum(arrival => Int(arrival.segment.strength))
+}
+
+pub table character(percent: Int) -> Str {
+  50..=100 => "A crack"
+  20..=49  => "A clap and a roll"
+  else     => "A rumble"
+}

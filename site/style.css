@@ -24,8 +24,15 @@ main {
 
 .panel {
   display: grid;
-  grid-template-columns: minmax(0, 1fr);
-  gap: 0.7rem;
+  grid-template-columns: 20rem minmax(0, 1fr);
+  gap: 0.7rem 2rem;
   padding: 0.8rem 1.5rem 0.9rem;
   border-top: 1px solid #ffffff14;
+}
+
+@media (width < 48rem) {
+  .panel {
+    grid-template-columns: minmax(0, 1fr);
+    padding-inline: 1rem;
+  }
 }

@@ -3,6 +3,7 @@ import ./gestures
 import ./playback
 import ./speaker { Speaker, WebAudio }
 import ./stage { Stage }
+import ./timeline { Timeline }
 import ./toolbar { Toolbar }
 
 with Speaker = WebAudio {}
@@ -15,6 +16,7 @@ view Page() {
     <Stage/>
     <section class="panel" aria-label="The thunder">
       <Figures/>
+      <Timeline/>
       <Toolbar/>
     </section>
   </main>

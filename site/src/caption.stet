@@ -28,6 +28,7 @@ fn about_thunder() -> Str {
     :after_flash(now) if now >= session.storm.first().delay =>
       "Each part glows as its sound reaches you."
     :after_flash(_) | :leader(_) => "Count the seconds. The sound is on its way."
+    :resting if playback.peek is not none => "What glows is what you hear at this moment. Click to listen from here."
     :resting if playback.was_silent => "This browser didn't let the thunder sound. Try Strike."
     :resting if playback.has_played =>
       "Now hear the same bolt from somewhere else, or draw another."

@@ -8,6 +8,7 @@
 
 h2 {
   margin: 0;
+  font-family: var(--font-heading);
   font-size: 1.5rem;
   font-style: italic;
   font-weight: 400;

@@ -13,7 +13,7 @@ pub view Overlay(camera: Camera) {
     <Rings camera={camera}/>
     if gestures.stroke is some(stroke) {
       <Line stroke={stroke} camera={camera}/>
-    } else if playback.phase is :after_flash(now) {
+    } else if playback.shown is :after_flash(now) {
       if now < session.storm.first().delay {
         <Nearest camera={camera}/>
         <Count whole_seconds={now / sample_rate} camera={camera}/>

@@ -15,12 +15,33 @@ pub var has_played = false
 pub var was_silent = false
 pub var volume = 80
 
+// A moment that's being pointed at on the timeline. It's shown, but makes no sound.
+pub var peek: Size? = none
+
+pub live shown: Phase = if @phase == :resting and @peek is some(at) {
+  :after_flash(at)
+} else {
+  @phase
+}
+
 pub fn strike() { play(none) }
+pub fn play_from(start: Size) { play(start) }
+
+pub fn peek_at(moment: Size?) {
+  if @phase == :resting { @peek = moment }
+}
+
+// Stops the thunder, and shows one moment of it.
+pub fn seek(moment: Size) {
+  stop()
+  @peek = moment
+}
 
 pub fn stop() {
   play.stop()
   Speaker.hush()
   @phase = :resting
+  @peek = none
 }
 
 pub fn set_volume(percent: Int) {
@@ -37,7 +58,8 @@ action play(start: Size?) {
   Speaker.hush()
   Speaker.wake()
   set_volume(@volume)
-  if start is none { await grow_leader() }
+  @peek = none
+  if start is some(moment) { @phase = :after_flash(moment) } else { await grow_leader() }
   await until session.thunder is not none
   await roll_thunder(start else 0)
   @phase = :resting

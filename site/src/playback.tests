@@ -1,7 +1,8 @@
 import test_tabs { becomes_true, wait }
 import ./thunder { Thunder }
 import ./visitor {
-  caption, drag_through, first_delay, hold_through, listener, open_page, standing_at,
+  caption, drag_through, first_delay, hold_through, listener, open_page, point_to_second,
+  standing_at, timeline,
 }
 
 // `begins` is the first sample that isn't silent.
@@ -150,4 +151,13 @@ test "the volume follows its slider" {
   tab = open_page()
   tab.type("Volume", "50")
   expect Speaker.level == 0.25
+}
+
+test "a click on the timeline plays from that moment" {
+  tab = open_page()
+  point_to_second(tab, 4.0)
+  tab.click(timeline)
+  wait(300ms)
+  [played] = Speaker.played else panic("one thunder should have played")
+  expect (played.start - 64_000).abs() < 300
 }

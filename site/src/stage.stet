@@ -35,17 +35,17 @@ task paint_scenery {
 }
 
 task paint_lightning {
-  restart on @camera, session.storm, playback.phase
+  restart on @camera, session.storm, playback.shown
 
   await next_draw()
   pen = fresh_pen("bolt", @camera) else return
-  lightning.paint(pen, @camera, session.storm, playback.phase)
+  lightning.paint(pen, @camera, session.storm, playback.shown)
 
   // The style sheet blurs this copy, which gives the bolt its halo.
   halo = fresh_pen("halo", @camera) else return
   halo.draw_image(pen.canvas, 0, 0, @camera.width, @camera.height)
   lightning.paint_reflection(pen, @camera, halo.canvas)
-  if playback.phase is :after_flash(now) { ripples.paint(pen, @camera, session.storm, now) }
+  if playback.shown is :after_flash(now) { ripples.paint(pen, @camera, session.storm, now) }
 }
 
 fn press(event: PointerEvent) {

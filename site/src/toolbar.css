@@ -1,4 +1,5 @@
 .toolbar {
+  grid-column: 1 / -1;
   display: flex;
   flex-wrap: wrap;
   align-items: center;

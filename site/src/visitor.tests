@@ -75,3 +75,10 @@ pub fn first_delay(standing: Int) -> F64 {
 }
 
 pub fn last_delay(standing: Int) -> F64 { opening_delays(standing).max() else panic("no segments") }
+
+pub const timeline = "Time since the flash"
+
+// The opening thunder dies away during its eighth second, so its timeline is eight seconds long.
+pub fn point_to_second(tab: BrowserTab, second: F64) {
+  tab.point_at(timeline, tab.bounding_box(timeline).width * second / 8.0, 20.0)
+}

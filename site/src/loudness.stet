@@ -14,24 +14,33 @@ const together = sample_rate / 40
 pub fn tone_of(arrival: Arrival, storm: Storm) -> Tone {
   slant = slant_of(arrival, storm)
   crowd = crowd_around(arrival, storm)
+  gain = gain_of(arrival, slant, crowd)
+  rightward = (Int(arrival.segment.middle().x) - storm.listener) * 55 / max(arrival.distance, 1)
+  Tone {
+    dullness: dullness_of(arrival, slant, crowd),
+    left: (gain * (100 - rightward) / 100).clamp(1, 20_000),
+    right: (gain * (100 + rightward) / 100).clamp(1, 20_000),
+  }
+}
 
-  // Real sound fades faster with distance than this, but few speakers have the range for it.
+// Real thunder has a wider range than any speaker, so distance and weakness both count for less here
+// than they would outdoors. Otherwise the first sound, often a fork's thin tip, would go unheard.
+fn gain_of(arrival: Arrival, slant: Int, crowd: Int) -> Int {
+  power = 35 + arrival.segment.strength * 65 / 100
   nearness = 100 * 2_500 * meter / (2_500 * meter + arrival.distance)
   facing = 4_000 / (25 + slant)
 
   // Shock waves that arrive together add up in full, but noisy voices only add up to the square
   // root of their number. This makes up the difference, and it's what turns a crowd into a crack.
   in_step = (100 * (crowd + 8)).isqrt()
-  gain = arrival.segment.strength * nearness * facing * in_step / 40_000
+  power * nearness * facing * in_step / 40_000
+}
 
-  // The air takes the high notes out of a sound that has come a long way.
-  dullness = arrival.distance / (1_500 * meter) + slant / 34 + 40 / (crowd + 8)
-  rightward = (Int(arrival.segment.middle().x) - storm.listener) * 55 / max(arrival.distance, 1)
-  Tone {
-    dullness: dullness.clamp(0, dullest),
-    left: (gain * (100 - rightward) / 100).clamp(1, 20_000),
-    right: (gain * (100 + rightward) / 100).clamp(1, 20_000),
-  }
+// The air takes the high notes out of a sound that has come a long way. A thin fork crackles, and
+// the trunk booms, unless much of it arrives at once.
+fn dullness_of(arrival: Arrival, slant: Int, crowd: Int) -> Dullness {
+  boom = (30 + Int(arrival.segment.strength)) / (3 * (crowd + 8))
+  (arrival.distance / (1_500 * meter) + slant / 30 + boom - crowd / 100).clamp(0, dullest)
 }
 
 // How far a segment points toward or away from the listener, from 0 for one that's side on, to 100.

@@ -69,3 +69,10 @@ test "a greater sum is never quieter" (a: i32, b: i32) {
 
 expect limited(7_500_000) == 16_384
 expect limited(-1_000_000_000_000) == -32_767
+
+test "the first sound can be heard, though it comes from the tip of a fork" {
+  storm = upright_storm(listener: 1_200, seed: each(1, 2, 3))
+  (start, track) = (storm.first().delay, thunder_of(storm).left)
+  expect storm.first().segment.strength < 30
+  expect track[start..start + sample_rate / 10].any(sample => Int(sample).abs() > full_scale / 20)
+}

@@ -2,6 +2,7 @@
 import worker
 import ./bolt { Bolt }
 import ./playback
+import ./shapes { Shape }
 import ./storm { Storm }
 import ./stroke { Stroke }
 import ./thunder { Thunder }
@@ -23,9 +24,16 @@ fn opening_stroke() -> Stroke {
 }
 
 pub fn grow_bolt(stroke: Stroke) {
-  @storm = Storm(Bolt.grow(stroke, u32(Random.below(1 << 32))), @storm.listener)
+  @storm = Storm(Bolt.grow(stroke, new_seed()), @storm.listener)
   forget_thunder()
 }
+
+pub fn grow_shape(shape: Shape) {
+  move_listener(shapes.listener)
+  grow_bolt(shape.stroke(new_seed()))
+}
+
+fn new_seed() -> u32 { u32(Random.below(1 << 32)) }
 
 pub fn move_listener(to: Across) {
   if to == @storm.listener { return }

@@ -10,6 +10,18 @@
   min-width: 7rem;
 }
 
+.shapes {
+  display: flex;
+  align-items: center;
+  gap: 0.4rem;
+  white-space: nowrap;
+}
+
+.shapes span {
+  margin-inline-end: 0.2rem;
+  color: var(--faint-ink);
+}
+
 .volume {
   display: flex;
   align-items: center;

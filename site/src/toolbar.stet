@@ -1,5 +1,14 @@
 import icons { Icon }
+import ./gestures
 import ./playback
+import ./session
+import ./shapes { Shape }
+
+fn try_shape(shape: Shape) {
+  gestures.call_off()
+  session.grow_shape(shape)
+  playback.strike()
+}
 
 pub view Toolbar() {
   live is_playing = playback.phase != :resting
@@ -12,6 +21,12 @@ pub view Toolbar() {
       <Icon name={if @is_playing { icons.square } else { icons.zap }}/>
       if @is_playing { "Stop" } else { "Strike" }
     </button>
+    <div class="shapes" role="group" aria-label="Bolts to try">
+      <span>"Or try"</span>
+      for shape in Shape.all {
+        <button on.click={try_shape(shape)}>{shape.label}</button>
+      }
+    </div>
     <div class="volume">
       <Icon name={if playback.volume == 0 { icons.volume_x } else { icons.volume_2 }}/>
       <input

@@ -1,0 +1,21 @@
+import test_tabs { css, wait }
+import ./visitor { open_page, standing_at }
+
+with test_tabs
+
+test "a ready-made bolt puts the listener where it sounds as its button says" {
+  tab = open_page()
+  tab.click("Crack")
+  expect tab.texts(css("h2")) == ["A crack"] and standing_at(tab) == -1000
+  expect tab.is_visible("Stop")
+  tab.click("Rumble")
+  expect tab.texts(css("h2")) == ["A rumble"]
+}
+
+test "each surprise is a new one" {
+  tab = open_page()
+  tab.click("Surprise")
+  first = tab.texts(css("dd"))
+  tab.click("Surprise")
+  expect tab.texts(css("dd")) != first
+}

@@ -26,13 +26,13 @@ pub fn tone_of(arrival: Arrival, storm: Storm) -> Tone {
 // Real thunder has a wider range than any speaker, so distance and weakness both count for less here
 // than they would outdoors. Otherwise the first sound, often a fork's thin tip, would go unheard.
 fn gain_of(arrival: Arrival, slant: Int, crowd: Int) -> Int {
-  power = 35 + arrival.segment.strength * 65 / 100
-  nearness = 100 * 2_500 * meter / (2_500 * meter + arrival.distance)
-  facing = 4_000 / (25 + slant)
+  power = 20 + arrival.segment.strength * 80 / 100
+  nearness = 90 * 3_500 * meter / (3_500 * meter + arrival.distance)
+  facing = 5_000 / (40 + slant)
 
   // Shock waves that arrive together add up in full, but noisy voices only add up to the square
   // root of their number. This makes up the difference, and it's what turns a crowd into a crack.
-  in_step = (100 * (crowd + 8)).isqrt()
+  in_step = (100 * (crowd + 7)).isqrt()
   power * nearness * facing * in_step / 40_000
 }
 
@@ -40,7 +40,7 @@ fn gain_of(arrival: Arrival, slant: Int, crowd: Int) -> Int {
 // the trunk booms, unless much of it arrives at once.
 fn dullness_of(arrival: Arrival, slant: Int, crowd: Int) -> Dullness {
   boom = (30 + Int(arrival.segment.strength)) / (3 * (crowd + 8))
-  (arrival.distance / (1_500 * meter) + slant / 30 + boom - crowd / 100).clamp(0, dullest)
+  (arrival.distance / (1_500 * meter) + slant / 30 + boom - crowd / 70).clamp(0, dullest)
 }
 
 // How far a segment points toward or away from the listener, from 0 for one that's side on, to 100.
@@ -52,7 +52,8 @@ fn slant_of(arrival: Arrival, storm: Storm) -> Int {
 }
 
 // How much lightning arrives together with this segment, counted in segments of the trunk.
+// Energy goes by the square of strength, so forks count for little.
 fn crowd_around(arrival: Arrival, storm: Storm) -> Int {
   crowd = storm.arriving(arrival.delay - together, arrival.delay + together)
-  crowd.sum(other => Int(other.segment.strength)) / 100
+  crowd.sum(other => Int(other.segment.strength).pow(2)) / 10_000
 }

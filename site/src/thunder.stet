@@ -83,9 +83,16 @@ fn add_voice(edit track: [Int], voice: Voice, gain: Gain, start: Size) {
   for i, sample in voice.samples { track[start + i] += gain * sample }
 }
 
-// Squeezes a sum into the range of a sample, so that a crack of any size never clips or wraps.
+// Scales a sum to a sample. The loudest are squeezed, so that a crack of any size never wraps
+// round.
 fn limited(sum: Int) -> i16 {
   claim result.sign() == sum.sign()
 
-  i16(sum.sign() * (sum.abs() * full_scale).ceil_div(sum.abs() + half_loud))
+  size = if sum.abs() <= half_loud {
+    (sum.abs() * full_scale).ceil_div(2 * half_loud)
+  } else {
+    full_scale - full_scale * half_loud / 2 / sum.abs()
+  }
+
+  i16(sum.sign() * size)
 }

@@ -1,6 +1,7 @@
 import math { pi }
 import ./bolt { Bolt }
 import ./samples { stroke_of, upright_storm }
+import ./shapes { Shape }
 import ./storm { sample_rate }
 import ./stroke { Stroke }
 import ./world { Vector }
@@ -75,4 +76,11 @@ test "the first sound can be heard, though it comes from the tip of a fork" {
   (start, track) = (storm.first().delay, thunder_of(storm).left)
   expect storm.first().segment.strength < 30
   expect track[start..start + sample_rate / 10].any(sample => Int(sample).abs() > full_scale / 20)
+}
+
+test "three claps stand out from the lulls between them" {
+  track = thunder_of(Storm(Bolt.grow(Shape.claps.stroke(0), each(1, 2, 3)), shapes.listener)).right
+  around =
+    [3, 4, 5, 6, 7].map(second => peak(track[second * 16_000 - 1_600..second * 16_000 + 3_200]))
+  expect min(around[0], min(around[2], around[4])) > 1.8 * max(around[1], around[3])
 }

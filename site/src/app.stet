@@ -1,3 +1,4 @@
+import widgets/toasts
 import ./figures { Figures }
 import ./gestures
 import ./playback
@@ -19,5 +20,6 @@ view Page() {
       <Timeline/>
       <Toolbar/>
     </section>
+    <toasts.ToastList/>
   </main>
 }

@@ -2,6 +2,7 @@
 import ./gestures
 import ./playback
 import ./session
+import ./sharing
 import ./words
 
 pub live text: Text = about_gesture() else about_thunder()
@@ -28,8 +29,11 @@ fn about_thunder() -> Str {
     :after_flash(now) if now >= session.storm.first().delay =>
       "Each part glows as its sound reaches you."
     :after_flash(_) | :leader(_) => "Count the seconds. The sound is on its way."
-    :resting if playback.peek is not none => "What glows is what you hear at this moment. Click to listen from here."
+    :resting if playback.peek is not none =>
+      "What glows is what you hear at this moment. Click to listen from here."
     :resting if playback.was_silent => "This browser didn't let the thunder sound. Try Strike."
+    :resting if sharing.is_from_link and not playback.has_played =>
+      "Turn your sound on, and press Strike to hear this bolt."
     :resting if playback.has_played =>
       "Now hear the same bolt from somewhere else, or draw another."
     :resting => "Turn your sound on, and draw a line from the cloud to the ground."

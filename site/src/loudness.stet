@@ -23,8 +23,9 @@ pub fn tone_of(arrival: Arrival, storm: Storm) -> Tone {
   }
 }
 
-// Real thunder has a wider range than any speaker, so distance and weakness both count for less here
-// than they would outdoors. Otherwise the first sound, often a fork's thin tip, would go unheard.
+// Real thunder has a wider range than any speaker, so distance and weakness both count for less
+// here than they would outdoors. Otherwise the first sound, often a fork's thin tip, would go
+// unheard.
 fn gain_of(arrival: Arrival, slant: Int, crowd: Int) -> Int {
   power = 20 + arrival.segment.strength * 80 / 100
   nearness = 90 * 3_500 * meter / (3_500 * meter + arrival.distance)

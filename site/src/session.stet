@@ -1,36 +1,42 @@
 // The storm that's on the page. Only this file can change it.
 import worker
-import ./bolt { Bolt }
 import ./playback
 import ./shapes { Shape }
-import ./storm { Storm }
+import ./sketch { Sketch }
 import ./stroke { Stroke }
 import ./thunder { Thunder }
 import ./voices { Voices }
 import ./world { Across, Vector, meter }
 
-pub var storm = Storm(Bolt.grow(opening_stroke(), 11), -700 * meter)
+// The storm is always the one that the sketch grows.
+pub var sketch = opening_sketch()
+pub var storm = opening_sketch().storm()
+pub var has_changed = false
 
 // This is none while it's being worked out.
 pub var thunder: Thunder? = none
 
-fn opening_stroke() -> Stroke {
+fn opening_sketch() -> Sketch {
   var stroke = Stroke(Vector { x: 150.0, y: 2_150.0 })
   for (x, y) in [(420.0, 1_600.0), (330.0, 1_150.0), (720.0, 600.0), (640.0, 0.0)] {
     stroke.extend(Vector { x, y })
   }
 
-  stroke
+  Sketch { stroke, seed: 11, listener: -700 * meter }
+}
+
+pub fn open(opened: Sketch) {
+  @storm = opened.storm()
+  @sketch = opened
+  note_change()
 }
 
 pub fn grow_bolt(stroke: Stroke) {
-  @storm = Storm(Bolt.grow(stroke, new_seed()), @storm.listener)
-  forget_thunder()
+  open(Sketch { stroke, seed: new_seed(), listener: @storm.listener })
 }
 
 pub fn grow_shape(shape: Shape) {
-  move_listener(shapes.listener)
-  grow_bolt(shape.stroke(new_seed()))
+  open(Sketch { stroke: shape.stroke(new_seed()), seed: new_seed(), listener: shapes.listener })
 }
 
 fn new_seed() -> u32 { u32(Random.below(1 << 32)) }
@@ -39,11 +45,14 @@ pub fn move_listener(to: Across) {
   if to == @storm.listener { return }
 
   @storm.move_listener(to)
-  forget_thunder()
+  @sketch.listener = to
+  note_change()
 }
 
-// The sound of one storm must never be played over the picture of another.
-fn forget_thunder() {
+fn note_change() {
+  @has_changed = true
+
+  // The sound of one storm must never be played over the picture of another.
   @thunder = none
   playback.stop()
 }

@@ -23,7 +23,15 @@ fn follow_size(element: HTMLElement) {
 
 // The camera only moves when it has to, so a bolt appears just where it was drawn.
 fn refit(width: F64, height: F64) {
-  @camera = Camera.fit(width, height, reach: meters(session.storm.reach()))
+  @camera = Camera.fit(width, height, reach: meters(session.sketch.reach()))
+}
+
+// A link may have been made on a wider screen.
+task make_room {
+  run while meters(session.sketch.reach()) > @camera.reach() + 1.0
+  restart on session.sketch
+
+  refit(@camera.width, @camera.height)
 }
 
 task paint_scenery {

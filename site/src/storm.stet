@@ -70,11 +70,6 @@ fn arrival_at(listener: Across, segment: Segment) -> Arrival {
 
 pub fn Storm.ear(self) -> Point { Point { x: @listener, y: 0 } }
 
-// How far the bolt or the listener is from the middle of the world, at most.
-pub fn Storm.reach(self) -> Int {
-  max(@bolt.trunk().map(segment => Int(segment.to.x).abs()).max() else 0, Int(@listener).abs())
-}
-
 pub fn Storm.first(self) -> Arrival {
   // No segment of the bolt is nearer, and none is heard sooner.
   claim every segment in @bolt.segments { result.distance <= distance_from(@listener, segment) }

@@ -3,6 +3,7 @@ import ./gestures
 import ./playback
 import ./session
 import ./shapes { Shape }
+import ./sharing
 
 fn try_shape(shape: Shape) {
   gestures.call_off()
@@ -37,6 +38,11 @@ pub view Toolbar() {
         value={playback.volume}
         on.input={playback.set_volume(value)}
       />
+    </div>
+    <div class="sharing">
+      <button class="ghost" on.click={sharing.copy_link()}>
+        <Icon name={icons.link}/><span>"Copy link"</span>
+      </button>
     </div>
   </div>
 }

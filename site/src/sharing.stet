@@ -1,0 +1,48 @@
+// Keeps the storm in the page's address, so that it can be reloaded or sent to a friend.
+import browser
+import router
+import widgets/toasts
+import ./gestures
+import ./session
+import ./sketch { Sketch }
+
+// Whether the storm on the page is one that came in a link, and hasn't been changed since.
+pub live is_from_link = @opened_code == @code
+
+var opened_code = ""
+live code = session.sketch.code()
+
+task open_link {
+  restart on router.fragment()
+
+  linked = router.fragment()
+  if linked.is_empty() or linked == @code { return }
+
+  if Sketch.from_code(linked) is some(sketch) {
+    gestures.call_off()
+    session.open(sketch)
+    @opened_code = linked
+  } else {
+    toasts.show("That link has no bolt in it. Perhaps it was cut short.", kind: :warning)
+  }
+}
+
+task keep_address {
+  run while session.has_changed
+  restart on @code
+
+  // Browsers limit how often an address may change.
+  await sleep(300ms)
+  router.replace("#{@code}")
+}
+
+pub action copy_link() {
+  skip if running
+
+  router.replace("#{@code}")
+  if await Clipboard.write("{window.location.href.cut('#').0}#{@code}") {
+    toasts.show("The link is copied. It has this bolt, and where you stand.", kind: :success)
+  } else {
+    toasts.show("This browser wouldn't copy the link, but it's in the address bar.", kind: :warning)
+  }
+}

@@ -1,0 +1,51 @@
+import test_tabs { css, wait }
+import ./samples { stroke_of }
+import ./visitor {
+  caption, drag_through, has_bolt_at, has_opening_bolt, listener, open_page, standing_at,
+}
+
+with test_tabs
+
+test "a copied link opens the same bolt, heard from the same place" {
+  tab = open_page()
+  drag_through(tab, [(-2000, 2100), (-1500, 1400), (-1800, -50)])
+  tab.press_in(listener, "right")
+  tab.click("Copy link")
+  link = tab.copied() else panic("nothing was copied")
+  expect link.starts_with("http") and tab.has_text(css(".toast"), "The link is copied.")
+
+  friend = open_page("/#{link.cut('#').1 else ""}")
+  expect has_bolt_at(friend, -1500, 1400) and standing_at(friend) == -600
+  expect friend.texts(css("dd")) == tab.texts(css("dd"))
+  expect friend.attribute(css(".wave"), "d") == tab.attribute(css(".wave"), "d")
+  expect caption(friend) == "Turn your sound on, and press Strike to hear this bolt."
+}
+
+test "a reload keeps the storm, and a page that's untouched keeps its plain address" {
+  tab = open_page()
+  wait(1s)
+  expect tab.address() == "/"
+  tab.click("Surprise")
+  wait(700ms)
+  expect tab.is_visible("Stop")
+  figures = tab.texts(css("dd"))
+  tab.reload()
+  wait(200ms)
+  expect tab.texts(css("dd")) == figures
+}
+
+test "a broken link says so, and leaves the opening bolt" {
+  tab = open_page("/#AQAAAAf7UAAA_tQINAH0")
+  expect tab.has_text(css(".toast"), "That link has no bolt in it.") and has_opening_bolt(tab)
+}
+
+test "a link from a wide screen fits a phone" {
+  tab = open_page()
+  tab.resize(390, 800)
+  wait(100ms)
+  wide = Sketch { stroke: stroke_of([(4000, 2100), (4000, 0)]), seed: 1, listener: -400_000 }
+  tab.visit("/#{wide.code()}")
+  wait(200ms)
+  figure = tab.bounding_box(listener)
+  expect standing_at(tab) == -4000 and (figure.x + figure.width / 2.0).is_near(20.0, 1.0)
+}

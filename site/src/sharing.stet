@@ -1,10 +1,13 @@
-// Keeps the storm in the page's address, so that it can be reloaded or sent to a friend.
+// Keeps the storm in the page's address, so that it can be reloaded or sent to a friend, and
+// saves its sound as a file.
 import browser
 import router
 import widgets/toasts
 import ./gestures
 import ./session
 import ./sketch { Sketch }
+import ./wav
+import ./words
 
 // Whether the storm on the page is one that came in a link, and hasn't been changed since.
 pub live is_from_link = @opened_code == @code
@@ -45,4 +48,14 @@ pub action copy_link() {
   } else {
     toasts.show("This browser wouldn't copy the link, but it's in the address bar.", kind: :warning)
   }
+}
+
+pub action save_sound() {
+  skip if running
+
+  await until session.thunder is not none
+  sound = session.thunder else return
+  Files.download(Files.from_bytes("thunder.wav", "audio/wav", wav.encode(sound)))
+  silence = words.time(session.storm.first().delay)
+  toasts.show("The file begins at the flash, so its thunder comes after {silence}.")
 }

@@ -1,5 +1,8 @@
 import test_tabs { css, wait }
 import ./samples { stroke_of }
+import ./storm { Storm }
+import ./thunder { Thunder }
+import ./voices { Voices }
 import ./visitor {
   caption, drag_through, has_bolt_at, has_opening_bolt, listener, open_page, standing_at,
 }
@@ -48,4 +51,15 @@ test "a link from a wide screen fits a phone" {
   wait(200ms)
   figure = tab.bounding_box(listener)
   expect standing_at(tab) == -4000 and (figure.x + figure.width / 2.0).is_near(20.0, 1.0)
+}
+
+test "the saved sound is for where the listener stands now, even just after a step" {
+  tab = open_page()
+  tab.press_in(listener, "left")
+  tab.click("Save sound")
+  wait(500ms)
+  [file] = tab.downloads() else panic("there should be one file")
+  expected = wav.encode(Thunder.of(Storm(visitor.opening_bolt(), -80_000), Voices()))
+  expect file.name == "thunder.wav" and file.body == expected
+  expect tab.has_text(css(".toast"), "comes after {visitor.first_delay(-800).to_fixed(1)} s.")
 }

@@ -43,6 +43,9 @@ pub view Toolbar() {
       <button class="ghost" on.click={sharing.copy_link()}>
         <Icon name={icons.link}/><span>"Copy link"</span>
       </button>
+      <button class="ghost" on.click={sharing.save_sound()}>
+        <Icon name={icons.download}/><span>"Save sound"</span>
+      </button>
     </div>
   </div>
 }

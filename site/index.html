@@ -6,6 +6,7 @@
   <title>Draw Your Own Thunder</title>
   <meta name="description" content="Draw a bolt of lightning, choose where to stand, and hear the thunder that its shape makes.">
   <meta name="theme-color" content="#070912">
+  <link rel="icon" href="/icon.svg">
   %SCRIPTS%
   %STYLES%
 </head>

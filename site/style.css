@@ -11,6 +11,7 @@
 }
 
 body {
+  color-scheme: dark;
   background: var(--night);
 }
 

@@ -1,5 +1,5 @@
 import test_tabs { css, open_tab, wait }
-import ./visitor { caption, open_page }
+import ./visitor { caption, drag_through, listener, open_page }
 
 with test_tabs
 
@@ -19,4 +19,37 @@ test "the browser's own speaker plays a thunder to its end" {
   tab.click("Strike")
   wait(10s)
   expect caption(tab) == "Now hear the same bolt from somewhere else, or draw another."
+}
+
+test "nothing is cut off or covered on a small screen" {
+  tab = open_page()
+  tab.resize(each(340, 390, 780, 1060), 640)
+  wait(200ms)
+  expect not tab.overflows_horizontally(css(".panel"))
+    and not tab.overflows_horizontally(css(".toolbar"))
+  expect not tab.bounding_box(css(".caption")).overlaps(tab.bounding_box(listener))
+}
+
+test "a newcomer is shown where to draw, until they have" {
+  tab = open_page()
+  expect tab.is_visible("Draw from here")
+  drag_through(tab, [(-1900, 2000), (-1900, 0)])
+  tab.click("Stop")
+  expect not tab.is_visible("Draw from here")
+}
+
+test "someone who asks for less motion gets no flash of the sky" {
+  tab = open_page()
+  is_reduced = each(false, true)
+  tab.set_reduced_motion(is_reduced)
+  tab.click("Strike")
+  wait(700ms)
+  expect tab.is_visible(css("#flash")) != is_reduced
+}
+
+test "a visitor who presses things at random breaks nothing" {
+  set_time_limit(120s)
+  tab = open_page()
+  tab.set_frame_rate(2)
+  tab.run_random_steps(40)
 }

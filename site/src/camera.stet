@@ -2,13 +2,13 @@
 // is equal.
 import ./world { Point, Vector, half_width, meters }
 
-// What always shows, in meters: above the ground, below it, and to each side of the middle.
+// What always shows, in meters: above the ground, and to each side of the middle.
 const sky = 2_560.0
-const foreground = 440.0
 pub const least_reach = 1_400.0
 
-// Room for the listener's figure at each edge, in pixels.
+// Room in pixels for the listener's figure at each edge, and for the caption over the lake.
 const margin = 20.0
+const lake = 76.0
 
 // Everything here is in pixels, and `scale` is the number of them in a meter.
 pub data Camera { width: F64, height: F64, scale: F64, ground: F64 }
@@ -16,9 +16,9 @@ pub data Camera { width: F64, height: F64, scale: F64, ground: F64 }
 // `reach` is how many meters have to show on each side of the middle.
 pub fn Camera.fit(width: F64, height: F64, reach: F64 = least_reach) -> Camera {
   half = max(width / 2.0 - margin, 1.0)
-  scale = min(max(height, 1.0) / (sky + foreground), half / max(reach, least_reach))
-  spare = height - (sky + foreground) * scale
-  Camera { width, height, scale, ground: height - foreground * scale - spare * 0.4 }
+  scale = min(max(height - lake, 1.0) / sky, half / max(reach, least_reach))
+  spare = height - lake - sky * scale
+  Camera { width, height, scale, ground: height - lake - spare * 0.4 }
 }
 
 pub fn Camera.x(self, across: Int) -> F64 { @width / 2.0 + meters(across) * @scale }
@@ -36,7 +36,7 @@ pub fn Camera.place_at(self, x: F64, y: F64) -> Vector {
 }
 
 test "a wide screen is filled by the sky's height" {
-  camera = Camera.fit(1240.0, 600.0)
+  camera = Camera.fit(1240.0, 588.0)
   expect camera.scale == 0.2 and camera.ground == 512.0 and camera.reach() == 3_000.0
   expect camera.pixel(Point { x: 100_000, y: 200_000 }) == Vector { x: 820.0, y: 112.0 }
   expect camera.place_at(820.0, 112.0) == Vector { x: 1_000.0, y: 2_000.0 }

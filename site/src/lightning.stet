@@ -87,7 +87,7 @@ fn paint_segments(
       pen.line_to(camera.x(segment.to.x), camera.y(segment.to.y))
     }
 
-    pen.line_width = width * boldness
+    pen.line_width = width * boldness * (camera.scale / 0.2).clamp(0.7, 1.4)
     pen.global_alpha = opacity * faintness
     pen.stroke()
   }

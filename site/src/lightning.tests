@@ -1,5 +1,5 @@
 import test_tabs { BrowserTab, TestColor, css, wait }
-import ./visitor { bolt_color, first_delay, open_page, pixel_of }
+import ./visitor { bolt_color, first_delay, open_page, pixel_of, pixels_per_meter }
 
 with test_tabs
 
@@ -65,15 +65,12 @@ test "a line leads to the nearest segment, and gives its distance" {
   mark = tab.bounding_box(css(".nearest circle"))
   (ear_x, ear_y) = pixel_of(tab, -700, 0)
   pixels = (mark.x + mark.width / 2.0 - ear_x).hypot(mark.y + mark.height / 2.0 - ear_y)
-  expect (pixels * 3_000.0 / tab.bounding_box(visitor.stage).height / 343.0).is_near(
-    first_delay(-700),
-    0.02,
-  )
+  expect (pixels / pixels_per_meter(tab) / 343.0).is_near(first_delay(-700), 0.02)
 }
 
 test "the circle of what's being heard grows at the speed of sound" {
   tab = open_at_flash()
   wait(5s)
   radius = tab.attribute(css(".front"), "r")?.to_float() else panic("the circle has no radius")
-  expect (radius * 3_000.0 / tab.bounding_box(visitor.stage).height / 343.0).is_near(5.07, 0.02)
+  expect (radius / pixels_per_meter(tab) / 343.0).is_near(5.07, 0.02)
 }

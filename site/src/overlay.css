@@ -80,3 +80,42 @@ svg {
   stroke: #ffffff59;
   stroke-width: 1.5;
 }
+
+.invitation {
+  stroke: #d9d5ff;
+  stroke-width: 2;
+}
+
+.invitation path {
+  stroke-dasharray: 1 2;
+  opacity: 0.55;
+  animation: invite 3s ease-in-out infinite;
+}
+
+.invitation text {
+  fill: var(--ink);
+  stroke: none;
+  font: italic 17px var(--font-heading);
+}
+
+@keyframes invite {
+  from {
+    stroke-dashoffset: 1;
+  }
+
+  60% {
+    stroke-dashoffset: 0;
+    opacity: 0.55;
+  }
+
+  to {
+    opacity: 0;
+  }
+}
+
+@media (prefers-reduced-motion: reduce) {
+  .invitation path,
+  .count {
+    animation: none;
+  }
+}

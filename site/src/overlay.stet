@@ -6,7 +6,7 @@ import ./session
 import ./storm { sample_rate, seconds, speed_of_sound }
 import ./stroke { Stroke }
 import ./words
-import ./world { Point, meters }
+import ./world { Point, cloud_base, meters }
 
 pub view Overlay(camera: Camera) {
   <svg aria-hidden="true" style.height="{camera.ground}px">
@@ -22,6 +22,8 @@ pub view Overlay(camera: Camera) {
       }
     } else if gestures.is_walking {
       <Nearest camera={camera}/>
+    } else if not session.has_changed and not playback.has_played {
+      <Invitation camera={camera}/>
     }
   </svg>
 }
@@ -42,6 +44,22 @@ view Rings(camera: Camera) {
         }
       }
     }
+  </g>
+}
+
+// A line that draws itself, to show a newcomer what to do.
+view Invitation(camera: Camera) {
+  live x = camera.width / 2.0 - min(camera.reach() * 0.8, 1_900.0) * camera.scale
+  live top = camera.y(cloud_base)
+  live drop = camera.ground - 60.0 - @top
+
+  <g class="invitation" transform="translate({@x} {@top})">
+    <path
+      pathLength="1"
+      d="M 0 0 C {@drop * 0.2} {@drop * 0.35} {@drop * -0.15} {@drop * 0.6} 0 {@drop}"
+    />
+    <circle r="7"/>
+    <text x="16" y="5">"Draw from here"</text>
   </g>
 }
 

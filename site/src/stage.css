@@ -26,7 +26,7 @@ canvas {
 
 @media (prefers-reduced-motion: reduce) {
   #flash {
-    opacity: 0.1;
+    display: none;
   }
 }
 

@@ -33,3 +33,58 @@
 .volume input {
   width: 6rem;
 }
+
+.shapes button {
+  border-color: transparent;
+  background: #a3a9ff1f;
+}
+
+.shapes button:hover {
+  background: #a3a9ff38;
+}
+
+.sharing {
+  display: flex;
+}
+
+/* The buttons keep their words for screen readers. */
+@media (width < 66rem) {
+  .toolbar {
+    column-gap: 0.75rem;
+  }
+
+  .sharing span {
+    position: absolute;
+    width: 1px;
+    overflow: hidden;
+    clip-path: inset(50%);
+  }
+}
+
+@media (width < 48rem) {
+  .toolbar {
+    column-gap: 0.25rem;
+  }
+
+  .primary {
+    min-width: 6rem;
+  }
+
+  .volume input {
+    width: 4.5rem;
+  }
+
+  .shapes {
+    order: 1;
+    width: 100%;
+  }
+
+  .shapes span {
+    display: none;
+  }
+
+  .shapes button {
+    flex: auto;
+    padding-inline: 0.4rem;
+  }
+}

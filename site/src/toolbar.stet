@@ -40,10 +40,10 @@ pub view Toolbar() {
       />
     </div>
     <div class="sharing">
-      <button class="ghost" on.click={sharing.copy_link()}>
+      <button class="ghost" title="Copy link" on.click={sharing.copy_link()}>
         <Icon name={icons.link}/><span>"Copy link"</span>
       </button>
-      <button class="ghost" on.click={sharing.save_sound()}>
+      <button class="ghost" title="Save sound" on.click={sharing.save_sound()}>
         <Icon name={icons.download}/><span>"Save sound"</span>
       </button>
     </div>

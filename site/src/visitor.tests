@@ -13,11 +13,14 @@ pub fn open_page(address: Str = "/") -> BrowserTab {
   tab
 }
 
-// In a wide window, the stage's height is 3,000 meters, of which 2,560 are above the ground.
+// In a wide window, the stage has 2,560 meters of sky above 76 pixels of lake.
+pub fn pixels_per_meter(tab: BrowserTab) -> F64 {
+  (tab.bounding_box(stage).height - 76.0) / 2_560.0
+}
+
 pub fn pixel_of(tab: BrowserTab, x: Int, y: Int) -> (F64, F64) {
-  box = tab.bounding_box(stage)
-  scale = box.height / 3_000.0
-  (box.width / 2.0 + F64(x) * scale, F64(2_560 - y) * scale)
+  scale = pixels_per_meter(tab)
+  (tab.bounding_box(stage).width / 2.0 + F64(x) * scale, F64(2_560 - y) * scale)
 }
 
 pub fn point_to(tab: BrowserTab, x: Int, y: Int) {

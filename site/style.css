@@ -37,3 +37,8 @@ main {
     padding-inline: 1rem;
   }
 }
+
+/* At the bottom, a toast would cover the button that caused it. */
+.toasts {
+  --toasts-inset: 1rem 1rem auto auto;
+}

@@ -10,7 +10,7 @@ pub view Figures() {
   <div class="figures">
     <hgroup>
       <h2>{summary.character(@together)}</h2>
-      <p>"{@together}% of it arrives in one half second"</p>
+      <p>"{@together}% of its strength arrives within half a second"</p>
     </hgroup>
     <dl>
       <div><dt>"Nearest"</dt><dd>{words.distance(@first.distance)}</dd></div>

@@ -52,13 +52,7 @@ h1 {
 }
 
 .drawing #bolt,
-.drawing .shore {
-  position: absolute;
-  inset: 0;
-  cursor: ew-resize;
-}
-
-#halo {
+.drawing #halo {
   opacity: 0.2;
 }
 

@@ -17,7 +17,7 @@ fn about_gesture() -> Text? {
     return "You're {words.bearing(session.storm.listener - session.storm.bolt.foot().x)}."
   }
 
-  if gestures.was_too_short and playback.shown == :resting {
+  if gestures.was_too_short {
     return "That was too short. Hold, and drag from the cloud to the ground."
   }
 

@@ -11,9 +11,8 @@ type Gesture = idle | drawing(Stroke) | walking(start: Across, grip: F64)
 var gesture = Gesture.idle
 var pointer_id = 0
 
-// Whether the latest stroke was too short to make a bolt.
-pub var was_too_short = false
-
+// Whether a stroke has just been too short to make a bolt.
+pub live was_too_short = mention_too_short.running
 pub live stroke: Stroke? = if @gesture is :drawing(line) { line } else { none }
 pub live is_idle = @gesture is :idle
 pub live is_walking = @gesture is :walking(_, _)
@@ -31,7 +30,7 @@ fn begin(id: Int, started: Gesture) {
 
   @gesture = started
   @pointer_id = id
-  @was_too_short = false
+  mention_too_short.stop()
 }
 
 // `reach` is how many meters the listener may go to each side.
@@ -46,7 +45,6 @@ pub fn move(id: Int, place: Vector, reach: F64) {
 pub fn step_to(across: F64) {
   if @gesture is not :idle { return }
 
-  @was_too_short = false
   stand_at(across)
 }
 
@@ -62,12 +60,18 @@ pub fn finish(id: Int) {
       session.grow_bolt(line)
       playback.strike()
     }
-    :drawing(_) => @was_too_short = true
+    :drawing(_) => mention_too_short()
     :walking(_, _) => playback.strike()
     :idle => {}
   }
 
   @gesture = :idle
+}
+
+action mention_too_short() {
+  restart if running
+
+  await sleep(4s)
 }
 
 pub fn call_off() {

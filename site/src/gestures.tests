@@ -25,6 +25,8 @@ test "a click in the sky keeps the bolt, and says how to draw" {
   wait(1s)
   expect caption(tab) == "That was too short. Hold, and drag from the cloud to the ground."
   expect has_opening_bolt(tab)
+  wait(4s)
+  expect caption(tab) == "Turn your sound on, and draw a line from the cloud to the ground."
 }
 
 test "Escape calls off a stroke" {

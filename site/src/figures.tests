@@ -1,5 +1,5 @@
 import test_tabs { css }
-import ./visitor { first_delay, last_delay, listener, open_page, opening_bolt }
+import ./visitor { first_delay, last_delay, listener, open_page, opening_bolt, opening_delays }
 
 with test_tabs
 
@@ -27,4 +27,16 @@ test "the same bolt is a rumble from under it" {
   expect tab.texts(css("h2")) == ["A clap and a roll"]
   for _ in 0..14 { tab.press_in(listener, "right") }
   expect tab.texts(css("h2")) == ["A rumble"]
+}
+
+test "the share that arrives together is weighed by strength" {
+  tab = open_page()
+  (segments, delays) = (opening_bolt().segments, opening_delays(-700))
+  heard = List.filled_by(delays.size, i => (delays[i], Int(segments[i].strength)))
+  windows = delays.map(start => {
+    heard.sum(((delay, strength)) => if start <= delay < start + 0.5 { strength } else { 0 })
+  })
+
+  percent = 100 * (windows.max() else 0) / segments.sum(segment => Int(segment.strength))
+  expect tab.texts(css("hgroup p")) == ["{percent}% of its strength arrives within half a second"]
 }

@@ -89,6 +89,9 @@ pub fn Storm.last(self) -> Arrival {
 
 // The arrivals from the sample `from` up to, but not including, the sample `to`.
 pub fn Storm.arriving(self, from: Int, to: Int) -> [Arrival] {
+  claim every arrival in result { from <= arrival.delay < to and @arrivals.has(arrival) }
+  claim every arrival in @arrivals { if from <= arrival.delay < to { result.has(arrival) } }
+
   later = @arrivals[@arrivals.partition_point(arrival => arrival.delay < from)..]
   later[..later.partition_point(arrival => arrival.delay < to)]
 }

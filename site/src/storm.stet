@@ -59,7 +59,6 @@ fn arrivals_at(listener: Across, segments: [Segment]) -> List<Arrival> {
   arrivals.sort_by(arrival => arrival.distance)
 
   prove unsorted.map(arrival => arrival.segment) == segments
-  proof permutation_map(arrivals, unsorted, arrival => arrival.segment)
   arrivals
 }
 
@@ -76,7 +75,6 @@ pub fn Storm.first(self) -> Arrival {
   claim every arrival in @arrivals { result.delay <= arrival.delay }
   claim @arrivals.has(result)
 
-  proof permutation_has_same_items(@arrivals.map(arrival => arrival.segment), @bolt.segments)
   @arrivals[0]
 }
 
@@ -90,7 +88,9 @@ pub fn Storm.last(self) -> Arrival {
 // The arrivals from the sample `from` up to, but not including, the sample `to`.
 pub fn Storm.arriving(self, from: Int, to: Int) -> [Arrival] {
   claim every arrival in result { from <= arrival.delay < to and @arrivals.has(arrival) }
-  claim every arrival in @arrivals { if from <= arrival.delay < to { result.has(arrival) } }
+  claim every arrival in @arrivals {
+    if from <= arrival.delay < to { result.has(arrival) }
+  }
 
   later = @arrivals[@arrivals.partition_point(arrival => arrival.delay < from)..]
   later[..later.partition_point(arrival => arrival.delay < to)]

@@ -45,14 +45,13 @@ fn mix(storm: Storm, ear: Ear, voices: Voices) -> List<Int> {
   claim result.size > storm.first().delay and result[storm.first().delay] > 0
   claim every at in 0..storm.first().delay { result[at] == 0 }
 
-  start = storm.first().delay
+  spec start = storm.first().delay
   var track = List.filled(length_of(storm), 0)
   for done, arrival in storm.arrivals {
     invariant every at in 0..track.size {
       track[at] == storm.arrivals[..done].sum(heard => share(heard, at, storm, ear, voices))
     }
 
-    invariant every at in 0..start { track[at] == 0 }
     invariant if done == 0 { track[start] == 0 } else { track[start] > 0 }
 
     tone = tone_of(arrival, storm)

@@ -84,3 +84,10 @@ test "three claps stand out from the lulls between them" {
     [3, 4, 5, 6, 7].map(second => peak(track[second * 16_000 - 1_600..second * 16_000 + 3_200]))
   expect min(around[0], min(around[2], around[4])) > 1.8 * max(around[1], around[3])
 }
+
+test "the longest scribble has a thunder, from right under it and from across the world" {
+  scribble = stroke_of(List.filled_by(400, i => (4_300 + 200 * (i % 2), 2_300 - 20 * i)))
+  storm = Storm(Bolt.grow(scribble, 1), each(-450_000, 440_000))
+  expect not scribble.has_ink()
+  expect thunder_of(storm).left.find_where(sample => sample != 0) == storm.first().delay
+}

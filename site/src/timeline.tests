@@ -74,3 +74,10 @@ test "the keys step through the thunder from its first sound, and Enter plays on
   expect tab.is_visible("Stop")
   expect second_at(tab, tab.bounding_box(css(".cursor")).x).is_near(first_delay(-700) + 1.15, 0.11)
 }
+
+test "a bolt on the right swings the wave further below the middle, where the right ear is drawn" {
+  tab = open_page()
+  middle = tab.bounding_box(css(".silence")).y
+  wave = tab.bounding_box(css(".wave"))
+  expect wave.y + wave.height - middle > 1.1 * (middle - wave.y)
+}

@@ -1,4 +1,5 @@
 import widgets/toasts
+import widgets/tooltips
 import ./figures { Figures }
 import ./gestures
 import ./playback
@@ -21,5 +22,6 @@ view Page() {
       <Toolbar/>
     </section>
     <toasts.ToastList/>
+    <tooltips.Tooltips/>
   </main>
 }

@@ -40,10 +40,14 @@ pub view Toolbar() {
       />
     </div>
     <div class="sharing">
-      <button class="ghost" title="Copy link" on.click={sharing.copy_link()}>
+      <button class="ghost" data-tip="Copy a link to this bolt" on.click={sharing.copy_link()}>
         <Icon name={icons.link}/><span>"Copy link"</span>
       </button>
-      <button class="ghost" title="Save sound" on.click={sharing.save_sound()}>
+      <button
+        class="ghost"
+        data-tip="Save this thunder as a WAV file"
+        on.click={sharing.save_sound()}
+      >
         <Icon name={icons.download}/><span>"Save sound"</span>
       </button>
     </div>

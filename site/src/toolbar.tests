@@ -1,4 +1,4 @@
-import test_tabs { css, wait }
+import test_tabs { css, role, wait }
 import ./visitor { open_page, standing_at }
 
 with test_tabs
@@ -18,4 +18,12 @@ test "each surprise is a new one" {
   first = tab.texts(css("dd"))
   tab.click("Surprise")
   expect tab.texts(css("dd")) != first
+}
+
+test "a button that's only an icon on a narrow screen says what it does" {
+  tab = open_page()
+  tab.resize(800, 800)
+  tab.hover("Save sound")
+  wait(500ms)
+  expect tab.texts(role(:tooltip)) == ["Save this thunder as a WAV file"]
 }

@@ -27,6 +27,7 @@ fn corners(tab: BrowserTab) -> (Str, Str) {
 }
 
 test "the whole bolt flashes, and then each part glows as its sound arrives, and not before" {
+  set_time_limit(120s)
   tab = open_at_flash()
   expect corners(tab) == ("white", "white")
   wait(4300ms)

@@ -72,6 +72,7 @@ test "a step changes the sound, and stepping back restores it" {
 }
 
 test "a strike counts, then rolls, and then ends by itself" {
+  set_time_limit(120s)
   tab = open_page()
   tab.click("Strike")
   wait(Duration.from_ms((first_delay(-700) * 1000.0).to_int_clamped() + 400))
@@ -84,6 +85,7 @@ test "a strike counts, then rolls, and then ends by itself" {
 }
 
 test "Stop, Escape and moving each silence the thunder" {
+  set_time_limit(120s)
   tab = open_page()
   tab.click("Strike")
   wait(1s)

@@ -15,8 +15,26 @@ const root_depth = 120 * meter
 
 pub type Stroke { pub readonly points: List<Point>, length: Int = 0, is_out_of_ink: Bool = false }
   claim @points.size >= 1
+  // A line is never longer than 15 km.
+  claim @length == length_along(@points) and @length <= 15_000 * 100
+  // It ends where it first lands, so only its two ends can be on the ground.
+  claim every i in 1..@points.size - 1 { @points[i].y > 0 }
+  // Running out of ink never leaves someone with a line that's too short to strike.
+  claim if @is_out_of_ink { @length >= 150 * 100 }
 
-pub fn Stroke.new(start: Vector) -> Stroke { Stroke { points: [on_whole_meters(start)] } }
+// The claims give their limits in figures, so that a slip in a constant doesn't change them too.
+pub spec fn length_along(points: [Point]) -> Int {
+  if points.size < 2 { return 0 }
+
+  last = points.size - 1
+  length_along(points[..last]) + points[last - 1].distance_to(points[last])
+}
+
+pub fn Stroke.new(start: Vector) -> Stroke {
+  claim result.points == [on_whole_meters(start)] and result.has_ink()
+
+  Stroke { points: [on_whole_meters(start)] }
+}
 
 // The stroke of a hand that passes through each of these places.
 pub fn Stroke.through(places: [Vector]) -> Stroke? {
@@ -33,7 +51,11 @@ fn on_whole_meters(place: Vector) -> Point {
 
 pub fn Stroke.tip(self) -> Point { @points[@points.size - 1] }
 
-pub fn Stroke.is_long_enough(self) -> Bool { @length >= least_length }
+pub fn Stroke.is_long_enough(self) -> Bool {
+  claim result == (length_along(@points) >= 150 * 100)
+
+  @length >= least_length
+}
 
 pub fn Stroke.has_ink(self) -> Bool { not @is_out_of_ink }
 
@@ -41,6 +63,15 @@ pub fn Stroke.has_ink(self) -> Bool { not @is_out_of_ink }
 fn Stroke.has_landed(self) -> Bool { @points.size > 1 and @tip().y == 0 }
 
 pub fn Stroke.extend(edit self, place: Vector) {
+  // The line takes every step of 40 m or more that fits, until it lands or one doesn't fit.
+  spec before = old @points
+  spec stride = before[before.size - 1].distance_to(on_whole_meters(place))
+  spec is_over = not old @has_ink() or (before.size > 1 and before[before.size - 1].y == 0)
+  spec is_wanted = not is_over and stride >= 40 * 100
+  spec fits = length_along(before) + stride <= 15_000 * 100
+  claim @points == if is_wanted and fits { before + [on_whole_meters(place)] } else { before }
+  claim @has_ink() == (old @has_ink() and (fits or not is_wanted))
+
   if @is_out_of_ink or @has_landed() { return }
 
   point = on_whole_meters(place)
@@ -58,7 +89,16 @@ pub fn Stroke.extend(edit self, place: Vector) {
 // The stroke from its higher end to its lower, joined straight up to the cloud and straight down to
 // the ground wherever it stops short.
 pub fn Stroke.from_cloud_to_ground(self) -> List<Point> {
-  claim result.size >= 2 and result[0].y >= cloud_base and result[result.size - 1].y == 0
+  claim result.size >= 2 and result[0].y >= 2_000 * 100 and result[result.size - 1].y == 0
+
+  // All of the line is kept, and nothing is added but those two joins.
+  spec drawn = if @points[0].y >= @tip().y { @points } else { @points.reversed() }
+  spec high = drawn[0]
+  spec low = drawn[drawn.size - 1]
+  spec above = if high.y < 2_000 * 100 { 1 } else { 0 }
+  claim result.size == above + drawn.size + (if low.y > 0 { 1 } else { 0 })
+  claim result[above..above + drawn.size] == drawn
+  claim result[0].x == high.x and result[result.size - 1].x == low.x
 
   var path = if @points[0].y >= @tip().y { @points } else { @points.reversed() }
   (top, bottom) = (path[0], path[path.size - 1])

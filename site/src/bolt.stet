@@ -1,7 +1,7 @@
 // Grows forked lightning along a stroke. It knows nothing of the listener.
 import random { Rng }
 import ./stroke { Stroke }
-import ./world { Point, Vector, cloud_base, meter }
+import ./world { Point, Vector, meter }
 
 pub const longest_segment = 8 * meter
 
@@ -22,19 +22,24 @@ pub fn Segment.middle(self) -> Point {
   Point { x: (Int(@from.x) + @to.x) / 2, y: (Int(@from.y) + @to.y) / 2 }
 }
 
-fn is_short(segment: Segment) -> Bool { segment.from.distance_to(segment.to) <= longest_segment }
+// The claims give their limits in figures, so that a slip in a constant doesn't change them too.
+spec fn is_short(segment: Segment) -> Bool { segment.from.distance_to(segment.to) <= 8 * 100 }
 
 // The trunk's segments come first, in order, and then those of the forks.
 pub type Bolt { pub readonly segments: List<Segment>, trunk_size: Size }
   // The trunk runs from the cloud to the ground without a break.
   claim 1 <= @trunk_size <= @segments.size
-  claim @segments[0].from.y >= cloud_base and @segments[@trunk_size - 1].to.y == 0
+  claim @segments[0].from.y >= 2_000 * 100 and @segments[@trunk_size - 1].to.y == 0
   claim every i in 1..@trunk_size { @segments[i - 1].to == @segments[i].from }
   // Every segment is short enough to count as one source of sound.
   claim @segments.all(is_short)
 
 // The same stroke and seed always give the same bolt, which is what lets a link hold one.
 pub fn Bolt.grow(stroke: Stroke, seed: u32) -> Bolt {
+  // The trunk begins and ends just where the line does, once that's joined to cloud and ground.
+  claim result.segments[0].from == stroke.from_cloud_to_ground().first()
+  claim result.segments[result.trunk_size - 1].to == stroke.from_cloud_to_ground().last()
+
   var rng = random.new(seed)
   path = roughen(knots_of(stroke.from_cloud_to_ground()), edit rng)
   trunk = channel(path, strength: 100, fading: 0, depth: 0)

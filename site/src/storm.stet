@@ -21,7 +21,7 @@ pub type Storm {
   claim is_permutation(@arrivals.map(arrival => arrival.segment), @bolt.segments)
   // Each is delayed by its distance.
   claim every arrival in @arrivals {
-    arrival.distance == distance_from(@listener, arrival.segment) and is_on_time(arrival)
+    arrival.distance == true_distance(@listener, arrival.segment) and is_on_time(arrival)
   }
   // They're in order, so the first to be heard is the nearest.
   claim @arrivals.size >= 1
@@ -34,7 +34,17 @@ pub spec fn is_on_time(arrival: Arrival) -> Bool {
   arrival.delay * 34_300 <= arrival.distance * 16_000 < (arrival.delay + 1) * 34_300
 }
 
+// From the listener's feet to the segment's middle, rounded down. It calls none of the code that
+// measures this, so a slip there can't change the claims too.
+pub spec fn true_distance(listener: Across, segment: Segment) -> Int {
+  across = (segment.from.x + segment.to.x) / 2 - listener
+  up = (segment.from.y + segment.to.y) / 2
+  (across * across + up * up).isqrt()
+}
+
 fn distance_from(listener: Across, segment: Segment) -> Int {
+  claim result == true_distance(listener, segment)
+
   segment.middle().distance_to(Point { x: listener, y: 0 })
 }
 
@@ -71,7 +81,7 @@ pub fn Storm.ear(self) -> Point { Point { x: @listener, y: 0 } }
 
 pub fn Storm.first(self) -> Arrival {
   // No segment of the bolt is nearer, and none is heard sooner.
-  claim every segment in @bolt.segments { result.distance <= distance_from(@listener, segment) }
+  claim every segment in @bolt.segments { result.distance <= true_distance(@listener, segment) }
   claim every arrival in @arrivals { result.delay <= arrival.delay }
   claim @arrivals.has(result)
 

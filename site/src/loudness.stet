@@ -12,6 +12,11 @@ pub data Tone { dullness: Dullness, left: Gain, right: Gain }
 const together = sample_rate / 40
 
 pub fn tone_of(arrival: Arrival, storm: Storm) -> Tone {
+  // A segment is never louder in the ear that's turned away from it.
+  spec middle = (arrival.segment.from.x + arrival.segment.to.x) / 2
+  claim if middle >= storm.listener { result.right >= result.left }
+  claim if middle <= storm.listener { result.left >= result.right }
+
   slant = slant_of(arrival, storm)
   crowd = crowd_around(arrival, storm)
   gain = gain_of(arrival, slant, crowd)
@@ -47,6 +52,8 @@ fn dullness_of(arrival: Arrival, slant: Int, crowd: Int) -> Dullness {
 // How far a segment points toward or away from the listener, from 0 for one that's side on, to 100.
 // All of a segment that's side on is heard at the same instant, so it's sharp and loud.
 fn slant_of(arrival: Arrival, storm: Storm) -> Int {
+  claim 0 <= result <= 100
+
   (from, to) = (arrival.segment.from, arrival.segment.to)
   depth = (from.distance_to(storm.ear()) - to.distance_to(storm.ear())).abs()
   min(depth * 100 / max(from.distance_to(to), 1), 100)
@@ -55,6 +62,35 @@ fn slant_of(arrival: Arrival, storm: Storm) -> Int {
 // How much lightning arrives together with this segment, counted in segments of the trunk.
 // Energy goes by the square of strength, so forks count for little.
 fn crowd_around(arrival: Arrival, storm: Storm) -> Int {
+  spec close = storm.arrivals.filter(other => -400 <= other.delay - arrival.delay < 400)
+  claim result == close.sum(other => other.segment.strength * other.segment.strength) / 10_000
+
   crowd = storm.arriving(arrival.delay - together, arrival.delay + together)
   crowd.sum(other => Int(other.segment.strength).pow(2)) / 10_000
+}
+
+// All else being equal, a segment that's farther off is never louder, and never sharper.
+pub proof fn distance_fades(near: Arrival, far: Arrival, slant: Int, crowd: Size) {
+  require near.segment.strength == far.segment.strength and near.distance <= far.distance
+  require 0 <= slant <= 100
+
+  claim gain_of(near, slant, crowd) >= gain_of(far, slant, crowd)
+  claim dullness_of(near, slant, crowd) <= dullness_of(far, slant, crowd)
+}
+
+// All else being equal, a segment that arrives in a bigger crowd is never quieter, and never
+// duller.
+pub proof fn a_crowd_cracks(arrival: Arrival, slant: Int, few: Size, many: Size) {
+  require few <= many and 0 <= slant <= 100
+
+  claim gain_of(arrival, slant, many) >= gain_of(arrival, slant, few)
+  claim dullness_of(arrival, slant, many) <= dullness_of(arrival, slant, few)
+}
+
+// All else being equal, a segment that stretches away is never louder, and never sharper.
+pub proof fn slant_softens(arrival: Arrival, side_on: Int, end_on: Int, crowd: Size) {
+  require 0 <= side_on <= end_on <= 100
+
+  claim gain_of(arrival, side_on, crowd) >= gain_of(arrival, end_on, crowd)
+  claim dullness_of(arrival, side_on, crowd) <= dullness_of(arrival, end_on, crowd)
 }

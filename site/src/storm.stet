@@ -102,8 +102,28 @@ pub fn Storm.arriving(self, from: Int, to: Int) -> [Arrival] {
     if from <= arrival.delay < to { result.has(arrival) }
   }
 
-  later = @arrivals[@arrivals.partition_point(arrival => arrival.delay < from)..]
-  later[..later.partition_point(arrival => arrival.delay < to)]
+  claim result == @arrivals.filter(arrival => from <= arrival.delay < to)
+
+  start = @arrivals.partition_point(arrival => arrival.delay < from)
+  later = @arrivals[start..]
+  count = later.partition_point(arrival => arrival.delay < to)
+
+  proof filter_is_run(@arrivals, start, start + count, arrival => from <= arrival.delay < to)
+  later[..count]
+}
+
+proof fn filter_is_run(arrivals: [Arrival], start: Int, end: Int, is_kept: fn(Arrival) -> Bool) {
+  require 0 <= start <= end <= arrivals.size
+  require every i, arrival in arrivals { is_kept(arrival) == (start <= i < end) }
+  claim arrivals.filter(is_kept) == arrivals[start..end]
+
+  filter_none(arrivals[..start], is_kept)
+  filter_all(arrivals[start..end], is_kept)
+  filter_none(arrivals[end..], is_kept)
+  filter_join(arrivals[..start], arrivals[start..end], is_kept)
+  filter_join(arrivals[..end], arrivals[end..], is_kept)
+  prove arrivals[..start] + arrivals[start..end] == arrivals[..end]
+  prove arrivals[..end] + arrivals[end..] == arrivals
 }
 
 pub fn seconds(samples: Int) -> F64 { F64(samples) / F64(sample_rate) }

@@ -87,6 +87,11 @@ fn add_voice(edit track: [Int], voice: Voice, gain: Gain, start: Size) {
 fn limited(sum: Int) -> i16 {
   claim result.sign() == sum.sign()
 
+  // Up to half of the full scale it only scales, to within one step.
+  claim if sum.abs() <= half_loud {
+    (result * 2 * half_loud - sum * 32_767).abs() < 2 * half_loud
+  }
+
   size = if sum.abs() <= half_loud {
     (sum.abs() * full_scale).ceil_div(2 * half_loud)
   } else {
@@ -94,4 +99,11 @@ fn limited(sum: Int) -> i16 {
   }
 
   i16(sum.sign() * size)
+}
+
+// Past that, a greater sum is still never quieter.
+pub proof fn limiting_keeps_order(less: Int, more: Int) {
+  require -Int.max_value() <= less <= more
+
+  claim limited(less) <= limited(more)
 }

@@ -13,24 +13,33 @@ pub type Dullness = Int where 0 <= it <= dullest
 // Each dullness comes in several takes, since many copies of one noise would ring like a pipe.
 const takes = 4
 
-pub type Voice { pub readonly samples: List<i16> }
+pub type Voice { pub readonly samples: List<i16>, dullness: Dullness, take_number: Int }
   // A voice is heard from its very first sample, so it adds no delay of its own.
   claim @samples.size == voice_length and @samples[0] > 0
 
 pub type Voices { all: List<Voice> }
   claim @all.size == (dullest + 1) * takes
+  claim every i, voice in @all {
+    voice.dullness == i / takes and voice.take_number == i % takes
+  }
 
 pub fn Voices.new() -> Voices {
-  Voices { all: List.filled_by((dullest + 1) * takes, index => Voice(index / takes, seed: index)) }
+  Voices {
+    all: List.filled_by((dullest + 1) * takes, index => Voice(index / takes, index % takes)),
+  }
 }
 
 // Any number will do for `pick`, which chooses among the takes.
 pub fn Voices.get(self, dullness: Dullness, pick: Int) -> read Voice {
+  claim result.dullness == dullness and result.take_number == pick.floor_mod(takes)
+
   @all[dullness * takes + pick.floor_mod(takes)]
 }
 
-fn Voice.new(dullness: Dullness, seed: Int) -> Voice {
-  var rng = random.new(seed)
+fn Voice.new(dullness: Dullness, take_number: Int) -> Voice {
+  claim result.dullness == dullness and result.take_number == take_number
+
+  var rng = random.new(dullness * takes + take_number)
   snap = with_energy(snap_of(F64(dullness), edit rng), 0.78.powi(dullness))
   roll = with_energy(roll_of(F64(dullness), edit rng), 0.9 + 0.25 * F64(dullness))
   var samples = List.filled_by(
@@ -39,7 +48,7 @@ fn Voice.new(dullness: Dullness, seed: Int) -> Voice {
   )
 
   samples[0] = max(samples[0], 1)
-  Voice { samples }
+  Voice { samples, dullness, take_number }
 }
 
 // The pressure jumps up, falls to as far below, and jumps back, like the letter N. A hiss follows.

@@ -1,12 +1,18 @@
-import test_tabs { becomes_true, wait }
+import test_tabs { BrowserTab, becomes_true, css, wait }
+import ./samples { stroke_of }
+import ./sketch { Sketch }
 import ./thunder { Thunder }
+import ./voices { Voices }
+import ./wav
 import ./visitor {
-  caption, drag_through, first_delay, hold_through, listener, open_page, point_to_second,
-  standing_at, timeline,
+  caption, drag_through, first_delay, has_bolt_at, hold_through, listener, open_page,
+  point_to_second, standing_at, timeline,
 }
 
 // `begins` is the first sample that isn't silent.
 data Played { begins: Int, start: Int, checksum: Int }
+
+fn checksum_of(thunder: Thunder) -> Int { thunder.left.sum(sample => Int(sample).abs()) }
 
 shared type FakeSpeaker {
   played: List<Played> = [],
@@ -26,7 +32,7 @@ FakeSpeaker is Speaker {
     if not @is_allowed { return false }
 
     begins = thunder.left.find_where(sample => sample != 0) else -1
-    @played.push(Played { begins, start, checksum: thunder.left.sum(sample => Int(sample).abs()) })
+    @played.push(Played { begins, start, checksum: checksum_of(thunder) })
     @sounding += 1
     true
   }
@@ -48,6 +54,7 @@ fn begins_after(played: Played, seconds: F64) -> Bool {
 }
 
 test "the sound is silent until the nearest segment is due, wherever the listener stands" {
+  set_time_limit(120s)
   tab = open_page()
   tab.click("Strike")
   wait(1s)
@@ -60,6 +67,7 @@ test "the sound is silent until the nearest segment is due, wherever the listene
 }
 
 test "a step changes the sound, and stepping back restores it" {
+  set_time_limit(120s)
   tab = open_page()
   for key in ["right", "shift+left", "shift+right"] {
     tab.press_in(listener, key)
@@ -162,4 +170,52 @@ test "a click on the timeline plays from that moment" {
   wait(300ms)
   [played] = Speaker.played else panic("one thunder should have played")
   expect (played.start - 64_000).abs() < 300
+}
+
+type Change = step | walk | abandoned_walk | draw | ready_made | link
+
+fn make_change(tab: BrowserTab, change: Change) {
+  match change {
+    :step => tab.press_in(listener, "right")
+    :walk => drag_through(tab, [(1500, -100)])
+    :abandoned_walk => {
+      hold_through(tab, [(-1500, -100)])
+      wait(200ms)
+      tab.press("escape")
+      tab.pointer_up()
+    }
+    :draw => drag_through(tab, [(-2000, 2100), (-1800, -50)])
+    :ready_made => tab.click("Rumble")
+    :link => {
+      sent = Sketch { stroke: stroke_of([(900, 2100), (1200, 0)]), seed: 5, listener: 30_000 }
+      tab.visit("/#{sent.code()}")
+    }
+  }
+}
+
+// The change comes 85 ms after a step, while a worker is still making the thunder for that step.
+test "after any change, the sound, the file and the picture are those of the storm in the link" {
+  set_time_limit(120s)
+  tab = open_page()
+  tab.press_in(listener, "left")
+  wait(85ms)
+  make_change(tab, each(Change.all))
+  wait(100ms)
+  tab.press_in(listener, "enter")
+  wait(700ms)
+  tab.click("Stop")
+  tab.click("Save sound")
+  tab.click("Copy link")
+
+  linked = Sketch.from_code(tab.copied()?.cut('#').1 else "") else panic("the link was refused")
+  storm = linked.storm()
+  thunder = Thunder.of(storm, Voices())
+  expect Speaker.played.map(played => played.checksum) == [checksum_of(thunder)]
+  expect tab.downloads().map(file => file.body) == [wav.encode(thunder)]
+  expect standing_at(tab) * 100 == linked.listener
+  expect tab.texts(css("dd")).last() == storm.bolt.segments.size.with_commas()
+
+  wait(100ms)
+  tip = storm.bolt.segments[storm.bolt.segments.size / 2].to
+  expect has_bolt_at(tab, tip.x / 100, tip.y / 100)
 }

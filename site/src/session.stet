@@ -1,20 +1,20 @@
 // The storm that's on the page. Only this file can change it.
 import worker
 import ./playback
+import ./scene { Scene }
 import ./shapes { Shape }
 import ./sketch { Sketch }
 import ./stroke { Stroke }
-import ./thunder { Thunder }
-import ./voices { Voices }
 import ./world { Across, Vector, meter }
 
-// The storm is always the one that the sketch grows.
-pub var sketch = opening_sketch()
-pub var storm = opening_sketch().storm()
+var scene = Scene(opening_sketch())
 pub var has_changed = false
 
+pub live sketch = @scene.sketch
+pub live storm = @scene.storm
+
 // This is none while it's being worked out.
-pub var thunder: Thunder? = none
+pub live thunder = @scene.thunder
 
 fn opening_sketch() -> Sketch {
   var stroke = Stroke(Vector { x: 150.0, y: 2_150.0 })
@@ -26,8 +26,7 @@ fn opening_sketch() -> Sketch {
 }
 
 pub fn open(opened: Sketch) {
-  @storm = opened.storm()
-  @sketch = opened
+  @scene = Scene(opened)
   note_change()
 }
 
@@ -44,8 +43,7 @@ fn new_seed() -> u32 { u32(Random.below(1 << 32)) }
 pub fn move_listener(to: Across) {
   if to == @storm.listener { return }
 
-  @storm.move_listener(to)
-  @sketch.listener = to
+  @scene.move_listener(to)
   note_change()
 }
 
@@ -53,16 +51,16 @@ fn note_change() {
   @has_changed = true
 
   // The sound of one storm must never be played over the picture of another.
-  @thunder = none
   playback.stop()
 }
 
 task synthesize {
   run while @thunder is none
-  restart on @storm
+  restart on @sketch
 
   // A listener who is being dragged will have moved on before this is over.
   await sleep(80ms)
-  heard = copy @storm
-  @thunder = await worker.run(() => Thunder.of(heard, Voices())) else Thunder.of(heard, Voices())
+  heard = copy @scene
+  recording = await worker.run(() => heard.record()) else heard.record()
+  @scene.accept(recording)
 }

@@ -57,6 +57,9 @@ pub fn Storm.new(bolt: Bolt, listener: Across) -> Storm {
 pub fn Storm.move_listener(edit self, to: Across) {
   claim @listener == to and identical(@bolt, old @bolt)
 
+  // Where the listener stood before leaves no trace.
+  claim identical(self, Storm(@bolt, to))
+
   @listener = to
   @arrivals = arrivals_at(to, @bolt.segments)
 }

@@ -1,0 +1,115 @@
+#!/usr/bin/env node
+// Listens to the built page's real speaker, which the page tests replace with a fake. The checks run
+// in the tab, with the helpers in studio.js. They compare what's heard with the saved file, which
+// sharing.tests compares with the thunder that the proofs are about.
+import { readFileSync } from "node:fs"
+import { openSite } from "./chromium.mjs"
+
+const checks = {
+  "each ear hears its own track, and nothing until the nearest segment is due": async () => {
+    const track = await savedSound()
+    await strike()
+    const heard = await record()
+    expectSound(heard, track)
+
+    // The distance is shown to the nearest meter, and half a meter takes 24 samples.
+    const due = parseFloat(find("dd").textContent) / 343 * rate
+    for (const first of heard.map(firstSample)) {
+      expect(Math.abs(first - due) <= 24, `the first sound is at sample ${first}, and not ${due}`)
+    }
+  },
+
+  "Stop fades the thunder out within a tenth of a second, without a click": async () => {
+    const track = await savedSound()
+    await strike()
+    const heard = await record({ 4: () => click("Stop") })
+    expectSound(heard, track, { to: 4 })
+    expectSound(heard, silence, { from: 4.101 })
+
+    // How much of the thunder is left in the 5 ms from this second.
+    const shareAt = second => {
+      const size = sound => Math.hypot(...sound[0].subarray(second * rate, second * rate + 80))
+      return size(heard) / (0.64 * size(track))
+    }
+
+    expect(shareAt(4) > 0.7 && shareAt(4.09375) < 0.01, "it doesn't fade")
+  },
+
+  "after a move, only the thunder for the new place is heard": async () => {
+    const before = await savedSound()
+    await strike()
+    const heard = await record({
+      4: async () => {
+        await press(".listener", "ArrowRight")
+        await strike()
+      },
+    })
+
+    const after = await savedSound()
+    expect(firstSample(after[0]) < firstSample(before[0]), "the listener didn't come nearer")
+    expectSound(heard, before, { to: 4 })
+    expectSound(heard, after, { from: 4.101, late: 4 * rate })
+  },
+
+  "a second strike takes the place of the first": async () => {
+    const track = await savedSound()
+    await strike()
+    const heard = await record({ 4: strike })
+    expectSound(heard, track, { from: 4.101, late: 4 * rate })
+  },
+
+  "the timeline plays on from the very sample that it shows": async () => {
+    const track = await savedSound()
+    for (const key of ["ArrowRight", "ArrowRight", "Enter"]) await press(".plot", key)
+    await until(() => browser.starts > 0)
+    expectSound(await record(), track, { late: -firstSample(track[0]) - 0.2 * rate })
+  },
+
+  "the volume changes a thunder that's already playing": async () => {
+    const track = await savedSound()
+    await strike()
+    const heard = await record({
+      4: async () => {
+        find(".volume input").value = "50"
+        find(".volume input").dispatchEvent(new Event("input", { bubbles: true }))
+        await advance(0)
+      },
+    })
+
+    expectSound(heard, track, { to: 4 })
+    expectSound(heard, track, { from: 4, level: 0.25 })
+  },
+
+  "sound that's allowed late joins in step with the picture": async () => {
+    browser.allowsSound = false
+    const track = await savedSound()
+    await strike()
+    await advance(2_000)
+    browser.allowsSound = true
+    await until(() => browser.starts > 0)
+    expectSound(await record(), track, { late: -2 * rate })
+  },
+
+  "the picture waits as long as the browser says that its sound takes": async () => {
+    browser.latency = 0.3
+    await savedSound()
+    await strike()
+    await advance(2_000)
+    const shown = find(".cursor").textContent
+    expect(shown === "1.7 s", `two seconds into the sound, the picture is at ${shown}`)
+  },
+}
+
+const studio = readFileSync(new URL("studio.js", import.meta.url), "utf8")
+const site = await openSite(process.env.SITE, studio)
+for (const [title, check] of Object.entries(checks)) {
+  try {
+    await site.run(check)
+    console.log(`ok: ${title}`)
+  } catch (error) {
+    console.log(`FAILED: ${title}\n  ${error.message}`)
+    process.exitCode = 1
+  }
+}
+
+await site.close()

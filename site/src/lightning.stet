@@ -1,6 +1,6 @@
 // Paints the bolt, at each phase of a strike.
 import browser
-import ./bolt { Segment }
+import ./bolt { Segment, Strength }
 import ./camera { Camera }
 import ./playback { Phase }
 import ./storm { Arrival, Storm, sample_rate, seconds }
@@ -8,8 +8,21 @@ import ./storm { Arrival, Storm, sample_rate, seconds }
 // Segments are painted in batches, since each change of the pen takes time.
 const color_bands = 40
 
-// Each row has the strengths that it covers, a width in pixels and an opacity.
-const weights = [(61, 100, 2.4, 1.0), (26, 60, 1.3, 0.85), (13, 25, 1.0, 0.62), (1, 12, 0.8, 0.45)]
+// A width is in pixels.
+table Weight | width: F64 | opacity: F64 {
+  heavy      | 2.4        | 1.0
+  medium     | 1.3        | 0.85
+  light      | 1.0        | 0.62
+  faint      | 0.8        | 0.45
+}
+
+// The rows have to cover every strength, so no segment can be left without a weight.
+table weight_of(strength: Strength) -> Weight {
+  61..=100 => :heavy
+  26..=60  => :medium
+  13..=25  => :light
+  1..=12   => :faint
+}
 
 // How long each layer of a glow lasts, its opacity and its boldness. The briefest is the brightest.
 const glow_layers = [(600, 0.3, 2.0), (330, 0.5, 2.8), (140, 0.8, 3.6)]
@@ -27,6 +40,13 @@ pub fn flash_at(phase: Phase) -> F64 {
 }
 
 pub fn paint(pen: CanvasRenderingContext2D, camera: Camera, storm: Storm, phase: Phase) {
+  // Every segment is drawn, except while the leader is still on its way down.
+  claim if phase is not :leader(_) {
+    every segment in storm.bolt.segments { trace_segment(segment: segment) called }
+  }
+
+  claim if phase is :after_flash(moment) { paint_glow(now: moment) called }
+
   match phase {
     :resting => paint_by_time(pen, camera, storm, storm.arrivals)
     :leader(progress) => {
@@ -47,9 +67,23 @@ pub fn paint(pen: CanvasRenderingContext2D, camera: Camera, storm: Storm, phase:
 
 // What's yet to be heard is gray, what has been heard has its color, and what's arriving glows.
 fn paint_hearing(pen: CanvasRenderingContext2D, camera: Camera, storm: Storm, now: Int) {
+  claim every arrival in storm.arrivals { trace_segment(segment: arrival.segment) called }
+
   heard = storm.arriving(0, now + 1)
   paint_segments(pen, camera, segments_of(storm.arrivals[heard.size..]), "#7f86b5", opacity: 0.55)
   paint_by_time(pen, camera, storm, heard)
+  paint_glow(pen, camera, storm, now)
+}
+
+fn paint_glow(pen: CanvasRenderingContext2D, camera: Camera, storm: Storm, now: Int) {
+  // A segment glows from the sample at which it's heard, for 0.6 seconds, and at no other time.
+  claim every arrival in storm.arrivals {
+    not is_fresh(arrival, now) or trace_segment(segment: arrival.segment) called
+  }
+
+  claim before trace_segment(segment: traced) {
+    any arrival in storm.arrivals { arrival.segment == traced and is_fresh(arrival, now) }
+  }
 
   for (color, thickness) in [("hsl({hue_at(now, storm)} 100% 72%)", 1.0), ("white", 0.45)] {
     for (milliseconds, opacity, boldness) in glow_layers {
@@ -59,11 +93,21 @@ fn paint_hearing(pen: CanvasRenderingContext2D, camera: Camera, storm: Storm, no
   }
 }
 
+spec fn is_fresh(arrival: Arrival, now: Int) -> Bool { 0 <= now - arrival.delay <= 9_600 }
+
 // Colors the earliest arrivals, or all of them, by when they're heard.
 fn paint_by_time(pen: CanvasRenderingContext2D, camera: Camera, storm: Storm, heard: [Arrival]) {
-  for band in heard.chunks(storm.arrivals.size / color_bands + 1) {
+  claim every arrival in heard { trace_segment(segment: arrival.segment) called }
+
+  band_size = storm.arrivals.size / color_bands + 1
+  var start = 0
+  while start < heard.size {
+    invariant every i in 0..start { trace_segment(segment: heard[i].segment) called }
+
+    band = heard[start..min(start + band_size, heard.size)]
     color = "hsl({hue_at(band[0].delay, storm)} 100% 74%)"
     paint_segments(pen, camera, segments_of(band), color)
+    start += band.size
   }
 }
 
@@ -77,22 +121,37 @@ fn paint_segments(
   opacity: F64 = 1.0,
   boldness: F64 = 1.0,
 ) {
+  claim every segment in segments { trace_segment(segment: segment) called }
+  claim before trace_segment(segment: traced) { segments.has(traced) }
+
   pen.stroke_style = color
   pen.line_cap = :round
-  for (weakest, strongest, width, faintness) in weights {
-    pen.begin_path()
-    for segment in segments {
-      if not weakest <= segment.strength <= strongest { continue }
-      pen.move_to(camera.x(segment.from.x), camera.y(segment.from.y))
-      pen.line_to(camera.x(segment.to.x), camera.y(segment.to.y))
+  for done, weight in Weight.all {
+    invariant every segment in segments {
+      Int(weight_of(segment.strength)) >= done or trace_segment(segment: segment) called
     }
 
-    pen.line_width = width * boldness * (camera.scale / 0.2).clamp(0.7, 1.4)
-    pen.global_alpha = opacity * faintness
+    pen.begin_path()
+    for at, segment in segments {
+      invariant every i, other in segments {
+        spec rank = Int(weight_of(other.strength))
+        rank > done or (rank == done and i >= at) or trace_segment(segment: other) called
+      }
+
+      if weight_of(segment.strength) == weight { trace_segment(pen, camera, segment) }
+    }
+
+    pen.line_width = weight.width * boldness * (camera.scale / 0.2).clamp(0.7, 1.4)
+    pen.global_alpha = opacity * weight.opacity
     pen.stroke()
   }
 
   pen.global_alpha = 1
+}
+
+fn trace_segment(pen: CanvasRenderingContext2D, camera: Camera, segment: Segment) {
+  pen.move_to(camera.x(segment.from.x), camera.y(segment.from.y))
+  pen.line_to(camera.x(segment.to.x), camera.y(segment.to.y))
 }
 
 // Mirrors a picture of the sky in the lake, in rippling strips.

@@ -1,5 +1,8 @@
 import test_tabs { BrowserTab, TestColor, css, wait }
-import ./visitor { bolt_color, first_delay, open_page, pixel_of, pixels_per_meter }
+import ./visitor {
+  bolt_color, first_delay, open_page, opening_bolt, opening_delays, pixel_of, pixels_per_meter,
+  timeline,
+}
 
 with test_tabs
 
@@ -74,4 +77,41 @@ test "the circle of what's being heard grows at the speed of sound" {
   wait(5s)
   radius = tab.attribute(css(".front"), "r")?.to_float() else panic("the circle has no radius")
   expect (radius / pixels_per_meter(tab) / 343.0).is_near(5.07, 0.02)
+}
+
+// The pixel under the middle of each of these segments.
+fn colors_of(tab: BrowserTab, segments: [Segment]) -> List<TestColor> {
+  ((left, ground), scale) = (pixel_of(tab, 0, 0), pixels_per_meter(tab))
+  segments.map(segment => {
+    middle = (segment.from.in_meters() + segment.to.in_meters()) / 2.0
+    tab.color_at(css("#bolt"), left + middle.x * scale, ground - middle.y * scale)
+  })
+}
+
+// The claims say that each segment is traced, but not that the pen leaves a mark there.
+test "every segment shows, down to the faintest twig" {
+  set_time_limit(120s)
+  segments = opening_bolt().segments
+  expect Weight.all.all(weight => segments.any(segment => weight_of(segment.strength) == weight))
+  expect colors_of(open_page(), segments).count(color => color.a < 20) == 0
+}
+
+// Only a glow is this pale. The weakest of red, green and blue is 122 in a segment that has been
+// heard, 127 in one that's gray, and 143 in a ripple.
+fn is_glowing(color: TestColor) -> Bool {
+  color.a > 150 and min(color.r, min(color.g, color.b)) > 150
+}
+
+test "every segment glows when it's heard" {
+  set_time_limit(3m)
+  tab = open_page()
+  (segments, delays) = (opening_bolt().segments, opening_delays(-700))
+  var unseen = List.filled_by(segments.size, i => i), now = first_delay(-700)
+  while not unseen.is_empty() {
+    tab.press_in(timeline, "right")
+    now += 0.1
+    fresh = unseen.filter(i => delays[i] < now - 0.001)
+    unseen.retain(i => not fresh.has(i))
+    expect colors_of(tab, fresh.map(i => segments[i])).filter(color => not is_glowing(color)) == []
+  }
 }

@@ -3,10 +3,10 @@
 import ./playback
 import ./session
 import ./stroke { Stroke }
-import ./world { Across, Point, Vector, meters }
+import ./world { Point, Spot, Vector, meters }
 
 // `grip` is how many meters the listener is to the right of the pointer that holds them.
-type Gesture = idle | drawing(Stroke) | walking(start: Across, grip: F64)
+type Gesture = idle | drawing(Stroke) | walking(start: Spot, grip: F64)
 
 var gesture = Gesture.idle
 var pointer_id = 0
@@ -21,7 +21,7 @@ pub fn begin_drawing(id: Int, place: Vector) { begin(id, :drawing(Stroke(place))
 
 // A listener who is picked up stays where they are, and otherwise they come to the pointer.
 pub fn begin_walking(id: Int, place: Vector, is_picked_up: Bool) {
-  start = session.storm.listener
+  start = session.sketch.listener
   begin(id, :walking(start, if is_picked_up { meters(start) - place.x } else { 0.0 }))
 }
 
@@ -49,7 +49,7 @@ pub fn step_to(across: F64) {
 }
 
 fn stand_at(across: F64) {
-  session.move_listener(Point.nearest(Vector { x: across.round() }).x)
+  session.move_listener(Point.nearest_meter(Vector { x: across }).x)
 }
 
 pub fn finish(id: Int) {

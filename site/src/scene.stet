@@ -5,7 +5,7 @@ import ./sketch { Sketch }
 import ./storm { Storm }
 import ./thunder { Thunder }
 import ./voices { Voices }
-import ./world { Across }
+import ./world { Spot }
 
 // `thunder` is none until it has been worked out.
 pub type Scene {
@@ -31,7 +31,7 @@ pub fn Scene.new(sketch: Sketch) -> Scene {
   Scene { sketch, storm: sketch.storm() }
 }
 
-pub fn Scene.move_listener(edit self, to: Across) {
+pub fn Scene.move_listener(edit self, to: Spot) {
   claim @sketch == Sketch { ..old @sketch, listener: to }
   claim @storm.listener == to and identical(@storm.bolt, old @storm.bolt)
 

@@ -1,6 +1,6 @@
 import ./samples { stroke_of }
 
-fn example(listener: Across) -> Sketch {
+fn example(listener: Spot) -> Sketch {
   Sketch { stroke: stroke_of([(0, 2100), (0, 0)]), seed: 1, listener }
 }
 

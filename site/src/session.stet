@@ -5,7 +5,7 @@ import ./scene { Scene }
 import ./shapes { Shape }
 import ./sketch { Sketch }
 import ./stroke { Stroke }
-import ./world { Across, Vector, meter }
+import ./world { Spot, Vector, meter }
 
 var scene = Scene(opening_sketch())
 pub var has_changed = false
@@ -31,7 +31,7 @@ pub fn open(opened: Sketch) {
 }
 
 pub fn grow_bolt(stroke: Stroke) {
-  open(Sketch { stroke, seed: new_seed(), listener: @storm.listener })
+  open(Sketch { stroke, seed: new_seed(), listener: @sketch.listener })
 }
 
 pub fn grow_shape(shape: Shape) {
@@ -40,7 +40,7 @@ pub fn grow_shape(shape: Shape) {
 
 fn new_seed() -> u32 { u32(Random.below(1 << 32)) }
 
-pub fn move_listener(to: Across) {
+pub fn move_listener(to: Spot) {
   if to == @storm.listener { return }
 
   @scene.move_listener(to)

@@ -3,7 +3,7 @@
 import random
 import ./storm { speed_of_sound }
 import ./stroke { Stroke }
-import ./world { Across, Vector, meter, meters }
+import ./world { Spot, Vector, meter, meters }
 
 pub table Shape | label: Str {
   crack         | "Crack"
@@ -13,7 +13,7 @@ pub table Shape | label: Str {
 }
 
 // Each shape is meant to be heard from here.
-pub const listener: Across = -1_000 * meter
+pub const listener: Spot = -1_000 * meter
 
 // Only a surprise depends on the seed.
 pub fn Shape.stroke(self, seed: u32) -> Stroke {

@@ -14,7 +14,7 @@ pub const longest = 15_000 * meter
 const root_depth = 120 * meter
 
 pub type Stroke { pub readonly points: List<Point>, length: Int = 0, is_out_of_ink: Bool = false }
-  claim @points.size >= 1
+  claim @points.size >= 1 and every point in @points { point.is_on_meters() }
   // A line is never longer than 15 km.
   claim @length == length_along(@points) and @length <= 15_000 * 100
   // It ends where it first lands, so only its two ends can be on the ground.
@@ -31,9 +31,9 @@ pub spec fn length_along(points: [Point]) -> Int {
 }
 
 pub fn Stroke.new(start: Vector) -> Stroke {
-  claim result.points == [on_whole_meters(start)] and result.has_ink()
+  claim result.points == [Point.nearest_meter(start)] and result.has_ink()
 
-  Stroke { points: [on_whole_meters(start)] }
+  Stroke { points: [Point.nearest_meter(start)] }
 }
 
 // The stroke of a hand that passes through each of these places.
@@ -42,11 +42,6 @@ pub fn Stroke.through(places: [Vector]) -> Stroke? {
   for place in places[1..] { stroke.extend(place) }
 
   stroke
-}
-
-// Whole meters are finer than any screen, and fit in a link.
-fn on_whole_meters(place: Vector) -> Point {
-  Point.nearest(Vector { x: place.x.round(), y: place.y.round() })
 }
 
 pub fn Stroke.tip(self) -> Point { @points[@points.size - 1] }
@@ -65,16 +60,16 @@ fn Stroke.has_landed(self) -> Bool { @points.size > 1 and @tip().y == 0 }
 pub fn Stroke.extend(edit self, place: Vector) {
   // The line takes every step of 40 m or more that fits, until it lands or one doesn't fit.
   spec before = old @points
-  spec stride = before[before.size - 1].distance_to(on_whole_meters(place))
+  spec stride = before[before.size - 1].distance_to(Point.nearest_meter(place))
   spec is_over = not old @has_ink() or (before.size > 1 and before[before.size - 1].y == 0)
   spec is_wanted = not is_over and stride >= 40 * 100
   spec fits = length_along(before) + stride <= 15_000 * 100
-  claim @points == if is_wanted and fits { before + [on_whole_meters(place)] } else { before }
+  claim @points == if is_wanted and fits { before + [Point.nearest_meter(place)] } else { before }
   claim @has_ink() == (old @has_ink() and (fits or not is_wanted))
 
   if @is_out_of_ink or @has_landed() { return }
 
-  point = on_whole_meters(place)
+  point = Point.nearest_meter(place)
   step = @tip().distance_to(point)
   if step < least_step { return }
   if step > longest - @length {

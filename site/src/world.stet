@@ -9,6 +9,9 @@ pub const ceiling = 2_400 * meter
 pub type Across = Int where -half_width <= it <= half_width
 pub type Height = Int where 0 <= it <= ceiling
 
+// Where a listener can stand. Whole meters are finer than any screen, and fit in a link.
+pub type Spot = Across where it % meter == 0
+
 pub data Point { x: Across, y: Height }
 
 // An offset or a place in meters, for shaping and drawing, where nothing has to be exact.
@@ -22,6 +25,18 @@ pub fn Point.nearest(place: Vector) -> Point {
     y: (place.y * F64(meter)).round().to_int_clamped(0, ceiling),
   }
 }
+
+// The same, on whole meters.
+pub fn Point.nearest_meter(place: Vector) -> Point {
+  claim result.is_on_meters()
+
+  Point {
+    x: place.x.round().to_int_clamped(-half_width / meter, half_width / meter) * meter,
+    y: place.y.round().to_int_clamped(0, ceiling / meter) * meter,
+  }
+}
+
+pub spec fn Point.is_on_meters(self) -> Bool { @x % 100 == 0 and @y % 100 == 0 }
 
 pub fn Point.in_meters(self) -> Vector { Vector { x: meters(@x), y: meters(@y) } }
 

@@ -50,6 +50,7 @@ spec fn holds_point(bytes: [u8], at: Int, point: Point) -> Bool {
 
 // The places are drawn afresh, so a link can hold nothing that a hand couldn't have drawn.
 pub fn Sketch.from_code(code: Str) -> Sketch? {
+  claim never panics
   claim if result is some(found) { found.stroke.is_long_enough() and found.code() == code }
 
   bytes = try codec.from_base64(code)

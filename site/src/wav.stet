@@ -7,6 +7,10 @@ const bytes_per_frame = 4
 const uncompressed = 1
 
 pub fn encode(thunder: Thunder) -> List<u8> {
+  // The file has every sample of both ears, in order, at the rate that the delays are counted in.
+  claim result.size == 44 + 4 * thunder.left.size and result.le32(24) == 16_000
+  claim every i in 0..thunder.left.size { has_frame(result, thunder, i) }
+
   data_size = u32(thunder.left.size * bytes_per_frame)
   var bytes = concat(["RIFF"])
   bytes.put_le32(36 + data_size)
@@ -21,9 +25,17 @@ pub fn encode(thunder: Thunder) -> List<u8> {
   bytes.extend("data")
   bytes.put_le32(data_size)
   for i, left in thunder.left {
+    invariant every earlier in 0..i { has_frame(bytes, thunder, earlier) }
+
     bytes.put_le16(u16.wrap(left))
     bytes.put_le16(u16.wrap(thunder.right[i]))
   }
 
   bytes
+}
+
+spec fn has_frame(file: [u8], thunder: Thunder, i: Int) -> Bool {
+  0 <= i < min(thunder.left.size, thunder.right.size)
+    and file.le16(44 + 4 * i) == u16.wrap(thunder.left[i])
+    and file.le16(46 + 4 * i) == u16.wrap(thunder.right[i])
 }

@@ -78,6 +78,9 @@ fn grow_leader() {
 
 // The time is always taken from the start, so a slow or hidden tab doesn't fall behind its sound.
 fn roll_thunder(start: Size) {
+  // With nothing left to play, the silence isn't the browser's doing.
+  if start >= length_of(session.storm) { return }
+
   began = await Window.next_frame()
   lag = samples_in(Speaker.lag() * 1_000.0)
   var elapsed = 0, is_sounding = false

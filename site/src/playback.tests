@@ -163,13 +163,28 @@ test "the volume follows its slider" {
   expect Speaker.level == 0.25
 }
 
+// `tab.click` would click the timeline's middle, wherever the pointer was.
+fn click_at_second(tab: BrowserTab, second: F64) {
+  point_to_second(tab, second)
+  tab.pointer_down()
+  tab.pointer_up()
+}
+
 test "a click on the timeline plays from that moment" {
   tab = open_page()
-  point_to_second(tab, 4.0)
-  tab.click(timeline)
+  second = each(4, 6)
+  click_at_second(tab, F64(second))
   wait(300ms)
   [played] = Speaker.played else panic("one thunder should have played")
-  expect (played.start - 64_000).abs() < 300
+  expect (played.start - second * 16_000).abs() < 300
+}
+
+test "a click on the timeline after the thunder has died away doesn't blame the browser" {
+  tab = open_page()
+  click_at_second(tab, 7.9)
+  wait(500ms)
+  tab.hover("Strike")
+  expect caption(tab) == "Now hear the same bolt from somewhere else, or draw another."
 }
 
 type Change = step | walk | abandoned_walk | draw | ready_made | link

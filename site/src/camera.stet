@@ -51,3 +51,9 @@ test "a narrow screen zooms out to show what it has to" {
 test "a window of no size divides by no zero" {
   expect Camera.fit(0.0, 0.0).place_at(5.0, 5.0).y.is_finite()
 }
+
+test "all that has to show is on the screen" (width: u16, height: u16, point: Point) {
+  (wide, tall) = (F64(width) + 100.0, F64(height) + 100.0)
+  pixel = Camera.fit(wide, tall, reach: meters(point.x).abs()).pixel(point)
+  expect 0.0 < pixel.x < wide and 0.0 < pixel.y < tall
+}

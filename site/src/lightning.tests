@@ -1,7 +1,9 @@
 import test_tabs { BrowserTab, TestColor, css, wait }
+import ./samples { stroke_of }
+import ./sketch { Sketch }
 import ./visitor {
-  bolt_color, first_delay, open_page, opening_bolt, opening_delays, pixel_of, pixels_per_meter,
-  timeline,
+  listener, bolt_color, first_delay, open_page, opening_bolt, opening_delays, pixel_of,
+  pixels_per_meter, timeline,
 }
 
 with test_tabs
@@ -94,6 +96,24 @@ test "every segment shows, down to the faintest twig" {
   segments = opening_bolt().segments
   expect Weight.all.all(weight => segments.any(segment => weight_of(segment.strength) == weight))
   expect colors_of(open_page(), segments).count(color => color.a < 20) == 0
+}
+
+test "a phone shows the forks that reach out past the line" {
+  tab = open_page()
+  tab.resize(390, 800)
+  wait(100ms)
+  sketch = Sketch { stroke: stroke_of([(1400, 2100), (1400, 0)]), seed: 1, listener: -70_000 }
+  tab.visit("/#{sketch.code()}")
+  wait(200ms)
+
+  // The listener is 700 m left of the middle, on the ground, which tells where the camera is.
+  figure = tab.bounding_box(listener)
+  scale = (195.0 - figure.x - figure.width / 2.0) / 700.0
+  ground = tab.bounding_box(css(".shore")).y
+  outermost = sketch.storm().bolt.segments.max_by(segment => segment.to.x) else panic("no segments")
+  tip = outermost.middle().in_meters()
+  expect tip.x > 1_700.0 and 195.0 + tip.x * scale < 390.0
+  expect tab.color_at(css("#bolt"), 195.0 + tip.x * scale, ground - tip.y * scale).a >= 20
 }
 
 // Only a glow is this pale. The weakest of red, green and blue is 122 in a segment that has been

@@ -50,7 +50,11 @@ test "a link from a wide screen fits a phone" {
   tab.visit("/#{wide.code()}")
   wait(200ms)
   figure = tab.bounding_box(listener)
-  expect standing_at(tab) == -4000 and (figure.x + figure.width / 2.0).is_near(20.0, 1.0)
+  expect standing_at(tab) == -4000
+
+  // The outermost fork is 20 pixels from the right edge, which is 175 from the middle.
+  outermost = wide.storm().bolt.segments.map(segment => segment.to.x).max() else 0
+  expect (figure.x + figure.width / 2.0).is_near(195.0 - 175.0 * 400_000.0 / F64(outermost), 1.0)
 }
 
 test "the saved sound is for where the listener stands now, even just after a step" {

@@ -12,11 +12,6 @@ pub data Sketch { stroke: Stroke, seed: u32, listener: Spot }
 
 pub fn Sketch.storm(self) -> Storm { Storm(Bolt.grow(@stroke, @seed), @listener) }
 
-// How far the stroke or the listener is from the middle of the world, at most.
-pub fn Sketch.reach(self) -> Int {
-  max(@stroke.points.map(point => Int(point.x).abs()).max() else 0, Int(@listener).abs())
-}
-
 pub fn Sketch.code(self) -> Text { codec.base64_url(@bytes()) }
 
 // The version, the seed, and then the listener's place and each of the stroke's, in whole meters.

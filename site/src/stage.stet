@@ -23,12 +23,13 @@ fn follow_size(element: HTMLElement) {
 
 // The camera only moves when it has to, so a bolt appears just where it was drawn.
 fn refit(width: F64, height: F64) {
-  @camera = Camera.fit(width, height, reach: meters(session.sketch.reach()))
+  @camera = Camera.fit(width, height, reach: meters(session.storm.reach()))
 }
 
-// A link may have been made on a wider screen.
+// All that's heard has to show, but a fork may grow past the edge, and a link may have been made on
+// a wider screen.
 task make_room {
-  run while meters(session.sketch.reach()) > @camera.reach() + 1.0
+  run while meters(session.storm.reach()) > @camera.reach() + 1.0
   restart on session.sketch
 
   refit(@camera.width, @camera.height)

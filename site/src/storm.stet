@@ -82,6 +82,19 @@ fn arrival_at(listener: Across, segment: Segment) -> Arrival {
 
 pub fn Storm.ear(self) -> Point { Point { x: @listener, y: 0 } }
 
+// How far any of the bolt, or the listener, is from the middle of the world.
+pub fn Storm.reach(self) -> Int {
+  claim @listener.abs() <= result <= world.half_width
+  claim every segment in @bolt.segments { max(segment.from.x.abs(), segment.to.x.abs()) <= result }
+
+  var reach = Int(@listener).abs()
+  for segment in @bolt.segments {
+    reach = max(reach, max(Int(segment.from.x).abs(), Int(segment.to.x).abs()))
+  }
+
+  reach
+}
+
 pub fn Storm.first(self) -> Arrival {
   // No segment of the bolt is nearer, and none is heard sooner.
   claim every segment in @bolt.segments { result.distance <= true_distance(@listener, segment) }

@@ -37,3 +37,11 @@ test "walking away and back again changes the arrivals and then restores them" {
   storm.move_listener(500 * meter)
   expect storm == before
 }
+
+test "any move changes when the sounds arrive" (end: Reach, seed: u32, from: Reach, to: Reach) {
+  (here, there) = (from.x.clamp(-4_500, 4_500), to.x.clamp(-4_500, 4_500))
+  var storm = Storm(Bolt.grow(scribble(Reach { x: 0, y: 2_100 }, [end]), seed), here * meter)
+  before = storm.arrivals.map(arrival => arrival.delay)
+  storm.move_listener(there * meter)
+  expect (storm.arrivals.map(arrival => arrival.delay) == before) == (here == there)
+}

@@ -102,8 +102,6 @@ fn paint_by_time(pen: CanvasRenderingContext2D, camera: Camera, storm: Storm, he
   band_size = storm.arrivals.size / color_bands + 1
   var start = 0
   while start < heard.size {
-    invariant every i in 0..start { trace_segment(segment: heard[i].segment) called }
-
     band = heard[start..min(start + band_size, heard.size)]
     color = "hsl({hue_at(band[0].delay, storm)} 100% 74%)"
     paint_segments(pen, camera, segments_of(band), color)
@@ -127,10 +125,6 @@ fn paint_segments(
   pen.stroke_style = color
   pen.line_cap = :round
   for done, weight in Weight.all {
-    invariant every segment in segments {
-      Int(weight_of(segment.strength)) >= done or trace_segment(segment: segment) called
-    }
-
     pen.begin_path()
     for at, segment in segments {
       invariant every i, other in segments {

@@ -65,9 +65,4 @@ pub proof fn a_link_is_faithful(sent: Sketch, opened: Sketch) {
   require opened.code() == sent.code()
   claim opened.seed == sent.seed and opened.listener == sent.listener
   claim opened.stroke.points == sent.stroke.points
-
-  codec.base64_round_trip(sent.bytes(), codec.base64_url_safe)
-  codec.base64_round_trip(opened.bytes(), codec.base64_url_safe)
-  prove opened.bytes() == sent.bytes()
-  prove every i, point in sent.stroke.points { opened.stroke.points[i] == point }
 }

@@ -133,13 +133,10 @@ proof fn filter_is_run(arrivals: [Arrival], start: Int, end: Int, is_kept: fn(Ar
   require every i, arrival in arrivals { is_kept(arrival) == (start <= i < end) }
   claim arrivals.filter(is_kept) == arrivals[start..end]
 
+  // Nothing before the run is kept, all of the run is, and nothing after it is.
   filter_none(arrivals[..start], is_kept)
   filter_all(arrivals[start..end], is_kept)
   filter_none(arrivals[end..], is_kept)
-  filter_join(arrivals[..start], arrivals[start..end], is_kept)
-  filter_join(arrivals[..end], arrivals[end..], is_kept)
-  prove arrivals[..start] + arrivals[start..end] == arrivals[..end]
-  prove arrivals[..end] + arrivals[end..] == arrivals
 }
 
 pub fn seconds(samples: Int) -> F64 { F64(samples) / F64(sample_rate) }

@@ -16,7 +16,7 @@ table Weight | width: F64 | opacity: F64 {
   faint      | 0.8        | 0.45
 }
 
-// The rows have to cover every strength, so no segment can be left without a weight.
+// If the rows left out a strength, the proof that every segment is drawn would fail.
 table weight_of(strength: Strength) -> Weight {
   61..=100 => :heavy
   26..=60  => :medium

@@ -84,8 +84,12 @@ pub fn Storm.ear(self) -> Point { Point { x: @listener, y: 0 } }
 
 // How far any of the bolt, or the listener, is from the middle of the world.
 pub fn Storm.reach(self) -> Int {
-  claim @listener.abs() <= result <= world.half_width
+  claim @listener.abs() <= result
   claim every segment in @bolt.segments { max(segment.from.x.abs(), segment.to.x.abs()) <= result }
+
+  // It's no more than that, so the picture is never smaller than it has to be.
+  claim result == @listener.abs()
+    or any segment in @bolt.segments { max(segment.from.x.abs(), segment.to.x.abs()) == result }
 
   var reach = Int(@listener).abs()
   for segment in @bolt.segments {

@@ -87,7 +87,12 @@ pub fn Stroke.from_cloud_to_ground(self) -> List<Point> {
   claim result.size >= 2 and result[0].y >= 2_000 * 100 and result[result.size - 1].y == 0
 
   // All of the line is kept, and nothing is added but those two joins.
-  spec drawn = if @points[0].y >= @tip().y { @points } else { @points.reversed() }
+  spec drawn = if @points[0].y >= @points[@points.size - 1].y {
+    @points
+  } else {
+    @points.reversed()
+  }
+
   spec high = drawn[0]
   spec low = drawn[drawn.size - 1]
   spec above = if high.y < 2_000 * 100 { 1 } else { 0 }

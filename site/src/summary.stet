@@ -7,7 +7,7 @@ pub const slot_length = sample_rate / 10
 // How many segments arrive in each tenth of a second after the flash.
 pub fn segments_by_slot(storm: Storm) -> List<Int> {
   claim every slot in 0..result.size {
-    result[slot] == storm.arrivals.count(arrival => arrival.delay / slot_length == slot)
+    result[slot] == storm.arrivals.count(arrival => arrival.delay / 1_600 == slot)
   }
 
   claim result.sum() == storm.bolt.segments.size

@@ -23,34 +23,49 @@ It's written in Stet, whose pages are experimental. It has only been tried in Ch
 ## The rules
 
 These are proved for every bolt and every place, by `stet prove`. The proofs are about calls that
-return. That the bolt finishes growing, and that nothing panics, is only tested.
+return.
 
-| Rule | What's proved | Where |
-|-|-|-|
-| The first sound comes from the nearest segment, delayed by its distance | Each segment is delayed by its distance at 343 m/s, to the sample. Both ears' tracks are silent until the nearest one is due, and aren't silent at that sample. | storm.stet, thunder.stet |
-| Every segment contributes exactly once | The arrivals are the bolt's segments, with none lost or repeated. Each sample is the sum of one voice for each, passed through a limiter. No voice has a gain of zero or is cut short. | storm.stet, thunder.stet |
-| Moving the listener leaves the bolt untouched | The bolt is identical after a move, and the arrivals are those for the new place. | storm.stet |
-| A bolt runs from cloud to ground | Its trunk has no break, and no segment is longer than 8 m. | bolt.stet |
-| The timeline counts every segment | Each tenth of a second has the number that arrive in it. | summary.stet |
+| Rule | What's proved | Where the proof stops | Where |
+|-|-|-|-|
+| The first sound comes from the nearest segment, delayed by its distance | Each segment is delayed by its distance at 343 m/s, to the sample. Both ears' tracks are silent until the nearest one is due, and aren't silent at that sample. | At the tracks. Playing them is only tested. | storm.stet, thunder.stet |
+| Every segment contributes exactly once | The arrivals are the bolt's segments, with none lost or repeated. Each sample is the sum of one voice for each, passed through a limiter. No voice has a gain of zero or is cut short. | The claim calls the code's own `tone_of`, `Voices.get` and `limited`, so all that's proved of those is in the next row. | storm.stet, thunder.stet |
+| A segment sounds like its place | It's never louder in the ear that's turned away. All else being equal, it's no louder or sharper for being farther off, more end on or in a smaller crowd. `Voices.get` gives the voice that was made for that dullness. The limiter only scales up to half of the full scale, and never makes a greater sum quieter. | The gains themselves, how the slant is measured, how `tone_of` puts these parts together, and what a voice sounds like are only tested. | loudness.stet, voices.stet, thunder.stet |
+| Moving the listener leaves the bolt untouched | The bolt is identical after a move, and the storm is the same as one that began at the new place. | That the sound changes is only tested. | storm.stet, scene.stet |
+| The link, the picture and the sound agree | The page's storm is always the one that its sketch grows. Its thunder is that storm's, or else isn't ready yet. | That the views, the speaker and the two buttons use that one scene is only tested, and so is that a change stops the sound. | scene.stet |
+| Every segment is shown, and glows as it's heard | Every segment is traced, at rest and after the flash. Its glow is traced from the sample at which it's heard, for 0.6 s, and at no other time. The reach that the camera is fitted to covers every segment. | At the call that traces a segment. Its pixels, the camera and the picture's clock are only tested. | lightning.stet, storm.stet |
+| A line ends where it first lands, and is from 150 m to 15 km long | It takes each step of 40 m or more, until it lands or a step would pass 15 km. Only its ends can be on the ground. It's long enough exactly when it's 150 m or more. Joining it to the cloud and the ground keeps all of it. | How a pointer's place becomes a point is only tested. That a bolt's line is long enough is checked on every call of `Scene.new`. | stroke.stet |
+| A bolt runs from cloud to ground | Its trunk has no break, and begins and ends where the joined line does. No segment is longer than 8 m. | That it follows the line in between, and that its forks hang from it, are only tested. | bolt.stet |
+| A link holds its storm | Sketches that have the same link have the same line, seed and place. Reading a link never panics. | The reader checks on every call that what it read gives the same link. That it accepts a good link is only tested. | sketch.stet |
+| The saved file is the thunder | It has every sample of both ears, in order, at 16,000 a second. | The rest of its header is only tested. | wav.stet |
+| The timeline counts every segment | Each tenth of a second has the number that arrive in it. | Drawing the bars is only tested. | summary.stet |
 
-A segment's distance is measured to its middle, in whole centimeters.
+A segment's distance is measured to its middle, and each distance or step is rounded down to a whole
+centimeter. The claims about distance work it out for themselves, and don't call `distance_from`.
+The claims about a scene call `Bolt.grow` and `Voices.new`, so they say that its parts agree, and not
+what those two make.
 
-These are only tested, by `stet test`, which needs Chromium:
+`stet test --scripts` needs Chromium. Besides what the table calls only tested, it tests these:
 
-- That moving the listener changes the sound, even by one meter.
-- How loud and sharp each voice is, and so that equal distances make a crack and stretching away
-  makes a rumble. The sound was tuned by measuring it, and nobody has yet checked it by ear.
-- That the bolt follows the stroke, and that its forks hang from it.
-- Everything on the page: that it plays the right track at the right time, what glows and when, the
-  figures, the timeline, gestures that are interrupted, links and the WAV file. Most of those tests
-  hear a fake speaker. Of the real one, a test only sees that it starts and doesn't fail.
+- That the bolt finishes growing, and that nothing else panics.
+- That equal distances make a crack, and stretching away makes a rumble. The sound was tuned by
+  measuring it, and nobody has yet checked it by ear.
+- The page: that it plays the right track at the right time, the pixel under each segment of the
+  opening bolt, the figures, the timeline, and gestures that are interrupted. Those tests hear a fake
+  speaker.
+- The real speaker, in site/test/speaker.mjs. That has Chromium render the built page's sound to
+  memory, and compares each ear with the saved file, sample by sample. It covers a strike, Stop, a
+  move, the timeline, the volume, and sound that's allowed late or comes out late. No test hears a
+  real sound card. package.stet keeps all other code from making sound.
 
 ## What the brief left open
 
 - The world is a flat slice of sky, up to 9 km wide, with the cloud 2 km up. So a distance on the
   screen is the distance that's heard. The hills are only scenery, and there's no wind or echo.
 - A line that stops short is joined straight to the cloud and the ground. It ends where it first
-  lands, and may be from 150 m to 15 km long.
+  lands, and may be from 150 m to 15 km long. One that begins on the ground hasn't landed until it
+  comes back down.
+- A bolt appears just where it was drawn, unless a fork would reach the edge of the screen. Then the
+  picture zooms out to show all of it, and stays so until the window is resized.
 - Timing is physical, and loudness is only modeled on the real thing. Distance fades a sound less
   than it would outdoors, so that a small speaker can play both a crack and a rumble.
 - Nothing sounds until it's asked for. Each strike flashes once, and someone who has asked for less
@@ -58,11 +73,11 @@ These are only tested, by `stet test`, which needs Chromium:
 
 ## The code
 
-It's all in site/src.
+It's all in site/src, apart from the speaker's test in site/test.
 
 | Part | Files |
 |-|-|
-| The rules, with no vars or views | world, stroke, bolt, storm, voices, loudness, thunder, summary, shapes, sketch, wav |
+| The rules, with no vars or views | world, stroke, bolt, storm, voices, loudness, thunder, summary, shapes, sketch, scene, wav |
 | The state | session, gestures, playback, speaker, sharing |
 | The picture | camera, canvas, clouds, scenery, lightning, ripples |
 | The views and their words | app, stage, overlay, listener, caption, figures, timeline, toolbar, words |

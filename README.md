@@ -29,7 +29,7 @@ return.
 |-|-|-|-|
 | The first sound comes from the nearest segment, delayed by its distance | Each segment is delayed by its distance at 343 m/s, to the sample. Both ears' tracks are silent until the nearest one is due, and aren't silent at that sample. | At the tracks. Playing them is only tested. | storm.stet, thunder.stet |
 | Every segment contributes exactly once | The arrivals are the bolt's segments, with none lost or repeated. Each sample is the sum of one voice for each, passed through a limiter. No voice has a gain of zero or is cut short. | The claim calls the code's own `tone_of`, `Voices.get` and `limited`, so all that's proved of those is in the next row. | storm.stet, thunder.stet |
-| A segment sounds like its place | It's never louder in the ear that's turned away. All else being equal, it's no louder or sharper for being farther off, more end on or in a smaller crowd. `Voices.get` gives the voice that was made for that dullness. The limiter only scales up to half of the full scale, and never makes a greater sum quieter. | The gains themselves, how the slant is measured, how `tone_of` puts these parts together, and what a voice sounds like are only tested. | loudness.stet, voices.stet, thunder.stet |
+| A segment sounds like its place | It's never louder in the ear that's turned away. All else being equal, it's no louder or sharper for being farther off, more end on or in a smaller crowd. `Voices.get` gives the voice that was made for that dullness. Below half of the full scale the limiter only scales a sum, and it never makes a greater one quieter. | The gains themselves, how the slant is measured, how `tone_of` puts these parts together, and what a voice sounds like are only tested. | loudness.stet, voices.stet, thunder.stet |
 | Moving the listener leaves the bolt untouched | The bolt is identical after a move, and the storm is the same as one that began at the new place. | That the sound changes is only tested. | storm.stet, scene.stet |
 | The link, the picture and the sound agree | The page's storm is always the one that its sketch grows. Its thunder is that storm's, or else isn't ready yet. | That the views, the speaker and the two buttons use that one scene is only tested, and so is that a change stops the sound. | scene.stet |
 | Every segment is shown, and glows as it's heard | Every segment is traced, at rest and after the flash. Its glow is traced from the sample at which it's heard, for 0.6 s, and at no other time. The reach that the camera is fitted to covers every segment. | At the call that traces a segment. Its pixels, the camera and the picture's clock are only tested. | lightning.stet, storm.stet |
@@ -55,7 +55,7 @@ what those two make.
 - The real speaker, in site/test/speaker.mjs. That has Chromium render the built page's sound to
   memory, and compares each ear with the saved file, sample by sample. It covers a strike, Stop, a
   move, the timeline, the volume, and sound that's allowed late or comes out late. No test hears a
-  real sound card. package.stet keeps all other code from making sound.
+  real sound card. package.stet lets no file but speaker.stet use Web Audio.
 
 ## What the brief left open
 

@@ -98,6 +98,13 @@ const checks = {
     const shown = find(".cursor").textContent
     expect(shown === "1.7 s", `two seconds into the sound, the picture is at ${shown}`)
   },
+
+  "a browser that doesn't say how long its sound takes still plays the thunder": async () => {
+    delete AudioContext.prototype.outputLatency
+    const track = await savedSound()
+    await strike()
+    expectSound(await record(), track)
+  },
 }
 
 const studio = readFileSync(new URL("studio.js", import.meta.url), "utf8")

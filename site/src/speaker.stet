@@ -31,6 +31,8 @@ pub WebAudio is Speaker {
 
   fn lag(self) -> F64 {
     context = speaker.output?.context else return 0.0
+    if not context.supports("outputLatency") { return 0.0 }
+
     lag = context.output_latency
     if lag.is_finite() { lag.clamp(0.0, 0.5) } else { 0.0 }
   }

@@ -99,6 +99,29 @@ const checks = {
     expect(shown === "1.7 s", `two seconds into the sound, the picture is at ${shown}`)
   },
 
+  "the picture waits for headphones that were slow to wake": async () => {
+    await savedSound()
+    await strike()
+    browser.latency = 0.3
+    await advance(2_000)
+    const shown = find(".cursor").textContent
+    expect(shown === "1.7 s", `two seconds into the sound, the picture is at ${shown}`)
+  },
+
+  // Chromium pauses the sound of a page that's been left, and resumes it on Back.
+  "a sound that was paused for two seconds catches up with the picture": async () => {
+    const track = await savedSound()
+    await strike()
+    const heard = await record({ 1: () => advance(3_000) })
+    expectSound(heard, track, { from: 1.101, late: -2 * rate })
+  },
+
+  "a sound that was paused until the strike was over isn't heard afterward": async () => {
+    await savedSound()
+    await strike()
+    expectSound(await record({ 4: () => advance(20_000) }), silence, { from: 4.101 })
+  },
+
   "a browser that doesn't say how long its sound takes still plays the thunder": async () => {
     delete AudioContext.prototype.outputLatency
     const track = await savedSound()

@@ -130,6 +130,47 @@ const checks = {
   },
 }
 
+// Five times a second, something may happen to the speaker. Whatever it is, the sound has to go on
+// from the time since the flash, and the picture has to show what's coming out, and never go back.
+async function staysInStep(seed) {
+  const pick = choices => choices[(seed = seed * 48_271 % 2_147_483_647) % choices.length]
+  const track = await savedSound()
+  await strike()
+
+  const steps = {}, sinceFlash = {}
+  let now = 0, shown = 0
+  for (let step = 1; step <= 25; step++) {
+    steps[step / 5] = async () => {
+      const pause = pick([0, 0, 0, 0, 0, 0, 300, 900])
+      browser.latency = pick([browser.latency, browser.latency, 0, 0.2, 0.5])
+
+      // Some browsers say that they've paused the sound, and some don't.
+      browser.allowsSound = pause === 0 || pick([true, false])
+      await advance(200 + pause)
+      browser.allowsSound = true
+      await advance(0)
+
+      sinceFlash[step / 5] = now += 200 + pause
+      shown = Math.max(shown, now - 1_000 * browser.latency)
+      const isOver = shown / 1_000 >= track[0].length / rate
+      const wanted = isOver ? null : `${(shown / 1_000).toFixed(1)} s`
+      const found = find(".cursor")?.textContent ?? null
+      expect(found === wanted, `at ${now} ms the picture is at ${found}, and not ${wanted}`)
+    }
+  }
+
+  const heard = await record(steps)
+  for (const [second, milliseconds] of Object.entries(sinceFlash)) {
+    const late = Math.round((second - milliseconds / 1_000) * rate)
+    expectSound(heard, track, { from: Number(second) + 0.101, to: Number(second) + 0.199, late })
+  }
+}
+
+for (const seed of [1, 2, 3, 4, 5, 6]) {
+  checks[`the sound and the picture stay in step through mishaps, with seed ${seed}`] =
+    `() => (${staysInStep})(${seed})`
+}
+
 const studio = readFileSync(new URL("studio.js", import.meta.url), "utf8")
 const site = await openSite(process.env.SITE, studio)
 for (const [title, check] of Object.entries(checks)) {

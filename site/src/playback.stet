@@ -82,18 +82,26 @@ fn roll_thunder(start: Size) {
   if start >= length_of(session.storm) { return }
 
   began = await Window.next_frame()
-  lag = samples_in(Speaker.lag() * 1_000.0)
-  var elapsed = 0, is_sounding = false
-  while start + elapsed - lag < length_of(session.storm) {
-    if not is_sounding and session.thunder is some(sound) {
-      is_sounding = Speaker.play(sound, start + elapsed)
+  var due = start, is_sounding = false
+  loop {
+    // The picture waits for the speaker, whose lag may change at any time.
+    heard = due - samples_in(Speaker.lag() * 1_000.0)
+    if heard >= length_of(session.storm) { break }
+
+    if is_sounding {
+      Speaker.catch_up(due)
+    } else if session.thunder is some(sound) {
+      is_sounding = Speaker.play(sound, due)
     }
 
-    // The picture waits for the speaker.
-    if elapsed >= lag { @phase = :after_flash(start + elapsed - lag) }
-    elapsed = samples_in((await Window.next_frame()) - began)
+    // It never goes back, or it could flash twice.
+    reached = if @phase is :after_flash(now) { now } else { 0 }
+    if heard >= reached { @phase = :after_flash(heard) }
+    due = start + samples_in((await Window.next_frame()) - began)
   }
 
+  // A sound that the browser has paused would otherwise go on later, with no picture.
+  Speaker.hush()
   @was_silent = not is_sounding
 }
 

@@ -25,6 +25,7 @@ shared type FakeSpeaker {
 FakeSpeaker is Speaker {
   fn wake(self) {}
   fn lag(self) -> F64 { @lag_seconds }
+  fn catch_up(self, due: Size) {}
   fn hush(edit self) { @sounding = 0 }
   fn set_volume(edit self, level: F64) { @level = level }
 

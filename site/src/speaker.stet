@@ -12,14 +12,25 @@ pub port Speaker {
 
   // Plays from the sample `start`. It returns false if the browser isn't allowing sound yet.
   play(thunder: Thunder, start: Size) -> Bool
+
+  // Skips ahead to the sample `due`, if the sound has fallen behind it. A browser may pause a sound
+  // without a word, as it does while someone is away on another page.
+  catch_up(due: Size)
   hush()
   set_volume(level: F64)
 }
 
+// A browser's audio clock may move in steps of a tenth of a second, so less than this isn't a
+// pause.
+const least_pause_seconds = 0.25
+
 data Output { context: AudioContext, volume: GainNode }
 
+// `flash_time` is when the sound's first sample was due, on the audio clock.
+data Playing { sound: AudioBuffer, source: AudioBufferSourceNode, fader: GainNode, flash_time: F64 }
+
 var output: Output? = none
-var playing: (AudioBufferSourceNode, GainNode)? = none
+var playing: Playing? = none
 
 pub data WebAudio {}
 
@@ -38,21 +49,23 @@ pub WebAudio is Speaker {
   }
 
   fn play(self, thunder: Thunder, start: Size) -> Bool {
-    Output { context, volume } = speaker.output else return false
-    if context.state != :running { return false }
-
-    source = AudioBufferSourceNode(context, buffer: buffer_of(thunder))
-    fader = GainNode(context)
-    source.connect(fader)
-    fader.connect(volume)
-    source.start(0, seconds(start))
-    speaker.playing = (source, fader)
+    opened = running_output() else return false
+    start_sound(opened, buffer_of(thunder), start)
     true
+  }
+
+  fn catch_up(self, due: Size) {
+    opened = running_output() else return
+    Playing { sound, flash_time, .. } = speaker.playing else return
+    if seconds(due) - (opened.context.current_time - flash_time) < least_pause_seconds { return }
+
+    @hush()
+    start_sound(opened, sound, due)
   }
 
   // A sound that stopped dead would click, so this fades it for a moment first.
   fn hush(self) {
-    (source, fader) = speaker.playing.take() else return
+    Playing { source, fader, .. } = speaker.playing.take() else return
     now = source.context.current_time
     fader.gain.set_target_at_time(0, now, 0.015)
     source.stop(now + 0.1)
@@ -68,6 +81,21 @@ fn open_output() -> Output? {
   volume = GainNode(context)
   volume.connect(context.destination)
   Output { context, volume }
+}
+
+fn running_output() -> Output? {
+  opened = try @output
+  if opened.context.state == :running { opened } else { none }
+}
+
+fn start_sound(opened: Output, sound: AudioBuffer, start: Size) {
+  source = AudioBufferSourceNode(opened.context, buffer: sound)
+  fader = GainNode(opened.context)
+  source.connect(fader)
+  fader.connect(opened.volume)
+  source.start(0, seconds(start))
+  flash_time = opened.context.current_time - seconds(start)
+  @playing = Playing { sound, source, fader, flash_time }
 }
 
 // If the browser refuses, the context stays suspended, and `play` reports that.

@@ -147,8 +147,10 @@ async function staysInStep(seed) {
       // Some browsers say that they've paused the sound, and some don't.
       browser.allowsSound = pause === 0 || pick([true, false])
       await advance(200 + pause)
-      browser.allowsSound = true
-      await advance(0)
+      if (!browser.allowsSound) {
+        browser.allowsSound = true
+        await advance(0)
+      }
 
       sinceFlash[step / 5] = now += 200 + pause
       shown = Math.max(shown, now - 1_000 * browser.latency)

@@ -42,6 +42,37 @@ test "a broken link says so, and leaves the opening bolt" {
   expect tab.has_text(css(".toast"), "That link has no bolt in it.") and has_opening_bolt(tab)
 }
 
+test "a reload straight after drawing keeps the bolt" {
+  tab = open_page()
+  drag_through(tab, [(-2000, 2100), (-1500, 1400), (-1800, -50)])
+  tab.reload()
+  wait(200ms)
+  expect has_bolt_at(tab, -1500, 1400)
+}
+
+test "a broken link doesn't cost someone their bolt at the next reload" {
+  tab = open_page()
+  drag_through(tab, [(-2000, 2100), (-1500, 1400), (-1800, -50)])
+  wait(1s)
+  tab.visit("/#AQAA")
+  wait(1s)
+  tab.reload()
+  wait(200ms)
+  expect has_bolt_at(tab, -1500, 1400)
+}
+
+test "Back from a link brings back the opening bolt, and Forward the link's" {
+  tab = open_page()
+  tab.visit("/#AQAAAAf7UAAA_tQINAH0A4QBwgAAAAM")
+  wait(1s)
+  tab.back()
+  wait(1s)
+  expect has_opening_bolt(tab) and standing_at(tab) == -700
+  tab.forward()
+  wait(1s)
+  expect not has_opening_bolt(tab) and standing_at(tab) == -1200
+}
+
 test "a link from a wide screen fits a phone" {
   tab = open_page()
   tab.resize(390, 800)

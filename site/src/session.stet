@@ -30,6 +30,14 @@ pub fn open(opened: Sketch) {
   note_change()
 }
 
+// Goes back to the storm that the page opens with.
+pub fn start_over() {
+  if not @has_changed { return }
+
+  open(opening_sketch())
+  @has_changed = false
+}
+
 pub fn grow_bolt(stroke: Stroke) {
   open(Sketch { stroke, seed: new_seed(), listener: @sketch.listener })
 }

@@ -19,30 +19,36 @@ task open_link {
   restart on router.fragment()
 
   linked = router.fragment()
-  if linked.is_empty() or linked == @code { return }
+  if linked == @code or router.arrival == :replaced { return }
 
-  if Sketch.from_code(linked) is some(sketch) {
+  if linked.is_empty() {
+    gestures.call_off()
+    session.start_over()
+  } else if Sketch.from_code(linked) is some(sketch) {
     gestures.call_off()
     session.open(sketch)
     @opened_code = linked
   } else {
     toasts.show("That link has no bolt in it. Perhaps it was cut short.", kind: :warning)
+    if session.has_changed { write_address() }
   }
 }
 
+// The address is the only place where a drawn bolt is kept, so it's written at once. The router
+// keeps within the browser's limit on how often.
 task keep_address {
   run while session.has_changed
   restart on @code
 
-  // Browsers limit how often an address may change.
-  await sleep(300ms)
-  router.replace("#{@code}")
+  write_address()
 }
+
+fn write_address() { router.replace("#{@code}") }
 
 pub action copy_link() {
   skip if running
 
-  router.replace("#{@code}")
+  write_address()
   if await Clipboard.write("{window.location.href.cut('#').0}#{@code}") {
     toasts.show("The link is copied. It has this bolt, and where you stand.", kind: :success)
   } else {

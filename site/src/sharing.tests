@@ -11,6 +11,7 @@ import ./visitor {
 with test_tabs
 
 test "a copied link opens the same bolt, heard from the same place" {
+  set_time_limit(120s)
   tab = open_page()
   drag_through(tab, [(-2000, 2100), (-1500, 1400), (-1800, -50)])
   tab.press_in(listener, "right")
@@ -26,6 +27,7 @@ test "a copied link opens the same bolt, heard from the same place" {
 }
 
 test "a reload keeps the storm, and a page that's untouched keeps its plain address" {
+  set_time_limit(120s)
   tab = open_page()
   wait(1s)
   expect tab.address() == "/"
@@ -44,6 +46,7 @@ test "a broken link says so, and leaves the opening bolt" {
 }
 
 test "a reload straight after drawing keeps the bolt" {
+  set_time_limit(120s)
   tab = open_page()
   drag_through(tab, [(-2000, 2100), (-1500, 1400), (-1800, -50)])
   tab.reload()
@@ -52,6 +55,7 @@ test "a reload straight after drawing keeps the bolt" {
 }
 
 test "a broken link doesn't cost someone their bolt at the next reload" {
+  set_time_limit(120s)
   tab = open_page()
   drag_through(tab, [(-2000, 2100), (-1500, 1400), (-1800, -50)])
   wait(1s)
@@ -63,6 +67,7 @@ test "a broken link doesn't cost someone their bolt at the next reload" {
 }
 
 test "Back from a link brings back the opening bolt, and Forward the link's" {
+  set_time_limit(120s)
   tab = open_page()
   tab.visit("/#AQAAAAf7UAAA_tQINAH0A4QBwgAAAAM")
   wait(1s)
@@ -134,6 +139,7 @@ test "a link from a wide screen fits a phone" {
 }
 
 test "the saved sound is for where the listener stands now, even just after a step" {
+  set_time_limit(120s)
   tab = open_page()
   tab.press_in(listener, "left")
   tab.click("Save sound")

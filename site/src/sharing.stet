@@ -35,9 +35,9 @@ task open_link {
 }
 
 // The address is the only place where a drawn bolt is kept, so it's written at once. The router
-// keeps within the browser's limit on how often.
+// keeps within the browser's limit on how often, but a write at each move would slow a drag.
 task keep_address {
-  run while session.has_changed
+  run while session.has_changed and not gestures.is_walking
   restart on @code
 
   write_address()

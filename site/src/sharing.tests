@@ -79,7 +79,7 @@ test "Back from a link brings back the opening bolt, and Forward the link's" {
   expect not has_opening_bolt(tab) and standing_at(tab) == -1200
 }
 
-type Move = draw | step | ready_made | link | broken_link | back | forward
+type Move = draw | step | walk | ready_made | link | broken_link | back | forward
 
 // The number of segments and the listener's place, which tell the storms of a test apart.
 fn is_showing(tab: BrowserTab, storm: Storm) -> Bool {
@@ -96,6 +96,7 @@ test "whatever a visitor does, the address opens the storm that's on the page" {
     match Move.all[rng.below(Move.all.size)] {
       :draw => drag_through(tab, [(-2000, 2100), (-1800, -50)])
       :step => tab.press_in(listener, "right")
+      :walk => drag_through(tab, [(1500, -100), (100 * turn, -100)])
       :ready_made => tab.click("Surprise")
       :link => {
         sent = Sketch { stroke: stroke_of([(900, 2100), (1200, 0)]), seed: u32(turn), listener: 0 }

@@ -45,8 +45,9 @@ function connect(browser) {
   })
 }
 
-// Each `run(check)` opens the site in a new tab that has run `preload`, and calls `check` there.
-export async function openSite(folder, preload) {
+// Each `visit(steps)` opens the site in a new tab that has run `preload`, and passes that to `steps`.
+// The tab's `send` takes a DevTools command, and its `run` calls a function in the page.
+async function openSite(folder, preload) {
   const server = await serve(folder)
   const profile = mkdtempSync(join(tmpdir(), "thunder-"))
   const flags = ["--headless", "--remote-debugging-pipe", `--user-data-dir=${profile}`]
@@ -59,29 +60,53 @@ export async function openSite(folder, preload) {
 
   const send = connect(browser)
   await send("Browser.setDownloadBehavior", { behavior: "deny" })
-  return {
-    async run(check) {
-      const { targetId } = await send("Target.createTarget", { url: "about:blank" })
-      const { sessionId } = await send("Target.attachToTarget", { targetId, flatten: true })
-      const inTab = (method, params) => send(method, params, sessionId)
-      await inTab("Page.enable")
-      await inTab("Page.addScriptToEvaluateOnNewDocument", { source: preload })
-      await inTab("Page.navigate", { url: `http://127.0.0.1:${server.address().port}/` })
+  async function visit(steps) {
+    const { targetId } = await send("Target.createTarget", { url: "about:blank" })
+    const { sessionId } = await send("Target.attachToTarget", { targetId, flatten: true })
+    const inTab = (method, params) => send(method, params, sessionId)
+    const run = async check => {
       const { result, exceptionDetails } = await inTab("Runtime.evaluate", {
         expression: `(${check})()`,
         awaitPromise: true,
         returnByValue: true,
       })
 
-      await send("Target.closeTarget", { targetId })
       if (exceptionDetails) throw new Error(exceptionDetails.exception.description)
       return result.value
-    },
+    }
 
+    try {
+      await inTab("Page.enable")
+      await inTab("Page.addScriptToEvaluateOnNewDocument", { source: preload })
+      await inTab("Page.navigate", { url: `http://127.0.0.1:${server.address().port}/` })
+      await steps({ send: inTab, run })
+    } finally {
+      await send("Target.closeTarget", { targetId })
+    }
+  }
+
+  return {
+    visit,
     async close() {
       await Promise.all([once(browser, "exit"), send("Browser.close").catch(() => {})])
       server.close()
       rmSync(profile, { recursive: true, force: true, maxRetries: 10 })
     },
   }
+}
+
+// Gives each check a tab of its own, and fails the script if any of them throws.
+export async function runChecks(checks, preload, runCheck) {
+  const site = await openSite(process.env.SITE, preload)
+  for (const [title, check] of Object.entries(checks)) {
+    try {
+      await site.visit(tab => runCheck(tab, check))
+      console.log(`ok: ${title}`)
+    } catch (error) {
+      console.log(`FAILED: ${title}\n  ${error.message}`)
+      process.exitCode = 1
+    }
+  }
+
+  await site.close()
 }

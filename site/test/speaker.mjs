@@ -3,7 +3,7 @@
 // in the tab, with the helpers in studio.js. They compare what's heard with the saved file, which
 // sharing.tests compares with the thunder that the proofs are about.
 import { readFileSync } from "node:fs"
-import { openSite } from "./chromium.mjs"
+import { runChecks } from "./chromium.mjs"
 
 const checks = {
   "each ear hears its own track, and nothing until the nearest segment is due": async () => {
@@ -174,15 +174,4 @@ for (const seed of [1, 2, 3, 4, 5, 6]) {
 }
 
 const studio = readFileSync(new URL("studio.js", import.meta.url), "utf8")
-const site = await openSite(process.env.SITE, studio)
-for (const [title, check] of Object.entries(checks)) {
-  try {
-    await site.run(check)
-    console.log(`ok: ${title}`)
-  } catch (error) {
-    console.log(`FAILED: ${title}\n  ${error.message}`)
-    process.exitCode = 1
-  }
-}
-
-await site.close()
+await runChecks(checks, studio, (tab, check) => tab.run(check))

@@ -1,7 +1,7 @@
 #!/usr/bin/env node
 // Works the built page with a mouse whose release goes missing, which a page test can't do. That
 // happens when a menu opens during a drag, as it does for a right click, or Ctrl and a click on a Mac.
-import { deepEqual } from "node:assert/strict"
+import { deepEqual, equal } from "node:assert/strict"
 import { runChecks } from "./chromium.mjs"
 
 const [width, height] = [800, 600]
@@ -31,6 +31,11 @@ function mouseOf(tab) {
   }
 }
 
+const middleOf = (tab, selector) => tab.run(`() => {
+  const { x, y, width, height } = document.querySelector("${selector}").getBoundingClientRect()
+  return [x + width / 2, y + height / 2]
+}`)
+
 const checks = {
   "a line whose release went missing doesn't take the bolt's place at the next click": async tab => {
     const mouse = mouseOf(tab), before = await look(tab)
@@ -41,6 +46,45 @@ const checks = {
     await mouse.release([300, 200])
     deepEqual(await look(tab), before)
   },
+}
+
+// Where each kind of drag begins.
+const starts = {
+  "a line": () => [100, 50],
+  "a walk from the ground": tab => middleOf(tab, ".shore"),
+  "a walk by the figure": tab => middleOf(tab, ".listener"),
+}
+
+// What the mouse does next, and what that changes when there has been no drag at all.
+const sequels = {
+  "a move": async (tab, mouse) => {
+    await mouse.hover([650, 200])
+    return {}
+  },
+  "a click in the sky": async (tab, mouse) => {
+    await mouse.press([650, 200])
+    await mouse.release([650, 200])
+    return {}
+  },
+  "a click on the ground": async (tab, mouse) => {
+    const middle = await middleOf(tab, ".shore")
+    await mouse.press(middle)
+    await mouse.release(middle)
+    return { standing: "0" }
+  },
+}
+
+for (const [drag, start] of Object.entries(starts)) {
+  for (const [next, sequel] of Object.entries(sequels)) {
+    checks[`${drag} that's never released leaves no trace after ${next}`] = async tab => {
+      const mouse = mouseOf(tab), before = await look(tab)
+      await mouse.press(await start(tab))
+      await mouse.drag([600, 150])
+      equal((await look(tab)).isDragging, true)
+      const change = await sequel(tab, mouse)
+      deepEqual(await look(tab), { ...before, ...change })
+    }
+  }
 }
 
 await runChecks(checks, "", async (tab, check) => {

@@ -58,6 +58,8 @@ task paint_lightning {
 }
 
 fn press(event: PointerEvent) {
+  // If this pointer is still dragging, its release went missing.
+  gestures.lose_pointer(event.id)
   if event.button != 0 { return }
 
   place = @camera.place_at(event.x, event.y)
@@ -72,6 +74,10 @@ fn press(event: PointerEvent) {
 }
 
 fn drag(event: PointerEvent) {
+  // A menu that opens during a drag takes the release, and the page is never told.
+  buttons = browser.event_of(event.handle)?.as<MouseEvent>()?.buttons
+  if buttons == 0 and not event.touch { gestures.lose_pointer(event.id) }
+
   gestures.move(event.id, @camera.place_at(event.x, event.y), @camera.reach())
 }
 

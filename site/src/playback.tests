@@ -148,6 +148,31 @@ test "a browser that allows no sound is reported" with Speaker = FakeSpeaker { i
   expect caption(tab) == "This browser didn't let the thunder sound. Try Strike."
 }
 
+test "a browser that has since played a sound isn't blamed" {
+  set_time_limit(120s)
+  tab = open_page()
+  tab.set_frame_rate(2)
+  Speaker.is_allowed = false
+  tab.click("Strike")
+  wait(10s)
+  Speaker.is_allowed = true
+  tab.click("Strike")
+  wait(4s)
+  tab.click("Stop")
+  expect Speaker.played.size == 1
+  expect caption(tab) == "Now hear the same bolt from somewhere else, or draw another."
+}
+
+test "a link that's opened after a thunder says how to hear its bolt" {
+  set_time_limit(120s)
+  tab = open_page()
+  tab.set_frame_rate(2)
+  tab.click("Strike")
+  wait(10s)
+  make_change(tab, :link)
+  expect caption(tab) == "Turn your sound on, and press Strike to hear this bolt."
+}
+
 test "the picture waits for slow headphones" with Speaker = FakeSpeaker { lag_seconds: 0.5 } {
   tab = open_page()
   tab.click("Strike")

@@ -173,6 +173,41 @@ test "a link that's opened after a thunder says how to hear its bolt" {
   expect caption(tab) == "Turn your sound on, and press Strike to hear this bolt."
 }
 
+type Episode = blocked | heard | stopped | linked
+
+// Every episode is followed by every other, and by itself.
+test "the caption blames the browser, or offers a link's bolt, just while that's called for" {
+  set_time_limit(3m)
+  tab = open_page()
+  tab.set_frame_rate(1)
+  first = each(Episode.all)
+  var was_blocked = false, is_link_unheard = false
+  for turn, episode in Episode.all.flat_map(next => [first, next]) {
+    Speaker.is_allowed = episode != :blocked
+    match episode {
+      :blocked | :heard => {
+        tab.click("Strike")
+        wait(12s)
+        (was_blocked, is_link_unheard) = (episode == :blocked, false)
+      }
+      :stopped => {
+        tab.click("Strike")
+        wait(4s)
+        tab.click("Stop")
+        was_blocked = false
+      }
+      :linked => {
+        sent = Sketch { stroke: stroke_of([(900, 2100), (1200, 0)]), seed: u32(turn), listener: 0 }
+        tab.visit("/#{sent.code()}")
+        is_link_unheard = true
+      }
+    }
+
+    expect caption(tab).contains("didn't let the thunder sound") == was_blocked
+    expect caption(tab).contains("to hear this bolt") == (is_link_unheard and not was_blocked)
+  }
+}
+
 test "the picture waits for slow headphones" with Speaker = FakeSpeaker { lag_seconds: 0.5 } {
   tab = open_page()
   tab.click("Strike")

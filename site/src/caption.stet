@@ -32,7 +32,7 @@ fn about_thunder() -> Str {
     :resting if playback.peek is not none =>
       "What glows is what you hear at this moment. Click to listen from here."
     :resting if playback.was_silent => "This browser didn't let the thunder sound. Try Strike."
-    :resting if sharing.is_from_link and not playback.has_played =>
+    :resting if sharing.is_from_link and playback.last_played != session.sketch =>
       "Turn your sound on, and press Strike to hear this bolt."
     :resting if playback.has_played =>
       "Now hear the same bolt from somewhere else, or draw another."

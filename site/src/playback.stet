@@ -1,5 +1,6 @@
 // Runs a strike: the leader feels its way down, the bolt flashes, and the thunder arrives.
 import ./session
+import ./sketch { Sketch }
 import ./speaker { Speaker }
 import ./storm { sample_rate }
 import ./thunder { length_of }
@@ -11,9 +12,14 @@ const leader_ms = 500.0
 pub type Phase = resting | leader(F64) | after_flash(Int)
 
 pub var phase = Phase.resting
-pub var has_played = false
-pub var was_silent = false
 pub var volume = 80
+
+// The storm whose thunder last ran to its end.
+pub var last_played: Sketch? = none
+pub live has_played = @last_played is not none
+
+// Whether the browser kept a thunder silent, and has played nothing since.
+pub var was_silent = false
 
 // A moment that's being pointed at on the timeline. It's shown, but makes no sound.
 pub var peek: Size? = none
@@ -63,7 +69,7 @@ action play(start: Size?) {
   await until session.thunder is not none
   await roll_thunder(start else 0)
   @phase = :resting
-  @has_played = true
+  @last_played = session.sketch
 }
 
 fn grow_leader() {
@@ -92,6 +98,7 @@ fn roll_thunder(start: Size) {
       Speaker.catch_up(due)
     } else if session.thunder is some(sound) {
       is_sounding = Speaker.play(sound, due)
+      if is_sounding { @was_silent = false }
     }
 
     // It never goes back, or it could flash twice.

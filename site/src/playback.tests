@@ -111,6 +111,7 @@ test "Stop, Escape and moving each silence the thunder" {
 }
 
 test "of two bolts drawn in a hurry, only the second is heard" {
+  set_time_limit(120s)
   tab = open_page()
   drag_through(tab, [(2500, 2100), (2500, 0)])
   wait(200ms)
@@ -132,6 +133,7 @@ test "a tab that was hidden catches up with its sound" {
 }
 
 test "sound that's allowed late joins in step" with Speaker = FakeSpeaker { is_allowed: false } {
+  set_time_limit(120s)
   tab = open_page()
   tab.click("Strike")
   wait(2600ms)

@@ -1,0 +1,36 @@
+import test_tabs { BrowserTab, TestColor, css, wait }
+import ./samples { stroke_of }
+import ./sketch { Sketch }
+import ./visitor { listener, open_page }
+
+with test_tabs
+
+// Opens a link whose listener is this many meters to the left, which the picture has to show.
+fn open_with_reach(width: Int, height: Int, reach: Int) -> BrowserTab {
+  tab = open_page()
+  tab.resize(width, height)
+  wait(100ms)
+  sketch = Sketch { stroke: stroke_of([(0, 2100), (0, 0)]), seed: 1, listener: -reach * meter }
+  tab.visit("/#{sketch.code()}")
+  wait(200ms)
+  tab
+}
+
+// How many pixels down the screen a height is. The listener's place gives the scale.
+fn row_of(tab: BrowserTab, reach: Int, height: Int) -> F64 {
+  (figure, shore) = (tab.bounding_box(listener), tab.bounding_box(css(".shore")))
+  scale = (shore.width / 2.0 - figure.x - figure.width / 2.0) / F64(reach)
+  shore.y - F64(height) * scale
+}
+
+// In a flash, a clear sky is close to this color from 1,400 m up, and no part of a cloud is.
+fn is_clear(tab: BrowserTab, x: F64, y: F64) -> Bool {
+  TestColor { r, g, b, .. } = tab.color_at(css("#flash"), x, y)
+  (r - 96).abs() <= 4 and (g - 93).abs() <= 4 and (b - 166).abs() <= 4
+}
+
+test "on a phone that has zoomed out, the bolt still comes out of the cloud" {
+  set_time_limit(120s)
+  tab = open_with_reach(390, 800, 4_000)
+  expect not is_clear(tab, 195.0, row_of(tab, 4_000, 2_100))
+}

@@ -34,3 +34,15 @@ test "on a phone that has zoomed out, the bolt still comes out of the cloud" {
   tab = open_with_reach(390, 800, 4_000)
   expect not is_clear(tab, 195.0, row_of(tab, 4_000, 2_100))
 }
+
+test "on any screen and at any zoom, the cloud is where bolts begin, and the sky below is clear" {
+  set_time_limit(120s)
+  (width, height) = each((340, 640), (390, 900), (800, 1_200), (1_280, 600))
+  reach = each(1_000, 4_500)
+  tab = open_with_reach(width, height, reach)
+  columns = List.filled_by(10, i => F64(width) * (F64(i) + 0.5) / 10.0)
+  (root, below) = (row_of(tab, reach, 2_100), row_of(tab, reach, 1_400))
+  for y in [1.0, root / 2.0, root] { expect columns.filter(x => is_clear(tab, x, y)) == [] }
+
+  expect columns.all(x => is_clear(tab, x, below))
+}

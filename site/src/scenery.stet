@@ -33,6 +33,9 @@ pub const flash = Lighting {
 
 const shore_color = "#05070e"
 
+// This much of the clouds' picture is above 2,200 m.
+const solid_rows = 60
+
 pub fn paint(pen: CanvasRenderingContext2D, camera: Camera, puffs: [Puff], lighting: Lighting) {
   paint_band(pen, camera, camera.y(world.cloud_base), camera.ground, lighting.sky)
   paint_clouds(pen, camera, puffs, lighting)
@@ -68,9 +71,13 @@ fn paint_clouds(pen: CanvasRenderingContext2D, camera: Camera, puffs: [Puff], li
   picture_pen = picture.get_context("2d") else return
   picture_pen.put_image_data(ImageData(bytes, clouds.picture_width, clouds.picture_height), 0, 0)
 
-  bottom = camera.y(1_550 * meter)
+  // The cloud's ragged base keeps its height, and its solid top stretches to fill any spare sky.
+  (seam, bottom) = (camera.y(2_200 * meter).round(), camera.y(1_550 * meter))
   width = max(camera.width, bottom * 4.0)
-  pen.draw_image(picture, (camera.width - width) / 2.0, 0, width, bottom)
+  left = (camera.width - width) / 2.0
+  (columns, ragged_rows) = (clouds.picture_width, clouds.picture_height - solid_rows)
+  pen.draw_image(picture, 0, 0, columns, solid_rows, left, 0, width, seam)
+  pen.draw_image(picture, 0, solid_rows, columns, ragged_rows, left, seam, width, bottom - seam)
 }
 
 // Row 0 is the farthest and the highest.

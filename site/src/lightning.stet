@@ -45,7 +45,9 @@ pub fn paint(pen: CanvasRenderingContext2D, camera: Camera, storm: Storm, phase:
     every segment in storm.bolt.segments { trace_segment(segment: segment) called }
   }
 
+  // After the flash there's a glow, and it's only ever that of this storm at this moment.
   claim if phase is :after_flash(moment) { paint_glow(now: moment) called }
+  claim before paint_glow(storm: lit, now: at) { lit == storm and phase == :after_flash(at) }
 
   match phase {
     :resting => paint_by_time(pen, camera, storm, storm.arrivals)

@@ -12,7 +12,7 @@ pub const full_scale = 32_767
 const half_loud = 7_500_000
 
 // Each track begins at the flash, so the wait for the thunder is silence in the track itself.
-pub data Thunder { left: List<i16>, right: List<i16> }
+pub data Thunder { left: List<i16>, right: List<i16> } where left.size == right.size
 
 pub fn Thunder.of(storm: Storm, voices: Voices) -> Thunder {
   claim result.left == mix(storm, :left, voices).map(limited)
@@ -20,6 +20,9 @@ pub fn Thunder.of(storm: Storm, voices: Voices) -> Thunder {
 
   // Both ears hear nothing until the nearest segment arrives, and hear it at that very sample.
   claim begins_at(result.left, storm.first().delay) and begins_at(result.right, storm.first().delay)
+
+  // The picture runs for this long, and then the speaker is hushed.
+  claim result.left.size == length_of(storm) and result.right.size == length_of(storm)
 
   Thunder {
     left: mix(storm, :left, voices).map(limited),
@@ -39,6 +42,8 @@ fn mix(storm: Storm, ear: Ear, voices: Voices) -> List<Int> {
   claim every at in 0..result.size {
     result[at] == storm.arrivals.sum(arrival => share(arrival, at, storm, ear, voices))
   }
+
+  claim result.size == length_of(storm)
 
   // No voice is cut short.
   claim every arrival in storm.arrivals { arrival.delay + voice_length <= result.size }

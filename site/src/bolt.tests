@@ -18,6 +18,29 @@ test "the trunk turns each corner of the stroke" (seed: u32) {
   expect corners.all(corner => bolt.trunk().any(segment => segment.to == corner))
 }
 
+// The claims only pin down the trunk's two ends.
+test "the trunk passes every point of any line" (start: Reach, rest: List<Reach>, seed: u32) {
+  stroke = scribble(start, rest)
+  bolt = Bolt.grow(stroke, seed)
+  for point in stroke.points {
+    expect bolt.trunk().any(segment => segment.from.distance_to(point) < 130 * meter)
+  }
+}
+
+// This is why a bolt finishes growing. Stretches along the world's edge have their kinks pushed in.
+test "a kink shortens a stretch by a quarter" (from: Point, far: Point, is_brief: Bool, seed: u32) {
+  along = far.in_meters() - from.in_meters()
+  to = if is_brief { Point.nearest(from.in_meters() + along.with_length(8.1)) } else { far }
+  length = from.distance_to(to)
+  if length <= longest_segment { return }
+
+  var rng = random.new(seed)
+  for _ in 0..50 {
+    middle = kink(from.in_meters(), to.in_meters(), edit rng)
+    expect max(from.distance_to(middle), middle.distance_to(to)) <= length * 3 / 4
+  }
+}
+
 test "a bolt has forks, which are weaker than its trunk and stay in the air" (seed: u32) {
   bolt = upright(seed)
   forks = bolt.segments[bolt.trunk_size..]

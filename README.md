@@ -9,6 +9,25 @@ It's written in Stet, whose pages are experimental. It has only been tried in Ch
     stet run --watch    # serves it at http://127.0.0.1:8080, and needs Node 22.15 or later
     stet release        # writes the site to site/dist
 
+## Questions for the owner
+
+The brief doesn't settle these, so each stays as it was built.
+
+1. **Should there be a way back to an earlier bolt?** A new line or a ready-made bolt replaces the
+   one that was drawn, for good. Each new bolt could be a step that Back undoes.
+2. **Should a keyboard be able to draw?** It only has the four ready-made bolts. Arrow keys could
+   steer a pen. Also, the distance from the strike only shows during a drag, and not after a key.
+3. **Should the picture zoom back in?** It only does so at a resize. On a phone, six bolts at the
+   edge, or one link from a wide screen, leave it at a third of its size. It could be fitted afresh
+   for each ready-made bolt and link, or for every bolt, which would move one that was just drawn.
+4. **May the trunk touch the ground before its foot?** It does if a line begins on the ground and
+   arches back, and its kinks usually do if a line runs low and shallow, up to kilometers from the
+   foot. It could end at the first touch, which would cut such lines short. Links would then need a
+   second version, so that old ones kept their bolts.
+5. **Should a line begin only where it enters the world?** A tall screen shows cloud above the
+   world's top, at 2.4 km. What's drawn up there is pressed down to that height, so a slanting start
+   becomes a level run. It could be left out.
+
 ## Using it
 
 - **Draw** in the sky. The rings are a second of sound apart, so follow one for a crack, or cross
@@ -30,13 +49,13 @@ return.
 | The first sound comes from the nearest segment, delayed by its distance | Each segment is delayed by its distance at 343 m/s, to the sample. Both ears' tracks are silent until the nearest one is due, and aren't silent at that sample. | At the tracks. Playing them is only tested. | storm.stet, thunder.stet |
 | Every segment contributes exactly once | The arrivals are the bolt's segments, with none lost or repeated. Each sample is the sum of one voice for each, passed through a limiter. No voice has a gain of zero or is cut short. | The claim calls the code's own `tone_of`, `Voices.get` and `limited`, so all that's proved of those is in the next row. | storm.stet, thunder.stet |
 | A segment sounds like its place | It's never louder in the ear that's turned away. All else being equal, it's no louder or sharper for being farther off, more end on or in a smaller crowd. `Voices.get` gives the voice that was made for that dullness. Below half of the full scale the limiter only scales a sum, and it never makes a greater one quieter. | The gains themselves, how the slant is measured, how `tone_of` puts these parts together, and what a voice sounds like are only tested. | loudness.stet, voices.stet, thunder.stet |
-| Moving the listener leaves the bolt untouched | The bolt is identical after a move, and the storm is the same as one that began at the new place. | That the sound changes is only tested. | storm.stet, scene.stet |
-| The link, the picture and the sound agree | The page's storm is always the one that its sketch grows. Its thunder is that storm's, or else isn't ready yet. | That the views, the speaker and the two buttons use that one scene is only tested, and so is that a change stops the sound. | scene.stet |
+| Moving the listener leaves the bolt untouched | The bolt is identical after a move, and the storm is the same as one that began at the new place. | That the sound changes is only tested, and so is that a drag or a key makes this move and no other change. | storm.stet, scene.stet |
+| The link, the picture and the sound agree | The page's storm is always the one that its sketch grows. Its thunder is that storm's, or else isn't ready yet. | That the views, the speaker, the address and the two buttons use that one scene is only tested, and so is that a change stops the sound. | scene.stet |
 | Every segment is shown, and glows as it's heard | Every segment is traced, at rest and after the flash. Its glow is traced from the sample at which it's heard, for 0.6 s, and at no other time. The reach that the camera is fitted to covers every segment. | At the call that traces a segment. Its pixels, the camera and the picture's clock are only tested. | lightning.stet, storm.stet |
 | A line ends where it first lands, and is from 150 m to 15 km long | It takes each step of 40 m or more, until it lands or a step would pass 15 km. Only its ends can be on the ground. It's long enough exactly when it's 150 m or more. Joining it to the cloud and the ground keeps all of it. | How a pointer's place becomes a point is only tested. That a bolt's line is long enough is checked on every call of `Scene.new`. | stroke.stet |
 | A bolt runs from cloud to ground | Its trunk has no break, and begins and ends where the joined line does. No segment is longer than 8 m. | That it follows the line in between, and that its forks hang from it, are only tested. | bolt.stet |
 | A link holds its storm | Sketches that have the same link have the same line, seed and place. Reading a link never panics. | The reader checks on every call that what it read gives the same link. That it accepts a good link is only tested. | sketch.stet |
-| The saved file is the thunder | It has every sample of both ears, in order, at 16,000 a second. | The rest of its header is only tested. | wav.stet |
+| The saved file is the thunder | It has every sample of both ears, whose tracks are equally long, in order, at 16,000 a second. | The rest of its header is only tested. | wav.stet |
 | The timeline counts every segment | Each tenth of a second has the number that arrive in it. | Drawing the bars is only tested. | summary.stet |
 
 A segment's distance is measured to its middle, and each distance or step is rounded down to a whole
@@ -50,12 +69,13 @@ what those two make.
 - That equal distances make a crack, and stretching away makes a rumble. The sound was tuned by
   measuring it, and nobody has yet checked it by ear.
 - The page: that it plays the right track at the right time, the pixel under each segment of the
-  opening bolt, the figures, the timeline, and gestures that are interrupted. Those tests hear a fake
-  speaker.
+  opening bolt, where the cloud is, the figures, the timeline, the caption, and gestures that are
+  interrupted. Those tests hear a fake speaker. site/test/pointer.mjs adds drags that are never
+  released.
 - The real speaker, in site/test/speaker.mjs. That has Chromium render the built page's sound to
   memory, and compares each ear with the saved file, sample by sample. It covers a strike, Stop, a
-  move, the timeline, the volume, and sound that's allowed late or comes out late. No test hears a
-  real sound card. package.stet lets no file but speaker.stet use Web Audio.
+  move, the timeline, the volume, and sound that's allowed late, comes out late or is paused. No test
+  hears a real sound card. package.stet lets no file but speaker.stet use Web Audio.
 
 ## What the brief left open
 
@@ -64,8 +84,12 @@ what those two make.
 - A line that stops short is joined straight to the cloud and the ground. It ends where it first
   lands, and may be from 150 m to 15 km long. One that begins on the ground hasn't landed until it
   comes back down.
-- A bolt appears just where it was drawn, unless a fork would reach the edge of the screen. Then the
-  picture zooms out to show all of it, and stays so until the window is resized.
+- A bolt appears just where it was drawn, up to a height of 2.4 km. If a fork would reach the edge of
+  the screen, the picture zooms out to show all of it, and stays so until the window is resized.
+- The address holds the storm, so a reload keeps it. Going Back to the plain address brings back the
+  opening one.
+- A strike runs on while the page is out of sight. If the browser pauses the sound for a quarter of a
+  second or more, the sound then skips ahead to where the picture is.
 - Timing is physical, and loudness is only modeled on the real thing. Distance fades a sound less
   than it would outdoors, so that a small speaker can play both a crack and a rumble.
 - Nothing sounds until it's asked for. Each strike flashes once, and someone who has asked for less
@@ -73,7 +97,7 @@ what those two make.
 
 ## The code
 
-It's all in site/src, apart from the speaker's test in site/test.
+It's all in site/src, apart from the speaker's and the pointer's scripts in site/test.
 
 | Part | Files |
 |-|-|

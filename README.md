@@ -18,8 +18,8 @@ The brief doesn't settle these, so each stays as it was built.
 2. **Should a keyboard be able to draw?** It only has the four ready-made bolts. Arrow keys could
    steer a pen. Also, the distance from the strike only shows during a drag, and not after a key.
 3. **Should the picture zoom back in?** It only does so at a resize. On a phone, six bolts at the
-   edge, or one link from a wide screen, leave it at a third of its size. It could be fitted afresh
-   for each ready-made bolt and link, or for every bolt, which would move one that was just drawn.
+   edge, or one link from a wide screen, can leave it at a third of its size. It could be fitted
+   afresh for each ready-made bolt and link, or for every bolt, which would move one just drawn.
 4. **May the trunk touch the ground before its foot?** It does if a line begins on the ground and
    arches back, and its kinks usually do if a line runs low and shallow, up to kilometers from the
    foot. It could end at the first touch, which would cut such lines short. Links would then need a

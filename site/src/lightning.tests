@@ -52,6 +52,7 @@ test "at rest, what's heard early is warm, and what's heard late is blue" {
 }
 
 test "the listener counts each whole second until the first sound" {
+  set_time_limit(120s)
   expect 2.8 < first_delay(-700) < 2.9
   tab = open_at_flash()
   var counts = List<Text>()

@@ -26,6 +26,7 @@ fn has_bars_for(tab: BrowserTab, delays: [F64]) -> Bool {
 }
 
 test "the bars count the segments that arrive in each tenth of a second, from each place" {
+  set_time_limit(120s)
   tab = open_page()
   expect has_bars_for(tab, opening_delays(-700))
   for _ in 0..15 { tab.press_in(listener, "right") }

@@ -9,33 +9,17 @@ It's written in Stet, whose pages are experimental. It has only been tried in Ch
     stet run --watch    # serves it at http://127.0.0.1:8080, and needs Node 22.15 or later
     stet release        # writes the site to site/dist
 
-## Questions for the owner
-
-The brief doesn't settle these, so each stays as it was built.
-
-1. **Should there be a way back to an earlier bolt?** A new line or a ready-made bolt replaces the
-   one that was drawn, for good. Each new bolt could be a step that Back undoes.
-2. **Should a keyboard be able to draw?** It only has the four ready-made bolts. Arrow keys could
-   steer a pen. Also, the distance from the strike only shows during a drag, and not after a key.
-3. **Should the picture zoom back in?** It only does so at a resize. On a phone, six bolts at the
-   edge, or one link from a wide screen, can leave it at a third of its size. It could be fitted
-   afresh for each ready-made bolt and link, or for every bolt, which would move one just drawn.
-4. **May the trunk touch the ground before its foot?** It does if a line begins on the ground and
-   arches back, and its kinks usually do if a line runs low and shallow, up to kilometers from the
-   foot. It could end at the first touch, which would cut such lines short. Links would then need a
-   second version, so that old ones kept their bolts.
-5. **Should a line begin only where it enters the world?** A tall screen shows cloud above the
-   world's top, at 2.4 km. What's drawn up there is pressed down to that height, so a slanting start
-   becomes a level run. It could be left out.
-
 ## Using it
 
 - **Draw** in the sky. The rings are a second of sound apart, so follow one for a crack, or cross
   them for a rumble. Crack, Rumble, Three claps and Surprise draw a bolt for you.
 - **Move** by dragging the figure or clicking the ground, and the same bolt strikes again. With the
-  focus on the figure, the arrow keys walk it and Enter strikes.
+  focus on the figure, the arrow keys walk it and Enter strikes. After a key, the line to the nearest
+  segment shows until the focus leaves the figure or a strike begins. A keyboard can't draw.
 - **Point at the timeline** to see which parts make the sound at that moment, and click to listen
   from there. The arrow keys and Enter do the same. The left ear's wave is above the line.
+- **Back and Forward** go from bolt to bolt, with you where you last stood for each. They stop a
+  strike and call off a drag. Each new bolt is one step, and nothing else that you do on the page is.
 - **Escape** calls off a drag, or else stops the thunder.
 - **Copy link** shares the bolt and your place, and **Save sound** gives a WAV file.
 
@@ -84,8 +68,13 @@ what those two make.
 - A line that stops short is joined straight to the cloud and the ground. It ends where it first
   lands, and may be from 150 m to 15 km long. One that begins on the ground hasn't landed until it
   comes back down.
-- A bolt appears just where it was drawn, up to a height of 2.4 km. If a fork would reach the edge of
-  the screen, the picture zooms out to show all of it, and stays so until the window is resized.
+- Whatever is drawn above 2.4 km at either end of a line is left out, and counts toward neither
+  length. That end is where the line crosses 2.4 km, so a line that's wholly above is too short.
+- The picture is fitted afresh for each bolt that appears, as it would be in a new window, to show
+  every fork and the listener. So a bolt may grow or shrink when you let go. Walking never zooms,
+  and the picture never moves during a drag.
+- On a short screen the figures move below the buttons, so Strike and the ready-made bolts show
+  without scrolling.
 - The address holds the storm, so a reload keeps it. Going Back to the plain address brings back the
   opening one.
 - A strike runs on while the page is out of sight. If the browser pauses the sound for a quarter of a
@@ -94,6 +83,11 @@ what those two make.
   than it would outdoors, so that a small speaker can play both a crack and a rumble.
 - Nothing sounds until it's asked for. Each strike flashes once, and someone who has asked for less
   motion gets no flash of the sky.
+
+## Limits
+
+- A line that rises above 2.4 km in its middle, and comes back down, is pressed flat there.
+- The trunk may touch the ground before its foot, when a line arches back or runs low.
 
 ## The code
 

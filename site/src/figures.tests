@@ -24,7 +24,7 @@ test "the figures follow the listener, and the number of segments stays" {
 
 test "the same bolt is a rumble from under it" {
   tab = open_page()
-  expect tab.texts(css("h2")) == ["A clap and a roll"]
+  expect tab.texts(css("h2")) == ["Claps and rolls"]
   for _ in 0..14 { tab.press_in(listener, "right") }
   expect tab.texts(css("h2")) == ["A rumble"]
 }

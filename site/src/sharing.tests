@@ -26,6 +26,14 @@ test "a copied link opens the same bolt, heard from the same place" {
   expect caption(friend) == "Turn your sound on, and press Strike to hear this bolt."
 }
 
+test "a link that begins with a level run at 2.4 km opens as it did when it was sent" {
+  set_time_limit(120s)
+  tab = open_page("/#AQAAAAf9RAAA-1AJYAAACWAAAAAAAAM")
+  expect has_bolt_at(tab, -1200, 2400) and has_bolt_at(tab, 0, 2400)
+  expect tab.texts(css("dd")) == ["486 m", "1.4 s", "7.3 s", "3,138"]
+  expect tab.texts(css("h2")) == ["Claps and rolls"]
+}
+
 test "a reload keeps the storm, and a page that's untouched keeps its plain address" {
   set_time_limit(120s)
   tab = open_page()

@@ -37,6 +37,6 @@ pub fn percent_together(storm: Storm) -> Int {
 
 pub table character(percent: Int) -> Str {
   50..=100 => "A crack"
-  20..=49  => "A clap and a roll"
+  20..=49  => "Claps and rolls"
   else     => "A rumble"
 }

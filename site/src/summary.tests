@@ -16,7 +16,8 @@ test "what arrives together agrees with a plain search" (start: Reach, end: Reac
 // crack.
 test "an upright bolt rumbles from beneath, and claps from further off" {
   heard = [0, 1_500, 4_500].map(at => "{character(percent_together(upright_storm(at)))}")
-  expect heard == ["A rumble", "A clap and a roll", "A clap and a roll"]
+  expect heard == ["A rumble", "Claps and rolls", "Claps and rolls"]
 }
 
-expect character(49) == "A clap and a roll" and character(50) == "A crack"
+expect character(49) == "Claps and rolls" and character(50) == "A crack"
+expect character(19) == "A rumble" and character(20) == "Claps and rolls"

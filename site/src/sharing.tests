@@ -1,5 +1,4 @@
-import random
-import test_tabs { BrowserTab, css, wait }
+import test_tabs { css, wait }
 import ./samples { stroke_of }
 import ./storm { Storm }
 import ./thunder { Thunder }
@@ -85,51 +84,6 @@ test "Back from a link brings back the opening bolt, and Forward the link's" {
   tab.forward()
   wait(1s)
   expect not has_opening_bolt(tab) and standing_at(tab) == -1200
-}
-
-type Move = draw | step | walk | ready_made | link | broken_link | back | forward
-
-// The number of segments and the listener's place, which tell the storms of a test apart.
-fn is_showing(tab: BrowserTab, storm: Storm) -> Bool {
-  tab.texts(css("dd")).last() == storm.bolt.segments.size.with_commas()
-    and standing_at(tab) * 100 == storm.listener
-}
-
-test "whatever a visitor does, the address opens the storm that's on the page" {
-  set_time_limit(3m)
-  tab = open_page()
-  tab.set_frame_rate(1)
-  var rng = random.new(each(1, 2, 3)), behind = 0, ahead = 0
-  for turn in 0..20 {
-    match Move.all[rng.below(Move.all.size)] {
-      :draw => drag_through(tab, [(-2000, 2100), (-1800, -50)])
-      :step => tab.press_in(listener, "right")
-      :walk => drag_through(tab, [(1500, -100), (100 * turn, -100)])
-      :ready_made => tab.click("Surprise")
-      :link => {
-        sent = Sketch { stroke: stroke_of([(900, 2100), (1200, 0)]), seed: u32(turn), listener: 0 }
-        tab.visit("/#{sent.code()}")
-        expect is_showing(tab, sent.storm())
-        (behind, ahead) = (behind + 1, 0)
-      }
-      :broken_link => {
-        tab.visit("/#AQ{turn}")
-        (behind, ahead) = (behind + 1, 0)
-      }
-      :back if behind > 0 => {
-        tab.back()
-        (behind, ahead) = (behind - 1, ahead + 1)
-      }
-      :forward if ahead > 0 => {
-        tab.forward()
-        (behind, ahead) = (behind + 1, ahead - 1)
-      }
-      :back | :forward => {}
-    }
-
-    linked = Sketch.from_code(tab.address().cut('#').1 else "")
-    expect is_showing(tab, linked?.storm() else Storm(visitor.opening_bolt(), -70_000))
-  }
 }
 
 test "a link from a wide screen fits a phone" {

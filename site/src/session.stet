@@ -3,6 +3,7 @@ import worker
 import ./playback
 import ./scene { Scene }
 import ./shapes { Shape }
+import ./sharing
 import ./sketch { Sketch }
 import ./stroke { Stroke }
 import ./world { Spot, Vector, meter }
@@ -32,18 +33,21 @@ pub fn open(opened: Sketch) {
 
 // Goes back to the storm that the page opens with.
 pub fn start_over() {
-  if not @has_changed { return }
-
-  open(opening_sketch())
+  if @has_changed { open(opening_sketch()) } else { playback.stop() }
   @has_changed = false
 }
 
 pub fn grow_bolt(stroke: Stroke) {
-  open(Sketch { stroke, seed: new_seed(), listener: @sketch.listener })
+  grow(stroke, @sketch.listener)
 }
 
 pub fn grow_shape(shape: Shape) {
-  open(Sketch { stroke: shape.stroke(new_seed()), seed: new_seed(), listener: shapes.listener })
+  grow(shape.stroke(new_seed()), shapes.listener)
+}
+
+fn grow(stroke: Stroke, listener: Spot) {
+  open(Sketch { stroke, seed: new_seed(), listener })
+  sharing.add_step()
 }
 
 fn new_seed() -> u32 { u32(Random.below(1 << 32)) }

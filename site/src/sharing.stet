@@ -1,5 +1,5 @@
-// Keeps the storm in the page's address, so that it can be reloaded or sent to a friend, and
-// saves its sound as a file.
+// Keeps the storm in the page's address, so that it can be reloaded, gone back to or sent to a
+// friend, and saves its sound as a file.
 import browser
 import router
 import widgets/toasts
@@ -15,24 +15,31 @@ pub live is_from_link = @opened_code == @code
 var opened_code = ""
 live code = session.sketch.code()
 
-task open_link {
-  restart on router.fragment()
+// Two steps of the history may have the same address, so this waits for a move and not a change.
+task follow_history {
+  loop {
+    open_address()
+    await Window.wait_for(["popstate"])
+  }
+}
 
+fn open_address() {
+  gestures.call_off()
   linked = router.fragment()
-  if linked == @code or router.arrival == :replaced { return }
-
   if linked.is_empty() {
-    gestures.call_off()
     session.start_over()
   } else if Sketch.from_code(linked) is some(sketch) {
-    gestures.call_off()
     session.open(sketch)
     @opened_code = linked
   } else {
     toasts.show("That link has no bolt in it. Perhaps it was cut short.", kind: :warning)
-    if session.has_changed { write_address() }
+
+    // Left as it is, this step would have no storm to come back to.
+    write_address()
   }
 }
+
+pub fn add_step() { router.step("#{@code}") }
 
 // The address is the only place where a drawn bolt is kept, so it's written at once. The router
 // keeps within the browser's limit on how often, but a write at each move would slow a drag.

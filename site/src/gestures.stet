@@ -11,6 +11,9 @@ type Gesture = idle | drawing(Stroke) | walking(start: Spot, grip: F64)
 var gesture = Gesture.idle
 var pointer_id = 0
 
+// Whether a key that walks the listener is repeating.
+pub var is_key_held = false
+
 // Whether a stroke has just been too short to make a bolt.
 pub live was_too_short = mention_too_short.running
 pub live stroke: Stroke? = if @gesture is :drawing(line) { line } else { none }
@@ -42,11 +45,14 @@ pub fn move(id: Int, place: Vector, reach: F64) {
 }
 
 // Moves the listener by a key.
-pub fn step_to(across: F64) {
+pub fn step_to(across: F64, is_repeat: Bool) {
   if @gesture is not :idle { return }
 
+  @is_key_held = is_repeat
   stand_at(across)
 }
+
+pub fn release_key() { @is_key_held = false }
 
 fn stand_at(across: F64) {
   session.move_listener(Point.nearest_meter(Vector { x: across }).x)

@@ -192,22 +192,21 @@ test "Back shows the opening storm to someone who came by a broken link" {
   expect tab.texts(css("dd")) == opening_figures
 }
 
-// A browser only lets the address change so often, so the router holds some changes back.
+// site/test/history.mjs holds one for long enough to meet the router's limit.
 test "a key that's held down doesn't cost a bolt its place" {
-  set_time_limit(3m)
+  set_time_limit(120s)
   tab = open_page()
   tab.set_frame_rate(1)
   tab.click("Crack")
   tab.focus(listener)
-  tab.key_down("shift")
   tab.key_down("right")
-  for _ in 1..150 { tab.key_repeat("right") }
-  tab.key_up("right")
-  tab.key_up("shift")
-  if each(true, false) {
+  for _ in 1..15 { tab.key_repeat("right") }
+  is_still_held = each(true, false)
+  if is_still_held {
     tab.click("Rumble")
     tab.back()
   } else {
+    tab.key_up("right")
     tab.back()
     expect tab.texts(css("dd")) == opening_figures
     tab.forward()

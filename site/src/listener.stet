@@ -22,7 +22,12 @@ pub view Listener(camera: Camera) {
     style.left="{camera.x(session.storm.listener)}px"
     style.top="{camera.ground}px"
     on.keydown.enter={playback.strike()}
+    on.keyup={gestures.release_key()}
+    on.blur={gestures.release_key()}
     on.keydown={
+      // With either of these, an arrow key is the browser's Back or Forward.
+      if event.alt or event.meta { return }
+
       stride = if event.shift { 10.0 } else { 100.0 }
       target = match event.key {
         "ArrowLeft" | "ArrowDown" => @place - stride
@@ -32,7 +37,7 @@ pub view Listener(camera: Camera) {
         else => return
       }
       event.prevent_default()
-      gestures.step_to(target.clamp(-@reach, @reach))
+      gestures.step_to(target.clamp(-@reach, @reach), is_repeat: event.repeat)
     }
   >
     <svg viewBox="-20 -40 40 40" aria-hidden="true">

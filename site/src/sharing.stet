@@ -41,10 +41,11 @@ fn open_address() {
 
 pub fn add_step() { router.step("#{@code}") }
 
-// The address is the only place where a drawn bolt is kept, so it's written at once. The router
-// keeps within the browser's limit on how often, but a write at each move would slow a drag.
+// The address is the only place where a drawn bolt is kept, so it's written at once. But a drag or a
+// held key waits until it's let go, since after many quick changes the router holds the next ones
+// back, and Back would lose them.
 task keep_address {
-  run while session.has_changed and not gestures.is_walking
+  run while session.has_changed and not gestures.is_walking and not gestures.is_key_held
   restart on @code
 
   write_address()

@@ -25,6 +25,9 @@ fn sample_under(event: PointerEvent) -> Size {
 }
 
 fn press_key(event: KeyEvent) {
+  // With either of these, an arrow key is the browser's Back or Forward.
+  if event.alt or event.meta { return }
+
   here = @cursor else session.storm.first().delay
   match event.key {
     "ArrowLeft" | "ArrowDown" => playback.seek(max(here - slot_length, 0))

@@ -4,8 +4,8 @@ import ./samples { stroke_of }
 import ./sketch { Sketch }
 import ./storm { Storm }
 import ./visitor {
-  drag_through, has_bolt_at, has_opening_bolt, hold_through, listener, open_page, opening_bolt,
-  standing_at,
+  drag_through, has_bolt_at, has_opening_bolt, hold_through, listener, open_page, standing_at,
+  storm_in_address,
 }
 
 with test_tabs
@@ -58,10 +58,6 @@ test "walking, striking, copying the link and a tap add no step" {
   tab.back()
   wait(200ms)
   expect has_opening_bolt(tab) and tab.texts(css("dd")) == opening_figures
-}
-
-fn storm_in_address(tab: BrowserTab) -> Storm {
-  Sketch.from_code(tab.address().cut('#').1 else "")?.storm() else Storm(opening_bolt(), -70_000)
 }
 
 // The number of segments and the listener's place, which tell the storms of a test apart.

@@ -1,7 +1,9 @@
 // What a visitor does and sees, for the page tests. Places are in meters.
-import test_tabs { BrowserTab, TestColor, css, open_tab, wait }
+import test_tabs { BrowserTab, TestColor, css, open_blank_tab, open_tab, wait }
 import ./bolt { Bolt }
 import ./samples { stroke_of }
+import ./sketch { Sketch }
+import ./storm { Storm }
 
 pub const stage = css(".stage")
 
@@ -9,6 +11,15 @@ pub const stage = css(".stage")
 pub fn open_page(address: Str = "/") -> BrowserTab {
   tab = open_tab(address)
   tab.set_frame_rate(10)
+  wait(200ms)
+  tab
+}
+
+pub fn open_at_size(width: Int, height: Int, address: Str = "/") -> BrowserTab {
+  tab = open_blank_tab()
+  tab.resize(width, height)
+  tab.set_frame_rate(10)
+  tab.visit(address)
   wait(200ms)
   tab
 }
@@ -59,6 +70,15 @@ pub const listener = "Where you stand"
 
 pub fn standing_at(tab: BrowserTab) -> Int {
   tab.attribute(listener, "aria-valuenow")?.to_float()?.to_int() else panic("no place is given")
+}
+
+// How far the listener can walk to each side, which is as far as the picture shows.
+pub fn reach_of(tab: BrowserTab) -> Int {
+  tab.attribute(listener, "aria-valuemax")?.to_float()?.to_int() else panic("no limit is given")
+}
+
+pub fn storm_in_address(tab: BrowserTab) -> Storm {
+  Sketch.from_code(tab.address().cut('#').1 else "")?.storm() else Storm(opening_bolt(), -70_000)
 }
 
 pub fn opening_bolt() -> Bolt {

@@ -11,6 +11,9 @@ import ./world { Spot, Vector, meter }
 var scene = Scene(opening_sketch())
 pub var has_changed = false
 
+// This goes up whenever a bolt appears, even if it's the same one again, but not for a walk.
+pub var bolts_shown = 0
+
 pub live sketch = @scene.sketch
 pub live storm = @scene.storm
 
@@ -28,6 +31,7 @@ fn opening_sketch() -> Sketch {
 
 pub fn open(opened: Sketch) {
   @scene = Scene(opened)
+  @bolts_shown += 1
   note_change()
 }
 

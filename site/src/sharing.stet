@@ -41,8 +41,8 @@ fn open_address() {
 
 pub fn add_step() { router.step("#{@code}") }
 
-// The address is the only place where a drawn bolt is kept, so it's written at once. But a drag or a
-// held key waits until it's let go, since after many quick changes the router holds the next ones
+// The address is the only place where a drawn bolt is kept, so it's written at once. But a drag or
+// a held key waits until it's let go, since after many quick changes the router holds the next ones
 // back, and Back would lose them.
 task keep_address {
   run while session.has_changed and not gestures.is_walking and not gestures.is_key_held

@@ -21,16 +21,15 @@ fn follow_size(element: HTMLElement) {
   ResizeObserver(_ => refit(F64(element.client_width), F64(element.client_height))).observe(element)
 }
 
-// The camera only moves when it has to, so a bolt appears just where it was drawn.
+// All that's heard has to show. A walk stays within the picture, so it needs no refit.
 fn refit(width: F64, height: F64) {
+  // The picture never moves under a drag.
+  gestures.call_off()
   @camera = Camera.fit(width, height, reach: meters(session.storm.reach()))
 }
 
-// All that's heard has to show, but a fork may grow past the edge, and a link may have been made on
-// a wider screen.
-task make_room {
-  run while meters(session.storm.reach()) > @camera.reach() + 1.0
-  restart on session.sketch
+task fit_each_bolt {
+  restart on session.bolts_shown
 
   refit(@camera.width, @camera.height)
 }

@@ -1,7 +1,9 @@
 import test_tabs { css, wait }
 import ./visitor {
-  caption, drag_through, has_bolt_at, has_opening_bolt, hold_through, open_page, pixel_of, stage,
+  caption, drag_through, has_bolt_at, has_opening_bolt, hold_through, open_at_size, open_page,
+  pixel_of, stage, storm_in_address,
 }
+import ./world { Point }
 
 with test_tabs
 
@@ -65,4 +67,36 @@ test "a scribble says when it has run out of ink" {
   tab = open_page()
   hold_through(tab, [(-2000, 2000), (2000, 1700), (-2000, 1400), (2000, 1100), (-2000, 800)])
   expect caption(tab) == "That's as long as a bolt can be. Let go to strike."
+}
+
+// The stage's height isn't a whole number of pixels, which puts a place out by a meter or two.
+fn is_at(point: Point, x: Int, y: Int) -> Bool {
+  point.y == y * 100 and (point.x - x * 100).abs() <= 300
+}
+
+test "a line that begins or ends high in the cloud is cut where it crosses 2.4 km" {
+  set_time_limit(120s)
+  tab = open_at_size(390, 800)
+  hold_through(
+    tab,
+    each([(-1200, 3000), (400, 2200), (400, 0)], [(400, 400), (400, 2200), (-1200, 3000)]),
+  )
+
+  expect tab.attribute(css(".completion"), "points")?.starts_with("195,80 245,105 ") == true
+  expect tab.bounding_box(css(".stroke")).width < 60.0
+  tab.pointer_up()
+  bolt = storm_in_address(tab).bolt
+  expect is_at(bolt.root(), 0, 2400) and is_at(bolt.foot(), 400, 0)
+}
+
+test "a line that's wholly above 2.4 km is too short, and changes nothing" {
+  set_time_limit(120s)
+  tab = open_at_size(390, 800)
+  tab.click("Crack")
+  before = (tab.address(), tab.texts(css("dd")))
+  drag_through(tab, [(-1000, 2900), (1000, 2500)])
+  expect caption(tab).starts_with("That was too short.")
+  expect (tab.address(), tab.texts(css("dd"))) == before
+  tab.back()
+  expect tab.address() == "/"
 }

@@ -24,14 +24,18 @@ pub fn open_at_size(width: Int, height: Int, address: Str = "/") -> BrowserTab {
   tab
 }
 
-// In a wide window, the stage has 2,560 meters of sky above 76 pixels of lake.
+// Unless it has zoomed out, the stage has 2,560 meters of sky above 76 pixels of lake, and 1,400
+// meters to each side inside a margin of 20 pixels.
 pub fn pixels_per_meter(tab: BrowserTab) -> F64 {
-  (tab.bounding_box(stage).height - 76.0) / 2_560.0
+  box = tab.bounding_box(stage)
+  min((box.height - 76.0) / 2_560.0, (box.width / 2.0 - 20.0) / 1_400.0)
 }
 
+// The sky gets 60% of any height that's to spare.
 pub fn pixel_of(tab: BrowserTab, x: Int, y: Int) -> (F64, F64) {
-  scale = pixels_per_meter(tab)
-  (tab.bounding_box(stage).width / 2.0 + F64(x) * scale, F64(2_560 - y) * scale)
+  (box, scale) = (tab.bounding_box(stage), pixels_per_meter(tab))
+  spare = box.height - 76.0 - 2_560.0 * scale
+  (box.width / 2.0 + F64(x) * scale, 0.6 * spare + F64(2_560 - y) * scale)
 }
 
 pub fn point_to(tab: BrowserTab, x: Int, y: Int) {

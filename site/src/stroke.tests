@@ -1,4 +1,4 @@
-import ./samples { Reach, place, scribble, stroke_of }
+import ./samples { place, stroke_of }
 
 fn path_of(places: [(Int, Int)]) -> List<(Int, Int)> {
   stroke_of(places).from_cloud_to_ground().map(point => (point.x / meter, point.y / meter))
@@ -47,25 +47,6 @@ test "a line of exactly 15 kilometers fits, and one a meter longer doesn't" {
 test "a line that begins on the ground hasn't landed until it comes back" {
   arch = stroke_of([(0, 0), (100, 500), (200, -10), (300, 500)])
   expect arch.points.map(point => point.x / meter) == [0, 100, 200]
-}
-
-// The claims begin at the points, so this also checks how a hand's places become those.
-test "a line agrees with a plain reading of its rules" (start: Reach, rest: List<Reach>) {
-  places = ([start] + rest).map(reach => (reach.x.clamp(-4_500, 4_500), reach.y.clamp(0, 2_400)))
-  var kept: List<(Int, Int)> = [places[0]], centimeters = 0
-  for (x, y) in places[1..] {
-    (tip_x, tip_y) = kept[kept.size - 1]
-    step = ((x - tip_x).pow(2) * 10_000 + (y - tip_y).pow(2) * 10_000).isqrt()
-    if step < 4_000 { continue }
-    if centimeters + step > 1_500_000 { break }
-    kept.push((x, y))
-    centimeters += step
-    if y == 0 { break }
-  }
-
-  stroke = scribble(start, rest)
-  expect stroke.points == kept.map(((x, y)) => Point { x: x * 100, y: y * 100 })
-  expect stroke.is_long_enough() == (centimeters >= 15_000)
 }
 
 test "a place goes to the nearest whole meter" {

@@ -1,0 +1,140 @@
+import ./samples { Reach, scribble }
+import ./sketch { Sketch }
+import ./stroke { Stroke }
+
+fn is_high(reach: Reach) -> Bool { reach.y > 2_400 }
+
+fn places_of(stroke: Stroke) -> List<(Int, Int)> {
+  stroke.points.map(point => (point.x / 100, point.y / 100))
+}
+
+fn centimeters(from: (Int, Int), to: (Int, Int)) -> Int {
+  ((from.0 - to.0).pow(2) * 10_000 + (from.1 - to.1).pow(2) * 10_000).isqrt()
+}
+
+fn length_of(line: [(Int, Int)]) -> Int {
+  List.filled_by(line.size - 1, i => centimeters(line[i], line[i + 1])).sum()
+}
+
+fn pressed(reach: Reach) -> (Int, Int) { (reach.x.clamp(-4_500, 4_500), reach.y.clamp(0, 2_400)) }
+
+fn crossed(low: Reach, high: Reach) -> (Int, Int) {
+  x = F64(low.x) + F64((high.x - low.x) * (2_400 - low.y)) / F64(high.y - low.y)
+  (x.round().to_int_clamped(-4_500, 4_500), 2_400)
+}
+
+// README.md's rules, read with the whole of the hand's path in view. It's none for one that's
+// wholly above 2.4 km.
+fn plain_line(hand: [Reach]) -> List<(Int, Int)>? {
+  first = try hand.find_where(reach => not is_high(reach))
+  last = try hand.find_last_where(reach => not is_high(reach))
+  var line: List<(Int, Int)> = [
+    if first == 0 { pressed(hand[0]) } else { crossed(hand[first], hand[first - 1]) },
+  ]
+
+  for i in first..=last {
+    step = centimeters(line[line.size - 1], pressed(hand[i]))
+    if step < 4_000 { continue }
+    if length_of(line) + step > 1_500_000 {
+      // If the ink runs out on a part that's pressed flat, that part would be an end of the line.
+      low = hand[..i].find_last_where(reach => not is_high(reach)) else return line
+      if not is_high(hand[low + 1]) { return line }
+
+      cut = try plain_line(hand[..low + 2])
+      return if length_of(cut) >= 15_000 { cut } else { line }
+    }
+
+    line.push(pressed(hand[i]))
+    if hand[i].y <= 0 { return line }
+  }
+
+  if last == hand.size - 1 { return line }
+
+  // The crossing takes the place of any point that's less than a step before it.
+  end = crossed(hand[last], hand[last + 1])
+  line.truncate((line.find_last_where(kept => centimeters(kept, end) >= 4_000) else 0) + 1)
+  if centimeters(line[line.size - 1], end) >= 4_000 and length_of(line + [end]) <= 1_500_000 {
+    line.push(end)
+  }
+
+  line
+}
+
+// A hand that's anywhere, one that sweeps in and out of the world's top, or one that trembles
+// there.
+type Manner = anywhere | sweeping | trembling
+
+fn hand_of(manner: Manner, reaches: [Reach]) -> List<Reach> {
+  reaches.map(reach => match manner {
+    :anywhere => reach
+    :sweeping => Reach { x: reach.x, y: 2_400 + (reach.y - 1_200) / 5 }
+    :trembling => Reach { x: reach.x / 50, y: 2_400 + (reach.y - 1_200) / 20 }
+  })
+}
+
+// The claims begin at the points, so this also checks how a hand's places become those.
+test "a line agrees with a plain reading of its rules, after each move" (
+  manner: Manner,
+  reaches: List<Reach>,
+) {
+  hand = hand_of(manner, reaches)
+  for moves in 1..=hand.size {
+    stroke = scribble(hand[0], hand[1..moves])
+    if plain_line(hand[..moves]) is some(line) {
+      expect places_of(stroke) == line
+      expect stroke.is_long_enough() == (length_of(line) >= 15_000)
+    } else {
+      expect not stroke.is_long_enough()
+    }
+  }
+}
+
+test "a line fits in a link, wherever it was cut" (manner: Manner, reaches: List<Reach>) {
+  [start, ..] = hand_of(manner, reaches) else return
+  stroke = scribble(start, hand_of(manner, reaches[1..]))
+  if not stroke.is_long_enough() { return }
+
+  code = Sketch { stroke, seed: 1, listener: 0 }.code()
+  expect Sketch.from_code(code)?.stroke.points == stroke.points
+}
+
+test "a line ends where it crosses 2.4 km, however fast the hand moved" {
+  stride = each(1, 3, 7, 25, 50, 175, 350)
+  rising =
+    List.filled_by(350 / stride + 1, i => { Reach { x: i * stride, y: 2_000 + 2 * i * stride } })
+
+  up = places_of(scribble(rising[0], rising[1..]))
+  down = places_of(scribble(rising[rising.size - 1], rising.reversed()[1..]))
+  expect up.first() == some((0, 2_000)) and up.last() == some((200, 2_400))
+  expect down.first() == some((200, 2_400))
+  expect (up + down).count(((_, y)) => y == 2_400) == 2
+}
+
+fn drawn(places: [(Int, Int)]) -> Stroke {
+  hand = places.map(((x, y)) => Reach { x, y })
+  scribble(hand[0], hand[1..])
+}
+
+// This is 27 km long, and all of it is above 2.4 km.
+const long_sweep = [(0, 2600), (-4500, 2600), (4500, 2600), (-4500, 2600), (0, 2600)]
+
+test "what's left out counts toward neither 150 m nor 15 km" {
+  expect not drawn(long_sweep + [(0, 2251)]).is_long_enough()
+  expect not drawn([(0, 2251)] + long_sweep).is_long_enough()
+  expect drawn([(0, 2250)] + long_sweep).is_long_enough()
+
+  for stroke in [drawn(long_sweep + [(0, 900)]), drawn([(0, 900)] + long_sweep)] {
+    expect stroke.has_ink() and places_of(stroke).sorted() == [(0, 900), (0, 2400)]
+  }
+}
+
+test "a line that rises above 2.4 km in its middle is pressed flat there" {
+  expect places_of(drawn([(0, 2000), (300, 2700), (900, 2600), (1000, 0)]))
+    == [(0, 2000), (300, 2400), (900, 2400), (1000, 0)]
+}
+
+test "a line whose ink runs out up there ends where it left, unless that's too short to strike" {
+  cut = drawn([(0, 900)] + long_sweep + [(0, 900)])
+  expect not cut.has_ink() and places_of(cut) == [(0, 900), (0, 2400)]
+  expect drawn([(0, 2300)] + long_sweep + [(0, 900)]).is_long_enough()
+}

@@ -1,12 +1,13 @@
 // What the pointer is doing on the stage. It does one thing at a time, so a second finger is
 // ignored. Nothing is lost if a gesture is called off.
+import ./pen { Pen }
 import ./playback
 import ./session
 import ./stroke { Stroke }
 import ./world { Point, Spot, Vector, meters }
 
 // `grip` is how many meters the listener is to the right of the pointer that holds them.
-type Gesture = idle | drawing(Stroke) | walking(start: Spot, grip: F64)
+type Gesture = idle | drawing(Pen) | walking(start: Spot, grip: F64)
 
 var gesture = Gesture.idle
 var pointer_id = 0
@@ -16,11 +17,11 @@ pub var is_key_held = false
 
 // Whether a stroke has just been too short to make a bolt.
 pub live was_too_short = mention_too_short.running
-pub live stroke: Stroke? = if @gesture is :drawing(line) { line } else { none }
+pub live stroke: Stroke? = if @gesture is :drawing(pen) { pen.line } else { none }
 pub live is_idle = @gesture is :idle
 pub live is_walking = @gesture is :walking(_, _)
 
-pub fn begin_drawing(id: Int, place: Vector) { begin(id, :drawing(Stroke(place))) }
+pub fn begin_drawing(id: Int, place: Vector) { begin(id, :drawing(Pen(place))) }
 
 // A listener who is picked up stays where they are, and otherwise they come to the pointer.
 pub fn begin_walking(id: Int, place: Vector, is_picked_up: Bool) {
@@ -40,7 +41,7 @@ fn begin(id: Int, started: Gesture) {
 pub fn move(id: Int, place: Vector, reach: F64) {
   if id != @pointer_id { return }
 
-  if edit @gesture is :drawing(line) { line.extend(place) }
+  if edit @gesture is :drawing(pen) { pen.move_to(place) }
   if @gesture is :walking(_, grip) { stand_at((place.x + grip).clamp(-reach, reach)) }
 }
 
@@ -62,8 +63,8 @@ pub fn finish(id: Int) {
   if id != @pointer_id { return }
 
   match @gesture {
-    :drawing(line) if line.is_long_enough() => {
-      session.grow_bolt(line)
+    :drawing(pen) if pen.line.is_long_enough() => {
+      session.grow_bolt(pen.line)
       playback.strike()
     }
     :drawing(_) => mention_too_short()

@@ -1,5 +1,6 @@
 // Strokes for tests, written in meters.
 import ./bolt { Bolt }
+import ./pen { Pen }
 import ./storm { Storm }
 import ./stroke { Stroke }
 import ./world { Vector, meter }
@@ -14,10 +15,10 @@ pub fn stroke_of(places: [(Int, Int)]) -> Stroke {
 }
 
 pub fn scribble(start: Reach, rest: [Reach]) -> Stroke {
-  var stroke = Stroke(place(start.x, start.y))
-  for reach in rest { stroke.extend(place(reach.x, reach.y)) }
+  var pen = Pen(place(start.x, start.y))
+  for reach in rest { pen.move_to(place(reach.x, reach.y)) }
 
-  stroke
+  pen.line
 }
 
 // A bolt that comes straight down at the middle of the world.

@@ -41,13 +41,9 @@ pub fn start_over() {
   @has_changed = false
 }
 
-pub fn grow_bolt(stroke: Stroke) {
-  grow(stroke, @sketch.listener)
-}
+pub fn grow_bolt(stroke: Stroke) { grow(stroke, @sketch.listener) }
 
-pub fn grow_shape(shape: Shape) {
-  grow(shape.stroke(new_seed()), shapes.listener)
-}
+pub fn grow_shape(shape: Shape) { grow(shape.stroke(new_seed()), shapes.listener) }
 
 fn grow(stroke: Stroke, listener: Spot) {
   open(Sketch { stroke, seed: new_seed(), listener })

@@ -36,7 +36,7 @@ pub fn Stroke.new(start: Vector) -> Stroke {
   Stroke { points: [Point.nearest_meter(start)] }
 }
 
-// The stroke of a hand that passes through each of these places.
+// The stroke through each of these places, as a link or a shape gives them. A hand uses a `Pen`.
 pub fn Stroke.through(places: [Vector]) -> Stroke? {
   var stroke = Stroke(try places.first())
   for place in places[1..] { stroke.extend(place) }
@@ -57,6 +57,8 @@ pub fn Stroke.has_ink(self) -> Bool { not @is_out_of_ink }
 // Lightning stops where it meets the ground, though a line may be drawn upward from there.
 fn Stroke.has_landed(self) -> Bool { @points.size > 1 and @tip().y == 0 }
 
+pub fn Stroke.is_open(self) -> Bool { @has_ink() and not @has_landed() }
+
 pub fn Stroke.extend(edit self, place: Vector) {
   // The line takes every step of 40 m or more that fits, until it lands or one doesn't fit.
   spec before = old @points
@@ -67,7 +69,7 @@ pub fn Stroke.extend(edit self, place: Vector) {
   claim @points == if is_wanted and fits { before + [Point.nearest_meter(place)] } else { before }
   claim @has_ink() == (old @has_ink() and (fits or not is_wanted))
 
-  if @is_out_of_ink or @has_landed() { return }
+  if not @is_open() { return }
 
   point = Point.nearest_meter(place)
   step = @tip().distance_to(point)
@@ -79,6 +81,36 @@ pub fn Stroke.extend(edit self, place: Vector) {
 
   @points.push(point)
   @length += step
+}
+
+// Extends the line to just this place. A link can't hold a step of under 40 m, so the points that
+// are nearer to it than that give way.
+pub fn Stroke.end_at(edit self, place: Vector) {
+  spec end = Point.nearest_meter(place)
+  claim if old @is_open() and @has_ink() and @points.size > 1 { @tip() == end }
+
+  // Nothing else is lost or added.
+  claim every i, point in old @points {
+    @points.get(i) == point or point.distance_to(end) < 40 * 100
+  }
+
+  claim every point in @points { point == end or (old @points).has(point) }
+
+  if not @is_open() { return }
+
+  point = Point.nearest_meter(place)
+  while @points.size > 1 and @tip().distance_to(point) < least_step {
+    @length -= @points[@points.size - 2].distance_to(@points[@points.size - 1])
+    @points.truncate(@points.size - 1)
+  }
+
+  @extend(place)
+}
+
+pub fn Stroke.run_dry(edit self) {
+  require @is_long_enough()
+
+  @is_out_of_ink = true
 }
 
 // The stroke from its higher end to its lower, joined straight up to the cloud and straight down to

@@ -64,3 +64,11 @@ test "the ring marked 3 s is 1,029 meters from the listener" {
   expect (labels[0].x + labels[0].width / 2.0).is_near(pixel_of(tab, -1729, 0).0, 1.5)
   expect (labels[1].x + labels[1].width / 2.0).is_near(pixel_of(tab, 329, 0).0, 1.5)
 }
+
+test "after a key, the line to the nearest segment shows its distance" {
+  tab = open_page()
+  tab.focus(listener)
+  expect tab.count(css(".nearest")) == 0
+  tab.press("right")
+  expect tab.texts(css(".nearest text")) == ["930 m"]
+}

@@ -1,4 +1,4 @@
-import test_tabs { BoundingBox, BrowserTab, css, wait }
+import test_tabs { BoundingBox, BrowserTab, becomes_true, css, wait }
 import ./visitor {
   bolt_color, first_delay, last_delay, listener, open_page, opening_delays, point_to_second,
   timeline,
@@ -81,4 +81,17 @@ test "a bolt on the right swings the wave further below the middle, where the ri
   middle = tab.bounding_box(css(".silence")).y
   wave = tab.bounding_box(css(".wave"))
   expect wave.y + wave.height - middle > 1.1 * (middle - wave.y)
+}
+
+fn spoken_second(tab: BrowserTab) -> F64 {
+  tab.attribute(timeline, "aria-valuenow")?.to_float() else panic("no value is given")
+}
+
+test "a screen reader is told how far a thunder has got" {
+  set_time_limit(120s)
+  tab = open_page()
+  tab.press_in(listener, "right")
+  tab.press("enter")
+  expect becomes_true(5s, () => tab.texts(css(".cursor")) == ["3.4 s"])
+  expect spoken_second(tab).is_near(3.4, 0.1)
 }

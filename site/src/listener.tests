@@ -1,4 +1,4 @@
-import test_tabs { css, wait }
+import test_tabs { BrowserTab, css, wait }
 import ./visitor {
   caption, drag_through, has_opening_bolt, hold_through, listener, open_page, pixel_of, point_to,
   standing_at,
@@ -71,4 +71,49 @@ test "after a key, the line to the nearest segment shows its distance" {
   expect tab.count(css(".nearest")) == 0
   tab.press("right")
   expect tab.texts(css(".nearest text")) == ["930 m"]
+}
+
+fn nearest_line(tab: BrowserTab) -> List<Text?> {
+  ends = ["x1", "y1", "x2", "y2"].map(name => tab.attribute(css(".nearest line"), name))
+  ends + [tab.texts(css(".nearest")).first()]
+}
+
+test "each key shows the line that a drag to the same place shows" {
+  set_time_limit(120s)
+  tab = open_page()
+  for key in ["left", "shift+right", "up", "down", "home", "end"] {
+    tab.press_in(listener, key)
+    after_key = nearest_line(tab)
+    tab.focus("Strike")
+    expect tab.count(css(".nearest")) == 0
+
+    hold_through(tab, [(standing_at(tab), 80)])
+    expect nearest_line(tab) == after_key
+    tab.press("escape")
+    tab.pointer_up()
+  }
+}
+
+test "a key's line stays until the focus leaves or a strike begins, and doesn't come back" {
+  set_time_limit(120s)
+  tab = open_page()
+  tab.set_frame_rate(2)
+  tab.press_in(listener, "right")
+  wait(10s)
+  expect tab.count(css(".nearest")) == 1
+  match each("tab", "stopped strike", "whole strike") {
+    "tab" => tab.press("tab")
+    "stopped strike" => {
+      tab.press("enter")
+      expect tab.count(css(".nearest")) == 0
+      tab.press("escape")
+    }
+    else => {
+      tab.press("enter")
+      wait(10s)
+    }
+  }
+
+  tab.focus(listener)
+  expect tab.count(css(".nearest")) == 0
 }

@@ -95,3 +95,25 @@ test "a screen reader is told how far a thunder has got" {
   expect becomes_true(5s, () => tab.texts(css(".cursor")) == ["3.4 s"])
   expect spoken_second(tab).is_near(3.4, 0.1)
 }
+
+test "however the cursor is moved, the timeline's value is the moment that it shows" {
+  set_time_limit(120s)
+  tab = open_page()
+  tab.set_frame_rate(3)
+  match each("strike", "pointer", "key", "play on") {
+    "strike" => tab.click("Strike")
+    "pointer" => point_to_second(tab, 4.53)
+    "key" => tab.press_in(timeline, "right")
+    else => tab.press_in(timeline, "enter")
+  }
+
+  var moments = 0
+  for _ in 0..14 {
+    wait(700ms)
+    shown = tab.texts(css(".cursor")).first()
+    if shown is not none { moments += 1 }
+    expect "{spoken_second(tab).to_fixed(1)} s" == (shown else "0.0 s")
+  }
+
+  expect moments >= 5
+}

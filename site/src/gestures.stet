@@ -12,7 +12,10 @@ type Gesture = idle | drawing(Pen) | walking(start: Spot, grip: F64)
 var gesture = Gesture.idle
 var pointer_id = 0
 
-// Whether a key that walks the listener is repeating.
+// Whether a key has walked the listener since they got the focus or the last strike began.
+pub var has_stepped = false
+
+// Whether that key is repeating.
 pub var is_key_held = false
 
 // Whether a stroke has just been too short to make a bolt.
@@ -49,11 +52,23 @@ pub fn move(id: Int, place: Vector, reach: F64) {
 pub fn step_to(across: F64, is_repeat: Bool) {
   if @gesture is not :idle { return }
 
+  @has_stepped = true
   @is_key_held = is_repeat
   stand_at(across)
 }
 
 pub fn release_key() { @is_key_held = false }
+
+pub fn stop_stepping() {
+  release_key()
+  @has_stepped = false
+}
+
+task stop_stepping_at_strike {
+  run while @has_stepped and playback.phase != :resting
+
+  stop_stepping()
+}
 
 fn stand_at(across: F64) {
   session.move_listener(Point.nearest_meter(Vector { x: across }).x)

@@ -23,7 +23,7 @@ pub view Listener(camera: Camera) {
     style.top="{camera.ground}px"
     on.keydown.enter={playback.strike()}
     on.keyup={gestures.release_key()}
-    on.blur={gestures.release_key()}
+    on.blur={gestures.stop_stepping()}
     on.keydown={
       // With either of these, an arrow key is the browser's Back or Forward.
       if event.alt or event.meta { return }

@@ -1,7 +1,7 @@
 import test_tabs { BrowserTab, css, wait }
 import ./visitor {
   caption, drag_through, has_opening_bolt, hold_through, listener, open_page, pixel_of, point_to,
-  standing_at,
+  point_to_second, standing_at,
 }
 
 with test_tabs
@@ -100,6 +100,8 @@ test "a key's line stays until the focus leaves or a strike begins, and doesn't 
   tab.set_frame_rate(2)
   tab.press_in(listener, "right")
   wait(10s)
+  expect tab.count(css(".nearest")) == 1
+  point_to_second(tab, 4.5)
   expect tab.count(css(".nearest")) == 1
   match each("tab", "stopped strike", "whole strike") {
     "tab" => tab.press("tab")

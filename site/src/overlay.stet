@@ -14,13 +14,14 @@ pub view Overlay(camera: Camera) {
     if gestures.stroke is some(stroke) {
       <Line stroke={stroke} camera={camera}/>
     } else if playback.shown is :after_flash(now) {
-      if now < session.storm.first().delay {
-        <Nearest camera={camera}/>
+      is_on_its_way = now < session.storm.first().delay
+      if is_on_its_way or gestures.has_stepped { <Nearest camera={camera}/> }
+      if is_on_its_way {
         <Count whole_seconds={now / sample_rate} camera={camera}/>
       } else if now <= session.storm.last().delay {
         <Front now={now} camera={camera}/>
       }
-    } else if gestures.is_walking {
+    } else if gestures.is_walking or gestures.has_stepped {
       <Nearest camera={camera}/>
     } else if not session.has_changed and not playback.has_played {
       <Invitation camera={camera}/>

@@ -49,7 +49,7 @@ pub view Timeline() {
       aria-label="Time since the flash"
       aria-valuemin="0"
       aria-valuemax={@span}
-      aria-valuenow={seconds(playback.peek else 0)}
+      aria-valuenow={if @cursor is some(now) { seconds(now).to_fixed(1) } else { "0" }}
       on.pointermove={playback.peek_at(sample_under(event))}
       on.pointerleave={playback.peek_at(none)}
       on.blur={playback.peek_at(none)}

@@ -15,8 +15,9 @@ pub fn open_page(address: Str = "/") -> BrowserTab {
   tab
 }
 
-pub fn open_at_size(width: Int, height: Int, address: Str = "/") -> BrowserTab {
+pub fn open_at_size(width: Int, height: Int, address: Str = "/", has_touch: Bool = false) -> BrowserTab {
   tab = open_blank_tab()
+  if has_touch { tab.add_touch_screen() }
   tab.resize(width, height)
   tab.set_frame_rate(10)
   tab.visit(address)

@@ -34,3 +34,10 @@ dd {
   margin: 0;
   font-size: 1.05rem;
 }
+
+/* On a short screen the buttons need this room more. */
+@media (width < 48rem) and (height < 40rem) {
+  .figures {
+    order: 1;
+  }
+}

@@ -6,7 +6,10 @@ import ./session
 import ./storm { sample_rate, seconds, speed_of_sound }
 import ./stroke { Stroke }
 import ./words
-import ./world { Point, cloud_base, meters }
+import ./world { Point, Vector, cloud_base, meters }
+
+// In pixels from the top. On a short screen, the cloud's base is behind the title.
+const below_title = 62.0
 
 pub view Overlay(camera: Camera) {
   <svg aria-hidden="true" style.height="{camera.ground}px">
@@ -33,7 +36,7 @@ pub view Overlay(camera: Camera) {
 view Rings(camera: Camera) {
   live middle = camera.x(session.storm.listener)
   live spacing = meters(speed_of_sound) * camera.scale
-  live label_every = if @spacing < 48.0 { 2 } else { 1 }
+  live label_every = if @spacing < 16.0 { 4 } else if @spacing < 48.0 { 2 } else { 1 }
 
   <g class="rings" class.in-use={gestures.stroke is not none or gestures.is_walking}>
     for second in 1..=28 {
@@ -51,7 +54,7 @@ view Rings(camera: Camera) {
 // A line that draws itself, to show a newcomer what to do.
 view Invitation(camera: Camera) {
   live x = camera.width / 2.0 - min(camera.reach() * 0.8, 1_900.0) * camera.scale
-  live top = camera.y(cloud_base)
+  live top = max(camera.y(cloud_base), below_title)
   live drop = camera.ground - 60.0 - @top
 
   <g class="invitation" transform="translate({@x} {@top})">
@@ -68,15 +71,29 @@ view Invitation(camera: Camera) {
 view Nearest(camera: Camera) {
   live source = camera.pixel(session.storm.first().segment.middle())
   live ear = camera.pixel(session.storm.ear())
-  live label = @ear + (@source - @ear) * 0.62
+  live label = label_place(@ear, @source, camera)
 
   <g class="nearest">
     <line x1={@source.x} y1={@source.y} x2={@ear.x} y2={@ear.y}/>
     <circle cx={@source.x} cy={@source.y} r="5"/>
     if (@source - @ear).length() > 70.0 {
-      <text x={@label.x} y={@label.y - 16.0}>{words.distance(session.storm.first().distance)}</text>
+      <text x={@label.x} y={@label.y}>{words.distance(session.storm.first().distance)}</text>
     }
   </g>
+}
+
+// The distance goes by its line, but above the rings' labels, and beside the count if it isn't higher.
+fn label_place(ear: Vector, source: Vector, camera: Camera) -> Vector {
+  (clear_aside, clear_above) = (52.0, 112.0)
+  on_line = ear + (source - ear) * 0.62
+  y = min(on_line.y - 16.0, ear.y - 24.0)
+  if y < ear.y - clear_above or (on_line.x - ear.x).abs() >= clear_aside {
+    return Vector { x: on_line.x, y }
+  }
+
+  aside = if source.x < ear.x { -clear_aside } else { clear_aside }
+  has_room = 30.0 < ear.x + aside < camera.width - 30.0
+  Vector { x: if has_room { ear.x + aside } else { ear.x - aside }, y }
 }
 
 // The listener counts aloud.

@@ -88,3 +88,29 @@
     padding-inline: 0.4rem;
   }
 }
+
+/* A touch screen's larger buttons wouldn't fit across the narrowest phones. */
+@media (width < 23rem) {
+  .shapes button {
+    font-size: 0.875rem;
+  }
+
+  .volume input {
+    width: 3.75rem;
+  }
+}
+
+/* Where there's no room for the timeline too, the buttons come straight after the sky. */
+@media (height < 29rem), (width < 48rem) and (height < 34rem) {
+  .toolbar {
+    order: -1;
+  }
+}
+
+/* A phone on its side may only have room for one row. */
+@media (width >= 30rem) and (height < 29rem) {
+  .shapes {
+    order: 0;
+    width: auto;
+  }
+}

@@ -36,7 +36,8 @@ return.
 | Moving the listener leaves the bolt untouched | The bolt is identical after a move, and the storm is the same as one that began at the new place. | That the sound changes is only tested, and so is that a drag or a key makes this move and no other change. | storm.stet, scene.stet |
 | The link, the picture and the sound agree | The page's storm is always the one that its sketch grows. Its thunder is that storm's, or else isn't ready yet. | That the views, the speaker, the address and the two buttons use that one scene is only tested, and so is that a change stops the sound. | scene.stet |
 | Every segment is shown, and glows as it's heard | Every segment is traced, at rest and after the flash. Its glow is traced from the sample at which it's heard, for 0.6 s, and at no other time. The reach that the camera is fitted to covers every segment. | At the call that traces a segment. Its pixels, the camera and the picture's clock are only tested. | lightning.stet, storm.stet |
-| A line ends where it first lands, and is from 150 m to 15 km long | It takes each step of 40 m or more, until it lands or a step would pass 15 km. Only its ends can be on the ground. It's long enough exactly when it's 150 m or more. Joining it to the cloud and the ground keeps all of it. | How a pointer's place becomes a point is only tested. That a bolt's line is long enough is checked on every call of `Scene.new`. | stroke.stet |
+| A line ends where it first lands, and is from 150 m to 15 km long | It takes each step of 40 m or more, until it lands or a step would pass 15 km. Only its ends can be on the ground. It's long enough exactly when it's 150 m or more. Joining it to the cloud and the ground keeps all of it. The next row has the exception, at 2.4 km. | How a pointer's place becomes a point is only tested. That a bolt's line is long enough is checked on every call of `Scene.new`. | stroke.stet |
+| What's drawn above 2.4 km is left out at a line's ends | A line that's wholly above is too short. While the hand stays up there, the line and its ink don't change. A line that comes down from there begins at the crossing. One that goes up ends at the crossing, unless it has landed, has run out of ink or is just one point. | The crossing's height is proved, but its place across is only tested. So is what the line becomes when it comes back down, and that the line on the screen is the one that's struck. | pen.stet, stroke.stet |
 | A bolt runs from cloud to ground | Its trunk has no break, and begins and ends where the joined line does. No segment is longer than 8 m. | That it follows the line in between, and that its forks hang from it, are only tested. | bolt.stet |
 | A link holds its storm | Sketches that have the same link have the same line, seed and place. Reading a link never panics. | The reader checks on every call that what it read gives the same link. That it accepts a good link is only tested. | sketch.stet |
 | The saved file is the thunder | It has every sample of both ears, whose tracks are equally long, in order, at 16,000 a second. | The rest of its header is only tested. | wav.stet |
@@ -56,6 +57,10 @@ what those two make.
   opening bolt, where the cloud is, the figures, the timeline, the caption, and gestures that are
   interrupted. Those tests hear a fake speaker. site/test/pointer.mjs adds drags that are never
   released.
+- That Back and Forward bring back the storm that was left, and that the address opens the page's
+  storm. site/test/history.mjs adds a key that's held for long, and the browser's own keys for Back.
+- That each bolt is fitted as in a new window, with all of it and the listener on the screen.
+- That the buttons show and no words overlap, on forty screens from 320 pixels wide or 330 high.
 - The real speaker, in site/test/speaker.mjs. That has Chromium render the built page's sound to
   memory, and compares each ear with the saved file, sample by sample. It covers a strike, Stop, a
   move, the timeline, the volume, and sound that's allowed late, comes out late or is paused. No test
@@ -69,14 +74,17 @@ what those two make.
   lands, and may be from 150 m to 15 km long. One that begins on the ground hasn't landed until it
   comes back down.
 - Whatever is drawn above 2.4 km at either end of a line is left out, and counts toward neither
-  length. That end is where the line crosses 2.4 km, so a line that's wholly above is too short.
+  length. That end is where the line crosses 2.4 km, so a line that's wholly above is too short. It
+  takes the place of any last points within 40 m of it. If the ink runs out on a part that would be
+  pressed flat, the line ends where it went up, unless that would leave it too short.
 - The picture is fitted afresh for each bolt that appears, as it would be in a new window, to show
   every fork and the listener. So a bolt may grow or shrink when you let go. Walking never zooms,
-  and the picture never moves during a drag.
-- On a short screen the figures move below the buttons, so Strike and the ready-made bolts show
-  without scrolling.
-- The address holds the storm, so a reload keeps it. Going Back to the plain address brings back the
-  opening one.
+  and the picture never moves during a drag, so resizing the window calls one off.
+- On a short screen the figures move below the buttons, and on the shortest so does the timeline.
+  Strike and the ready-made bolts then show without scrolling.
+- The address holds the storm, so a reload keeps it. A walk is written there when the drag or the
+  held key is let go. Going Back to the plain address brings back the opening storm, and a broken
+  link is replaced by the address of the storm that's showing.
 - A strike runs on while the page is out of sight. If the browser pauses the sound for a quarter of a
   second or more, the sound then skips ahead to where the picture is.
 - Timing is physical, and loudness is only modeled on the real thing. Distance fades a sound less
@@ -88,14 +96,18 @@ what those two make.
 
 - A line that rises above 2.4 km in its middle, and comes back down, is pressed flat there.
 - The trunk may touch the ground before its foot, when a line arches back or runs low.
+- Browsers limit how often an address may change. After some fifty separate presses in quick
+  succession, it can be half a second behind. A Back within that time loses the last few paces, and
+  bolts that are made within it share a step.
+- The distance to the nearest segment is left off a line that's 70 pixels or shorter.
 
 ## The code
 
-It's all in site/src, apart from the speaker's and the pointer's scripts in site/test.
+It's all in site/src, apart from the scripts in site/test.
 
 | Part | Files |
 |-|-|
-| The rules, with no vars or views | world, stroke, bolt, storm, voices, loudness, thunder, summary, shapes, sketch, scene, wav |
+| The rules, with no vars or views | world, stroke, pen, bolt, storm, voices, loudness, thunder, summary, shapes, sketch, scene, wav |
 | The state | session, gestures, playback, speaker, sharing |
 | The picture | camera, canvas, clouds, scenery, lightning, ripples |
 | The views and their words | app, stage, overlay, listener, caption, figures, timeline, toolbar, words |

@@ -1,5 +1,5 @@
-// What the pointer is doing on the stage. It does one thing at a time, so a second finger is
-// ignored. Nothing is lost if a gesture is called off.
+// What the pointer and the keys are doing on the stage. The pointer does one thing at a time, so a
+// second finger is ignored. Nothing is lost if a gesture is called off.
 import ./pen { Pen }
 import ./playback
 import ./session
@@ -12,7 +12,7 @@ type Gesture = idle | drawing(Pen) | walking(start: Spot, grip: F64)
 var gesture = Gesture.idle
 var pointer_id = 0
 
-// Whether a key has walked the listener since they got the focus or the last strike began.
+// Whether a key has walked the listener, and the figure has kept the focus with no strike since.
 pub var has_stepped = false
 
 // Whether that key is repeating.

@@ -82,7 +82,8 @@ view Nearest(camera: Camera) {
   </g>
 }
 
-// The distance goes by its line, but above the rings' labels, and beside the count if it isn't higher.
+// The distance goes by its line. It keeps above the rings' labels, and clear of the count that's
+// over the listener's head.
 fn label_place(ear: Vector, source: Vector, camera: Camera) -> Vector {
   (clear_aside, clear_above) = (52.0, 112.0)
   on_line = ear + (source - ear) * 0.62

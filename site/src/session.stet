@@ -35,7 +35,7 @@ pub fn open(opened: Sketch) {
   note_change()
 }
 
-// Goes back to the storm that the page opens with.
+// Goes back to the storm that the page opens with. A strike stops, even if it's that storm's.
 pub fn start_over() {
   if @has_changed { open(opening_sketch()) } else { playback.stop() }
   @has_changed = false

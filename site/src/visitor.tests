@@ -15,7 +15,12 @@ pub fn open_page(address: Str = "/") -> BrowserTab {
   tab
 }
 
-pub fn open_at_size(width: Int, height: Int, address: Str = "/", has_touch: Bool = false) -> BrowserTab {
+pub fn open_at_size(
+  width: Int,
+  height: Int,
+  address: Str = "/",
+  has_touch: Bool = false,
+) -> BrowserTab {
   tab = open_blank_tab()
   if has_touch { tab.add_touch_screen() }
   tab.resize(width, height)

@@ -89,6 +89,13 @@ what those two make.
   second or more, the sound then skips ahead to where the picture is.
 - Timing is physical, and loudness is only modeled on the real thing. Distance fades a sound less
   than it would outdoors, so that a small speaker can play both a crack and a rumble.
+- A strike is close when any segment of its trunk is within 150 m. Forks don't count. It's headed
+  "A close strike", and it's a bang: it reaches a loudness of 16,000 within a second of the flash,
+  and the rest rolls away after it. Loudness is the root mean square of the loudest tenth of a
+  second, in the louder ear, out of 32,767. The bang fades gradually as you walk away.
+- A bolt from a straight line is louder at its foot than from 1 km or more from its trunk. One that
+  follows a ring may be as loud from the ring's middle.
+- The bolt's reflection is left out behind the caption and "you".
 - Nothing sounds until it's asked for. Each strike flashes once, and someone who has asked for less
   motion gets no flash of the sky.
 

@@ -9,7 +9,7 @@ pub view Figures() {
 
   <div class="figures">
     <hgroup>
-      <h2>{summary.character(@together)}</h2>
+      <h2>{summary.character(session.storm.is_close(), @together)}</h2>
       <p>"{@together}% of its strength arrives within half a second"</p>
     </hgroup>
     <dl>

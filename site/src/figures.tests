@@ -22,11 +22,34 @@ test "the figures follow the listener, and the number of segments stays" {
   ]
 }
 
-test "the same bolt is a rumble from under it" {
+test "the same bolt is a rumble from under a fork, a close strike by its trunk, and a far crack" {
+  set_time_limit(120s)
   tab = open_page()
   expect tab.texts(css("h2")) == ["Claps and rolls"]
-  for _ in 0..14 { tab.press_in(listener, "right") }
-  expect tab.texts(css("h2")) == ["A rumble"]
+
+  // At 400 the trunk is 242 m away, and at 500 it's 142 m away.
+  for _ in 0..11 { tab.press_in(listener, "right") }
+  expect tab.texts(css("h2")) == ["A rumble"] and tab.texts(css("dd"))[0] == "101 m"
+  tab.press_in(listener, "right")
+  expect tab.texts(css("h2")) == ["A close strike"]
+  tab.press_in(listener, "right")
+  expect tab.texts(css("h2, dd")) == ["A close strike", "42 m", "0.1 s", "6.4 s", "2,065"]
+  expect tab.texts(css("hgroup p")) == ["12% of its strength arrives within half a second"]
+
+  for _ in 0..25 { tab.press_in(listener, "left") }
+  expect tab.texts(css("h2, dd")) == ["A crack", "1.95 km", "5.7 s", "8.7 s", "2,065"]
+}
+
+test "links that were sent from a bolt's foot, or from far off, keep their figures" {
+  (code, figures, is_close) = each(
+    ("AQAAAAEAAAAAAAAINAAAAAAAAg", "3 m | 0.0 s | 6.1 s | 1,778", true),
+    ("AQAAAAHx8AAAAAAINAAAAAAAAg", "3.23 km | 9.4 s | 12.2 s | 1,778", false),
+    ("AQAAAAP9dgAABUYINP12AAAAAg", "2 m | 0.0 s | 8.4 s | 2,382", true),
+  )
+
+  tab = open_page("/#{code}")
+  expect tab.texts(css("dd")).join(" | ") == figures
+  expect (tab.texts(css("h2")) == ["A close strike"]) == is_close
 }
 
 test "the share that arrives together is weighed by strength" {

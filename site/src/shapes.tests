@@ -8,8 +8,9 @@ fn storm_of(shape: Shape, seed: u32) -> Storm {
 }
 
 test "a crack is a crack, and a rumble is a rumble" (seed: u32) {
-  expect character(percent_together(storm_of(:crack, seed))) == "A crack"
-  expect character(percent_together(storm_of(:rumble, seed))) == "A rumble"
+  (crack, rumble) = (storm_of(:crack, seed), storm_of(:rumble, seed))
+  expect character(crack.is_close(), percent_together(crack)) == "A crack"
+  expect character(rumble.is_close(), percent_together(rumble)) == "A rumble"
 }
 
 test "three claps come at three, five and seven seconds, with lulls between" (seed: u32) {

@@ -8,6 +8,9 @@ pub const speed_of_sound = 343 * meter
 // Time is counted in samples of sound, from the flash. This many make a second.
 pub const sample_rate = 16_000
 
+// A strike is close when its trunk comes this near.
+const close_range = 150 * meter
+
 // `distance` is in centimeters, and `delay` is in samples.
 pub data Arrival { segment: Segment, distance: Size, delay: Size }
 
@@ -113,6 +116,22 @@ pub fn Storm.last(self) -> Arrival {
   claim @arrivals.has(result)
 
   @arrivals[@arrivals.size - 1]
+}
+
+// The trunk's nearest segment. A fork may be heard before it.
+pub fn Storm.first_of_trunk(self) -> Arrival {
+  claim every segment in @bolt.trunk() { result.distance <= true_distance(@listener, segment) }
+  claim any segment in @bolt.trunk() { result.distance == true_distance(@listener, segment) }
+  claim is_on_time(result)
+
+  nearest = @bolt.trunk().min_by(segment => distance_from(@listener, segment))
+  arrival_at(@listener, nearest else panic("a bolt has a trunk"))
+}
+
+pub fn Storm.is_close(self) -> Bool {
+  claim result == any segment in @bolt.trunk() { true_distance(@listener, segment) <= 150 * 100 }
+
+  @first_of_trunk().distance <= close_range
 }
 
 // The arrivals from the sample `from` up to, but not including, the sample `to`.

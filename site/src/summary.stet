@@ -35,8 +35,9 @@ pub fn percent_together(storm: Storm) -> Int {
   100 * most / arrivals.sum(arrival => Int(arrival.segment.strength))
 }
 
-pub table character(percent: Int) -> Str {
-  50..=100 => "A crack"
-  20..=49  => "Claps and rolls"
-  else     => "A rumble"
+pub table character(is_close: Bool, percent: Int) -> Str {
+  true | _        => "A close strike"
+  _    | 50..=100 => "A crack"
+  _    | 20..=49  => "Claps and rolls"
+  _    | _        => "A rumble"
 }

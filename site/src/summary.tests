@@ -14,10 +14,12 @@ test "what arrives together agrees with a plain search" (start: Reach, end: Reac
 
 // From 4.5 km, the top is still 1.4 seconds further off than the foot, which is too long for a
 // crack.
-test "an upright bolt rumbles from beneath, and claps from further off" {
-  heard = [0, 1_500, 4_500].map(at => "{character(percent_together(upright_storm(at)))}")
-  expect heard == ["A rumble", "Claps and rolls", "Claps and rolls"]
+test "an upright bolt is close from beneath, rumbles from beside, and claps from further off" {
+  storms = [0, 250, 1_500, 4_500].map(at => upright_storm(at))
+  heard = storms.map(storm => "{character(storm.is_close(), percent_together(storm))}")
+  expect heard == ["A close strike", "A rumble", "Claps and rolls", "Claps and rolls"]
 }
 
-expect character(49) == "Claps and rolls" and character(50) == "A crack"
-expect character(19) == "A rumble" and character(20) == "Claps and rolls"
+expect character(false, 49) == "Claps and rolls" and character(false, 50) == "A crack"
+expect character(false, 19) == "A rumble" and character(false, 20) == "Claps and rolls"
+expect character(true, each(0..=100)) == "A close strike"

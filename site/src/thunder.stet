@@ -21,6 +21,9 @@ pub fn Thunder.of(storm: Storm, voices: Voices) -> Thunder {
   // Both ears hear nothing until the nearest segment arrives, and hear it at that very sample.
   claim begins_at(result.left, storm.first().delay) and begins_at(result.right, storm.first().delay)
 
+  // A close strike is a bang, whatever its shape.
+  claim if storm.is_close() { opens_at(result.left, 16_000) or opens_at(result.right, 16_000) }
+
   // The picture runs for this long, and then the speaker is hushed.
   claim result.left.size == length_of(storm) and result.right.size == length_of(storm)
 
@@ -32,6 +35,15 @@ pub fn Thunder.of(storm: Storm, voices: Voices) -> Thunder {
 
 spec fn begins_at(track: [i16], start: Int) -> Bool {
   0 <= start < track.size and track[start] > 0 and every at in 0..start { track[at] == 0 }
+}
+
+// Some tenth of the first second has a root mean square of `loudness` or more.
+spec fn opens_at(track: [i16], loudness: Int) -> Bool {
+  track.size >= 16_000
+    and any tenth in 0..10 {
+      track[tenth * 1_600..(tenth + 1) * 1_600].sum(sample => sample * sample)
+        >= 1_600 * loudness * loudness
+    }
 }
 
 // How many samples pass from the flash until the last voice has died away.

@@ -43,10 +43,11 @@ fn gain_of(arrival: Arrival, slant: Int, crowd: Int) -> Int {
 }
 
 // The air takes the high notes out of a sound that has come a long way. A thin fork crackles, and
-// the trunk booms, unless much of it arrives at once.
+// the trunk booms, unless much of it arrives at once or it's only a short way off.
 fn dullness_of(arrival: Arrival, slant: Int, crowd: Int) -> Dullness {
   boom = (30 + Int(arrival.segment.strength)) / (3 * (crowd + 8))
-  (arrival.distance / (1_500 * meter) + slant / 30 + boom - crowd / 70).clamp(0, dullest)
+  dullness = arrival.distance / (1_500 * meter) + slant / 30 + boom - crowd / 70
+  min(dullness, arrival.distance / (45 * meter)).clamp(0, dullest)
 }
 
 // How far a segment points toward or away from the listener, from 0 for one that's side on, to 100.

@@ -1,7 +1,9 @@
 // Adds up one voice for each segment, at the moment when it arrives. There's no recording, echo or
 // background noise. It's all whole numbers, so the claims hold for every sample.
+import ./bang { Swell }
 import ./loudness { Gain, tone_of }
-import ./storm { Arrival, Storm }
+import ./storm { Arrival, Storm, sample_rate }
+import ./summary { slot_length }
 import ./voices { Voice, Voices, voice_length }
 
 pub type Ear = left | right
@@ -9,41 +11,42 @@ pub type Ear = left | right
 pub const full_scale = 32_767
 
 // A sum of this size comes out at half of the full scale.
-const half_loud = 7_500_000
+const half_loud = 12_000_000
 
 // Each track begins at the flash, so the wait for the thunder is silence in the track itself.
 pub data Thunder { left: List<i16>, right: List<i16> } where left.size == right.size
 
 pub fn Thunder.of(storm: Storm, voices: Voices) -> Thunder {
-  claim result.left == mix(storm, :left, voices).map(limited)
-  claim result.right == mix(storm, :right, voices).map(limited)
+  spec sums = (mix(storm, :left, voices), mix(storm, :right, voices))
+  spec bang_swell = swell_for(storm, sums.0[..16_000], sums.1[..16_000])
+  claim result.left == track_of(sums.0, bang_swell) and result.right == track_of(sums.1, bang_swell)
 
   // Both ears hear nothing until the nearest segment arrives, and hear it at that very sample.
   claim begins_at(result.left, storm.first().delay) and begins_at(result.right, storm.first().delay)
 
   // A close strike is a bang, whatever its shape.
-  claim if storm.is_close() { opens_at(result.left, 16_000) or opens_at(result.right, 16_000) }
+  claim if storm.is_close() {
+    has_bang(result.left[..16_000]) or has_bang(result.right[..16_000])
+  }
 
   // The picture runs for this long, and then the speaker is hushed.
   claim result.left.size == length_of(storm) and result.right.size == length_of(storm)
 
-  Thunder {
-    left: mix(storm, :left, voices).map(limited),
-    right: mix(storm, :right, voices).map(limited),
-  }
+  (left, right) = (mix(storm, :left, voices), mix(storm, :right, voices))
+  swell = swell_for(storm, left[..sample_rate], right[..sample_rate])
+  Thunder { left: track_of(left, swell), right: track_of(right, swell) }
 }
 
 spec fn begins_at(track: [i16], start: Int) -> Bool {
   0 <= start < track.size and track[start] > 0 and every at in 0..start { track[at] == 0 }
 }
 
-// Some tenth of the first second has a root mean square of `loudness` or more.
-spec fn opens_at(track: [i16], loudness: Int) -> Bool {
-  track.size >= 16_000
-    and any tenth in 0..10 {
-      track[tenth * 1_600..(tenth + 1) * 1_600].sum(sample => sample * sample)
-        >= 1_600 * loudness * loudness
-    }
+// Some tenth of this second has a root mean square of 16,000 or more.
+spec fn has_bang(second: [i16]) -> Bool {
+  second.size == 16_000 and any tenth in 0..10 {
+    second[tenth * 1_600..(tenth + 1) * 1_600].sum(sample => sample * sample)
+      >= 1_600 * 16_000 * 16_000
+  }
 }
 
 // How many samples pass from the flash until the last voice has died away.
@@ -97,6 +100,50 @@ fn add_voice(edit track: [Int], voice: Voice, gain: Gain, start: Size) {
   }
 
   for i, sample in voice.samples { track[start + i] += gain * sample }
+}
+
+// The least swell that makes the bang, to within a sixteenth. How the voices add up depends on the
+// bolt's shape, so it's found by listening to each ear's first second. One that's loud enough
+// already gets none.
+fn swell_for(storm: Storm, left: [Int], right: [Int]) -> Swell {
+  require left.size == sample_rate and right.size == sample_rate
+  claim result.start == storm.first_of_trunk().delay
+  claim if storm.first_of_trunk().distance >= 300 * 100 { result.percent == 0 }
+  claim if storm.is_close() {
+    has_bang(track_of(left, result)) or has_bang(track_of(right, result))
+  }
+
+  nearest = storm.first_of_trunk()
+  wanted = bang.loudness_at(nearest.distance)
+  var swell = Swell { start: nearest.delay, percent: 0 }
+  while max(loudness_of(track_of(left, swell)), loudness_of(track_of(right, swell))) < wanted {
+    invariant wanted > 0 or swell.percent == 0
+
+    swell.percent += (100 + swell.percent) / 16
+  }
+
+  swell
+}
+
+// The root mean square of the loudest tenth.
+fn loudness_of(second: [i16]) -> Size {
+  require second.size == sample_rate
+  claim if result >= 16_000 { has_bang(second) }
+
+  var most = 0
+  for tenth in 0..10 {
+    samples = second[tenth * slot_length..(tenth + 1) * slot_length]
+    most = max(most, samples.sum(sample => Int(sample) * sample))
+  }
+
+  (most / slot_length).isqrt()
+}
+
+fn track_of(sums: [Int], swell: Swell) -> List<i16> {
+  claim result.size == sums.size
+  claim every at, sum in sums { result[at] == limited(swell.apply(sum, at)) }
+
+  List.filled_by(sums.size, at => limited(swell.apply(sums[at], at)))
 }
 
 // Scales a sum to a sample. The loudest are squeezed, so that a crack of any size never wraps

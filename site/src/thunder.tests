@@ -44,7 +44,12 @@ test "equal distances make a short, loud, sharp crack, and stretching away makes
 }
 
 test "a rumble is loud enough to hear" {
-  expect peak(thunder_of(upright_storm(listener: 0)).left) > 0.1
+  expect peak(thunder_of(upright_storm(listener: 400)).left) > 0.1
+}
+
+test "a close strike is a sharp bang, and not a rumble that's been turned up" {
+  bang = thunder_of(upright_storm(listener: 0, seed: each(1, 2, 3))).left
+  expect sharpness(bang[..sample_rate / 5]) > 2.0 * sharpness(bang[sample_rate..])
 }
 
 test "a bolt on the left is louder in the left ear, and the other way round" {
@@ -68,7 +73,7 @@ test "a greater sum is never quieter" (a: i32, b: i32) {
   expect limited(min(a, b)) <= limited(max(a, b))
 }
 
-expect limited(7_500_000) == 16_384
+expect limited(12_000_000) == 16_384
 expect limited(-1_000_000_000_000) == -32_767
 
 test "the first sound can be heard, though it comes from the tip of a fork" {

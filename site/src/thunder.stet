@@ -29,6 +29,9 @@ pub fn Thunder.of(storm: Storm, voices: Voices) -> Thunder {
     has_bang(result.left[..16_000]) or has_bang(result.right[..16_000])
   }
 
+  // No sample is at the full scale, however much arrives at once.
+  claim every sample in result.left + result.right { sample.abs() < 32_767 }
+
   // The picture runs for this long, and then the speaker is hushed.
   claim result.left.size == length_of(storm) and result.right.size == length_of(storm)
 
@@ -146,10 +149,10 @@ fn track_of(sums: [Int], swell: Swell) -> List<i16> {
   List.filled_by(sums.size, at => limited(swell.apply(sums[at], at)))
 }
 
-// Scales a sum to a sample. The loudest are squeezed, so that a crack of any size never wraps
-// round.
+// Scales a sum to a sample. The loudest are squeezed, so that a crack of any size never wraps round
+// or reaches the full scale.
 fn limited(sum: Int) -> i16 {
-  claim result.sign() == sum.sign()
+  claim result.sign() == sum.sign() and result.abs() < 32_767
 
   // Up to half of the full scale it only scales, to within one step.
   claim if sum.abs() <= half_loud {
@@ -159,7 +162,7 @@ fn limited(sum: Int) -> i16 {
   size = if sum.abs() <= half_loud {
     (sum.abs() * full_scale).ceil_div(2 * half_loud)
   } else {
-    full_scale - full_scale * half_loud / 2 / sum.abs()
+    full_scale - (full_scale / 2 * half_loud).ceil_div(sum.abs())
   }
 
   i16(sum.sign() * size)
@@ -170,4 +173,8 @@ pub proof fn limiting_keeps_order(less: Int, more: Int) {
   require -Int.max_value() <= less <= more
 
   claim limited(less) <= limited(more)
+
+  spec squeeze = full_scale / 2 * half_loud
+  if less > 0 { prove squeeze.ceil_div(more) <= squeeze.ceil_div(less) }
+  if more < 0 { prove squeeze.ceil_div(-less) <= squeeze.ceil_div(-more) }
 }

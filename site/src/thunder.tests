@@ -74,7 +74,7 @@ test "a greater sum is never quieter" (a: i32, b: i32) {
 }
 
 expect limited(12_000_000) == 16_384
-expect limited(-1_000_000_000_000) == -32_767
+expect limited(-1_000_000_000_000) == -32_766
 
 test "the first sound can be heard, though it comes from the tip of a fork" {
   storm = upright_storm(listener: 1_200, seed: each(1, 2, 3))
@@ -95,4 +95,22 @@ test "the longest scribble has a thunder, from right under it and from across th
   storm = Storm(Bolt.grow(scribble, 1), each(-450_000, 440_000))
   expect not scribble.has_ink()
   expect thunder_of(storm).left.find_where(sample => sample != 0) == storm.first().delay
+}
+
+// The limiter can't reach the full scale, but a wave that it flattened would clip just the same.
+test "the densest scribble overhead is a close strike that's on time, and isn't flattened" {
+  set_time_limit(120s)
+  (width, height) = each((300, 30), (300, 100), (140, 20), (140, 130))
+  zigzag = List.filled_by(400, i => (width * (i % 2) - width / 2, height + 3 * (i % 7)))
+  scribble = stroke_of([(0, 2_000)] + zigzag)
+  storm = Storm(Bolt.grow(scribble, each(1, 2)), 0)
+  expect not scribble.has_ink() and storm.is_close()
+
+  thunder = thunder_of(storm)
+  for track in [thunder.left, thunder.right] {
+    expect track.find_where(sample => sample != 0) == storm.first().delay
+    expect track.all(sample => Int(sample).abs() < 32_700)
+  }
+
+  expect max(peak(thunder.left[..sample_rate]), peak(thunder.right[..sample_rate])) >= 0.49
 }

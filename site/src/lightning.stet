@@ -8,6 +8,10 @@ import ./storm { Arrival, Storm, sample_rate, seconds }
 // Segments are painted in batches, since each change of the pen takes time.
 const color_bands = 40
 
+// In pixels: from the ground down to the lake, and from any words to the reflection.
+const shore_height = 7.0
+const word_clearance = 4.0
+
 // A width is in pixels.
 table Weight | width: F64 | opacity: F64 {
   heavy      | 2.4        | 1.0
@@ -153,7 +157,7 @@ fn trace_segment(pen: CanvasRenderingContext2D, camera: Camera, segment: Segment
 // Mirrors a picture of the sky in the lake, in rippling strips.
 pub fn paint_reflection(pen: CanvasRenderingContext2D, camera: Camera, sky: HTMLCanvasElement) {
   sharpness = F64(sky.width) / camera.width
-  lake_top = camera.ground + 7.0
+  lake_top = camera.ground + shore_height
   strips = ((camera.height - lake_top) / 3.0).to_int_clamped(0, 100)
   for strip in 0..strips {
     share = F64(strip) / F64(strips)
@@ -174,4 +178,13 @@ pub fn paint_reflection(pen: CanvasRenderingContext2D, camera: Camera, sky: HTML
   }
 
   pen.global_alpha = 1
+}
+
+// Takes the reflection out from behind these words, and leaves the bolt above it whole.
+pub fn clear_reflection(pen: CanvasRenderingContext2D, camera: Camera, words: Element) {
+  (box, frame) = (words.get_bounding_client_rect(), pen.canvas.get_bounding_client_rect())
+  top = max(box.top - frame.top - word_clearance, (camera.ground + shore_height).floor())
+  bottom = box.bottom - frame.top + word_clearance
+  left = box.left - frame.left - word_clearance
+  pen.clear_rect(left, top, box.width + 2.0 * word_clearance, bottom - top)
 }

@@ -59,7 +59,9 @@ h1 {
 .caption {
   position: absolute;
   inset: auto 1rem 0.6rem;
-  margin: 0;
+  /* The reflection is left out behind this box, so it's no wider than it has to be. */
+  width: fit-content;
+  margin: 0 auto;
   font-size: clamp(0.9rem, 1.4vw, 1.05rem);
   line-height: 1.25;
   text-align: center;

@@ -43,7 +43,7 @@ task paint_scenery {
 }
 
 task paint_lightning {
-  restart on @camera, session.storm, playback.shown
+  restart on @camera, session.storm, playback.shown, caption.text
 
   await next_draw()
   pen = fresh_pen("bolt", @camera) else return
@@ -53,6 +53,12 @@ task paint_lightning {
   halo = fresh_pen("halo", @camera) else return
   halo.draw_image(pen.canvas, 0, 0, @camera.width, @camera.height)
   lightning.paint_reflection(pen, @camera, halo.canvas)
+  for selector in [".caption", ".listener span"] {
+    if document.query_selector(selector) is some(words) {
+      lightning.clear_reflection(pen, @camera, words)
+    }
+  }
+
   if playback.shown is :after_flash(now) { ripples.paint(pen, @camera, session.storm, now) }
 }
 

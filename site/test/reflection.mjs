@@ -61,7 +61,13 @@ async function keepsWordsClear(tab, [width, height, deviceScaleFactor]) {
     "a step": () => press(".listener", "ArrowRight"),
     "pressing the ground": async () => mouse("mousePressed", width * 0.4, await shore()),
     "a drag": async () => mouse("mouseMoved", width * 0.6, await shore()),
-    "a strike": async () => mouse("mouseReleased", width * 0.6, await shore()),
+    // There's nothing to reflect until the bolt has come down.
+    "a flash": async () => {
+      await mouse("mouseReleased", width * 0.6, await shore())
+      await tab.run(async () => {
+        while (!document.querySelector(".cursor")) await new Promise(requestAnimationFrame)
+      })
+    },
     "stopping it": () => press(".listener", "Escape"),
     "a moment of the thunder": () => press(".plot", "ArrowRight"),
     "scrolling": () => tab.run(() => scrollTo(0, 60)),

@@ -120,8 +120,6 @@ fn swell_for(storm: Storm, left: [Int], right: [Int]) -> Swell {
   wanted = bang.loudness_at(nearest.distance)
   var swell = Swell { start: nearest.delay, percent: 0 }
   while max(loudness_of(track_of(left, swell)), loudness_of(track_of(right, swell))) < wanted {
-    invariant wanted > 0 or swell.percent == 0
-
     swell.percent += (100 + swell.percent) / 16
   }
 

@@ -31,8 +31,10 @@ return.
 | Rule | What's proved | Where the proof stops | Where |
 |-|-|-|-|
 | The first sound comes from the nearest segment, delayed by its distance | Each segment is delayed by its distance at 343 m/s, to the sample. Both ears' tracks are silent until the nearest one is due, and aren't silent at that sample. | At the tracks. Playing them is only tested. | storm.stet, thunder.stet |
-| Every segment contributes exactly once | The arrivals are the bolt's segments, with none lost or repeated. Each sample is the sum of one voice for each, passed through a limiter. No voice has a gain of zero or is cut short. | The claim calls the code's own `tone_of`, `Voices.get` and `limited`, so all that's proved of those is in the next row. | storm.stet, thunder.stet |
+| Every segment contributes exactly once | The arrivals are the bolt's segments, with none lost or repeated. Each sample is the sum of one voice for each, passed through a close strike's swell and a limiter. No voice has a gain of zero or is cut short. | The claim calls the code's own `tone_of`, `Voices.get`, `Swell.apply` and `limited`, so all that's proved of those is in the next three rows. | storm.stet, thunder.stet |
 | A segment sounds like its place | It's never louder in the ear that's turned away. All else being equal, it's no louder or sharper for being farther off, more end on or in a smaller crowd. `Voices.get` gives the voice that was made for that dullness. Below half of the full scale the limiter only scales a sum, and it never makes a greater one quieter. | The gains themselves, how the slant is measured, how `tone_of` puts these parts together, and what a voice sounds like are only tested. | loudness.stet, voices.stet, thunder.stet |
+| A close strike is a bang, whatever its shape | A strike is close exactly when a segment of its trunk is within 150 m. Its thunder then has a loudness of 16,000 or more in its first second. The swell that makes it so hides no sound and adds none to a silence. It's confined to the 0.6 s after the trunk is first heard, and there's none from 300 m or more. | The loudness is checked on every call: the swell is raised until the bang is there. That it gets there is only tested, and so are the fade, the roll that follows, the heading, and that the foot is louder than far off. | storm.stet, bang.stet, thunder.stet |
+| Nothing wraps round or clips | Each sample has the sign of its sum, and none is at the full scale. | That the limiter doesn't flatten the densest scribbles just short of that is only tested. | thunder.stet |
 | Moving the listener leaves the bolt untouched | The bolt is identical after a move, and the storm is the same as one that began at the new place. | That the sound changes is only tested, and so is that a drag or a key makes this move and no other change. | storm.stet, scene.stet |
 | The link, the picture and the sound agree | The page's storm is always the one that its sketch grows. Its thunder is that storm's, or else isn't ready yet. | That the views, the speaker, the address and the two buttons use that one scene is only tested, and so is that a change stops the sound. | scene.stet |
 | Every segment is shown, and glows as it's heard | Every segment is traced, at rest and after the flash. Its glow is traced from the sample at which it's heard, for 0.6 s, and at no other time. The reach that the camera is fitted to covers every segment. | At the call that traces a segment. Its pixels, the camera and the picture's clock are only tested. | lightning.stet, storm.stet |
@@ -51,8 +53,9 @@ what those two make.
 `stet test --scripts` needs Chromium. Besides what the table calls only tested, it tests these:
 
 - That the bolt finishes growing, and that nothing else panics.
-- That equal distances make a crack, and stretching away makes a rumble. The sound was tuned by
-  measuring it, and nobody has yet checked it by ear.
+- That equal distances make a crack, stretching away makes a rumble, Crack is twice as loud as
+  Rumble, and distant thunder can be heard. The sound was tuned by measuring it, and nobody has yet
+  checked it by ear.
 - The page: that it plays the right track at the right time, the pixel under each segment of the
   opening bolt, where the cloud is, the figures, the timeline, the caption, and gestures that are
   interrupted. Those tests hear a fake speaker. site/test/pointer.mjs adds drags that are never
@@ -61,6 +64,8 @@ what those two make.
   storm. site/test/history.mjs adds a key that's held for long, and the browser's own keys for Back.
 - That each bolt is fitted as in a new window, with all of it and the listener on the screen.
 - That the buttons show and no words overlap, on forty screens from 320 pixels wide or 330 high.
+- That no reflection is behind the caption or "you". site/test/reflection.mjs reads every pixel there,
+  on five screens, as the words move and change.
 - The real speaker, in site/test/speaker.mjs. That has Chromium render the built page's sound to
   memory, and compares each ear with the saved file, sample by sample. It covers a strike, Stop, a
   move, the timeline, the volume, and sound that's allowed late, comes out late or is paused. No test
@@ -92,7 +97,10 @@ what those two make.
 - A strike is close when any segment of its trunk is within 150 m. Forks don't count. It's headed
   "A close strike", and it's a bang: it reaches a loudness of 16,000 within a second of the flash,
   and the rest rolls away after it. Loudness is the root mean square of the loudest tenth of a
-  second, in the louder ear, out of 32,767. The bang fades gradually as you walk away.
+  second, in the louder ear, out of 32,767.
+- The bang is about 25,000 at the foot, and fades gradually until it's gone at 300 m from the trunk.
+  Beyond that the shape counts for more than the distance, so a bolt may be louder from 2 km, where
+  it's side on, than from 400 m. The faintest thunder, end on from across the world, is about 2,000.
 - A bolt from a straight line is louder at its foot than from 1 km or more from its trunk. One that
   follows a ring may be as loud from the ring's middle.
 - The bolt's reflection is left out behind the caption and "you".
@@ -114,7 +122,7 @@ It's all in site/src, apart from the scripts in site/test.
 
 | Part | Files |
 |-|-|
-| The rules, with no vars or views | world, stroke, pen, bolt, storm, voices, loudness, thunder, summary, shapes, sketch, scene, wav |
+| The rules, with no vars or views | world, stroke, pen, bolt, storm, voices, loudness, bang, thunder, summary, shapes, sketch, scene, wav |
 | The state | session, gestures, playback, speaker, sharing |
 | The picture | camera, canvas, clouds, scenery, lightning, ripples |
 | The views and their words | app, stage, overlay, listener, caption, figures, timeline, toolbar, words |

@@ -13,15 +13,18 @@ It's written in Stet, whose pages are experimental. It has only been tried in Ch
 
 - **Draw** in the sky. The rings are a second of sound apart, so follow one for a crack, or cross
   them for a rumble. Crack, Rumble, Three claps and Surprise draw a bolt for you.
+- **Add a branch** by dragging from the bolt, below the cloud, and **remove one** by clicking or
+  tapping it. A mouse near the bolt shows where a branch would begin, and what a click would remove.
 - **Move** by dragging the figure or clicking the ground, and the same bolt strikes again. With the
   focus on the figure, the arrow keys walk it and Enter strikes. After a key, the line to the nearest
   segment shows until the focus leaves the figure or a strike begins. A keyboard can't draw.
 - **Point at the timeline** to see which parts make the sound at that moment, and click to listen
   from there. The arrow keys and Enter do the same. The left ear's wave is above the line.
 - **Back and Forward** go from bolt to bolt, with you where you last stood for each. They stop a
-  strike and call off a drag. Each new bolt is one step, and nothing else that you do on the page is.
+  strike and call off a drag. Each new bolt is one step, and so is adding or removing a branch.
+  Nothing else that you do on the page is.
 - **Escape** calls off a drag, or else stops the thunder.
-- **Copy link** shares the bolt and your place, and **Save sound** gives a WAV file.
+- **Copy link** shares the bolt, its branches and your place, and **Save sound** gives a WAV file.
 
 ## The rules
 
@@ -82,11 +85,13 @@ what those two make.
   length. That end is where the line crosses 2.4 km, so a line that's wholly above is too short. It
   takes the place of any last points within 40 m of it. If the ink runs out on a part that would be
   pressed flat, the line ends where it went up, unless that would leave it too short.
-- The picture is fitted afresh for each bolt that appears, as it would be in a new window, to show
-  every fork and the listener. So a bolt may grow or shrink when you let go. Walking never zooms,
-  and the picture never moves during a drag, so resizing the window calls one off.
+- The picture is fitted afresh for each bolt that appears, and when a branch comes or goes, as it
+  would be in a new window, to show every segment and the listener. So a bolt may grow or shrink when
+  you let go. Walking never zooms, and the picture never moves during a drag, so resizing the window
+  calls one off.
 - On a short screen the figures move below the buttons, and on the shortest so does the timeline.
-  Strike and the ready-made bolts then show without scrolling.
+  Strike and the ready-made bolts then show without scrolling. The title and "Draw from here" keep
+  clear of the opening bolt.
 - The address holds the storm, so a reload keeps it. A walk is written there when the drag or the
   held key is let go. Going Back to the plain address brings back the opening storm, and a broken
   link is replaced by the address of the storm that's showing.
@@ -94,18 +99,41 @@ what those two make.
   second or more, the sound then skips ahead to where the picture is.
 - Timing is physical, and loudness is only modeled on the real thing. Distance fades a sound less
   than it would outdoors, so that a small speaker can play both a crack and a rumble.
-- A strike is close when any segment of its trunk is within 150 m. Forks don't count. It's headed
-  "A close strike", and it's a bang: it reaches a loudness of 16,000 within a second of the flash,
-  and the rest rolls away after it. Loudness is the root mean square of the loudest tenth of a
-  second, in the louder ear, out of 32,767.
-- The bang is about 25,000 at the foot, and fades gradually until it's gone at 300 m from the trunk.
-  Beyond that the shape counts for more than the distance, so a bolt may be louder from 2 km, where
-  it's side on, than from 400 m. The faintest thunder, end on from across the world, is about 2,000.
-- A bolt from a straight line is louder at its foot than from 1 km or more from its trunk. One that
-  follows a ring may be as loud from the ring's middle.
+- A strike is close when any segment of its trunk or of a branch is within 150 m. Grown forks don't
+  count. It's headed "A close strike", and it's a bang: it reaches a loudness of 16,000 within a
+  second of the flash, and the rest rolls away after it. Loudness is the root mean square of the
+  loudest tenth of a second, in the louder ear, out of 32,767.
+- The bang is about 25,000 at the foot, and fades gradually until it's gone at 300 m from the trunk
+  and the branches. Beyond that the shape counts for more than the distance, so a bolt may be louder
+  from 2 km, where it's side on, than from 400 m. The faintest thunder, end on from across the world,
+  is about 2,000.
+- A bolt from a straight line, with no branches, is louder at its foot than from 1 km or more from
+  its trunk. One that follows a ring may be as loud from the ring's middle.
 - The bolt's reflection is left out behind the caption and "you".
 - Nothing sounds until it's asked for. Each strike flashes once, and someone who has asked for less
   motion gets no flash of the sky.
+
+## Branches
+
+A *fork* is grown by the page, and a *branch* is drawn by hand.
+
+- A drag that begins below 2 km, within 20 pixels of any segment, draws a branch. It hangs from the
+  end of the nearest segment, which may be in the trunk, a fork or another branch. Any other drag in
+  the sky makes a new bolt with no branches, and the ground and the figure still walk.
+- A branch is roughened as the trunk is, has four fifths of its strength all along, and grows no
+  forks. It ends where you let go, or where it first lands, and isn't joined to the cloud or the
+  ground. The rules for 2.4 km are a line's.
+- Your own line has to be 150 m long. The way from the bolt to where you pressed is part of the
+  branch, and uses ink, but doesn't count toward that.
+- The trunk's line and the branches share the 15 km of ink, and a branch stops where that runs out.
+  With less than 150 m left, a drag from the bolt changes nothing, and the caption says why.
+- A press within 20 pixels of the bolt that never moves 5 pixels is a click, even in the cloud. If
+  the nearest segment is a branch's, that branch goes, with whatever hangs from it, and their ink
+  comes back. The trunk and the forks can't be removed.
+- Adding or removing a branch leaves every other segment as it was, and the bolt strikes. A branch
+  lights up from where it hangs.
+- Every branch hangs from the bolt. A link with one that doesn't, or with too much ink, is broken. A
+  bolt with no branches has the link that it always had.
 
 ## Limits
 

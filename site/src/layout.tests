@@ -1,7 +1,7 @@
 import test_tabs { BrowserTab, css, wait }
 import ./samples { stroke_of }
 import ./sketch { Sketch }
-import ./visitor { listener, open_at_size, stage }
+import ./visitor { listener, open_at_size, opening_bolt, pixel_of, pixels_per_meter, stage }
 import ./world { meter }
 
 with test_tabs
@@ -27,6 +27,30 @@ test "on a small screen, the invitation is clear of the title" {
 test "on a small screen, Strike and the ready-made bolts show without scrolling" {
   (width, height) = each(small_screens)
   expect out_of_sight(open_at_size(width, height), width, height) == []
+}
+
+// How many segments of the opening bolt are behind these words, or within two pixels of them.
+fn segments_behind(tab: BrowserTab, selector: Str) -> Int {
+  box = tab.bounding_box(css(selector))
+  ((middle, ground), scale) = (pixel_of(tab, 0, 0), pixels_per_meter(tab))
+  opening_bolt().segments.count(segment => {
+    place = segment.from.in_meters() * scale
+    box.x - 2.0 <= middle + place.x <= box.x + box.width + 2.0
+      and box.y - 2.0 <= ground - place.y <= box.y + box.height + 2.0
+  })
+}
+
+test "on any phone, the opening bolt is clear of the title and the invitation" {
+  set_time_limit(3m)
+  tab = open_at_size(320, 568, has_touch: each(false, true))
+  for width in [320, 340, 375, 390, 430] {
+    for height in [481, 553, 568, 600, 640, 700, 800] {
+      tab.resize(width, height)
+      wait(100ms)
+      behind = (segments_behind(tab, "h1"), segments_behind(tab, ".invitation text"))
+      expect (width, height, behind) == (width, height, (0, 0))
+    }
+  }
 }
 
 const all_words = css("h1, h2, main p, dt, dd, main text, main span:not(.sharing *), main button")

@@ -98,6 +98,13 @@ svg {
   font: italic 17px var(--font-heading);
 }
 
+/* At its full size, it would reach the opening bolt. */
+@media (width < 24rem) {
+  .invitation text {
+    font-size: 14px;
+  }
+}
+
 @keyframes invite {
   from {
     stroke-dashoffset: 1;

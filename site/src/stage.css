@@ -41,6 +41,13 @@ h1 {
   pointer-events: none;
 }
 
+/* On a phone the title reaches past the middle, so under a low sky it moves up, above the bolt. */
+@media (width < 30rem) {
+  h1 {
+    top: clamp(0.2rem, 16% - 2.6rem, 1.1rem);
+  }
+}
+
 .shore {
   position: absolute;
   inset: 0;

@@ -1,5 +1,7 @@
-// Grows forked lightning along a stroke. It knows nothing of the listener.
+// Grows forked lightning along a stroke, and hangs branches from it. It knows nothing of the
+// listener.
 import random { Rng }
+import ./branch { Branch }
 import ./stroke { Stroke }
 import ./world { Point, Vector, meter }
 
@@ -23,16 +25,36 @@ pub fn Segment.middle(self) -> Point {
 }
 
 // The claims give their limits in figures, so that a slip in a constant doesn't change them too.
-spec fn is_short(segment: Segment) -> Bool { segment.from.distance_to(segment.to) <= 8 * 100 }
+pub spec fn is_short(segment: Segment) -> Bool { segment.from.distance_to(segment.to) <= 8 * 100 }
 
-// The trunk's segments come first, in order, and then those of the forks.
-pub type Bolt { pub readonly segments: List<Segment>, trunk_size: Size }
+// The trunk's segments come first, in order, and then those of the forks, which makes `grown_size`
+// of them. The rest are the branches'.
+pub type Bolt {
+  pub readonly segments: List<Segment>,
+  pub readonly branches: List<Branch> = [],
+  trunk_size: Size,
+  grown_size: Size,
+}
   // The trunk runs from the cloud to the ground without a break.
-  claim 1 <= @trunk_size <= @segments.size
+  claim 1 <= @trunk_size <= @grown_size <= @segments.size
   claim @segments[0].from.y >= 2_000 * 100 and @segments[@trunk_size - 1].to.y == 0
   claim every i in 1..@trunk_size { @segments[i - 1].to == @segments[i].from }
   // Every segment is short enough to count as one source of sound.
   claim @segments.all(is_short)
+  // Each segment of each branch is there once, and every branch hangs from the bolt.
+  claim @segments[@grown_size..] == segments_in(@branches)
+  claim all_hang(@segments[..@grown_size], @branches)
+
+pub fn segments_in(branches: [Branch]) -> List<Segment> {
+  branches.flat_map(branch => branch.segments)
+}
+
+// Each hangs from the trunk, a fork or an earlier branch, so none can hold itself up.
+pub spec fn all_hang(grown: [Segment], branches: [Branch]) -> Bool {
+  every i, branch in branches {
+    grown.has(branch.parent) or any j in 0..i { branches[j].segments.has(branch.parent) }
+  }
+}
 
 // The same stroke and seed always give the same bolt, which is what lets a link hold one.
 pub fn Bolt.grow(stroke: Stroke, seed: u32) -> Bolt {
@@ -46,8 +68,48 @@ pub fn Bolt.grow(stroke: Stroke, seed: u32) -> Bolt {
 
   forks = forks_of(trunk, (trunk.size / 60).clamp(4, 16), edit rng)
   twigs = forks_of(forks, forks.size / 70, edit rng)
-  Bolt { segments: trunk + forks + twigs, trunk_size: trunk.size }
+  segments = trunk + forks + twigs
+  Bolt { segments, trunk_size: trunk.size, grown_size: segments.size }
 }
+
+// The same trunk and forks, with just these branches.
+pub fn Bolt.with_branches(self, branches: [Branch]) -> Bolt {
+  require @can_hold(branches)
+  claim result.branches == branches and result.segments == @grown() + segments_in(branches)
+  claim result.grown() == @grown() and result.trunk() == @trunk()
+
+  Bolt { ..self, segments: @grown() + segments_in(branches), branches }
+}
+
+pub fn Bolt.can_hold(self, branches: [Branch]) -> Bool {
+  claim result == all_hang(@grown(), branches)
+
+  for i, branch in branches {
+    if not hangs_from(@grown(), branches[..i], branch) { return false }
+  }
+
+  true
+}
+
+// The branches that stay when the one at `cut` is removed, in their order.
+pub fn Bolt.branches_without(self, cut: Int) -> List<Branch> {
+  require 0 <= cut < @branches.size
+  claim all_hang(@grown(), result)
+
+  var kept = List<Branch>()
+  for i, branch in @branches {
+    if i != cut and hangs_from(@grown(), kept, branch) { kept.push(branch) }
+  }
+
+  kept
+}
+
+fn hangs_from(grown: [Segment], earlier: [Branch], branch: Branch) -> Bool {
+  grown.has(branch.parent) or earlier.any(other => other.segments.has(branch.parent))
+}
+
+// The trunk and its forks.
+pub fn Bolt.grown(self) -> [Segment] { @segments[..@grown_size] }
 
 pub fn Bolt.trunk(self) -> [Segment] { @segments[..@trunk_size] }
 
@@ -56,6 +118,14 @@ pub fn Bolt.root(self) -> Point { @segments[0].from }
 
 // Where the bolt meets the ground.
 pub fn Bolt.foot(self) -> Point { @segments[@trunk_size - 1].to }
+
+// Segments of one strength along a path, which is roughened as a trunk's is.
+pub fn rough_channel(path: [Point], strength: Strength, depth: Int, seed: u32) -> List<Segment> {
+  require path.size >= 2
+
+  var rng = random.new(seed)
+  channel(roughen(knots_of(path), edit rng), strength, fading: 0, depth: depth)
+}
 
 spec fn has_same_ends(a: [Point], b: [Point]) -> Bool {
   a.first() == b.first() and a.last() == b.last()

@@ -1,9 +1,10 @@
 // Strokes for tests, written in meters.
 import ./bolt { Bolt }
+import ./branch { Branch }
 import ./pen { Pen }
 import ./storm { Storm }
 import ./stroke { Stroke }
-import ./world { Vector, meter }
+import ./world { Point, Vector, meter }
 
 // A place that a hand may reach, which includes some that are outside the world.
 pub data Reach { x: Int where -5_000 <= it <= 5_000, y: Int where -300 <= it <= 2_700 }
@@ -25,3 +26,25 @@ pub fn scribble(start: Reach, rest: [Reach]) -> Stroke {
 pub fn upright_storm(listener: Int, seed: u32 = 1) -> Storm {
   Storm(Bolt.grow(stroke_of([(0, 2100), (0, 0)]), seed), listener * meter)
 }
+
+// A branch through these places, from the segment that ends nearest to the first.
+pub fn branch_of(bolt: Bolt, places: [(Int, Int)], seed: u32 = 1) -> Branch {
+  start = Point.nearest(place(places[0].0, places[0].1))
+  parent = bolt.segments.min_by(segment => segment.to.distance_to(start)) else panic("no segments")
+  rest = places[1..].map(((x, y)) => place(x, y))
+  Branch(parent, Stroke.through([parent.to.in_meters()] + rest) else panic("no places"), seed)
+}
+
+// The bolt with a branch for each of these lines, in turn.
+pub fn branched(take bolt: Bolt, lines: [List<(Int, Int)>], seed: u32 = 1) -> Bolt {
+  for line in lines { bolt = bolt.with_branches(bolt.branches + [branch_of(bolt, line, seed)]) }
+
+  bolt
+}
+
+// On the opening bolt, the second of these hangs from the first, and the third from the trunk.
+pub const three_lines: List<List<(Int, Int)>> = [
+  [(330, 1150), (-400, 400)],
+  [(-400, 400), (-1200, 600)],
+  [(720, 600), (2500, 600)],
+]

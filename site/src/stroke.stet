@@ -13,7 +13,11 @@ pub const longest = 15_000 * meter
 // How far inside the cloud a line is made to begin, if it was begun below it.
 const root_depth = 120 * meter
 
-pub type Stroke { pub readonly points: List<Point>, length: Int = 0, is_out_of_ink: Bool = false }
+pub type Stroke {
+  pub readonly points: List<Point>,
+  pub readonly length: Int = 0,
+  is_out_of_ink: Bool = false,
+}
   claim @points.size >= 1 and every point in @points { point.is_on_meters() }
   // A line is never longer than 15 km.
   claim @length == length_along(@points) and @length <= 15_000 * 100

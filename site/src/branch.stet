@@ -1,0 +1,42 @@
+// A line that someone has drawn from their bolt, roughened as the trunk is.
+import ./bolt { Segment, is_short, rough_channel }
+import ./stroke { Stroke }
+import ./world { Point }
+
+// Four fifths of the trunk's.
+const branch_strength = 80
+
+// `parent` is the segment whose end it hangs from. A branch needs nothing else of the bolt, so it's
+// the same whatever is added or removed around it.
+pub type Branch {
+  pub readonly parent: Segment,
+  pub readonly line: Stroke,
+  pub readonly seed: u32,
+  pub readonly segments: List<Segment>,
+}
+  claim @segments == segments_along(@parent, @line.points, @seed)
+  claim @line.is_long_enough() and @line.points[0] == start_on(@parent)
+  // It runs without a break from its parent to its line's tip, so it has no forks and no joins.
+  claim @segments.size >= 1 and @segments[0].from == @parent.to
+  claim every i in 1..@segments.size { @segments[i - 1].to == @segments[i].from }
+  claim @segments[@segments.size - 1].to == @line.tip()
+  // It has the same strength all along, and each segment comes after the one that it hangs from.
+  claim every i, segment in @segments {
+    is_short(segment) and segment.strength == 80 and segment.depth == @parent.depth + 1 + i
+  }
+
+pub fn Branch.new(parent: Segment, line: Stroke, seed: u32) -> Branch {
+  require line.is_long_enough() and line.points[0] == start_on(parent)
+  claim result.parent == parent and result.line == line and result.seed == seed
+
+  Branch { parent, line, seed, segments: segments_along(parent, line.points, seed) }
+}
+
+// Where a line from this segment begins, since lines are on whole meters.
+pub fn start_on(parent: Segment) -> Point { Point.nearest_meter(parent.to.in_meters()) }
+
+fn segments_along(parent: Segment, line: [Point], seed: u32) -> List<Segment> {
+  require line.size >= 2
+
+  rough_channel([parent.to] + line[1..], branch_strength, parent.depth + 1, seed)
+}

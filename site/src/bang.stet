@@ -1,5 +1,5 @@
-// The shock of a nearby trunk, which swells all that's heard for a moment. From beneath a bolt its
-// segments are end on and come one at a time, so by themselves they'd only rumble.
+// The shock of a nearby trunk or branch, which swells all that's heard for a moment. From beneath a
+// bolt its segments are end on and come one at a time, so by themselves they'd only rumble.
 import ./storm { sample_rate }
 import ./world { meter }
 
@@ -12,7 +12,7 @@ const loudness_at_foot = 25_000
 // A swell dies away in 0.6 seconds.
 const swell_length = sample_rate * 6 / 10
 
-// How loud the first second has to get, when the trunk is this far away.
+// How loud the first second has to get, when the trunk or a branch is this near.
 pub fn loudness_at(distance: Size) -> Size {
   claim if distance <= 150 * 100 { result >= 16_000 }
   claim if distance >= 300 * 100 { result == 0 }

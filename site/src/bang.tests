@@ -1,6 +1,6 @@
 // How loud a thunder is, from near and from far.
 import ./bolt { Bolt }
-import ./samples { Reach, scribble, stroke_of }
+import ./samples { Reach, branched, scribble, stroke_of }
 import ./shapes { Shape }
 import ./sketch { Sketch }
 import ./storm { Storm }
@@ -146,4 +146,40 @@ fn ready_made(shape: Shape, seed: u32) -> Storm {
 test "any Crack is twice as loud as any Rumble, which is still heard" (crack: u32, rumble: u32) {
   set_time_limit(120s)
   expect 2_500 <= loudness(ready_made(:rumble, rumble)) <= loudness(ready_made(:crack, crack)) / 2
+}
+
+test "a branch that lands 100 m away is a close strike, and a bang" (seed: u32) {
+  set_time_limit(120s)
+  storm = heard_from(branched(opening_bolt(), [[(330, 1150), (-600, 0)]], seed), -700)
+  expect storm.is_close() and top(tenths(storm)[..10]) >= 16_000
+}
+
+// It's end on, and the trunk is too far off to be heard in the first second.
+test "a branch that only points at the listener is a bang, or just less" (dip: Dip, seed: u32) {
+  set_time_limit(120s)
+  bolt = branched(opening_bolt(), [[(420, 1600), (-700, 1400), (-700, dip)]], seed)
+  storm = heard_from(bolt, -700)
+  is_close = bolt.branches[0].segments.any(segment => {
+    middle = segment.middle().in_meters()
+    (middle.x + 700.0).hypot(middle.y) < 150.01
+  })
+
+  expect storm.is_close() == is_close
+  expect top(tenths(storm)[..10]) >= if is_close { 16_000 } else { 10_000 }
+}
+
+test "a grown fork is still no close strike, on a bolt that has a branch" {
+  storm = heard_from(branched(opening_bolt(), [[(720, 600), (2500, 600)]]), 400)
+  expect storm.first().distance < 150 * 100 and not storm.is_close()
+}
+
+test "a branch along the 2 s ring adds a clap where there was silence" (seed: u32) {
+  set_time_limit(120s)
+  ring = List.filled_by(10, i => {
+    angle = F64(48 + 10 * i).to_radians()
+    ((686.0 * angle.cos()).to_int_clamped() - 700, (686.0 * angle.sin()).to_int_clamped())
+  })
+
+  storm = heard_from(branched(opening_bolt(), [[(330, 1150)] + ring], seed), -700)
+  expect top(tenths(storm)[18..23]) >= 8_000
 }

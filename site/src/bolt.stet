@@ -113,6 +113,9 @@ pub fn Bolt.grown(self) -> [Segment] { @segments[..@grown_size] }
 
 pub fn Bolt.trunk(self) -> [Segment] { @segments[..@trunk_size] }
 
+// The trunk and the branches, which are all that a hand drew.
+pub fn Bolt.drawn(self) -> List<Segment> { @trunk() + segments_in(@branches) }
+
 // Where the bolt leaves the cloud.
 pub fn Bolt.root(self) -> Point { @segments[0].from }
 

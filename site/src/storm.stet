@@ -8,7 +8,7 @@ pub const speed_of_sound = 343 * meter
 // Time is counted in samples of sound, from the flash. This many make a second.
 pub const sample_rate = 16_000
 
-// A strike is close when its trunk comes this near.
+// A strike is close when its trunk or a branch comes this near.
 const close_range = 150 * meter
 
 // `distance` is in centimeters, and `delay` is in samples.
@@ -118,20 +118,20 @@ pub fn Storm.last(self) -> Arrival {
   @arrivals[@arrivals.size - 1]
 }
 
-// The trunk's nearest segment. A fork may be heard before it.
-pub fn Storm.first_of_trunk(self) -> Arrival {
-  claim every segment in @bolt.trunk() { result.distance <= true_distance(@listener, segment) }
-  claim any segment in @bolt.trunk() { result.distance == true_distance(@listener, segment) }
+// The nearest segment of the trunk or of a branch. A fork may be heard before it.
+pub fn Storm.first_drawn(self) -> Arrival {
+  claim every segment in @bolt.drawn() { result.distance <= true_distance(@listener, segment) }
+  claim any segment in @bolt.drawn() { result.distance == true_distance(@listener, segment) }
   claim is_on_time(result)
 
-  nearest = @bolt.trunk().min_by(segment => distance_from(@listener, segment))
+  nearest = @bolt.drawn().min_by(segment => distance_from(@listener, segment))
   arrival_at(@listener, nearest else panic("a bolt has a trunk"))
 }
 
 pub fn Storm.is_close(self) -> Bool {
-  claim result == any segment in @bolt.trunk() { true_distance(@listener, segment) <= 150 * 100 }
+  claim result == any segment in @bolt.drawn() { true_distance(@listener, segment) <= 150 * 100 }
 
-  @first_of_trunk().distance <= close_range
+  @first_drawn().distance <= close_range
 }
 
 // The arrivals from the sample `from` up to, but not including, the sample `to`.

@@ -110,13 +110,13 @@ fn add_voice(edit track: [Int], voice: Voice, gain: Gain, start: Size) {
 // already gets none.
 fn swell_for(storm: Storm, left: [Int], right: [Int]) -> Swell {
   require left.size == sample_rate and right.size == sample_rate
-  claim result.start == storm.first_of_trunk().delay
-  claim if storm.first_of_trunk().distance >= 300 * 100 { result.percent == 0 }
+  claim result.start == storm.first_drawn().delay
+  claim if storm.first_drawn().distance >= 300 * 100 { result.percent == 0 }
   claim if storm.is_close() {
     has_bang(track_of(left, result)) or has_bang(track_of(right, result))
   }
 
-  nearest = storm.first_of_trunk()
+  nearest = storm.first_drawn()
   wanted = bang.loudness_at(nearest.distance)
   var swell = Swell { start: nearest.delay, percent: 0 }
   while max(loudness_of(track_of(left, swell)), loudness_of(track_of(right, swell))) < wanted {

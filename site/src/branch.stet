@@ -16,6 +16,7 @@ pub type Branch {
 }
   claim @segments == segments_along(@parent, @line.points, @seed)
   claim @line.is_long_enough() and @line.points[0] == start_on(@parent)
+  claim 0 <= @parent.depth < 1 << 32
   // It runs without a break from its parent to its line's tip, so it has no forks and no joins.
   claim @segments.size >= 1 and @segments[0].from == @parent.to
   claim every i in 1..@segments.size { @segments[i - 1].to == @segments[i].from }
@@ -27,6 +28,7 @@ pub type Branch {
 
 pub fn Branch.new(parent: Segment, line: Stroke, seed: u32) -> Branch {
   require line.is_long_enough() and line.points[0] == start_on(parent)
+  require 0 <= parent.depth < 1 << 32
   claim result.parent == parent and result.line == line and result.seed == seed
 
   Branch { parent, line, seed, segments: segments_along(parent, line.points, seed) }

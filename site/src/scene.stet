@@ -1,6 +1,7 @@
 // A sketch, the storm that it grows and that storm's thunder. The link comes from the first, the
 // picture from the second, and the sound and the saved file from the third, so they have to agree.
-import ./bolt { Bolt }
+import ./bolt { segments_in }
+import ./branch { Branch }
 import ./sketch { Sketch }
 import ./storm { Storm }
 import ./thunder { Thunder }
@@ -13,22 +14,45 @@ pub type Scene {
   pub readonly storm: Storm,
   pub readonly thunder: Thunder? = none,
 }
-  claim @storm.bolt == Bolt.grow(@sketch.stroke, @sketch.seed)
+  claim @storm.bolt == @sketch.bolt() and @storm.bolt.branches == @sketch.branches
   claim @storm == Storm(@storm.bolt, @sketch.listener)
   claim if @thunder is some(sound) { sound == Thunder.of(@storm, Voices()) }
   // No bolt comes from a line that's under 150 m.
   claim @sketch.stroke.is_long_enough()
+  // The trunk's line and the branches share 15 km of ink.
+  claim @sketch.ink_used() <= 15_000 * 100
 
 // A thunder takes a while to work out, so it remembers which sketch it's for.
 pub type Recording { sketch: Sketch, thunder: Thunder }
-  claim @thunder
-    == Thunder.of(Storm(Bolt.grow(@sketch.stroke, @sketch.seed), @sketch.listener), Voices())
+  claim @thunder == Thunder.of(Storm(@sketch.bolt(), @sketch.listener), Voices())
 
 pub fn Scene.new(sketch: Sketch) -> Scene {
-  require sketch.stroke.is_long_enough()
+  require sketch.stroke.is_long_enough() and sketch.ink_left() >= 0
   claim result.sketch == sketch
 
   Scene { sketch, storm: sketch.storm() }
+}
+
+pub fn Scene.with_branch(self, branch: Branch) -> Scene {
+  require @storm.bolt.segments.has(branch.parent) and branch.line.length <= @sketch.ink_left()
+  claim result.sketch == Sketch { ..@sketch, branches: result.sketch.branches }
+  claim result.sketch.branches == @sketch.branches + [branch]
+
+  // Every other segment is just as it was.
+  claim result.storm.bolt.segments == @storm.bolt.segments + branch.segments
+
+  Scene(Sketch { ..@sketch, branches: @sketch.branches + [branch] })
+}
+
+pub fn Scene.without_branch(self, cut: Int) -> Scene {
+  require 0 <= cut < @sketch.branches.size
+  spec kept = @storm.bolt.branches_without(cut)
+  claim result.sketch == Sketch { ..@sketch, branches: kept }
+
+  // The trunk, the forks and each branch that stays are just as they were.
+  claim result.storm.bolt.segments == @storm.bolt.grown() + segments_in(kept)
+
+  Scene(Sketch { ..@sketch, branches: @storm.bolt.branches_without(cut) })
 }
 
 pub fn Scene.move_listener(edit self, to: Spot) {

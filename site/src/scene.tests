@@ -1,4 +1,5 @@
-import ./samples { stroke_of }
+import ./samples { stroke_of, three_lines }
+import ./visitor { opening_with }
 
 fn example(listener: Spot) -> Sketch {
   Sketch { stroke: stroke_of([(0, 2100), (0, 0)]), seed: 1, listener }
@@ -15,4 +16,15 @@ test "a thunder that was worked out for the last place is dropped, and the next 
   expect scene.thunder == Thunder.of(example(50_000).storm(), Voices())
   scene.move_listener(0)
   expect scene == Scene(example(0))
+}
+
+test "adding branches and removing them again leaves the scene as it began, with all of its ink" {
+  (bare, full) = (opening_with([]), opening_with(three_lines))
+  var scene = Scene(bare)
+  for branch in full.branches { scene = scene.with_branch(branch) }
+
+  expect scene == Scene(full)
+  expect world.meters(bare.ink_left() - full.ink_left()).is_near(1_046.6 + 824.6 + 1_780.0, 0.1)
+  expect scene.without_branch(0).sketch.branches == [full.branches[2]]
+  expect scene.without_branch(0).without_branch(0) == Scene(bare)
 }

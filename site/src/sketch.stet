@@ -1,21 +1,57 @@
 // All that's needed to grow a storm again, and the code that holds it in a link.
 import codec
-import ./bolt { Bolt }
+import ./bolt { Bolt, Segment, Strength, all_hang }
+import ./branch { Branch, start_on }
 import ./storm { Storm }
-import ./stroke { Stroke }
-import ./world { Point, Spot, Vector, meter }
+import ./stroke { Stroke, least_length, length_along, longest }
+import ./world { Across, Height, Point, Spot, Vector, meter }
 
 // A change to the way that bolts grow needs a new version, or old links would show other bolts.
 const version = 1
+const version_with_branches = 2
 
-pub data Sketch { stroke: Stroke, seed: u32, listener: Spot }
+// In bytes: what comes before the trunk in a link with branches, and before each branch's line.
+const header_size = 5
+const branch_header_size = 27
 
-pub fn Sketch.storm(self) -> Storm { Storm(Bolt.grow(@stroke, @seed), @listener) }
+pub data Sketch { stroke: Stroke, seed: u32, listener: Spot, branches: List<Branch> = [] }
+
+pub fn Sketch.bolt(self) -> Bolt { Bolt.grow(@stroke, @seed).with_branches(@branches) }
+
+pub fn Sketch.storm(self) -> Storm { Storm(@bolt(), @listener) }
+
+pub spec fn Sketch.ink_used(self) -> Int {
+  length_along(@stroke.points) + @branches.sum(branch => length_along(branch.line.points))
+}
+
+pub fn Sketch.ink_left(self) -> Int {
+  claim result == 15_000 * 100 - @ink_used()
+
+  longest - @stroke.length - @branches.sum(branch => branch.line.length)
+}
+
+pub fn Sketch.has_ink_for_branch(self) -> Bool {
+  claim result == (@ink_used() + 150 * 100 <= 15_000 * 100)
+
+  @ink_left() >= least_length
+}
 
 pub fn Sketch.code(self) -> Text { codec.base64_url(@bytes()) }
 
-// The version, the seed, and then the listener's place and each of the stroke's, in whole meters.
+// A bolt with no branches has the link that it had before there were any. Otherwise the counts come
+// first, so that no part of a link is a link.
 fn Sketch.bytes(self) -> List<u8> {
+  if @branches.is_empty() { return @trunk_bytes() }
+
+  var bytes: List<u8> = [version_with_branches]
+  bytes.put_be16(u16.wrap(@stroke.points.size))
+  bytes.put_be16(u16.wrap(@branches.size))
+  bytes + @trunk_bytes() + @branches.flat_map(branch_bytes)
+}
+
+// The version, the seed, and then the listener's place and each of the stroke's, in whole meters.
+fn Sketch.trunk_bytes(self) -> List<u8> {
+  claim result[0] == version
   claim result.size == 11 + 4 * @stroke.points.size and result.be32(1) == @seed
   claim holds_point(result, 5, Point { x: @listener, y: 0 })
   claim every i, point in @stroke.points { holds_point(result, 9 + 4 * i, point) }
@@ -23,15 +59,39 @@ fn Sketch.bytes(self) -> List<u8> {
   var bytes: List<u8> = [version]
   bytes.put_be32(@seed)
   put_point(edit bytes, Point { x: @listener, y: 0 })
-  for done, point in @stroke.points {
-    invariant every i in 0..done { holds_point(bytes, 9 + 4 * i, @stroke.points[i]) }
-
-    put_point(edit bytes, point)
-  }
+  put_line(edit bytes, @stroke.points)
 
   // Without this, a link that was cut short would open as another bolt.
   bytes.put_be16(u16.wrap(@stroke.points.size))
   bytes
+}
+
+// The segment that it hangs from, in centimeters, then its seed, and then its line.
+fn branch_bytes(branch: Branch) -> List<u8> {
+  var bytes = List<u8>()
+  for end in [branch.parent.from, branch.parent.to] {
+    bytes.put_be32(u32.wrap(end.x))
+    bytes.put_be32(u32(end.y))
+  }
+
+  bytes.push(u8(branch.parent.strength))
+  bytes.put_be32(u32(branch.parent.depth))
+  bytes.put_be32(branch.seed)
+  bytes.put_be16(u16.wrap(branch.line.points.size))
+  put_line(edit bytes, branch.line.points)
+  bytes
+}
+
+fn put_line(edit bytes: List<u8>, points: [Point]) {
+  spec start = (old bytes).size
+  claim bytes.size == start + 4 * points.size and bytes[..start] == old bytes
+  claim every i, point in points { holds_point(bytes, start + 4 * i, point) }
+
+  for done, point in points {
+    invariant every i in 0..done { holds_point(bytes, start + 4 * i, points[i]) }
+
+    put_point(edit bytes, point)
+  }
 }
 
 fn put_point(edit bytes: List<u8>, point: Point) {
@@ -48,12 +108,67 @@ pub fn Sketch.from_code(code: Str) -> Sketch? {
   claim never panics
   claim if result is some(found) { found.stroke.is_long_enough() and found.code() == code }
 
+  // It has no more than 15 km of ink, and no branch that hangs from nothing.
+  claim if result is some(found) {
+    found.ink_used() <= 15_000 * 100
+      and all_hang(Bolt.grow(found.stroke, found.seed).grown(), found.branches)
+  }
+
   bytes = try codec.from_base64(code)
+  sketch = try if bytes.first() == version { read_trunk(bytes) } else { read_with_branches(bytes) }
+  if not sketch.stroke.is_long_enough() or sketch.code() != code { return none }
+  if Bolt.grow(sketch.stroke, sketch.seed).can_hold(sketch.branches) { sketch } else { none }
+}
+
+fn read_trunk(bytes: [u8]) -> Sketch? {
   seed = try bytes.be32(1)
   places = bytes[5..].chunks(4).filter_map(place_in)
   listener = Point.nearest_meter(try places.first()).x
-  sketch = Sketch { stroke: try Stroke.through(places[1..]), seed, listener }
-  if sketch.stroke.is_long_enough() and sketch.code() == code { sketch } else { none }
+  Sketch { stroke: try Stroke.through(places[1..]), seed, listener }
+}
+
+// It gives up as soon as the ink is gone, so that a huge link costs no more than a good one.
+fn read_with_branches(bytes: [u8]) -> Sketch? {
+  claim if result is some(found) { found.ink_used() <= 15_000 * 100 }
+
+  var at = header_size + 11 + 4 * Int(try bytes.be16(1))
+  if at > bytes.size { return none }
+
+  var sketch = try read_trunk(bytes[header_size..at])
+  var ink = longest - sketch.stroke.length
+  while at < bytes.size {
+    end = at + branch_header_size + 4 * Int(try bytes.be16(at + branch_header_size - 2))
+    if end > bytes.size { return none }
+
+    branch = try read_branch(bytes[at..end])
+    if branch.line.length > ink { return none }
+
+    ink -= branch.line.length
+    sketch.branches.push(branch)
+    at = end
+  }
+
+  sketch
+}
+
+fn read_branch(bytes: [u8]) -> Branch? {
+  require bytes.size >= branch_header_size
+
+  parent = Segment {
+    from: try exact_point_in(bytes),
+    to: try exact_point_in(bytes[8..]),
+    strength: try Strength.of(bytes[16]),
+    depth: try bytes.be32(17),
+  }
+
+  line = try Stroke.through(bytes[branch_header_size..].chunks(4).filter_map(place_in))
+  if not line.is_long_enough() or line.points[0] != start_on(parent) { return none }
+
+  Branch(parent, line, try bytes.be32(21))
+}
+
+fn exact_point_in(bytes: [u8]) -> Point? {
+  Point { x: try Across.of(i32.wrap(try bytes.be32(0))), y: try Height.of(try bytes.be32(4)) }
 }
 
 fn place_in(bytes: [u8]) -> Vector? {

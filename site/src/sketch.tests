@@ -1,4 +1,5 @@
-import ./samples { Reach, scribble, stroke_of }
+import ./samples { Reach, branch_of, scribble, stroke_of, three_lines }
+import ./visitor { opening_with }
 
 fn example() -> Sketch {
   Sketch { stroke: stroke_of([(-300, 2100), (500, 900), (450, 0)]), seed: 7, listener: -120_000 }
@@ -48,4 +49,73 @@ test "a link that has been sent goes on giving the same bolt" {
   sketch = Sketch.from_code("AQAAAAf7UAAA_tQINAH0A4QBwgAAAAM") else panic("the code was refused")
   expect sketch == example()
   expect (sketch.storm().bolt.segments.size, sketch.storm().first().distance) == (2_139, 135556)
+}
+
+// It hangs from any segment that's there by then.
+data Offshoot { parent: u16, places: List<Reach>, seed: u32 }
+
+test "a code gives back every branch, unless there's too much ink" (offshoots: List<Offshoot>) {
+  set_time_limit(120s)
+  var sketch = example()
+  for offshoot in offshoots[..min(offshoots.size, 8)] {
+    segments = sketch.bolt().segments
+    parent = segments[segments.size - 1 - Int(offshoot.parent) % segments.size]
+    places = offshoot.places.map(reach => samples.place(reach.x / 8, reach.y / 2))
+    line = Stroke.through([parent.to.in_meters()] + places) else continue
+    if line.is_long_enough() { sketch.branches.push(Branch(parent, line, offshoot.seed)) }
+  }
+
+  read = Sketch.from_code(sketch.code())
+  ink = sketch.stroke.length + sketch.branches.sum(branch => branch.line.length)
+  expect (read is not none) == (ink <= 1_500_000)
+  if read is some(found) { expect found.bolt().segments == sketch.bolt().segments }
+}
+
+test "a code with branches is refused if it's cut short anywhere, or runs on" {
+  sketch = opening_with(three_lines)
+  code = sketch.code()
+  expect Sketch.from_code(code) == sketch
+  expect every size in 0..code.size { Sketch.from_code(code.first_bytes(size)) is none }
+  expect Sketch.from_code(codec.base64_url(sketch.bytes() + [0, 0, 0, 0])) is none
+}
+
+test "a code is refused if a branch hangs from nothing, or from a later one" {
+  sketch = opening_with(three_lines)
+  [first, second, third] = sketch.branches else panic("there are three branches")
+  stranger = branch_of(example().bolt(), [(500, 900), (1500, 900)])
+  for branches in [[second, third], [second, first], [first, stranger]] {
+    expect Sketch.from_code(Sketch { ..sketch, branches }.code()) is none
+  }
+}
+
+test "a code may use all 15 km of ink, and not a meter more" {
+  trunk = Sketch { stroke: stroke_of([(0, 2100), (0, 900), (0, 0)]), seed: 1, listener: 0 }
+  for tip in [3_900, 3_901] {
+    branch = branch_of(trunk.bolt(), [(0, 900), (4500, 900), (0, 900), (tip, 900)])
+    expect (Sketch.from_code(Sketch { ..trunk, branches: [branch] }.code()) is none)
+      == (tip > 3_900)
+  }
+}
+
+test "a code with any byte changed is refused, or is a sound bolt" (at: u8, byte: u8) {
+  set_time_limit(120s)
+  var bytes = opening_with(three_lines).bytes()
+  bytes[Int(at) % bytes.size] = byte
+  bolt = Sketch.from_code(codec.base64_url(bytes))?.bolt() else return
+  var ends = Set.of([bolt.root()])
+  for segment in bolt.segments {
+    expect ends.has(segment.from)
+    ends.add(segment.to)
+  }
+}
+
+test "a link with branches that has been sent goes on giving the same bolt" {
+  code =
+    "AgAFAAMBAAAAC_1EAAAAlghmAaQGQAFKBH4C0AJYAoAAAAAFAACByAABw_oAAIDoAAHBOGQAAAD-AAAAAQACAUoEfv"
+      + "5wAZD__2UGAACa9P__Y8AAAJxAUAAAAgsAAAABAAL-cAGQ-1ACWAABF3MAAOsCAAEZQAAA6mBkAAABoAAAAAEAAgLQAl"
+      + "gJxAJY"
+
+  segments = Sketch.from_code(code)?.bolt().segments else panic("the code was refused")
+  expect (segments.size, segments.sum(segment => Int(segment.to.x) + segment.to.y))
+    == (2_993, 426_119_300)
 }

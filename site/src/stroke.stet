@@ -5,7 +5,7 @@ import ./world { Point, Vector, cloud_base, meter }
 const least_step = 40 * meter
 
 // Anything shorter is a tap or a slip.
-const least_length = 150 * meter
+pub const least_length = 150 * meter
 
 // This keeps the thunder quick to work out, and a link short enough to send.
 pub const longest = 15_000 * meter
@@ -21,6 +21,8 @@ pub type Stroke {
   claim @points.size >= 1 and every point in @points { point.is_on_meters() }
   // A line is never longer than 15 km.
   claim @length == length_along(@points) and @length <= 15_000 * 100
+  // Its points are 40 m or more apart, so a link has room to count them.
+  claim every i in 1..@points.size { @points[i - 1].distance_to(@points[i]) >= 40 * 100 }
   // It ends where it first lands, so only its two ends can be on the ground.
   claim every i in 1..@points.size - 1 { @points[i].y > 0 }
   // Running out of ink never leaves someone with a line that's too short to strike.

@@ -1,7 +1,7 @@
 // What a visitor does and sees, for the page tests. Places are in meters.
 import test_tabs { BrowserTab, TestColor, css, open_blank_tab, open_tab, wait }
 import ./bolt { Bolt }
-import ./samples { stroke_of }
+import ./samples { branched, stroke_of }
 import ./sketch { Sketch }
 import ./storm { Storm }
 
@@ -91,8 +91,14 @@ pub fn storm_in_address(tab: BrowserTab) -> Storm {
   Sketch.from_code(tab.address().cut('#').1 else "")?.storm() else Storm(opening_bolt(), -70_000)
 }
 
-pub fn opening_bolt() -> Bolt {
-  Bolt.grow(stroke_of([(150, 2150), (420, 1600), (330, 1150), (720, 600), (640, 0)]), 11)
+const opening_line = [(150, 2150), (420, 1600), (330, 1150), (720, 600), (640, 0)]
+
+pub fn opening_bolt() -> Bolt { Bolt.grow(stroke_of(opening_line), 11) }
+
+// The opening storm, with a branch for each of these lines.
+pub fn opening_with(lines: [List<(Int, Int)>]) -> Sketch {
+  branches = branched(opening_bolt(), lines).branches
+  Sketch { stroke: stroke_of(opening_line), seed: 11, listener: -70_000, branches }
 }
 
 // How many seconds each segment of the opening bolt takes to be heard, worked out the plain way.

@@ -116,6 +116,17 @@ pub fn Bolt.trunk(self) -> [Segment] { @segments[..@trunk_size] }
 // The trunk and the branches, which are all that a hand drew.
 pub fn Bolt.drawn(self) -> List<Segment> { @trunk() + segments_in(@branches) }
 
+// How many segments a leader passes through to reach the foot and the tip of every branch.
+pub fn Bolt.drawn_depth(self) -> Int {
+  claim every segment in segments_in(@branches) { segment.depth < result }
+  claim if @branches.is_empty() { result == @trunk().size }
+
+  var depth = Int(@trunk_size)
+  for segment in segments_in(@branches) { depth = max(depth, segment.depth + 1) }
+
+  depth
+}
+
 // Where the bolt leaves the cloud.
 pub fn Bolt.root(self) -> Point { @segments[0].from }
 

@@ -12,9 +12,10 @@ const color_bands = 40
 const shore_height = 7.0
 const word_clearance = 4.0
 
-// A width is in pixels.
+// A width is in pixels. A branch is strong, and has four fifths of the trunk's.
 table Weight | width: F64 | opacity: F64 {
   heavy      | 2.4        | 1.0
+  strong     | 1.92       | 1.0
   medium     | 1.3        | 0.85
   light      | 1.0        | 0.62
   faint      | 0.8        | 0.45
@@ -22,7 +23,8 @@ table Weight | width: F64 | opacity: F64 {
 
 // If the rows left out a strength, the proof that every segment is drawn would fail.
 table weight_of(strength: Strength) -> Weight {
-  61..=100 => :heavy
+  81..=100 => :heavy
+  61..=80  => :strong
   26..=60  => :medium
   13..=25  => :light
   1..=12   => :faint
@@ -56,10 +58,8 @@ pub fn paint(pen: CanvasRenderingContext2D, camera: Camera, storm: Storm, phase:
   match phase {
     :resting => paint_by_time(pen, camera, storm, storm.arrivals)
     :leader(progress) => {
-      reached = storm.bolt.segments.filter(segment => {
-        F64(segment.depth) < progress * F64(storm.bolt.trunk().size)
-      })
-
+      depth = progress * F64(storm.bolt.drawn_depth())
+      reached = storm.bolt.segments.filter(segment => F64(segment.depth) < depth)
       paint_segments(pen, camera, reached, "#b9b3ff", opacity: 0.8, boldness: 0.6)
     }
     :after_flash(now) => {

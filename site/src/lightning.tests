@@ -2,9 +2,10 @@ import test_tabs { BrowserTab, TestColor, css, wait }
 import ./samples { stroke_of }
 import ./sketch { Sketch }
 import ./visitor {
-  listener, bolt_color, first_delay, open_page, opening_bolt, opening_delays, pixel_of,
-  pixels_per_meter, timeline,
+  listener, bolt_color, first_delay, open_page, opening_bolt, opening_delays, opening_with,
+  pixel_of, pixels_per_meter, timeline,
 }
+import ./world
 
 with test_tabs
 
@@ -94,9 +95,10 @@ fn colors_of(tab: BrowserTab, segments: [Segment]) -> List<TestColor> {
 // The claims say that each segment is traced, but not that the pen leaves a mark there.
 test "every segment shows, down to the faintest twig" {
   set_time_limit(120s)
-  segments = opening_bolt().segments
+  sketch = opening_with(samples.three_lines)
+  segments = sketch.bolt().segments
   expect Weight.all.all(weight => segments.any(segment => weight_of(segment.strength) == weight))
-  expect colors_of(open_page(), segments).count(color => color.a < 20) == 0
+  expect colors_of(open_page("/#{sketch.code()}"), segments).count(color => color.a < 20) == 0
 }
 
 test "a phone shows the forks that reach out past the line" {
@@ -135,4 +137,28 @@ test "every segment glows when it's heard" {
     unseen.retain(i => not fresh.has(i))
     expect colors_of(tab, fresh.map(i => segments[i])).filter(color => not is_glowing(color)) == []
   }
+}
+
+expect weight_of(80).width.is_near(0.8 * weight_of(100).width, 0.001)
+
+// It's twice as far from the cloud to this branch's tip as to the trunk's foot.
+test "the leader lights a branch from where it hangs, all the way to its tip" {
+  set_time_limit(120s)
+  sketch = opening_with([[(720, 600), (1500, 900), (2700, 900), (2700, 2200)]])
+  tab = open_page("/#{sketch.code()}")
+  tab.set_frame_rate(50)
+  tab.click("Strike")
+  lit = List.filled_by(4, _ => {
+    wait(120ms)
+    [(1500, 900), (2700, 900), (2700, 1900)].count(((x, y)) => {
+      near = sketch.branches[0].segments.min_by(segment => {
+        segment.to.distance_to(world.Point { x: x * 100, y: y * 100 })
+      })
+
+      colors_of(tab, [near else panic("a branch has segments")])[0].a > 40
+    })
+  })
+
+  // Those places are 52%, 75% and 94% of the way, and the leader goes 24% in each wait.
+  expect lit == [0, 0, 1, 3]
 }

@@ -65,6 +65,16 @@ pub fn Pen.move_to(edit self, place: Vector) {
   }
 }
 
+pub fn Pen.has_risen(self) -> Bool { @course is :risen(_) }
+
+// `line` may stop up to a step short of the hand, and this goes all the way.
+pub fn Pen.line_to_hand(self) -> Stroke {
+  var line = @line
+  if @course is :within { line.end_at(@hand) }
+
+  line
+}
+
 fn extended(take stroke: Stroke, place: Vector) -> Stroke {
   stroke.extend(place)
   stroke

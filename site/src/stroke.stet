@@ -113,6 +113,45 @@ pub fn Stroke.end_at(edit self, place: Vector) {
   @extend(place)
 }
 
+// The same line, with a straight step to it from another place.
+pub fn Stroke.led_from(self, start: Vector) -> Stroke {
+  claim result.points[0] == Point.nearest_meter(start)
+
+  var line = Stroke(start)
+  for point in @points { line.extend(point.in_meters()) }
+
+  line
+}
+
+// As much of the line as this ink draws. It may end partway through a step.
+pub fn Stroke.cut_to(self, ink: Size) -> Stroke {
+  claim result.length <= ink and result.points[0] == @points[0]
+  claim if @length <= ink { result == self }
+
+  if @length <= ink { return self }
+
+  var kept = Stroke { points: [@points[0]] }
+  for point in @points[1..] {
+    from = kept.tip().in_meters()
+    step = kept.tip().distance_to(point)
+    if step <= ink - kept.length {
+      kept.extend(point.in_meters())
+      continue
+    }
+
+    // An end is rounded to whole meters and may cut a corner, so each is tried, from the farthest.
+    for reach in reverse 0..step / meter {
+      var trial = kept
+      trial.end_at(from + (point.in_meters() - from).with_length(F64(reach)))
+      if trial.length <= ink { return trial }
+    }
+
+    break
+  }
+
+  kept
+}
+
 pub fn Stroke.run_dry(edit self) {
   require @is_long_enough()
 

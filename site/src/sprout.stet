@@ -1,0 +1,52 @@
+// Turns a hand's path into the line of a branch, while it's being drawn.
+import ./bolt { Segment }
+import ./branch { Branch, start_on }
+import ./pen { Pen }
+import ./stroke { Stroke }
+import ./world { Vector }
+
+// `pen` has the hand's own line. `line` leads from the bolt along that, for as far as `ink` allows,
+// and is what would be struck if the hand let go now.
+pub type Sprout {
+  pub readonly parent: Segment,
+  pub readonly ink: Size,
+  pub readonly line: Stroke,
+  pub readonly is_out_of_ink: Bool = false,
+  pen: Pen,
+}
+  claim @line.points[0] == start_on(@parent) and @line.length <= @ink
+
+pub fn Sprout.new(parent: Segment, start: Vector, ink: Size) -> Sprout {
+  claim result.parent == parent and result.ink == ink
+
+  Sprout { parent, ink, line: Stroke(parent.to.in_meters()), pen: Pen(start) }
+}
+
+pub fn Sprout.move_to(edit self, place: Vector) {
+  claim @parent == old @parent and @ink == old @ink
+
+  // It ends where it first lands, or where the ink runs out.
+  claim if old @is_out_of_ink or not old @line.is_open() { @line == old @line }
+
+  was_risen = @pen.has_risen()
+  @pen.move_to(place)
+  if @is_out_of_ink or not @line.is_open() { return }
+
+  whole = @pen.line_to_hand().led_from(@parent.to.in_meters())
+  @is_out_of_ink = whole.length > @ink or not whole.has_ink() or not @pen.line.has_ink()
+
+  // If the ink ran out before the line came down, the flat part would be its end.
+  if @is_out_of_ink and was_risen and @line.is_long_enough() { return }
+
+  @line = whole.cut_to(@ink)
+}
+
+// The way from the bolt to the hand doesn't count, or on a phone a slip would make a branch.
+pub fn Sprout.branch(self, seed: u32) -> Branch? {
+  claim if result is some(made) { made.parent == @parent and made.line == @line }
+  claim if @ink < 150 * 100 { result is none }
+
+  if not @line.is_long_enough() or not @pen.line_to_hand().is_long_enough() { return none }
+
+  Branch(@parent, @line, seed)
+}

@@ -1,27 +1,35 @@
 // The line of text over the lake, which says what's happening and what to try next.
-import ./gestures
+import ./gestures { Setback }
 import ./playback
 import ./session
 import ./sharing
 import ./words
 
+const how_to_draw = "Follow a ring for a crack, or cross them for a rumble. Let go to strike."
+
 pub live text: Text = about_gesture() else about_thunder()
 
 fn about_gesture() -> Text? {
   if gestures.stroke is some(stroke) {
-    if not stroke.has_ink() { return "That's as long as a bolt can be. Let go to strike." }
-    return "Follow a ring for a crack, or cross them for a rumble. Let go to strike."
+    return if stroke.has_ink() { how_to_draw } else { "That's as long as a bolt can be. Let go to strike." }
+  }
+
+  if gestures.sprout is some(sprout) {
+    if not session.sketch.has_ink_for_branch() { return about_setback(:no_ink) }
+    return if sprout.is_out_of_ink { "That's the last of the ink. Let go to strike." } else { how_to_draw }
   }
 
   if gestures.is_walking {
     return "You're {words.bearing(session.storm.listener - session.storm.bolt.foot().x)}."
   }
 
-  if gestures.was_too_short {
-    return "That was too short. Hold, and drag from the cloud to the ground."
-  }
+  about_setback(try gestures.setback)
+}
 
-  none
+table about_setback(setback: Setback) -> Str {
+  :short_line   => "That was too short. Hold, and drag from the cloud to the ground."
+  :short_branch => "That was too short. Hold, and drag from the bolt to add a branch."
+  :no_ink       => "The ink is used up. A bolt and its branches share 15 km."
 }
 
 fn about_thunder() -> Str {

@@ -4,21 +4,13 @@ import ./samples { stroke_of }
 import ./sketch { Sketch }
 import ./storm { Storm }
 import ./visitor {
-  drag_through, has_bolt_at, has_opening_bolt, hold_through, listener, open_page, standing_at,
+  drag_through, has_bolt_at, has_opening_bolt, hold_through, listener, open_page, opening_figures, saved_sound, standing_at,
   storm_in_address,
 }
 
 with test_tabs
 
 const bent_line = [(-2000, 2100), (-1500, 1400), (-1800, -50)]
-const opening_figures: List<Text> = ["985 m", "2.9 s", "6.7 s", "2,065"]
-
-fn saved_sound(tab: BrowserTab) -> List<u8> {
-  earlier = tab.downloads().size
-  tab.click("Save sound")
-  wait(500ms)
-  tab.downloads()[earlier].body
-}
 
 test "Back brings back a drawn bolt that Crack replaced, and Forward returns" {
   set_time_limit(120s)

@@ -16,6 +16,10 @@ pub view Overlay(camera: Camera) {
     <Rings camera={camera}/>
     if gestures.stroke is some(stroke) {
       <Line stroke={stroke} camera={camera}/>
+    } else if gestures.sprout is some(sprout) {
+      if session.sketch.has_ink_for_branch() {
+        <polyline class="stroke" points={outline(sprout.line.points, camera)}/>
+      }
     } else if playback.shown is :after_flash(now) {
       is_on_its_way = now < session.storm.first().delay
       if is_on_its_way or gestures.has_stepped { <Nearest camera={camera}/> }
@@ -38,7 +42,7 @@ view Rings(camera: Camera) {
   live spacing = meters(speed_of_sound) * camera.scale
   live label_every = if @spacing < 16.0 { 4 } else if @spacing < 48.0 { 2 } else { 1 }
 
-  <g class="rings" class.in-use={gestures.stroke is not none or gestures.is_walking}>
+  <g class="rings" class.in-use={not gestures.is_idle}>
     for second in 1..=28 {
       radius = F64(second) * @spacing
       <circle cx={@middle} cy={camera.ground} r={radius}/>

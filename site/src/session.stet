@@ -1,5 +1,6 @@
 // The storm that's on the page. Only this file can change it.
 import worker
+import ./branch { Branch }
 import ./playback
 import ./scene { Scene }
 import ./shapes { Shape }
@@ -11,7 +12,8 @@ import ./world { Spot, Vector, meter }
 var scene = Scene(opening_sketch())
 pub var has_changed = false
 
-// This goes up whenever a bolt appears, even if it's the same one again, but not for a walk.
+// This goes up whenever a bolt appears, even if it's the same one again, and when a branch comes or
+// goes, but not for a walk.
 pub var bolts_shown = 0
 
 pub live sketch = @scene.sketch
@@ -29,8 +31,10 @@ fn opening_sketch() -> Sketch {
   Sketch { stroke, seed: 11, listener: -700 * meter }
 }
 
-pub fn open(opened: Sketch) {
-  @scene = Scene(opened)
+pub fn open(opened: Sketch) { show(Scene(opened)) }
+
+fn show(take shown: Scene) {
+  @scene = shown
   @bolts_shown += 1
   note_change()
 }
@@ -50,7 +54,12 @@ fn grow(stroke: Stroke, listener: Spot) {
   sharing.add_step()
 }
 
-fn new_seed() -> u32 { u32(Random.below(1 << 32)) }
+pub fn add_branch(branch: Branch) {
+  show(@scene.with_branch(branch))
+  sharing.add_step()
+}
+
+pub fn new_seed() -> u32 { u32(Random.below(1 << 32)) }
 
 pub fn move_listener(to: Spot) {
   if to == @storm.listener { return }

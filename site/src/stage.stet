@@ -1,5 +1,6 @@
 // The landscape, with all that's drawn over it.
 import browser
+import ./aim
 import ./camera { Camera }
 import ./canvas { fresh_pen }
 import ./caption
@@ -12,7 +13,7 @@ import ./playback
 import ./ripples
 import ./scenery
 import ./session
-import ./world { meters }
+import ./world { Vector, cloud_base, meters }
 
 var camera = Camera.fit(1280.0, 560.0)
 var puffs = clouds.puffs()
@@ -71,6 +72,9 @@ fn press(event: PointerEvent) {
   is_on_listener = listener.is_under(event.x, event.y, @camera)
   if is_on_listener or place.y <= 0.0 {
     gestures.begin_walking(event.id, place, is_picked_up: is_on_listener)
+  } else if place.y < meters(cloud_base)
+      and aim.segment_at(Vector { x: event.x, y: event.y }, session.storm.bolt, @camera) is some(parent) {
+    gestures.begin_branching(event.id, place, parent)
   } else {
     gestures.begin_drawing(event.id, place)
   }

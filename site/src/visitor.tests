@@ -64,6 +64,15 @@ pub fn drag_through(tab: BrowserTab, places: [(Int, Int)]) {
 
 pub fn caption(tab: BrowserTab) -> Text { tab.texts(css(".caption")).join("") }
 
+pub fn saved_sound(tab: BrowserTab) -> List<u8> {
+  earlier = tab.downloads().size
+  tab.click("Save sound")
+  wait(500ms)
+  tab.downloads()[earlier].body
+}
+
+pub const opening_figures: List<Text> = ["985 m", "2.9 s", "6.7 s", "2,065"]
+
 // The most solid of the bolt's pixels at and beside a place.
 pub fn bolt_color(tab: BrowserTab, x: Int, y: Int) -> TestColor {
   (left, top) = pixel_of(tab, x, y)

@@ -1,0 +1,170 @@
+// Drawing branches on the page, and removing them.
+import test_tabs { BrowserTab, css, wait }
+import ./visitor {
+  caption, drag_through, has_bolt_at, hold_through, open_at_size, opening_bolt, opening_figures,
+  pixel_of, saved_sound, stage, standing_at, storm_in_address,
+}
+import ./world { Point }
+
+with test_tabs
+
+fn open_wide(address: Str = "/") -> BrowserTab { open_at_size(1_280, 800, address) }
+fn bolt_in(tab: BrowserTab) -> Bolt { storm_in_address(tab).bolt }
+fn figures(tab: BrowserTab) -> List<Text> { tab.texts(css("dd")) }
+
+// The places along a straight drag, in so many equal steps.
+fn steps(from: (Int, Int), to: (Int, Int), count: Int) -> List<(Int, Int)> {
+  List.filled_by(count + 1, i => {
+    (from.0 + (to.0 - from.0) * i / count, from.1 + (to.1 - from.1) * i / count)
+  })
+}
+
+fn touch_through(tab: BrowserTab, places: [(Int, Int)]) {
+  for i, (x, y) in places {
+    (left, top) = pixel_of(tab, x, y)
+    if i == 0 { tab.finger_down(stage, left, top) } else { tab.finger_move(stage, left, top) }
+  }
+
+  tab.finger_up()
+}
+
+fn meters_from(point: Point, x: Int, y: Int) -> Int {
+  point.distance_to(Point { x: x * 100, y: y * 100 }) / 100
+}
+
+test "a drag from the trunk adds a branch, and keeps every segment, by mouse or by touch" {
+  set_time_limit(120s)
+  (is_phone, moves) = each((false, 1), (false, 34), (true, 34))
+  tab = if is_phone { open_at_size(375, 553, has_touch: true) } else { open_wide() }
+  line = steps((330, 1150), (-400, 400), moves)
+  if is_phone { touch_through(tab, line) } else { drag_through(tab, line) }
+
+  expect tab.is_visible("Stop")
+  segments = bolt_in(tab).segments
+  expect segments[..2_065] == opening_bolt().segments and segments.size >= 2_065 + 130
+  expect segments[2_065..].all(segment => segment.to.y > 30_000)
+
+  [nearest, first, last, count] = figures(tab) else panic("there are four figures")
+  expect 480 <= (nearest.strip_suffix(" m")?.to_int() else 0) <= 520
+  expect first is "1.4 s" | "1.5 s" and last == "6.7 s" and count == segments.size.with_commas()
+  tab.click("Stop")
+  wait(200ms)
+  expect has_bolt_at(tab, -400, 400) and not has_bolt_at(tab, -400, 200)
+}
+
+// The root mean square of the saved file's louder ear, in this tenth of a second.
+fn loudness_in(file: [u8], tenth: Int) -> Int {
+  frames = file[44 + tenth * 6_400..44 + (tenth + 1) * 6_400].chunks(4).list()
+  levels = [0, 2].map(ear => {
+    frames.sum(frame => Int(i16.wrap(frame.le16(ear) else panic("a frame has two ears"))).pow(2))
+  })
+
+  (max(levels[0], levels[1]) / 1_600).isqrt()
+}
+
+test "a branch along the 2 s ring puts a clap in the saved file" {
+  set_time_limit(120s)
+  tab = open_wide()
+  before = saved_sound(tab)
+  expect every tenth in 0..28 { loudness_in(before, tenth) == 0 }
+
+  ring = [(-241, 510), (-443, 636), (-676, 686), (-912, 652), (-1122, 541), (-1210, 459)]
+  drag_through(tab, [(330, 1150)] + ring)
+  after = saved_sound(tab)
+  expect any tenth in 18..23 { loudness_in(after, tenth) >= 8_000 }
+}
+
+test "a drag from a fork's tip adds a branch there, and the bolt isn't dimmed meanwhile" {
+  set_time_limit(120s)
+  tab = open_wide()
+  hold_through(tab, [(-126, 798), (-900, 900)])
+  expect tab.count(css(".stroke")) == 1 and tab.count(css(".drawing, .completion")) == 0
+  tab.pointer_up()
+  [branch] = bolt_in(tab).branches else panic("there should be one branch")
+  expect branch.parent.strength < 50 and meters_from(branch.parent.to, -126, 798) < 10
+}
+
+test "a drag from the cloud or the open sky, or a ready-made bolt, starts afresh" {
+  set_time_limit(120s)
+  tab = open_wide()
+  drag_through(tab, [(330, 1150), (-400, 400)])
+  if each(some((150, 2150)), some((-1500, 1500)), none) is some((x, y)) {
+    hold_through(tab, [(x, y), (x, 0)])
+    expect tab.count(css(".drawing, .completion")) == 2
+    tab.pointer_up()
+    expect meters_from(bolt_in(tab).foot(), x, 0) < 4
+  } else {
+    tab.click("Crack")
+  }
+
+  expect bolt_in(tab).branches == [] and bolt_in(tab).grown() != opening_bolt().segments
+}
+
+// Nothing of the opening bolt is farther left than this fork's tip.
+test "a drag is from the bolt if it begins within 20 pixels" {
+  set_time_limit(120s)
+  tab = open_wide()
+  tip = opening_bolt().segments.min_by(segment => segment.to.x) else panic("there are segments")
+  (x, y) = pixel_of(tab, tip.to.x / 100, tip.to.y / 100)
+  gap = each(19.0, 21.0)
+  tab.point_at(stage, x - gap, y)
+  tab.pointer_down()
+  tab.point_at(stage, x - 200.0, y)
+  tab.pointer_up()
+  expect bolt_in(tab).branches.size == if gap < 20.0 { 1 } else { 0 }
+}
+
+test "the ground and the figure still walk, right by the bolt" {
+  set_time_limit(120s)
+  tab = open_wide()
+  drag_through(tab, [(640, -20)])
+  expect (standing_at(tab) - 640).abs() <= 3
+  drag_through(tab, [(640, 100), (1640, 900)])
+  expect (standing_at(tab) - 1_640).abs() <= 6 and bolt_in(tab) == opening_bolt()
+}
+
+test "a click on the trunk, a short drag from it, and one that's called off change nothing" {
+  set_time_limit(120s)
+  tab = open_wide()
+  for places in [steps((330, 1150), (330, 1150), 1), steps((330, 1150), (230, 1150), 5)] {
+    drag_through(tab, places)
+    expect caption(tab) == "That was too short. Hold, and drag from the bolt to add a branch."
+  }
+
+  hold_through(tab, [(330, 1150), (-1500, 900)])
+  tab.press("escape")
+  expect tab.count(css(".stroke")) == 0
+  tab.pointer_up()
+  expect tab.address() == "/" and figures(tab) == opening_figures and tab.is_visible("Strike")
+}
+
+test "the picture is fitted to a branch, as it is in a new window" {
+  set_time_limit(120s)
+  tab = open_at_size(390, 800)
+  drag_through(tab, [(720, 600), (1400, 700), (1400, 1900)])
+  wait(200ms)
+  expect 1_400 < visitor.reach_of(tab) == visitor.reach_of(open_at_size(390, 800, tab.address()))
+}
+
+// Its line leaves 318 m of ink.
+const long_zigzag = "/#AQAAAAUAAAAAAAAINAfQBwj4MAV4B9AD6PgwAlj4MAAAAAY"
+
+test "a branch stops where the ink runs out, and then no other can be drawn" {
+  set_time_limit(120s)
+  tab = open_wide(long_zigzag)
+  expect figures(tab) == ["681 m", "2.0 s", "8.0 s", "6,609"]
+  hold_through(tab, steps((-2000, 600), (-2000, 1100), 10))
+  expect caption(tab) == "That's the last of the ink. Let go to strike."
+  tab.pointer_up()
+  [branch] = bolt_in(tab).branches else panic("there should be one branch")
+  expect 260 * 100 <= branch.line.tip().distance_to(branch.parent.to) <= 320 * 100
+
+  before = tab.address()
+  hold_through(tab, steps((2000, 1000), (2000, 400), 12))
+  expect caption(tab).starts_with("The ink is used up.") and tab.count(css(".stroke")) == 0
+  tab.pointer_up()
+  expect caption(tab).starts_with("The ink is used up.") and tab.address() == before
+
+  tab.back()
+  expect not caption(tab).contains("ink")
+}

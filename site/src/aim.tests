@@ -1,8 +1,10 @@
 // Drawing branches on the page, and removing them.
 import test_tabs { BrowserTab, css, wait }
+import ./branch { Branch }
+import ./samples { three_lines }
 import ./visitor {
   caption, drag_through, has_bolt_at, hold_through, open_at_size, opening_bolt, opening_figures,
-  pixel_of, saved_sound, stage, standing_at, storm_in_address,
+  opening_with, pixel_of, saved_sound, stage, standing_at, storm_in_address,
 }
 import ./world { Point }
 
@@ -26,6 +28,13 @@ fn touch_through(tab: BrowserTab, places: [(Int, Int)]) {
   }
 
   tab.finger_up()
+}
+
+fn click_at(tab: BrowserTab, place: (Int, Int)) { drag_through(tab, [place]) }
+
+fn middle_of(branch: Branch) -> (Int, Int) {
+  end = branch.segments[branch.segments.size / 2].to
+  (end.x / 100, end.y / 100)
 }
 
 fn meters_from(point: Point, x: Int, y: Int) -> Int {
@@ -149,7 +158,7 @@ test "the picture is fitted to a branch, as it is in a new window" {
 // Its line leaves 318 m of ink.
 const long_zigzag = "/#AQAAAAUAAAAAAAAINAfQBwj4MAV4B9AD6PgwAlj4MAAAAAY"
 
-test "a branch stops where the ink runs out, and then no other can be drawn" {
+test "a branch stops where the ink runs out, and no other can be drawn until it's removed" {
   set_time_limit(120s)
   tab = open_wide(long_zigzag)
   expect figures(tab) == ["681 m", "2.0 s", "8.0 s", "6,609"]
@@ -165,6 +174,114 @@ test "a branch stops where the ink runs out, and then no other can be drawn" {
   tab.pointer_up()
   expect caption(tab).starts_with("The ink is used up.") and tab.address() == before
 
-  tab.back()
-  expect not caption(tab).contains("ink")
+  click_at(tab, middle_of(branch))
+  expect bolt_in(tab).branches == [] and not caption(tab).contains("ink")
+  drag_through(tab, steps((2000, 1000), (2000, 400), 12))
+  expect bolt_in(tab).branches.size == 1
+}
+
+test "a branch that lands nearby is a close strike, until it's clicked" {
+  set_time_limit(120s)
+  tab = open_wide()
+  drag_through(tab, [(330, 1150), (-600, 0)])
+  [branch] = bolt_in(tab).branches else panic("there should be one branch")
+  expect meters_from(branch.line.tip(), -600, 0) < 4 and tab.texts(css("h2")) == ["A close strike"]
+  sound = saved_sound(tab)
+  expect any tenth in 0..10 { loudness_in(sound, tenth) >= 16_000 }
+
+  tab.click("Stop")
+  click_at(tab, middle_of(branch))
+  expect tab.texts(css("h2")) == ["Claps and rolls"] and tab.is_visible("Stop")
+}
+
+// The first of the three lines, 200 m before its tip.
+const on_first = (-260, 543)
+
+test "a click removes a branch and what hangs from it, and each change is a step" {
+  set_time_limit(3m)
+  tab = open_wide()
+  opening_sound = saved_sound(tab)
+  for line in three_lines { drag_through(tab, line) }
+
+  all_three = bolt_in(tab)
+  expect all_three.branches.size == 3
+  click_at(tab, on_first)
+  just_third = bolt_in(tab)
+  expect just_third.segments == opening_bolt().segments + all_three.branches[2].segments
+  expect figures(tab)[..3] == ["985 m", "2.9 s", "9.5 s"]
+
+  click_at(tab, middle_of(all_three.branches[2]))
+  expect saved_sound(tab) == opening_sound and figures(tab) == opening_figures
+
+  for (is_back, bolt) in [(true, just_third), (true, all_three), (false, just_third)] {
+    if is_back { tab.back() } else { tab.forward() }
+    expect bolt_in(tab) == bolt and figures(tab)[3] == bolt.segments.size.with_commas()
+  }
+}
+
+test "a copied link brings its branches to another window, and is broken if it's cut short" {
+  set_time_limit(3m)
+  tab = open_wide()
+  for line in three_lines { drag_through(tab, line) }
+
+  drag_through(tab, [(300, -100)])
+  tab.click("Copy link")
+  code = tab.copied()?.cut('#').1 else panic("no link was copied")
+  friend = open_at_size(1_500, 700, "/#{code}")
+  expect bolt_in(friend) == bolt_in(tab) and standing_at(friend) == standing_at(tab)
+  expect figures(friend) == figures(tab) and saved_sound(friend) == saved_sound(tab)
+
+  click_at(friend, on_first)
+  expect bolt_in(friend).branches == [bolt_in(tab).branches[2]]
+
+  friend.visit("/#{code.first_bytes(code.size - 3)}")
+  expect friend.has_text(css(".toasts"), "That link has no bolt in it.")
+}
+
+test "a tap removes a branch on a phone, even up in the cloud" {
+  set_time_limit(120s)
+  sketch = opening_with([[(330, 1150), (-1200, 1400), (-1200, 2300)]])
+  tab = open_at_size(375, 553, "/#{sketch.code()}", has_touch: true)
+  touch_through(tab, each([(-1200, 1700)], [(-1200, 2250), (-1160, 2230)]))
+  expect figures(tab) == opening_figures and tab.is_visible("Stop")
+}
+
+test "a press that moves 5 pixels removes nothing, even if it comes back" {
+  set_time_limit(120s)
+  sketch = opening_with(three_lines)
+  tab = open_wide("/#{sketch.code()}")
+  (x, y) = pixel_of(tab, 2500, 600)
+  stray = each(4.0, 6.0)
+  tab.point_at(stage, x, y)
+  tab.pointer_down()
+  tab.point_at(stage, x + stray, y)
+  expect tab.count(css(".stroke")) == if stray < 5.0 { 0 } else { 1 }
+  tab.point_at(stage, x, y)
+  tab.pointer_up()
+  expect bolt_in(tab).branches.size == if stray < 5.0 { 2 } else { 3 }
+}
+
+test "a click beside a branch removes nothing if the trunk is nearer, or if it's called off" {
+  set_time_limit(120s)
+  sketch = opening_with(three_lines)
+  tab = open_wide("/#{sketch.code()}")
+  click_at(tab, (670, 560))
+  hold_through(tab, [(2500, 600)])
+  tab.press("escape")
+  tab.pointer_up()
+  expect tab.address() == "/#{sketch.code()}" and tab.is_visible("Strike")
+}
+
+test "a second finger's tap removes nothing while the first draws a branch" {
+  set_time_limit(120s)
+  sketch = opening_with(three_lines)
+  tab = open_wide("/#{sketch.code()}")
+  ((x, y), (other_x, other_y)) = (pixel_of(tab, 2500, 600), pixel_of(tab, -1200, 600))
+  tab.finger_down(stage, x, y)
+  tab.finger_down(stage, other_x, other_y, finger: 2)
+  tab.finger_up(finger: 2)
+  tab.finger_move(stage, x, y - 100.0)
+  tab.finger_up()
+  branches = bolt_in(tab).branches
+  expect branches.size == 4 and branches[..3] == sketch.branches
 }

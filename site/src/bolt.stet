@@ -91,6 +91,14 @@ pub fn Bolt.can_hold(self, branches: [Branch]) -> Bool {
   true
 }
 
+// Which branch this segment is in, or none if it's in the trunk or a fork.
+pub fn Bolt.branch_with(self, segment: Segment) -> Int? {
+  claim if result is some(found) { @branches.get(found)?.segments.has(segment) == true }
+  claim (result is none) == not segments_in(@branches).has(segment)
+
+  @branches.find_where(branch => branch.segments.has(segment))
+}
+
 // The branches that stay when the one at `cut` is removed, in their order.
 pub fn Bolt.branches_without(self, cut: Int) -> List<Branch> {
   require 0 <= cut < @branches.size

@@ -1,21 +1,28 @@
 // What the pointer and the keys are doing on the stage. The pointer does one thing at a time, so a
 // second finger is ignored. Nothing is lost if a gesture is called off.
 import ./bolt { Segment }
+import ./camera { Camera }
 import ./pen { Pen }
 import ./playback
 import ./session
 import ./sprout { Sprout }
 import ./stroke { Stroke }
-import ./world { Point, Spot, Vector, meters }
+import ./world { Point, Spot, Vector, cloud_base, meters }
 
 // `grip` is how many meters the listener is to the right of the pointer that holds them.
 type Gesture = idle | drawing(Pen) | branching(Sprout) | walking(start: Spot, grip: F64)
+
+// A press by this segment, which is a click until the pointer has moved `click_range` pixels.
+data Click { pixel: Vector, segment: Segment }
+
+const click_range = 5.0
 
 // Why a drag made nothing.
 pub type Setback = short_line | short_branch | no_ink
 
 var gesture = Gesture.idle
 var pointer_id = 0
+var click: Click? = none
 var last_setback = Setback.short_line
 
 // Whether a key has walked the listener, and the figure has kept the focus with no strike since.
@@ -26,15 +33,36 @@ pub var is_key_held = false
 
 // This lasts for a few seconds after the drag.
 pub live setback: Setback? = if mention.running { @last_setback } else { none }
-pub live stroke: Stroke? = if @gesture is :drawing(pen) { pen.line } else { none }
-pub live sprout: Sprout? = if @gesture is :branching(growing) { growing } else { none }
+
+// A click draws nothing.
+pub live stroke: Stroke? = if @click is none and @gesture is :drawing(pen) {
+  pen.line
+} else {
+  none
+}
+
+pub live sprout: Sprout? = if @click is none and @gesture is :branching(growing) {
+  growing
+} else {
+  none
+}
+
 pub live is_idle = @gesture is :idle
 pub live is_walking = @gesture is :walking(_, _)
 
 pub fn begin_drawing(id: Int, place: Vector) { begin(id, :drawing(Pen(place))) }
 
-pub fn begin_branching(id: Int, place: Vector, parent: Segment) {
-  begin(id, :branching(Sprout(parent, place, session.sketch.ink_left())))
+// A drag from up in the cloud makes a new bolt, even if it begins on the old one.
+pub fn starts_branch(place: Vector) -> Bool { place.y < meters(cloud_base) }
+
+pub fn begin_on_bolt(id: Int, pixel: Vector, place: Vector, segment: Segment) {
+  drag: Gesture = if starts_branch(place) {
+    :branching(Sprout(segment, place, session.sketch.ink_left()))
+  } else {
+    :drawing(Pen(place))
+  }
+
+  begin(id, drag, unless: Click { pixel, segment })
 }
 
 // A listener who is picked up stays where they are, and otherwise they come to the pointer.
@@ -43,18 +71,20 @@ pub fn begin_walking(id: Int, place: Vector, is_picked_up: Bool) {
   begin(id, :walking(start, if is_picked_up { meters(start) - place.x } else { 0.0 }))
 }
 
-fn begin(id: Int, started: Gesture) {
+fn begin(id: Int, started: Gesture, unless: Click? = none) {
   if @gesture is not :idle { return }
 
   @gesture = started
   @pointer_id = id
+  @click = unless
   mention.stop()
 }
 
-// `reach` is how many meters the listener may go to each side.
-pub fn move(id: Int, place: Vector, reach: F64) {
+pub fn move(id: Int, pixel: Vector, camera: Camera) {
   if id != @pointer_id { return }
 
+  (place, reach) = (camera.place_at(pixel.x, pixel.y), camera.reach())
+  if @click is some(pressed) and (pixel - pressed.pixel).length() >= click_range { @click = none }
   if edit @gesture is :drawing(pen) { pen.move_to(place) }
   if edit @gesture is :branching(growing) { growing.move_to(place) }
   if @gesture is :walking(_, grip) { stand_at((place.x + grip).clamp(-reach, reach)) }
@@ -90,22 +120,36 @@ pub fn finish(id: Int) {
   if id != @pointer_id { return }
 
   match @gesture {
+    :idle => {}
+    _ if @click is some(clicked) => finish_click(clicked.segment)
     :drawing(pen) if pen.line.is_long_enough() => {
       session.grow_bolt(pen.line)
       playback.strike()
     }
-    :drawing(_) => mention(:short_line)
     :branching(growing) if growing.branch(session.new_seed()) is some(branch) => {
       session.add_branch(branch)
       playback.strike()
     }
-    :branching(_) =>
-      mention(if session.sketch.has_ink_for_branch() { :short_branch } else { :no_ink })
+    :drawing(_) | :branching(_) => explain()
     :walking(_, _) => playback.strike()
-    :idle => {}
   }
 
   @gesture = :idle
+}
+
+fn finish_click(segment: Segment) {
+  cut = session.storm.bolt.branch_with(segment) else return explain()
+  session.remove_branch(cut)
+  playback.strike()
+}
+
+// Says why this gesture has made nothing.
+fn explain() {
+  mention(match @gesture {
+    :branching(_) if session.sketch.has_ink_for_branch() => :short_branch
+    :branching(_) => :no_ink
+    else => :short_line
+  })
 }
 
 action mention(reason: Setback) {

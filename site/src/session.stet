@@ -59,6 +59,11 @@ pub fn add_branch(branch: Branch) {
   sharing.add_step()
 }
 
+pub fn remove_branch(cut: Int) {
+  show(@scene.without_branch(cut))
+  sharing.add_step()
+}
+
 pub fn new_seed() -> u32 { u32(Random.below(1 << 32)) }
 
 pub fn move_listener(to: Spot) {

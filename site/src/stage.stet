@@ -13,7 +13,7 @@ import ./playback
 import ./ripples
 import ./scenery
 import ./session
-import ./world { Vector, cloud_base, meters }
+import ./world { Vector, meters }
 
 var camera = Camera.fit(1280.0, 560.0)
 var puffs = clouds.puffs()
@@ -63,6 +63,8 @@ task paint_lightning {
   if playback.shown is :after_flash(now) { ripples.paint(pen, @camera, session.storm, now) }
 }
 
+fn pixel_of(event: PointerEvent) -> Vector { Vector { x: event.x, y: event.y } }
+
 fn press(event: PointerEvent) {
   // If this pointer is still dragging, its release went missing.
   gestures.lose_pointer(event.id)
@@ -72,9 +74,8 @@ fn press(event: PointerEvent) {
   is_on_listener = listener.is_under(event.x, event.y, @camera)
   if is_on_listener or place.y <= 0.0 {
     gestures.begin_walking(event.id, place, is_picked_up: is_on_listener)
-  } else if place.y < meters(cloud_base)
-      and aim.segment_at(Vector { x: event.x, y: event.y }, session.storm.bolt, @camera) is some(parent) {
-    gestures.begin_branching(event.id, place, parent)
+  } else if aim.segment_at(pixel_of(event), session.storm.bolt, @camera) is some(segment) {
+    gestures.begin_on_bolt(event.id, pixel_of(event), place, segment)
   } else {
     gestures.begin_drawing(event.id, place)
   }
@@ -87,7 +88,13 @@ fn drag(event: PointerEvent) {
   buttons = browser.event_of(event.handle)?.as<MouseEvent>()?.buttons
   if buttons == 0 and not event.touch { gestures.lose_pointer(event.id) }
 
-  gestures.move(event.id, @camera.place_at(event.x, event.y), @camera.reach())
+  gestures.move(event.id, pixel_of(event), @camera)
+}
+
+// A browser may not report the last few pixels before a finger lifts.
+fn release(event: PointerEvent) {
+  gestures.move(event.id, pixel_of(event), @camera)
+  gestures.finish(event.id)
 }
 
 pub view Stage() {
@@ -97,7 +104,7 @@ pub view Stage() {
     on.mount={follow_size(element)}
     on.pointerdown={press(event)}
     on.pointermove={drag(event)}
-    on.pointerup={gestures.finish(event.id)}
+    on.pointerup={release(event)}
     on.pointercancel={gestures.lose_pointer(event.id)}
   >
     <canvas id="night" aria-hidden="true"></canvas>

@@ -4,7 +4,7 @@ import ./branch { Branch }
 import ./samples { three_lines }
 import ./visitor {
   caption, drag_through, has_bolt_at, hold_through, open_at_size, opening_bolt, opening_figures,
-  opening_with, pixel_of, saved_sound, stage, standing_at, storm_in_address,
+  opening_with, pixel_of, point_to, saved_sound, stage, standing_at, storm_in_address,
 }
 import ./world { Point }
 
@@ -284,4 +284,64 @@ test "a second finger's tap removes nothing while the first draws a branch" {
   tab.finger_up()
   branches = bolt_in(tab).branches
   expect branches.size == 4 and branches[..3] == sketch.branches
+}
+
+// How many places are marked for a branch to begin, and how many branches for removal.
+fn hints(tab: BrowserTab) -> (Int, Int) {
+  (tab.count(css(".bud")), tab.count(css(".removal polyline")))
+}
+
+test "a mouse shows where a branch would begin, and which ones a click would remove" {
+  set_time_limit(120s)
+  into_cloud: List<(Int, Int)> = [(2500, 600), (2500, 2300)]
+  tab = open_wide("/#{opening_with(three_lines + [into_cloud]).code()}")
+  for (place, shown) in [
+    ((420, 1600), (1, 0)),
+    ((-126, 798), (1, 0)),
+    (on_first, (1, 2)),
+    ((-1200, 600), (1, 1)),
+    ((2500, 2300), (0, 1)),
+    ((150, 2150), (0, 0)),
+    ((640, -20), (0, 0)),
+    ((-2000, 1500), (0, 0)),
+  ] {
+    point_to(tab, place.0, place.1)
+    expect (place, hints(tab)) == (place, shown)
+  }
+
+  // The marks are on the branch, which ends here, and not under the mouse.
+  point_to(tab, -1270, 600)
+  (bud, going) = (tab.bounding_box(css(".bud")), tab.bounding_box(css(".removal polyline")))
+  ((tip, _), (joint, _)) = (pixel_of(tab, -1200, 600), pixel_of(tab, -400, 400))
+  expect (bud.x + bud.width / 2.0).is_near(tip, 4.0)
+  expect going.x.is_near(tip, 8.0) and (going.x + going.width).is_near(joint, 8.0)
+
+  tab.hover("Strike")
+  expect hints(tab) == (0, 0)
+}
+
+test "the marks stay for a click, and go with a drag or with their branch" {
+  set_time_limit(120s)
+  tab = open_wide("/#{opening_with(three_lines).code()}")
+  hold_through(tab, [(2500, 600)])
+  expect hints(tab) == (1, 1)
+  tab.pointer_up()
+  expect hints(tab) == (0, 0)
+
+  tab.back()
+  expect hints(tab) == (1, 1)
+  tab.forward()
+  expect hints(tab) == (0, 0)
+
+  hold_through(tab, [on_first, (-1200, 600)])
+  expect hints(tab) == (0, 0)
+}
+
+test "a finger leaves no marks, and with no ink there's no place to begin" {
+  set_time_limit(120s)
+  tab = open_at_size(1_280, 800, long_zigzag, has_touch: true)
+  touch_through(tab, steps((-2000, 600), (-2000, 1100), 10))
+  expect bolt_in(tab).branches.size == 1 and hints(tab) == (0, 0)
+  point_to(tab, -2000, 900)
+  expect hints(tab) == (0, 1)
 }

@@ -47,6 +47,7 @@ pub live sprout: Sprout? = if @click is none and @gesture is :branching(growing)
   none
 }
 
+pub live is_clicking = not @is_idle and @click is not none
 pub live is_idle = @gesture is :idle
 pub live is_walking = @gesture is :walking(_, _)
 

@@ -39,6 +39,18 @@ svg {
   stroke-dasharray: 2 7;
 }
 
+.bud {
+  fill: #f1edff40;
+  stroke: #f1edff;
+  stroke-width: 2;
+}
+
+.removal {
+  stroke: #ff4d4d;
+  stroke-width: 9;
+  opacity: 0.55;
+}
+
 .nearest {
   stroke: var(--lantern);
   animation: appear 0.7s ease-in;

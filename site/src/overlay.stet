@@ -1,4 +1,6 @@
 // The guides that are drawn over the landscape.
+import ./bolt { Segment }
+import ./branch { Branch }
 import ./camera { Camera }
 import ./gestures
 import ./playback
@@ -11,9 +13,16 @@ import ./world { Point, Vector, cloud_base, meters }
 // In pixels from the top. On a short screen, the cloud's base is behind the title.
 const below_title = 62.0
 
-pub view Overlay(camera: Camera) {
+// `pointed` is the segment that the mouse is at, and `can_branch` whether a drag would add one there.
+pub view Overlay(camera: Camera, pointed: Segment?, can_branch: Bool) {
   <svg aria-hidden="true" style.height="{camera.ground}px">
     <Rings camera={camera}/>
+    if pointed is some(segment) {
+      if session.storm.bolt.branch_with(segment) is some(cut) { <Removal cut={cut} camera={camera}/> }
+      if can_branch {
+        <circle class="bud" cx={camera.x(segment.to.x)} cy={camera.y(segment.to.y)} r="6"/>
+      }
+    }
     if gestures.stroke is some(stroke) {
       <Line stroke={stroke} camera={camera}/>
     } else if gestures.sprout is some(sprout) {
@@ -53,6 +62,21 @@ view Rings(camera: Camera) {
       }
     }
   </g>
+}
+
+// The branches that would go with the one at `cut`.
+view Removal(cut: Int, camera: Camera) {
+  <g class="removal">
+    for i, branch in going_with(cut) key i {
+      path = [branch.parent.to] + branch.segments.map(segment => segment.to)
+      <polyline points={outline(path, camera)}/>
+    }
+  </g>
+}
+
+fn going_with(cut: Int) -> List<Branch> {
+  kept = session.storm.bolt.branches_without(cut)
+  session.storm.bolt.branches.filter(branch => not kept.has(branch))
 }
 
 // A line that draws itself, to show a newcomer what to do.

@@ -1,6 +1,7 @@
 // The landscape, with all that's drawn over it.
 import browser
 import ./aim
+import ./bolt { Segment }
 import ./camera { Camera }
 import ./canvas { fresh_pen }
 import ./caption
@@ -17,6 +18,22 @@ import ./world { Vector, meters }
 
 var camera = Camera.fit(1280.0, 560.0)
 var puffs = clouds.puffs()
+
+// Where a mouse or a pen is. A finger leaves nothing behind when it lifts.
+var mouse: Vector? = none
+
+// The segment that a press there would take.
+live pointed: Segment? = if @mouse is some(pixel)
+    and (gestures.is_idle or gestures.is_clicking)
+    and not starts_walk(pixel) {
+  aim.segment_at(pixel, session.storm.bolt, @camera)
+} else {
+  none
+}
+
+live can_branch_here = @mouse is some(pixel)
+  and gestures.starts_branch(@camera.place_at(pixel.x, pixel.y))
+  and session.sketch.has_ink_for_branch()
 
 fn follow_size(element: HTMLElement) {
   ResizeObserver(_ => refit(F64(element.client_width), F64(element.client_height))).observe(element)
@@ -65,14 +82,18 @@ task paint_lightning {
 
 fn pixel_of(event: PointerEvent) -> Vector { Vector { x: event.x, y: event.y } }
 
+fn starts_walk(pixel: Vector) -> Bool {
+  listener.is_under(pixel.x, pixel.y, @camera) or @camera.place_at(pixel.x, pixel.y).y <= 0.0
+}
+
 fn press(event: PointerEvent) {
   // If this pointer is still dragging, its release went missing.
   gestures.lose_pointer(event.id)
   if event.button != 0 { return }
 
   place = @camera.place_at(event.x, event.y)
-  is_on_listener = listener.is_under(event.x, event.y, @camera)
-  if is_on_listener or place.y <= 0.0 {
+  if starts_walk(pixel_of(event)) {
+    is_on_listener = listener.is_under(event.x, event.y, @camera)
     gestures.begin_walking(event.id, place, is_picked_up: is_on_listener)
   } else if aim.segment_at(pixel_of(event), session.storm.bolt, @camera) is some(segment) {
     gestures.begin_on_bolt(event.id, pixel_of(event), place, segment)
@@ -88,6 +109,7 @@ fn drag(event: PointerEvent) {
   buttons = browser.event_of(event.handle)?.as<MouseEvent>()?.buttons
   if buttons == 0 and not event.touch { gestures.lose_pointer(event.id) }
 
+  @mouse = if event.touch { none } else { pixel_of(event) }
   gestures.move(event.id, pixel_of(event), @camera)
 }
 
@@ -105,6 +127,7 @@ pub view Stage() {
     on.pointerdown={press(event)}
     on.pointermove={drag(event)}
     on.pointerup={release(event)}
+    on.pointerleave={@mouse = none}
     on.pointercancel={gestures.lose_pointer(event.id)}
   >
     <canvas id="night" aria-hidden="true"></canvas>
@@ -117,7 +140,7 @@ pub view Stage() {
     <canvas id="halo" aria-hidden="true"></canvas>
     <canvas id="bolt" role="img" aria-label="Forked lightning over a lake at night"></canvas>
     <div class="shore" style.top="{@camera.ground}px"></div>
-    <Overlay camera={@camera}/>
+    <Overlay camera={@camera} pointed={@pointed} can_branch={@can_branch_here}/>
     <Listener camera={@camera}/>
     <h1>"Draw Your Own Thunder"</h1>
     <p class="caption" role="status">{caption.text}</p>

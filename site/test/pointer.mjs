@@ -51,6 +51,11 @@ const checks = {
 // Where each kind of drag begins.
 const starts = {
   "a line": () => [100, 50],
+  "a branch": async tab => {
+    // The trunk passes through (330, 1150), and the sky is 2,560 m high.
+    const ground = await tab.run(() => document.querySelector(".shore").getBoundingClientRect().y)
+    return [width / 2 + 330 * ground / 2_560, ground - 1_150 * ground / 2_560]
+  },
   "a walk from the ground": tab => middleOf(tab, ".shore"),
   "a walk by the figure": tab => middleOf(tab, ".listener"),
 }

@@ -345,3 +345,39 @@ test "a finger leaves no marks, and with no ink there's no place to begin" {
   point_to(tab, -2000, 900)
   expect hints(tab) == (0, 1)
 }
+
+// The caption, which has to keep clear of the figure on the narrowest screen.
+fn advice(tab: BrowserTab) -> Text {
+  expect not tab.bounding_box(css(".caption")).overlaps(tab.bounding_box(visitor.listener))
+  caption(tab)
+}
+
+test "the caption says how to add a branch after a strike, and how to remove one that's there" {
+  set_time_limit(120s)
+  tab = open_at_size(320, 568, has_touch: true)
+  tab.click("Strike")
+  wait(1s)
+  tab.click("Stop")
+  expect advice(tab).ends_with("or drag from it to add a branch.")
+
+  touch_through(tab, [(720, 600), (1500, 900)])
+  tab.click("Stop")
+  expect advice(tab) == "Drag from the bolt to add a branch. Click or tap one to remove it."
+
+  tab.reload()
+  wait(200ms)
+  expect advice(tab) == "Turn your sound on, and press Strike. Click or tap a branch to remove it."
+}
+
+test "the caption doesn't offer a branch when there's no ink for one" {
+  set_time_limit(120s)
+  tab = open_wide(long_zigzag)
+  drag_through(tab, [(-2000, 600), (-2000, 1100)])
+  tab.click("Stop")
+  expect caption(tab) == "The ink is used up. Click or tap a branch to remove it."
+
+  drag_through(tab, [(-2500, 2100), (2450, 2100), (-2500, 2100), (2450, 2100), (2450, 2000)])
+  wait(1s)
+  tab.click("Stop")
+  expect caption(tab) == "Now hear the same bolt from somewhere else, or draw another."
+}

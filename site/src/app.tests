@@ -18,7 +18,8 @@ test "the browser's own speaker plays a thunder to its end" {
   tab.set_frame_rate(2)
   tab.click("Strike")
   wait(10s)
-  expect caption(tab) == "Now hear the same bolt from somewhere else, or draw another."
+  expect caption(tab)
+    == "Now hear the same bolt from somewhere else, or drag from it to add a branch."
 }
 
 test "nothing is cut off or covered on a small screen" {

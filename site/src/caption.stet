@@ -40,10 +40,21 @@ fn about_thunder() -> Str {
     :resting if playback.peek is not none =>
       "What glows is what you hear at this moment. Click to listen from here."
     :resting if playback.was_silent => "This browser didn't let the thunder sound. Try Strike."
-    :resting if sharing.is_from_link and playback.last_played != session.sketch =>
-      "Turn your sound on, and press Strike to hear this bolt."
-    :resting if playback.has_played =>
-      "Now hear the same bolt from somewhere else, or draw another."
-    :resting => "Turn your sound on, and draw a line from the cloud to the ground."
+    :resting => next_step(
+      is_unheard_link: sharing.is_from_link and playback.last_played != session.sketch,
+      has_branches: not session.sketch.branches.is_empty(),
+      has_ink: session.sketch.has_ink_for_branch(),
+      has_struck: playback.has_struck,
+    )
   }
+}
+
+table next_step(is_unheard_link: Bool, has_branches: Bool, has_ink: Bool, has_struck: Bool) -> Str {
+  true | true | _ | _ => "Turn your sound on, and press Strike. Click or tap a branch to remove it."
+  true | _ | _ | _ => "Turn your sound on, and press Strike to hear this bolt."
+  _ | true | true | _ => "Drag from the bolt to add a branch. Click or tap one to remove it."
+  _ | true | _ | _ => "The ink is used up. Click or tap a branch to remove it."
+  _ | _ | true | true => "Now hear the same bolt from somewhere else, or drag from it to add a branch."
+  _ | _ | _ | true => "Now hear the same bolt from somewhere else, or draw another."
+  _ | _ | _ | _ => "Turn your sound on, and draw a line from the cloud to the ground."
 }

@@ -18,6 +18,9 @@ pub var volume = 80
 pub var last_played: Sketch? = none
 pub live has_played = @last_played is not none
 
+// Whether any thunder has begun, even if it was then stopped.
+pub var has_struck = false
+
 // Whether the browser kept a thunder silent, and has played nothing since.
 pub var was_silent = false
 
@@ -67,6 +70,7 @@ action play(start: Size?) {
   @peek = none
   if start is some(moment) { @phase = :after_flash(moment) } else { await grow_leader() }
   await until session.thunder is not none
+  @has_struck = true
   await roll_thunder(start else 0)
   @phase = :resting
   @last_played = session.sketch

@@ -89,7 +89,8 @@ test "a strike counts, then rolls, and then ends by itself" {
   wait(500ms)
   expect caption(tab) == "Each part glows as its sound reaches you."
   expect becomes_true(6s, () => tab.is_visible("Strike"))
-  expect caption(tab) == "Now hear the same bolt from somewhere else, or draw another."
+  expect caption(tab)
+    == "Now hear the same bolt from somewhere else, or drag from it to add a branch."
   expect Speaker.played.size == 1
 }
 
@@ -162,7 +163,8 @@ test "a browser that has since played a sound isn't blamed" {
   wait(4s)
   tab.click("Stop")
   expect Speaker.played.size == 1
-  expect caption(tab) == "Now hear the same bolt from somewhere else, or draw another."
+  expect caption(tab)
+    == "Now hear the same bolt from somewhere else, or drag from it to add a branch."
 }
 
 test "a link that's opened after a thunder says how to hear its bolt" {
@@ -247,7 +249,8 @@ test "a click on the timeline after the thunder has died away doesn't blame the 
   click_at_second(tab, 7.9)
   wait(500ms)
   tab.hover("Strike")
-  expect caption(tab) == "Now hear the same bolt from somewhere else, or draw another."
+  expect caption(tab)
+    == "Now hear the same bolt from somewhere else, or drag from it to add a branch."
 }
 
 type Change = step | walk | abandoned_walk | draw | ready_made | link

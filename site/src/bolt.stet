@@ -45,7 +45,7 @@ pub type Bolt {
   claim @segments[@grown_size..] == segments_in(@branches)
   claim all_hang(@segments[..@grown_size], @branches)
 
-pub fn segments_in(branches: [Branch]) -> List<Segment> {
+pub spec fn segments_in(branches: [Branch]) -> [Segment] {
   branches.flat_map(branch => branch.segments)
 }
 
@@ -78,7 +78,7 @@ pub fn Bolt.with_branches(self, branches: [Branch]) -> Bolt {
   claim result.branches == branches and result.segments == @grown() + segments_in(branches)
   claim result.grown() == @grown() and result.trunk() == @trunk()
 
-  Bolt { ..self, segments: @grown() + segments_in(branches), branches }
+  Bolt { ..self, segments: @grown() + branches.flat_map(branch => branch.segments), branches }
 }
 
 pub fn Bolt.can_hold(self, branches: [Branch]) -> Bool {
@@ -102,14 +102,31 @@ pub fn Bolt.branch_with(self, segment: Segment) -> Int? {
 // The branches that stay when the one at `cut` is removed, in their order.
 pub fn Bolt.branches_without(self, cut: Int) -> List<Branch> {
   require 0 <= cut < @branches.size
+  claim result == staying(@grown(), @branches, cut, @branches.size)
+
+  // Nothing is left hanging in the air, and nothing that hangs from the trunk or a fork is lost.
   claim all_hang(@grown(), result)
+  claim every i, branch in @branches {
+    i == cut or not @grown().has(branch.parent) or result.has(branch)
+  }
 
   var kept = List<Branch>()
   for i, branch in @branches {
+    invariant kept == staying(@grown(), @branches, cut, i)
+
     if i != cut and hangs_from(@grown(), kept, branch) { kept.push(branch) }
   }
 
   kept
+}
+
+// Of the first `count` branches, all but the one that's cut and those that have lost their parent.
+spec fn staying(grown: [Segment], branches: [Branch], cut: Int, count: Int) -> [Branch] {
+  if count <= 0 or count > branches.size { return [] }
+
+  (earlier, last) = (staying(grown, branches, cut, count - 1), branches[count - 1])
+  has_parent = grown.has(last.parent) or any other in earlier { other.segments.has(last.parent) }
+  if count - 1 != cut and has_parent { earlier + [last] } else { earlier }
 }
 
 fn hangs_from(grown: [Segment], earlier: [Branch], branch: Branch) -> Bool {
@@ -117,12 +134,20 @@ fn hangs_from(grown: [Segment], earlier: [Branch], branch: Branch) -> Bool {
 }
 
 // The trunk and its forks.
-pub fn Bolt.grown(self) -> [Segment] { @segments[..@grown_size] }
+pub fn Bolt.grown(self) -> [Segment] {
+  claim @segments == result + segments_in(@branches)
+
+  @segments[..@grown_size]
+}
 
 pub fn Bolt.trunk(self) -> [Segment] { @segments[..@trunk_size] }
 
 // The trunk and the branches, which are all that a hand drew.
-pub fn Bolt.drawn(self) -> List<Segment> { @trunk() + segments_in(@branches) }
+pub fn Bolt.drawn(self) -> List<Segment> {
+  claim result == @trunk() + segments_in(@branches)
+
+  @trunk() + @segments[@grown_size..]
+}
 
 // How many segments a leader passes through to reach the foot and the tip of every branch.
 pub fn Bolt.drawn_depth(self) -> Int {
@@ -130,7 +155,7 @@ pub fn Bolt.drawn_depth(self) -> Int {
   claim if @branches.is_empty() { result == @trunk().size }
 
   var depth = Int(@trunk_size)
-  for segment in segments_in(@branches) { depth = max(depth, segment.depth + 1) }
+  for segment in @segments[@grown_size..] { depth = max(depth, segment.depth + 1) }
 
   depth
 }
@@ -146,7 +171,7 @@ pub fn rough_channel(path: [Point], strength: Strength, depth: Int, seed: u32) -
   require path.size >= 2
 
   var rng = random.new(seed)
-  channel(roughen(knots_of(path), edit rng), strength, fading: 0, depth: depth)
+  channel(roughen(knots_of(path), edit rng), u8(strength), fading: 0, depth: depth)
 }
 
 spec fn has_same_ends(a: [Point], b: [Point]) -> Bool {
@@ -204,24 +229,34 @@ fn kink(from: Vector, to: Vector, edit rng: Rng) -> Point {
 }
 
 // The segments along a path. They lose `fading` of their strength by its end.
-fn channel(path: [Point], strength: Int, fading: Int, depth: Int) -> List<Segment> {
-  require path.size >= 2
+fn channel(path: [Point], strength: u8, fading: u8, depth: Int) -> List<Segment> {
+  require path.size >= 2 and depth <= 1 << 62
+  claim never panics
+  claim every segment in result { segment.depth < depth + path.size }
 
   List.filled_by(path.size - 1, i => Segment {
     from: path[i],
     to: path[i + 1],
-    strength: (strength - fading * i / path.size).clamp(1, 100),
+    strength: (Int(strength) - Int(fading) * i / path.size).clamp(1, 100),
     depth: depth + i,
   })
 }
 
 // One fork for each of `count` equal parts of the parent, so that they don't bunch up.
 fn forks_of(parent: [Segment], count: Int, edit rng: Rng) -> List<Segment> {
+  require count <= 0 or not parent.is_empty()
+  require every segment in parent { segment.depth < 1 << 60 }
+  claim never panics
   claim result.all(is_short)
+
+  // A trunk's forks are shallow enough to have forks of their own.
+  claim if every segment in parent { segment.depth < 1 << 58 } {
+    every segment in result { segment.depth < 1 << 60 }
+  }
 
   var forks = List<Segment>()
   for part in 0..count {
-    index = (part * parent.size + rng.below(parent.size)) / count
+    index = Int((i128(part) * parent.size + rng.below(parent.size)) / count)
     forks.append(fork_from(parent[index], edit rng))
   }
 
@@ -230,6 +265,12 @@ fn forks_of(parent: [Segment], count: Int, edit rng: Rng) -> List<Segment> {
 
 // A fork wanders outward and down, and dies out before it reaches the ground.
 fn fork_from(parent: Segment, edit rng: Rng) -> List<Segment> {
+  require parent.depth < 1 << 60
+  claim never panics
+  claim every segment in result {
+    is_short(segment) and segment.depth <= parent.depth + (1 << 57)
+  }
+
   var place = parent.to.in_meters()
   length = min(F64(parent.strength) * (2.5 + 5.5 * rng.float()), place.y * 0.8)
   if length < 40.0 { return [] }
@@ -242,7 +283,7 @@ fn fork_from(parent: Segment, edit rng: Rng) -> List<Segment> {
     knots.push(Point.nearest(place))
   }
 
-  strength = parent.strength * 45 / 100
+  strength = u8(parent.strength * 45 / 100)
   channel(roughen(knots, edit rng), strength, fading: strength * 2 / 3, depth: parent.depth + 1)
 }
 

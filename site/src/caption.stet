@@ -11,12 +11,20 @@ pub live text: Text = about_gesture() else about_thunder()
 
 fn about_gesture() -> Text? {
   if gestures.stroke is some(stroke) {
-    return if stroke.has_ink() { how_to_draw } else { "That's as long as a bolt can be. Let go to strike." }
+    return if stroke.has_ink() {
+      how_to_draw
+    } else {
+      "That's as long as a bolt can be. Let go to strike."
+    }
   }
 
   if gestures.sprout is some(sprout) {
     if not session.sketch.has_ink_for_branch() { return about_setback(:no_ink) }
-    return if sprout.is_out_of_ink { "That's the last of the ink. Let go to strike." } else { how_to_draw }
+    return if sprout.is_out_of_ink {
+      "That's the last of the ink. Let go to strike."
+    } else {
+      how_to_draw
+    }
   }
 
   if gestures.is_walking {
@@ -50,11 +58,11 @@ fn about_thunder() -> Str {
 }
 
 table next_step(is_unheard_link: Bool, has_branches: Bool, has_ink: Bool, has_struck: Bool) -> Str {
-  true | true | _ | _ => "Turn your sound on, and press Strike. Click or tap a branch to remove it."
-  true | _ | _ | _ => "Turn your sound on, and press Strike to hear this bolt."
-  _ | true | true | _ => "Drag from the bolt to add a branch. Click or tap one to remove it."
-  _ | true | _ | _ => "The ink is used up. Click or tap a branch to remove it."
-  _ | _ | true | true => "Now hear the same bolt from somewhere else, or drag from it to add a branch."
-  _ | _ | _ | true => "Now hear the same bolt from somewhere else, or draw another."
-  _ | _ | _ | _ => "Turn your sound on, and draw a line from the cloud to the ground."
+  true | true | _    | _    => "Turn your sound on, and press Strike. Click or tap a branch to remove it."
+  true | _    | _    | _    => "Turn your sound on, and press Strike to hear this bolt."
+  _    | true | true | _    => "Drag from the bolt to add a branch. Click or tap one to remove it."
+  _    | true | _    | _    => "The ink is used up. Click or tap a branch to remove it."
+  _    | _    | true | true => "Now hear the same bolt from somewhere else, or drag from it to add a branch."
+  _    | _    | _    | true => "Now hear the same bolt from somewhere else, or draw another."
+  _    | _    | _    | _    => "Turn your sound on, and draw a line from the cloud to the ground."
 }

@@ -4,8 +4,8 @@ import ./samples { stroke_of }
 import ./sketch { Sketch }
 import ./storm { Storm }
 import ./visitor {
-  drag_through, has_bolt_at, has_opening_bolt, hold_through, listener, open_page, opening_figures, saved_sound, standing_at,
-  storm_in_address,
+  drag_through, has_bolt_at, has_opening_bolt, hold_through, listener, open_page, opening_figures,
+  saved_sound, standing_at, storm_in_address,
 }
 
 with test_tabs

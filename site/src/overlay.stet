@@ -13,12 +13,15 @@ import ./world { Point, Vector, cloud_base, meters }
 // In pixels from the top. On a short screen, the cloud's base is behind the title.
 const below_title = 62.0
 
-// `pointed` is the segment that the mouse is at, and `can_branch` whether a drag would add one there.
+// `pointed` is the segment that the mouse is at, and `can_branch` whether a drag would add one
+// there.
 pub view Overlay(camera: Camera, pointed: Segment?, can_branch: Bool) {
   <svg aria-hidden="true" style.height="{camera.ground}px">
     <Rings camera={camera}/>
     if pointed is some(segment) {
-      if session.storm.bolt.branch_with(segment) is some(cut) { <Removal cut={cut} camera={camera}/> }
+      if session.storm.bolt.branch_with(segment) is some(cut) {
+        <Removal cut={cut} camera={camera}/>
+      }
       if can_branch {
         <circle class="bud" cx={camera.x(segment.to.x)} cy={camera.y(segment.to.y)} r="6"/>
       }

@@ -37,7 +37,9 @@ pub fn branch_of(bolt: Bolt, places: [(Int, Int)], seed: u32 = 1) -> Branch {
 
 // The bolt with a branch for each of these lines, in turn.
 pub fn branched(take bolt: Bolt, lines: [List<(Int, Int)>], seed: u32 = 1) -> Bolt {
-  for line in lines { bolt = bolt.with_branches(bolt.branches + [branch_of(bolt, line, seed)]) }
+  for line in lines {
+    bolt = bolt.with_branches(bolt.branches + [branch_of(bolt, line, seed)])
+  }
 
   bolt
 }

@@ -1,6 +1,6 @@
 // A sketch, the storm that it grows and that storm's thunder. The link comes from the first, the
 // picture from the second, and the sound and the saved file from the third, so they have to agree.
-import ./bolt { segments_in }
+import ./bolt { Bolt, segments_in }
 import ./branch { Branch }
 import ./sketch { Sketch }
 import ./storm { Storm }
@@ -15,6 +15,7 @@ pub type Scene {
   pub readonly thunder: Thunder? = none,
 }
   claim @storm.bolt == @sketch.bolt() and @storm.bolt.branches == @sketch.branches
+  claim @storm.bolt.grown() == Bolt.grow(@sketch.stroke, @sketch.seed).grown()
   claim @storm == Storm(@storm.bolt, @sketch.listener)
   claim if @thunder is some(sound) { sound == Thunder.of(@storm, Voices()) }
   // No bolt comes from a line that's under 150 m.
@@ -41,7 +42,10 @@ pub fn Scene.with_branch(self, branch: Branch) -> Scene {
   // Every other segment is just as it was.
   claim result.storm.bolt.segments == @storm.bolt.segments + branch.segments
 
-  Scene(Sketch { ..@sketch, branches: @sketch.branches + [branch] })
+  branches = @sketch.branches + [branch]
+  prove segments_in(branches) == segments_in(@sketch.branches) + branch.segments
+  prove @storm.bolt.segments == @storm.bolt.grown() + segments_in(@sketch.branches)
+  @with_branches(branches)
 }
 
 pub fn Scene.without_branch(self, cut: Int) -> Scene {
@@ -52,7 +56,14 @@ pub fn Scene.without_branch(self, cut: Int) -> Scene {
   // The trunk, the forks and each branch that stays are just as they were.
   claim result.storm.bolt.segments == @storm.bolt.grown() + segments_in(kept)
 
-  Scene(Sketch { ..@sketch, branches: @storm.bolt.branches_without(cut) })
+  @with_branches(@storm.bolt.branches_without(cut))
+}
+
+fn Scene.with_branches(self, branches: [Branch]) -> Scene {
+  claim result.sketch == Sketch { ..@sketch, branches }
+  claim result.storm.bolt.segments == @storm.bolt.grown() + segments_in(branches)
+
+  Scene(Sketch { ..@sketch, branches })
 }
 
 pub fn Scene.move_listener(edit self, to: Spot) {

@@ -16,7 +16,11 @@ const branch_header_size = 27
 
 pub data Sketch { stroke: Stroke, seed: u32, listener: Spot, branches: List<Branch> = [] }
 
-pub fn Sketch.bolt(self) -> Bolt { Bolt.grow(@stroke, @seed).with_branches(@branches) }
+pub fn Sketch.bolt(self) -> Bolt {
+  claim result.grown() == Bolt.grow(@stroke, @seed).grown() and result.branches == @branches
+
+  Bolt.grow(@stroke, @seed).with_branches(@branches)
+}
 
 pub fn Sketch.storm(self) -> Storm { Storm(@bolt(), @listener) }
 
@@ -68,12 +72,20 @@ fn Sketch.trunk_bytes(self) -> List<u8> {
 
 // The segment that it hangs from, in centimeters, then its seed, and then its line.
 fn branch_bytes(branch: Branch) -> List<u8> {
-  var bytes = List<u8>()
-  for end in [branch.parent.from, branch.parent.to] {
-    bytes.put_be32(u32.wrap(end.x))
-    bytes.put_be32(u32(end.y))
-  }
+  claim never panics
+  claim terminates
+  claim result.size == 27 + 4 * branch.line.points.size
+  claim result.be32(0) == u32.wrap(branch.parent.from.x)
+    and result.be32(4) == u32.wrap(branch.parent.from.y)
+  claim result.be32(8) == u32.wrap(branch.parent.to.x)
+    and result.be32(12) == u32.wrap(branch.parent.to.y)
+  claim result[16] == branch.parent.strength and result.be32(17) == u32.wrap(branch.parent.depth)
+  claim result.be32(21) == branch.seed and result.be16(25) == u16.wrap(branch.line.points.size)
+  claim every i, point in branch.line.points { holds_point(result, 27 + 4 * i, point) }
 
+  var bytes = List<u8>()
+  put_exact_point(edit bytes, branch.parent.from)
+  put_exact_point(edit bytes, branch.parent.to)
   bytes.push(u8(branch.parent.strength))
   bytes.put_be32(u32(branch.parent.depth))
   bytes.put_be32(branch.seed)
@@ -83,11 +95,13 @@ fn branch_bytes(branch: Branch) -> List<u8> {
 }
 
 fn put_line(edit bytes: List<u8>, points: [Point]) {
+  require bytes.size <= 100 and points.size <= 1_000
   spec start = (old bytes).size
   claim bytes.size == start + 4 * points.size and bytes[..start] == old bytes
   claim every i, point in points { holds_point(bytes, start + 4 * i, point) }
 
   for done, point in points {
+    invariant bytes.size == start + 4 * done
     invariant every i in 0..done { holds_point(bytes, start + 4 * i, points[i]) }
 
     put_point(edit bytes, point)
@@ -97,6 +111,11 @@ fn put_line(edit bytes: List<u8>, points: [Point]) {
 fn put_point(edit bytes: List<u8>, point: Point) {
   bytes.put_be16(u16.wrap(point.x / meter))
   bytes.put_be16(u16.wrap(point.y / meter))
+}
+
+fn put_exact_point(edit bytes: List<u8>, point: Point) {
+  bytes.put_be32(u32.wrap(point.x))
+  bytes.put_be32(u32.wrap(point.y))
 }
 
 spec fn holds_point(bytes: [u8], at: Int, point: Point) -> Bool {
@@ -175,9 +194,64 @@ fn place_in(bytes: [u8]) -> Vector? {
   Vector { x: F64(i16.wrap(try bytes.be16(0))), y: F64(i16.wrap(try bytes.be16(2))) }
 }
 
-// A link never opens with another line, seed or place than the one that it was made from.
+// A link never opens with another line, seed, place or branch than the one that it was made from.
 pub proof fn a_link_is_faithful(sent: Sketch, opened: Sketch) {
   require opened.code() == sent.code()
   claim opened.seed == sent.seed and opened.listener == sent.listener
   claim opened.stroke.points == sent.stroke.points
+  claim are_alike(opened.branches, sent.branches)
+
+  prove opened.bytes() == sent.bytes()
+  prove opened.branches.is_empty() == sent.branches.is_empty()
+
+  if not sent.branches.is_empty() {
+    prove opened.stroke.points.size == sent.stroke.points.size
+    prove opened.trunk_bytes() == sent.trunk_bytes()
+    prove opened.branches.flat_map(branch_bytes) == sent.branches.flat_map(branch_bytes)
+    branches_are_faithful(opened.branches, sent.branches)
+  }
+
+  trunk_is_faithful(sent, opened)
+}
+
+// Each hangs from the same place as its like, takes the same ink, and has the same segments.
+spec fn are_alike(a: [Branch], b: [Branch]) -> Bool {
+  a.size == b.size and every i in 0..a.size {
+    a[i].parent == b[i].parent
+      and a[i].line.points == b[i].line.points
+      and a[i].segments == b[i].segments
+  }
+}
+
+proof fn trunk_is_faithful(sent: Sketch, opened: Sketch) {
+  require opened.trunk_bytes() == sent.trunk_bytes()
+  claim opened.seed == sent.seed and opened.listener == sent.listener
+  claim opened.stroke.points == sent.stroke.points
+}
+
+proof fn branch_is_faithful(a: Branch, b: Branch) {
+  require branch_bytes(a) == branch_bytes(b)
+  claim a.parent == b.parent and a.seed == b.seed and a.line.points == b.line.points
+}
+
+proof fn branches_are_faithful(a: [Branch], b: [Branch]) {
+  require a.flat_map(branch_bytes) == b.flat_map(branch_bytes)
+  claim are_alike(a, b)
+
+  if a.size > 0 {
+    prove a.flat_map(branch_bytes) == branch_bytes(a[0]) + a[1..].flat_map(branch_bytes)
+  }
+
+  if b.size > 0 {
+    prove b.flat_map(branch_bytes) == branch_bytes(b[0]) + b[1..].flat_map(branch_bytes)
+  }
+
+  if a.size > 0 and b.size > 0 {
+    prove branch_bytes(a[0]).be16(25) == a.flat_map(branch_bytes).be16(25)
+    prove branch_bytes(b[0]).be16(25) == b.flat_map(branch_bytes).be16(25)
+    prove a[0].line.points.size == b[0].line.points.size
+    branch_is_faithful(a[0], b[0])
+    prove a[1..].flat_map(branch_bytes) == b[1..].flat_map(branch_bytes)
+    branches_are_faithful(a[1..], b[1..])
+  }
 }

@@ -23,6 +23,7 @@ pub type Stroke {
   claim @length == length_along(@points) and @length <= 15_000 * 100
   // Its points are 40 m or more apart, so a link has room to count them.
   claim every i in 1..@points.size { @points[i - 1].distance_to(@points[i]) >= 40 * 100 }
+  claim 40 * 100 * (@points.size - 1) <= @length
   // It ends where it first lands, so only its two ends can be on the ground.
   claim every i in 1..@points.size - 1 { @points[i].y > 0 }
   // Running out of ink never leaves someone with a line that's too short to strike.
@@ -30,6 +31,10 @@ pub type Stroke {
 
 // The claims give their limits in figures, so that a slip in a constant doesn't change them too.
 pub spec fn length_along(points: [Point]) -> Int {
+  claim if every i in 1..points.size { points[i - 1].distance_to(points[i]) >= 40 * 100 } {
+    result >= 40 * 100 * (points.size - 1)
+  }
+
   if points.size < 2 { return 0 }
 
   last = points.size - 1
@@ -73,6 +78,7 @@ pub fn Stroke.extend(edit self, place: Vector) {
   spec is_wanted = not is_over and stride >= 40 * 100
   spec fits = length_along(before) + stride <= 15_000 * 100
   claim @points == if is_wanted and fits { before + [Point.nearest_meter(place)] } else { before }
+  claim @length <= old @length + stride
   claim @has_ink() == (old @has_ink() and (fits or not is_wanted))
 
   if not @is_open() { return }
@@ -96,6 +102,7 @@ pub fn Stroke.end_at(edit self, place: Vector) {
   claim if old @is_open() and @has_ink() and @points.size > 1 { @tip() == end }
 
   // Nothing else is lost or added.
+  claim @points[0] == (old @points)[0]
   claim every i, point in old @points {
     @points.get(i) == point or point.distance_to(end) < 40 * 100
   }
@@ -132,17 +139,19 @@ pub fn Stroke.cut_to(self, ink: Size) -> Stroke {
 
   var kept = Stroke { points: [@points[0]] }
   for point in @points[1..] {
-    from = kept.tip().in_meters()
-    step = kept.tip().distance_to(point)
+    invariant kept.length <= ink and kept.points[0] == @points[0]
+
+    (from, to) = (kept.tip().in_meters(), point.in_meters())
+    step = kept.tip().distance_to(Point.nearest_meter(to))
     if step <= ink - kept.length {
-      kept.extend(point.in_meters())
+      kept.extend(to)
       continue
     }
 
     // An end is rounded to whole meters and may cut a corner, so each is tried, from the farthest.
     for reach in reverse 0..step / meter {
       var trial = kept
-      trial.end_at(from + (point.in_meters() - from).with_length(F64(reach)))
+      trial.end_at(from + (to - from).with_length(F64(reach)))
       if trial.length <= ink { return trial }
     }
 

@@ -37,7 +37,16 @@ pub fn Thunder.of(storm: Storm, voices: Voices) -> Thunder {
 
   (left, right) = (mix(storm, :left, voices), mix(storm, :right, voices))
   swell = swell_for(storm, left[..sample_rate], right[..sample_rate])
-  Thunder { left: track_of(left, swell), right: track_of(right, swell) }
+  thunder = Thunder { left: track_of(left, swell), right: track_of(right, swell) }
+
+  // The swell was found from the first second by itself, which is the same in the whole track.
+  prove if storm.is_close() {
+    has_bang(track_of(left[..16_000], swell)) or has_bang(track_of(right[..16_000], swell))
+  }
+
+  prove if track_of(left[..16_000], swell) returns second { thunder.left[..16_000] == second }
+  prove if track_of(right[..16_000], swell) returns second { thunder.right[..16_000] == second }
+  thunder
 }
 
 spec fn begins_at(track: [i16], start: Int) -> Bool {

@@ -42,10 +42,7 @@ pub fn Scene.with_branch(self, branch: Branch) -> Scene {
   // Every other segment is just as it was.
   claim result.storm.bolt.segments == @storm.bolt.segments + branch.segments
 
-  branches = @sketch.branches + [branch]
-  prove segments_in(branches) == segments_in(@sketch.branches) + branch.segments
-  prove @storm.bolt.segments == @storm.bolt.grown() + segments_in(@sketch.branches)
-  @with_branches(branches)
+  @with_branches(@sketch.branches + [branch])
 }
 
 pub fn Scene.without_branch(self, cut: Int) -> Scene {

@@ -100,12 +100,7 @@ fn put_line(edit bytes: List<u8>, points: [Point]) {
   claim bytes.size == start + 4 * points.size and bytes[..start] == old bytes
   claim every i, point in points { holds_point(bytes, start + 4 * i, point) }
 
-  for done, point in points {
-    invariant bytes.size == start + 4 * done
-    invariant every i in 0..done { holds_point(bytes, start + 4 * i, points[i]) }
-
-    put_point(edit bytes, point)
-  }
+  for point in points { put_point(edit bytes, point) }
 }
 
 fn put_point(edit bytes: List<u8>, point: Point) {
@@ -201,13 +196,9 @@ pub proof fn a_link_is_faithful(sent: Sketch, opened: Sketch) {
   claim opened.stroke.points == sent.stroke.points
   claim are_alike(opened.branches, sent.branches)
 
-  prove opened.bytes() == sent.bytes()
-  prove opened.branches.is_empty() == sent.branches.is_empty()
-
   if not sent.branches.is_empty() {
+    // The header says where the trunk ends, and so where the branches begin.
     prove opened.stroke.points.size == sent.stroke.points.size
-    prove opened.trunk_bytes() == sent.trunk_bytes()
-    prove opened.branches.flat_map(branch_bytes) == sent.branches.flat_map(branch_bytes)
     branches_are_faithful(opened.branches, sent.branches)
   }
 
@@ -247,11 +238,7 @@ proof fn branches_are_faithful(a: [Branch], b: [Branch]) {
   }
 
   if a.size > 0 and b.size > 0 {
-    prove branch_bytes(a[0]).be16(25) == a.flat_map(branch_bytes).be16(25)
-    prove branch_bytes(b[0]).be16(25) == b.flat_map(branch_bytes).be16(25)
-    prove a[0].line.points.size == b[0].line.points.size
     branch_is_faithful(a[0], b[0])
-    prove a[1..].flat_map(branch_bytes) == b[1..].flat_map(branch_bytes)
     branches_are_faithful(a[1..], b[1..])
   }
 }

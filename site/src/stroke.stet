@@ -139,8 +139,6 @@ pub fn Stroke.cut_to(self, ink: Size) -> Stroke {
 
   var kept = Stroke { points: [@points[0]] }
   for point in @points[1..] {
-    invariant kept.length <= ink and kept.points[0] == @points[0]
-
     (from, to) = (kept.tip().in_meters(), point.in_meters())
     step = kept.tip().distance_to(Point.nearest_meter(to))
     if step <= ink - kept.length {

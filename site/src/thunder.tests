@@ -1,6 +1,6 @@
 import math { pi }
 import ./bolt { Bolt }
-import ./samples { stroke_of, upright_storm }
+import ./samples { branched, stroke_of, upright_storm }
 import ./shapes { Shape }
 import ./storm { sample_rate }
 import ./stroke { Stroke }
@@ -113,4 +113,23 @@ test "the densest scribble overhead is a close strike that's on time, and isn't 
   }
 
   expect max(peak(thunder.left[..sample_rate]), peak(thunder.right[..sample_rate])) >= 0.49
+}
+
+test "all the ink in branches overhead is a close strike that's on time, and isn't flattened" {
+  set_time_limit(120s)
+  height = each(30, 130)
+  var bolt = Bolt.grow(stroke_of([(80, 2_000), (80, height), (400, 0)]), 1)
+  for i in 0..79 {
+    side = if i % 2 == 0 { 80 } else { -80 }
+    bolt = branched(bolt, [[(side, height), (-side, height)]], seed: u32(i))
+  }
+
+  storm = Storm(bolt, 0)
+  thunder = thunder_of(storm)
+  for track in [thunder.left, thunder.right] {
+    expect track.find_where(sample => sample != 0) == storm.first().delay
+    expect track.all(sample => Int(sample).abs() < 32_700)
+  }
+
+  expect storm.is_close() and peak(thunder.left[..sample_rate]) >= 0.49
 }

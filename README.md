@@ -36,7 +36,7 @@ return.
 | The first sound comes from the nearest segment, delayed by its distance | Each segment is delayed by its distance at 343 m/s, to the sample. Both ears' tracks are silent until the nearest one is due, and aren't silent at that sample. | At the tracks. Playing them is only tested. | storm.stet, thunder.stet |
 | Every segment contributes exactly once | The arrivals are the bolt's segments, with none lost or repeated. Each sample is the sum of one voice for each, passed through a close strike's swell and a limiter. No voice has a gain of zero or is cut short. | The claim calls the code's own `tone_of`, `Voices.get`, `Swell.apply` and `limited`, so all that's proved of those is in the next three rows. | storm.stet, thunder.stet |
 | A segment sounds like its place | It's never louder in the ear that's turned away. All else being equal, it's no louder or sharper for being farther off, more end on or in a smaller crowd. `Voices.get` gives the voice that was made for that dullness. Below half of the full scale the limiter only scales a sum, and it never makes a greater one quieter. | The gains themselves, how the slant is measured, how `tone_of` puts these parts together, and what a voice sounds like are only tested. | loudness.stet, voices.stet, thunder.stet |
-| A close strike is a bang, whatever its shape | A strike is close exactly when a segment of its trunk is within 150 m. Its thunder then has a loudness of 16,000 or more in its first second. The swell that makes it so hides no sound and adds none to a silence. It's confined to the 0.6 s after the trunk is first heard, and there's none from 300 m or more. | The loudness is checked on every call: the swell is raised until the bang is there. That it gets there is only tested, and so are the fade, the roll that follows, the heading, and that the foot is louder than far off. | storm.stet, bang.stet, thunder.stet |
+| A close strike is a bang, whatever its shape | A strike is close exactly when a segment of its trunk or of a branch is within 150 m. Its thunder then has a loudness of 16,000 or more in its first second. The swell that makes it so hides no sound and adds none to a silence. It's confined to the 0.6 s after the nearest of those is heard, and there's none from 300 m or more. | The loudness is checked on every call: the swell is raised until the bang is there. That it gets there is only tested, and so are the fade, the roll that follows, the heading, and that the foot is louder than far off. | storm.stet, bang.stet, thunder.stet |
 | Nothing wraps round or clips | Each sample has the sign of its sum, and none is at the full scale. | That the limiter doesn't flatten the densest scribbles just short of that is only tested. | thunder.stet |
 | Moving the listener leaves the bolt untouched | The bolt is identical after a move, and the storm is the same as one that began at the new place. | That the sound changes is only tested, and so is that a drag or a key makes this move and no other change. | storm.stet, scene.stet |
 | The link, the picture and the sound agree | The page's storm is always the one that its sketch grows. Its thunder is that storm's, or else isn't ready yet. | That the views, the speaker, the address and the two buttons use that one scene is only tested, and so is that a change stops the sound. | scene.stet |
@@ -44,14 +44,18 @@ return.
 | A line ends where it first lands, and is from 150 m to 15 km long | It takes each step of 40 m or more, until it lands or a step would pass 15 km. Only its ends can be on the ground. It's long enough exactly when it's 150 m or more. Joining it to the cloud and the ground keeps all of it. The next row has the exception, at 2.4 km. | How a pointer's place becomes a point is only tested. That a bolt's line is long enough is checked on every call of `Scene.new`. | stroke.stet |
 | What's drawn above 2.4 km is left out at a line's ends | A line that's wholly above is too short. While the hand stays up there, the line and its ink don't change. A line that comes down from there begins at the crossing. One that goes up ends at the crossing, unless it has landed, has run out of ink or is just one point. | The crossing's height is proved, but its place across is only tested. So is what the line becomes when it comes back down, and that the line on the screen is the one that's struck. | pen.stet, stroke.stet |
 | A bolt runs from cloud to ground | Its trunk has no break, and begins and ends where the joined line does. No segment is longer than 8 m. | That it follows the line in between, and that its forks hang from it, are only tested. | bolt.stet |
-| A link holds its storm | Sketches that have the same link have the same line, seed and place. Reading a link never panics. | The reader checks on every call that what it read gives the same link. That it accepts a good link is only tested. | sketch.stet |
+| A branch runs from its parent to its tip | It has no break and no fork, begins at the end of the segment that it hangs from, and ends at its line's last point. Every segment has a strength of 80, to the trunk's 100. Its line is 150 m or more. | That it follows the line in between, that the line ends at the hand, its rules for 2.4 km, and which segment a pointer picks are only tested. | branch.stet |
+| Every branch hangs from the bolt | Each hangs from a segment of the trunk, a fork or an earlier branch, and each of its segments is in the bolt once. | It's checked on every call of `Bolt.with_branches`. That the page never asks for one that doesn't is only tested. | bolt.stet |
+| Adding or removing a branch leaves the rest as it was | After adding, the segments are the old ones and then the branch's. After removing, they're the trunk's, the forks' and those of each branch that stays, unchanged. Just that branch goes, and those that are left with nothing to hang from. The line, the seed and the listener stay. | That a drag or a click makes this change, and that a mouse marks the same branches, are only tested. | scene.stet, bolt.stet |
+| The trunk's line and the branches share 15 km | No scene has more. A branch that's being drawn never has more than the ink that it was given, and with under 150 m there's no branch. | The total is checked on every call of `Scene.new`. That a branch gets all of the ink that's left is only tested. | scene.stet, sprout.stet |
+| A link holds its storm | Sketches that have the same link have the same line, seed and place, and the same branches, segment for segment. Reading a link never panics. One that opens has no more than 15 km of ink, and every branch hangs from its bolt. | The reader checks on every call that what it read gives the same link. That it accepts a good link, and refuses one that's cut short, are only tested. | sketch.stet |
 | The saved file is the thunder | It has every sample of both ears, whose tracks are equally long, in order, at 16,000 a second. | The rest of its header is only tested. | wav.stet |
 | The timeline counts every segment | Each tenth of a second has the number that arrive in it. | Drawing the bars is only tested. | summary.stet |
 
 A segment's distance is measured to its middle, and each distance or step is rounded down to a whole
 centimeter. The claims about distance work it out for themselves, and don't call `distance_from`.
-The claims about a scene call `Bolt.grow` and `Voices.new`, so they say that its parts agree, and not
-what those two make.
+The claims about a scene call `Sketch.bolt` and `Voices.new`, so they say that its parts agree, and
+not what those two make.
 
 `stet test --scripts` needs Chromium. Besides what the table calls only tested, it tests these:
 
@@ -63,10 +67,13 @@ what those two make.
   opening bolt, where the cloud is, the figures, the timeline, the caption, and gestures that are
   interrupted. Those tests hear a fake speaker. site/test/pointer.mjs adds drags that are never
   released.
+- Branches on the page, by mouse and by touch: the 20 and 5 pixels, the marks, the leader, the ink and
+  the steps of the history. site/test/branches.mjs spends all the ink on a chain of some eighty.
 - That Back and Forward bring back the storm that was left, and that the address opens the page's
   storm. site/test/history.mjs adds a key that's held for long, and the browser's own keys for Back.
 - That each bolt is fitted as in a new window, with all of it and the listener on the screen.
 - That the buttons show and no words overlap, on forty screens from 320 pixels wide or 330 high.
+- That the opening bolt is clear of the title and "Draw from here", on thirty-five phone screens.
 - That no reflection is behind the caption or "you". site/test/reflection.mjs reads every pixel there,
   on five screens, as the words move and change.
 - The real speaker, in site/test/speaker.mjs. That has Chromium render the built page's sound to
@@ -138,7 +145,10 @@ A *fork* is grown by the page, and a *branch* is drawn by hand.
 ## Limits
 
 - A line that rises above 2.4 km in its middle, and comes back down, is pressed flat there.
-- The trunk may touch the ground before its foot, when a line arches back or runs low.
+- The trunk may touch the ground before its foot, when a line arches back or runs low, and so may a
+  branch before its tip.
+- A line's points are on whole meters, so with barely 150 m of ink left, a branch may come out too
+  short.
 - Browsers limit how often an address may change. After some fifty separate presses in quick
   succession, it can be half a second behind. A Back within that time loses the last few paces, and
   bolts that are made within it share a step.
@@ -150,9 +160,9 @@ It's all in site/src, apart from the scripts in site/test.
 
 | Part | Files |
 |-|-|
-| The rules, with no vars or views | world, stroke, pen, bolt, storm, voices, loudness, bang, thunder, summary, shapes, sketch, scene, wav |
+| The rules, with no vars or views | world, stroke, pen, sprout, branch, bolt, storm, voices, loudness, bang, thunder, summary, shapes, sketch, scene, wav |
 | The state | session, gestures, playback, speaker, sharing |
-| The picture | camera, canvas, clouds, scenery, lightning, ripples |
+| The picture | camera, aim, canvas, clouds, scenery, lightning, ripples |
 | The views and their words | app, stage, overlay, listener, caption, figures, timeline, toolbar, words |
 
 The page uses Stet's look, icons, toasts and tooltips. It leaves out widgets/shortcuts, since its

@@ -138,7 +138,7 @@ A *fork* is grown by the page, and a *branch* is drawn by hand.
   the nearest segment is a branch's, that branch goes, with whatever hangs from it, and their ink
   comes back. The trunk and the forks can't be removed.
 - Adding or removing a branch leaves every other segment as it was, and the bolt strikes. A branch
-  lights up from where it hangs.
+  lights up from where it hangs. A mouse that stays where it let go marks nothing during that strike.
 - Every branch hangs from the bolt. A link with one that doesn't, or with too much ink, is broken. A
   bolt with no branches has the link that it always had.
 

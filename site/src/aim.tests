@@ -337,6 +337,16 @@ test "the marks stay for a click, and go with a drag or with their branch" {
   expect hints(tab) == (0, 0)
 }
 
+test "a new branch strikes with no mark over it, until the mouse moves on or the thunder ends" {
+  set_time_limit(120s)
+  tab = open_wide()
+  drag_through(tab, [(720, 600), (2500, 600)])
+  point_to(tab, 2490, 600)
+  expect hints(tab) == (0, 0)
+  if each(true, false) { point_to(tab, 2450, 600) } else { tab.press("escape") }
+  expect hints(tab) == (1, 1)
+}
+
 test "a finger leaves no marks, and with no ink there's no place to begin" {
   set_time_limit(120s)
   tab = open_at_size(1_280, 800, long_zigzag, has_touch: true)

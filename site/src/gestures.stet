@@ -85,11 +85,13 @@ pub fn move(id: Int, pixel: Vector, camera: Camera) {
   if id != @pointer_id { return }
 
   (place, reach) = (camera.place_at(pixel.x, pixel.y), camera.reach())
-  if @click is some(pressed) and (pixel - pressed.pixel).length() >= click_range { @click = none }
+  if @click is some(pressed) and has_strayed(pressed.pixel, pixel) { @click = none }
   if edit @gesture is :drawing(pen) { pen.move_to(place) }
   if edit @gesture is :branching(growing) { growing.move_to(place) }
   if @gesture is :walking(_, grip) { stand_at((place.x + grip).clamp(-reach, reach)) }
 }
+
+pub fn has_strayed(from: Vector, to: Vector) -> Bool { (to - from).length() >= click_range }
 
 // Moves the listener by a key.
 pub fn step_to(across: F64, is_repeat: Bool) {

@@ -22,9 +22,15 @@ var puffs = clouds.puffs()
 // Where a mouse or a pen is. A finger leaves nothing behind when it lifts.
 var mouse: Vector? = none
 
+// Where it was let go, if it's still there. That's a new branch's tip, and marks would hide its
+// strike.
+var released_at: Vector? = none
+live is_watching = @released_at is not none and playback.phase != :resting
+
 // The segment that a press there would take.
 live pointed: Segment? = if @mouse is some(pixel)
     and (gestures.is_idle or gestures.is_clicking)
+    and not @is_watching
     and not starts_walk(pixel) {
   aim.segment_at(pixel, session.storm.bolt, @camera)
 } else {
@@ -89,6 +95,7 @@ fn starts_walk(pixel: Vector) -> Bool {
 fn press(event: PointerEvent) {
   // If this pointer is still dragging, its release went missing.
   gestures.lose_pointer(event.id)
+  @released_at = none
   if event.button != 0 { return }
 
   place = @camera.place_at(event.x, event.y)
@@ -109,6 +116,10 @@ fn drag(event: PointerEvent) {
   buttons = browser.event_of(event.handle)?.as<MouseEvent>()?.buttons
   if buttons == 0 and not event.touch { gestures.lose_pointer(event.id) }
 
+  if @released_at is some(pixel) and gestures.has_strayed(pixel, pixel_of(event)) {
+    @released_at = none
+  }
+
   @mouse = if event.touch { none } else { pixel_of(event) }
   gestures.move(event.id, pixel_of(event), @camera)
 }
@@ -117,6 +128,7 @@ fn drag(event: PointerEvent) {
 fn release(event: PointerEvent) {
   gestures.move(event.id, pixel_of(event), @camera)
   gestures.finish(event.id)
+  @released_at = pixel_of(event)
 }
 
 pub view Stage() {

@@ -15,16 +15,18 @@ It's written in Stet, whose pages are experimental. It has only been tried in Ch
   them for a rumble. Crack, Rumble, Three claps and Surprise draw a bolt for you.
 - **Add a branch** by dragging from the bolt, below the cloud, and **remove one** by clicking or
   tapping it. A mouse near the bolt shows where a branch would begin, and what a click would remove.
+- **Turn Forks off** to see and hear just the shape that you drew, and on again to compare.
 - **Move** by dragging the figure or clicking the ground, and the same bolt strikes again. With the
   focus on the figure, the arrow keys walk it and Enter strikes. After a key, the line to the nearest
   segment shows until the focus leaves the figure or a strike begins. A keyboard can't draw.
 - **Point at the timeline** to see which parts make the sound at that moment, and click to listen
   from there. The arrow keys and Enter do the same. The left ear's wave is above the line.
 - **Back and Forward** go from bolt to bolt, with you where you last stood for each. They stop a
-  strike and call off a drag. Each new bolt is one step, and so is adding or removing a branch.
-  Nothing else that you do on the page is.
+  strike and call off a drag. Each new bolt is one step, and so is adding or removing a branch, or
+  flipping Forks. Nothing else that you do on the page is.
 - **Escape** calls off a drag, or else stops the thunder.
-- **Copy link** shares the bolt, its branches and your place, and **Save sound** gives a WAV file.
+- **Copy link** shares the bolt, its branches, your place and whether Forks is on. **Save sound**
+  gives a WAV file.
 
 ## The rules
 
@@ -92,13 +94,13 @@ not what those two make.
   length. That end is where the line crosses 2.4 km, so a line that's wholly above is too short. It
   takes the place of any last points within 40 m of it. If the ink runs out on a part that would be
   pressed flat, the line ends where it went up, unless that would leave it too short.
-- The picture is fitted afresh for each bolt that appears, and when a branch comes or goes, as it
-  would be in a new window, to show every segment and the listener. So a bolt may grow or shrink when
-  you let go. Walking never zooms, and the picture never moves during a drag, so resizing the window
-  calls one off.
+- The picture is fitted afresh for each bolt that appears, and when a branch or the forks come or go,
+  as it would be in a new window, to show every segment and the listener. So a bolt may grow or shrink
+  when you let go. Walking never zooms, and the picture never moves during a drag, so resizing the
+  window calls one off.
 - On a short screen the figures move below the buttons, and on the shortest so does the timeline.
-  Strike and the ready-made bolts then show without scrolling. The title and "Draw from here" keep
-  clear of the opening bolt.
+  Strike and the ready-made bolts then show without scrolling, though Forks may not. The title and
+  "Draw from here" keep clear of the opening bolt.
 - The address holds the storm, so a reload keeps it. A walk is written there when the drag or the
   held key is let go. Going Back to the plain address brings back the opening storm, and a broken
   link is replaced by the address of the storm that's showing.
@@ -140,7 +142,22 @@ A *fork* is grown by the page, and a *branch* is drawn by hand.
 - Adding or removing a branch leaves every other segment as it was, and the bolt strikes. A branch
   lights up from where it hangs. A mouse that stays where it let go marks nothing during that strike.
 - Every branch hangs from the bolt. A link with one that doesn't, or with too much ink, is broken. A
-  bolt with no branches has the link that it always had.
+  bolt with its forks on and no branches has the link that it always had.
+
+## The Forks switch
+
+- It's on when the page opens. With it off, the forks are left out of the picture and the thunder,
+  and a pointer can't pick them. The trunk and the branches stay where they are, and the figures, the
+  heading, the timeline and the saved file follow.
+- Turning the forks off and on again gives back exactly the bolt and the thunder that you had.
+- Each flip calls off a drag, strikes the bolt and leaves you where you stand. The switch stays as it
+  is when you walk, add or remove a branch, draw a new bolt or press a ready-made one.
+- A link brings back the bolt as you saw and heard it, with its forks on or off. Links from before the
+  switch have them on, and a bolt with its forks on has the link that it had then.
+- **A branch that was drawn from a fork keeps its *stem*,** which is just the stretch of fork from the
+  trunk to that branch. The ticket leaves out every fork, but every branch has to hang from the bolt,
+  and this one would be left in the air. A stem is seen, heard and counted as the fork that it is. It's
+  only there for its branches, so when the last of them is removed it's left out like any other fork.
 
 ## Limits
 
@@ -149,6 +166,9 @@ A *fork* is grown by the page, and a *branch* is drawn by hand.
   branch before its tip.
 - A line's points are on whole meters, so with barely 150 m of ink left, a branch may come out too
   short.
+- The figure wins a press over a branch that's behind it, so you may have to walk away to remove one.
+- A link with no branches that's cut at just the wrong place can, rarely, open as a shorter bolt. One
+  with its forks off can't.
 - Browsers limit how often an address may change. After some fifty separate presses in quick
   succession, it can be half a second behind. A Back within that time loses the last few paces, and
   bolts that are made within it share a step.

@@ -133,6 +133,36 @@ fn hangs_from(grown: [Segment], earlier: [Branch], branch: Branch) -> Bool {
   grown.has(branch.parent) or earlier.any(other => other.segments.has(branch.parent))
 }
 
+// The same trunk and branches, with no more of the forks than it takes to hold the branches up.
+pub fn Bolt.without_forks(self) -> Bolt {
+  grown = @trunk() + stems_of(@trunk(), @forks(), @branches)
+  Bolt { ..self, segments: grown + @segments[@grown_size..], grown_size: grown.size }
+}
+
+// The stretches of fork that lead to branches which would otherwise hang from nothing.
+fn stems_of(trunk: [Segment], forks: [Segment], branches: [Branch]) -> List<Segment> {
+  var stems = List<Segment>()
+  for i, branch in branches {
+    if hangs_from(trunk, branches[..i], branch) or stems.has(branch.parent) { continue }
+
+    missing = way_up(branch.parent, forks).filter(segment => not stems.has(segment))
+    stems.extend(missing.reversed())
+  }
+
+  stems
+}
+
+// From a segment of a fork back to the trunk. Each segment comes later than the one it hangs from.
+fn way_up(start: Segment, forks: [Segment]) -> List<Segment> {
+  var way: List<Segment> = [start]
+  for segment in reverse forks {
+    below = way[way.size - 1]
+    if segment.to == below.from and segment.depth == below.depth - 1 { way.push(segment) }
+  }
+
+  way
+}
+
 // The trunk and its forks.
 pub fn Bolt.grown(self) -> [Segment] {
   claim @segments == result + segments_in(@branches)
@@ -141,6 +171,7 @@ pub fn Bolt.grown(self) -> [Segment] {
 }
 
 pub fn Bolt.trunk(self) -> [Segment] { @segments[..@trunk_size] }
+pub fn Bolt.forks(self) -> [Segment] { @segments[@trunk_size..@grown_size] }
 
 // The trunk and the branches, which are all that a hand drew.
 pub fn Bolt.drawn(self) -> List<Segment> {

@@ -50,3 +50,6 @@ pub const three_lines: List<List<(Int, Int)>> = [
   [(-400, 400), (-1200, 600)],
   [(720, 600), (2500, 600)],
 ]
+
+// On the opening bolt, this begins at the tip of a fork.
+pub const fork_line: List<(Int, Int)> = [(-126, 798), (-900, 900)]

@@ -63,6 +63,8 @@ fn Scene.with_branches(self, branches: [Branch]) -> Scene {
   Scene(Sketch { ..@sketch, branches })
 }
 
+pub fn Scene.with_forks(self, has_forks: Bool) -> Scene { Scene(Sketch { ..@sketch, has_forks }) }
+
 pub fn Scene.move_listener(edit self, to: Spot) {
   claim @sketch == Sketch { ..old @sketch, listener: to }
   claim @storm.listener == to and identical(@storm.bolt, old @storm.bolt)

@@ -9,14 +9,27 @@ import ./world { Across, Height, Point, Spot, Vector, meter }
 // A change to the way that bolts grow needs a new version, or old links would show other bolts.
 const version = 1
 const version_with_branches = 2
+const version_without_forks = 3
 
-// In bytes: what comes before the trunk in a link with branches, and before each branch's line.
+// In bytes: what comes before the trunk in those last two, and before each branch's line.
 const header_size = 5
 const branch_header_size = 27
 
-pub data Sketch { stroke: Stroke, seed: u32, listener: Spot, branches: List<Branch> = [] }
+pub data Sketch {
+  stroke: Stroke,
+  seed: u32,
+  listener: Spot,
+  branches: List<Branch> = [],
+  has_forks: Bool = true,
+}
 
+// The bolt that's seen and heard.
 pub fn Sketch.bolt(self) -> Bolt {
+  if @has_forks { @forked_bolt() } else { @forked_bolt().without_forks() }
+}
+
+// The bolt with all of its forks, even if they're off.
+pub fn Sketch.forked_bolt(self) -> Bolt {
   claim result.grown() == Bolt.grow(@stroke, @seed).grown() and result.branches == @branches
 
   Bolt.grow(@stroke, @seed).with_branches(@branches)
@@ -42,12 +55,12 @@ pub fn Sketch.has_ink_for_branch(self) -> Bool {
 
 pub fn Sketch.code(self) -> Text { codec.base64_url(@bytes()) }
 
-// A bolt with no branches has the link that it had before there were any. Otherwise the counts come
+// A bolt with its forks and no branches has the link that it always had. Otherwise the counts come
 // first, so that no part of a link is a link.
 fn Sketch.bytes(self) -> List<u8> {
-  if @branches.is_empty() { return @trunk_bytes() }
+  if @has_forks and @branches.is_empty() { return @trunk_bytes() }
 
-  var bytes: List<u8> = [version_with_branches]
+  var bytes: List<u8> = [if @has_forks { version_with_branches } else { version_without_forks }]
   bytes.put_be16(u16.wrap(@stroke.points.size))
   bytes.put_be16(u16.wrap(@branches.size))
   bytes + @trunk_bytes() + @branches.flat_map(branch_bytes)
@@ -149,6 +162,7 @@ fn read_with_branches(bytes: [u8]) -> Sketch? {
   if at > bytes.size { return none }
 
   var sketch = try read_trunk(bytes[header_size..at])
+  sketch.has_forks = bytes[0] != version_without_forks
   var ink = longest - sketch.stroke.length
   while at < bytes.size {
     end = at + branch_header_size + 4 * Int(try bytes.be16(at + branch_header_size - 2))

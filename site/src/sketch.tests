@@ -1,4 +1,4 @@
-import ./samples { Reach, branch_of, scribble, stroke_of, three_lines }
+import ./samples { Reach, branch_of, fork_line, scribble, stroke_of, three_lines }
 import ./visitor { opening_with }
 
 fn example() -> Sketch {
@@ -7,7 +7,7 @@ fn example() -> Sketch {
 
 test "a code gives back its storm" (start: Reach, rest: List<Reach>, seed: u32, at: Reach) {
   listener = Point.nearest(samples.place(at.x, 0)).x
-  sketch = Sketch { stroke: scribble(start, rest), seed, listener }
+  sketch = Sketch { stroke: scribble(start, rest), seed, listener, has_forks: each(true, false) }
   read = Sketch.from_code(sketch.code())
   expect (read is not none) == sketch.stroke.is_long_enough()
   if read is some(found) { expect found.storm() == sketch.storm() }
@@ -65,6 +65,7 @@ test "a code gives back every branch, unless there's too much ink" (offshoots: L
     if line.is_long_enough() { sketch.branches.push(Branch(parent, line, offshoot.seed)) }
   }
 
+  sketch.has_forks = each(true, false)
   read = Sketch.from_code(sketch.code())
   ink = sketch.stroke.length + sketch.branches.sum(branch => branch.line.length)
   expect (read is not none) == (ink <= 1_500_000)
@@ -84,7 +85,9 @@ test "a code is refused if a branch hangs from nothing, or from a later one" {
   [first, second, third] = sketch.branches else panic("there are three branches")
   stranger = branch_of(example().bolt(), [(500, 900), (1500, 900)])
   for branches in [[second, third], [second, first], [first, stranger]] {
-    expect Sketch.from_code(Sketch { ..sketch, branches }.code()) is none
+    for has_forks in [true, false] {
+      expect Sketch.from_code(Sketch { ..sketch, branches, has_forks }.code()) is none
+    }
   }
 }
 
@@ -99,7 +102,7 @@ test "a code may use all 15 km of ink, and not a meter more" {
 
 test "a code with any byte changed is refused, or is a sound bolt" (at: u8, byte: u8) {
   set_time_limit(120s)
-  var bytes = opening_with(three_lines).bytes()
+  var bytes = Sketch { ..opening_with(three_lines), has_forks: each(true, false) }.bytes()
   bytes[Int(at) % bytes.size] = byte
   bolt = Sketch.from_code(codec.base64_url(bytes))?.bolt() else return
   var ends = Set.of([bolt.root()])
@@ -118,4 +121,31 @@ test "a link with branches that has been sent goes on giving the same bolt" {
   segments = Sketch.from_code(code)?.bolt().segments else panic("the code was refused")
   expect (segments.size, segments.sum(segment => Int(segment.to.x) + segment.to.y))
     == (2_993, 426_119_300)
+}
+
+test "a code with the forks off is refused if it's cut short anywhere, or runs on" {
+  lines: List<List<(Int, Int)>> = each([], three_lines + [fork_line])
+  sketch = Sketch { ..opening_with(lines), has_forks: false }
+  code = sketch.code()
+  expect Sketch.from_code(code) == sketch
+  expect every size in 0..code.size { Sketch.from_code(code.first_bytes(size)) is none }
+  expect Sketch.from_code(codec.base64_url(sketch.bytes() + [0, 0, 0, 0])) is none
+}
+
+// The third point is 2 m across, which reads as a count of the two before it.
+test "only with its forks on can a code that's cut at the wrong place open as a shorter bolt" {
+  stroke = stroke_of([(0, 2100), (300, 1400), (2, 700), (0, 0)])
+  has_forks = each(true, false)
+  bytes = Sketch { stroke, seed: 1, listener: 0, has_forks }.bytes()
+  expect (Sketch.from_code(codec.base64_url(bytes[..bytes.size - 8])) is none) == not has_forks
+}
+
+test "a link with its forks off that has been sent goes on giving the same bolt" {
+  code = "AwAFAAEBAAAAC_1EAAAAlghmAaQGQAFKBH4C0AJYAoAAAAAF___PmwABON3_"
+    + "_87XAAE3thAAAAF4AAAAAQAC_4IDHvx8A4Q"
+  sketch = Sketch.from_code(code) else panic("the code was refused")
+  expect sketch == Sketch { ..opening_with([fork_line]), has_forks: false }
+  segments = sketch.bolt().segments
+  expect (segments.size, segments.sum(segment => Int(segment.to.x) + segment.to.y))
+    == (886, 107_884_283)
 }

@@ -53,7 +53,8 @@ test "on any phone, the opening bolt is clear of the title and the invitation" {
   }
 }
 
-const all_words = css("h1, h2, main p, dt, dd, main text, main span:not(.sharing *), main button")
+const all_words =
+  css("h1, h2, main p, dt, dd, main text, main span:not(.sharing *), main button, main label")
 
 // The pairs of texts that are printed over each other.
 fn overlaps(tab: BrowserTab) -> List<Text> {
@@ -76,9 +77,10 @@ test "on any screen, the buttons show, no words overlap, and the sky keeps its h
   set_time_limit(3m)
   tab = open_at_size(320, 568, has_touch: each(false, true))
   upright =
-    [320, 375, 500, 767].flat_map(wide => [481, 553, 568, 640, 673].map(tall => (wide, tall)))
-  sideways =
-    [568, 667, 768, 800, 1_060].flat_map(wide => [330, 380, 480, 545].map(tall => (wide, tall)))
+    [320, 375, 432, 500, 767].flat_map(wide => [481, 553, 568, 640, 673].map(tall => (wide, tall)))
+  sideways = [568, 667, 768, 800, 928, 1_060].flat_map(
+    wide => [330, 380, 480, 545].map(tall => (wide, tall))
+  )
   for (width, height) in upright + sideways {
     tab.resize(width, height)
     wait(100ms)

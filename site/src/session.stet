@@ -12,8 +12,8 @@ import ./world { Spot, Vector, meter }
 var scene = Scene(opening_sketch())
 pub var has_changed = false
 
-// This goes up whenever a bolt appears, even if it's the same one again, and when a branch comes or
-// goes, but not for a walk.
+// This goes up whenever a bolt appears, even if it's the same one again, and when a branch or the
+// forks come or go, but not for a walk.
 pub var bolts_shown = 0
 
 pub live sketch = @scene.sketch
@@ -50,7 +50,7 @@ pub fn grow_bolt(stroke: Stroke) { grow(stroke, @sketch.listener) }
 pub fn grow_shape(shape: Shape) { grow(shape.stroke(new_seed()), shapes.listener) }
 
 fn grow(stroke: Stroke, listener: Spot) {
-  open(Sketch { stroke, seed: new_seed(), listener })
+  open(Sketch { stroke, seed: new_seed(), listener, has_forks: @sketch.has_forks })
   sharing.add_step()
 }
 
@@ -61,6 +61,11 @@ pub fn add_branch(branch: Branch) {
 
 pub fn remove_branch(cut: Int) {
   show(@scene.without_branch(cut))
+  sharing.add_step()
+}
+
+pub fn flip_forks() {
+  show(@scene.with_forks(not @sketch.has_forks))
   sharing.add_step()
 }
 

@@ -22,6 +22,14 @@
   color: var(--faint-ink);
 }
 
+.forks {
+  display: flex;
+  align-items: center;
+  align-self: stretch;
+  gap: 0.5rem;
+  min-height: 2rem;
+}
+
 .volume {
   display: flex;
   align-items: center;
@@ -48,7 +56,7 @@
 }
 
 /* The buttons keep their words for screen readers. */
-@media (width < 66rem) {
+@media (width < 72rem) {
   .toolbar {
     column-gap: 0.75rem;
   }
@@ -61,11 +69,7 @@
   }
 }
 
-@media (width < 48rem) {
-  .toolbar {
-    column-gap: 0.25rem;
-  }
-
+@media (width < 58rem) {
   .primary {
     min-width: 6rem;
   }
@@ -74,18 +78,36 @@
     width: 4.5rem;
   }
 
+  .shapes span {
+    display: none;
+  }
+}
+
+@media (width < 48rem) {
+  .toolbar {
+    column-gap: 0.25rem;
+  }
+
   .shapes {
     order: 1;
     width: 100%;
   }
 
-  .shapes span {
-    display: none;
-  }
-
   .shapes button {
     flex: auto;
     padding-inline: 0.4rem;
+  }
+
+  .forks {
+    margin-inline-start: 0.5rem;
+  }
+}
+
+/* With no room beside Strike, the switch comes last, so that it pushes no button out of sight. */
+@media (width < 27rem) {
+  .forks {
+    order: 2;
+    margin-inline-start: 0;
   }
 }
 

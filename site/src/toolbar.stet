@@ -11,6 +11,12 @@ fn try_shape(shape: Shape) {
   playback.strike()
 }
 
+fn flip_forks() {
+  gestures.call_off()
+  session.flip_forks()
+  playback.strike()
+}
+
 pub view Toolbar() {
   live is_playing = playback.phase != :resting
 
@@ -28,6 +34,16 @@ pub view Toolbar() {
         <button on.click={try_shape(shape)}>{shape.label}</button>
       }
     </div>
+    <label class="forks">
+      <input
+        type="checkbox"
+        role="switch"
+        checked={session.sketch.has_forks}
+        on.change={flip_forks()}
+        on.keydown.enter={if not event.repeat { flip_forks() }}
+      />
+      "Forks"
+    </label>
     <div class="volume">
       <Icon name={if playback.volume == 0 { icons.volume_x } else { icons.volume_2 }}/>
       <input

@@ -1,0 +1,124 @@
+// The switch that leaves the forks out.
+import test_tabs { BrowserTab, css, role, wait }
+import ./visitor {
+  drag_through, has_bolt_at, has_opening_bolt, listener, open_at_size, opening_figures, saved_sound,
+  standing_at,
+}
+
+with test_tabs
+
+fn open_wide(address: Str = "/") -> BrowserTab { open_at_size(1_280, 800, address) }
+fn figures(tab: BrowserTab) -> List<Text> { tab.texts(css("dd")) }
+fn has_forks(tab: BrowserTab) -> Bool { tab.is_checked(role(:switch, "Forks")) }
+
+const bare_figures: List<Text> = ["1.34 km", "3.9 s", "6.7 s", "569"]
+
+// When a saved file's first sound comes, in seconds.
+fn first_sound(file: [u8]) -> Text {
+  at = file[44..].find_where(byte => byte != 0) else panic("the file is silent")
+  (F64(at / 4) / 16_000.0).to_fixed(1)
+}
+
+test "with Forks off just the trunk is seen and heard, and turning it on brings all of it back" {
+  set_time_limit(120s)
+  tab = open_wide()
+  (sound, wave) = (saved_sound(tab), tab.attribute(css(".wave"), "d"))
+  expect has_forks(tab) and has_bolt_at(tab, -126, 798) and first_sound(sound) == "2.9"
+
+  tab.click("Forks")
+  expect tab.is_visible("Stop") and not has_forks(tab) and figures(tab) == bare_figures
+  tab.click("Stop")
+  expect first_sound(saved_sound(tab)) == "3.9"
+  expect has_opening_bolt(tab) and not has_bolt_at(tab, -126, 798)
+  expect tab.attribute(css(".bars rect:first-child"), "x") == "3.9"
+  expect tab.attribute(css(".wave"), "d") != wave
+
+  tab.click("Forks")
+  expect tab.is_visible("Stop") and has_forks(tab) and figures(tab) == opening_figures
+  tab.click("Stop")
+  expect saved_sound(tab) == sound and has_bolt_at(tab, -126, 798)
+}
+
+test "a key flips the switch, a walk leaves it, and each flip is a step" {
+  set_time_limit(120s)
+  tab = open_wide()
+  tab.press_in("Forks", each("space", "enter"))
+  for _ in 0..10 { tab.press_in(listener, "right") }
+  expect figures(tab) == ["342 m", "1.0 s", "6.3 s", "569"] and not has_forks(tab)
+  tab.click("Forks")
+  expect figures(tab) == ["186 m", "0.5 s", "6.3 s", "2,065"] and standing_at(tab) == 300
+
+  tab.back()
+  expect figures(tab)[3] == "569" and not has_forks(tab) and standing_at(tab) == 300
+  tab.back()
+  expect figures(tab) == opening_figures and has_forks(tab)
+  tab.forward()
+  expect figures(tab)[3] == "569" and not has_forks(tab) and tab.is_visible("Strike")
+}
+
+fn segment_count(tab: BrowserTab) -> Int {
+  figures(tab)[3].replace(",", "").to_int() else panic("the count isn't a number")
+}
+
+test "with Forks off, Crack cracks all at once, and it has forks to turn on" {
+  set_time_limit(120s)
+  tab = open_wide()
+  tab.click("Forks")
+  tab.click("Crack")
+  expect not has_forks(tab)
+  expect tab.texts(css("hgroup *"))
+    == ["A crack", "100% of its strength arrives within half a second"]
+  expect figures(tab)[1] is "5.7 s" | "5.8 s" | "5.9 s" | "6.0 s"
+  tab.click("Forks")
+  expect segment_count(tab) > 1_500
+}
+
+test "a bolt that's drawn with Forks off has none until they're turned on" {
+  set_time_limit(120s)
+  tab = open_wide()
+  tab.click("Forks")
+  drag_through(tab, [(-2000, 2100), (-1800, -50)])
+  bare = visitor.storm_in_address(tab).bolt
+  expect not has_forks(tab) and segment_count(tab) == bare.trunk().size
+  tab.click("Forks")
+  forked = visitor.storm_in_address(tab).bolt
+  expect forked.trunk() == bare.segments and segment_count(tab) > bare.segments.size + 100
+}
+
+test "a branch stays when the forks go, and they stay off when it's removed" {
+  set_time_limit(120s)
+  tab = open_wide(
+    "/#AgAFAAEBAAAAC_1EAAAAlghmAaQGQAFKBH4C0AJYAoAAAAAFAACA6AABwTgAAIFEAAG_r2QAAAD_3QHkUQACAUsEev5wAY4"
+  )
+
+  expect figures(tab) == ["501 m", "1.5 s", "6.7 s", "2,328"] and has_forks(tab)
+  tab.click("Forks")
+  expect figures(tab) == ["501 m", "1.5 s", "6.7 s", "832"]
+  drag_through(tab, [(-260, 543)])
+  expect figures(tab) == bare_figures and not has_forks(tab)
+}
+
+test "an old link opens with its forks, and a copied one keeps them off" {
+  set_time_limit(120s)
+  old_link = "/#AQAAAAf9RAAA-1AJYAAACWAAAAAAAAM"
+  tab = open_wide(old_link)
+  expect has_forks(tab) and figures(tab) == ["486 m", "1.4 s", "7.3 s", "3,138"]
+  tab.click("Forks")
+  expect figures(tab) == ["679 m", "2.0 s", "7.3 s", "891"]
+
+  tab.click("Copy link")
+  code = tab.copied()?.cut('#').1 else panic("no link was copied")
+  friend = open_at_size(900, 700, "/#{code}")
+  expect not has_forks(friend) and figures(friend) == figures(tab)
+  expect saved_sound(friend) == saved_sound(tab)
+  friend.click("Forks")
+  expect friend.address() == old_link
+}
+
+test "a tap flips the switch on a phone" {
+  set_time_limit(120s)
+  (width, height) = each((375, 553), (320, 568))
+  tab = open_at_size(width, height, has_touch: true)
+  tab.tap("Forks")
+  expect figures(tab) == bare_figures and not has_forks(tab)
+}

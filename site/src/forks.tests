@@ -1,8 +1,10 @@
 // The switch that leaves the forks out.
 import test_tabs { BrowserTab, css, role, wait }
+import ./samples { fork_line, stroke_of }
+import ./sketch { Sketch }
 import ./visitor {
   drag_through, has_bolt_at, has_opening_bolt, listener, open_at_size, opening_figures, saved_sound,
-  standing_at,
+  standing_at, hold_through, point_to, reach_of, storm_in_address,
 }
 
 with test_tabs
@@ -78,10 +80,10 @@ test "a bolt that's drawn with Forks off has none until they're turned on" {
   tab = open_wide()
   tab.click("Forks")
   drag_through(tab, [(-2000, 2100), (-1800, -50)])
-  bare = visitor.storm_in_address(tab).bolt
+  bare = storm_in_address(tab).bolt
   expect not has_forks(tab) and segment_count(tab) == bare.trunk().size
   tab.click("Forks")
-  forked = visitor.storm_in_address(tab).bolt
+  forked = storm_in_address(tab).bolt
   expect forked.trunk() == bare.segments and segment_count(tab) > bare.segments.size + 100
 }
 
@@ -121,4 +123,77 @@ test "a tap flips the switch on a phone" {
   tab = open_at_size(width, height, has_touch: true)
   tab.tap("Forks")
   expect figures(tab) == bare_figures and not has_forks(tab)
+}
+
+// A stem passes through the first of these, and a fork that no branch needs ends at the second.
+const on_stem = (119, 995)
+const on_other_fork = (-130, 1058)
+
+fn has_bolt_by(tab: BrowserTab, place: (Int, Int)) -> Bool { has_bolt_at(tab, place.0, place.1) }
+
+test "a branch from a fork keeps its stem while Forks is off, in a link too, until it's removed" {
+  set_time_limit(120s)
+  tab = open_wide()
+  drag_through(tab, fork_line)
+  (forked, sound) = (tab.address(), saved_sound(tab))
+  tab.click("Stop")
+  expect has_bolt_by(tab, on_stem) and has_bolt_by(tab, on_other_fork)
+
+  tab.click("Forks")
+  tab.click("Stop")
+  expect has_bolt_at(tab, -900, 900) and has_bolt_by(tab, on_stem)
+  expect not has_bolt_by(tab, on_other_fork)
+
+  friend = open_at_size(900, 700, tab.address())
+  expect figures(friend) == figures(tab) and saved_sound(friend) == saved_sound(tab)
+  friend.click("Forks")
+  expect friend.address() == forked and saved_sound(friend) == sound
+
+  drag_through(tab, [(-900, 900)])
+  expect figures(tab) == bare_figures
+}
+
+test "a fork that's left out can't be picked, and a branch from the trunk leaves Forks off" {
+  set_time_limit(120s)
+  tab = open_wide()
+  tab.click("Forks")
+  point_to(tab, -126, 798)
+  expect tab.count(css(".bud")) == 0
+  drag_through(tab, [(720, 600), (2500, 600)])
+  [branch] = storm_in_address(tab).bolt.branches else panic("there should be one branch")
+  expect not has_forks(tab) and segment_count(tab) == 569 + branch.segments.size
+  tab.click("Forks")
+  expect segment_count(tab) == 2_065 + branch.segments.size
+
+  tab.click("Forks")
+  drag_through(tab, fork_line)
+  expect storm_in_address(tab).bolt.branches == [] and not has_forks(tab)
+}
+
+test "a flip calls off a drag, so no branch is left on a fork that has gone" {
+  set_time_limit(120s)
+  tab = open_wide()
+  is_walking = each(false, true)
+  if is_walking { hold_through(tab, [(1500, -100)]) } else { hold_through(tab, fork_line) }
+  tab.press_in("Forks", "space")
+  tab.pointer_up()
+  expect figures(tab) == bare_figures and standing_at(tab) == -700 and tab.is_visible("Stop")
+  tab.back()
+  expect figures(tab) == opening_figures
+}
+
+test "each flip fits the picture afresh, and keeps the listener on it" {
+  set_time_limit(120s)
+  sketch = Sketch { stroke: stroke_of([(1400, 2100), (1400, 0)]), seed: 1, listener: -70_000 }
+  tab = open_at_size(390, 800, "/#{sketch.code()}")
+  forked = reach_of(tab)
+  tab.click("Forks")
+  expect reach_of(tab) < forked - 200
+  expect reach_of(tab) == reach_of(open_at_size(390, 800, tab.address()))
+  tab.click("Forks")
+  expect reach_of(tab) == forked
+
+  tab.press_in(listener, "home")
+  tab.click("Forks")
+  expect standing_at(tab) == -forked and reach_of(tab) >= forked - 1
 }

@@ -52,10 +52,12 @@ test "walking, striking, copying the link and a tap add no step" {
   expect has_opening_bolt(tab) and tab.texts(css("dd")) == opening_figures
 }
 
-// The number of segments and the listener's place, which tell the storms of a test apart.
+// The number of segments and the listener's place tell the storms of a test apart. The switch has
+// to agree with them.
 fn is_showing(tab: BrowserTab, storm: Storm) -> Bool {
   tab.texts(css("dd")).last() == storm.bolt.segments.size.with_commas()
     and standing_at(tab) * 100 == storm.listener
+    and tab.is_checked("Forks") == not storm.bolt.forks().is_empty()
 }
 
 // The browser itself adds a step for any address that's pasted, even a broken one.
@@ -63,6 +65,7 @@ table Move          | adds_step: Bool {
   draw              | true
   ready_made        | true
   ready_made_by_key | true
+  flip              | true
   link              | true
   broken_link       | true
   step              | false
@@ -79,6 +82,7 @@ fn make(tab: BrowserTab, move: Move, turn: Int) {
     :draw => drag_through(tab, [(-2000, 2100), (-1800, -50)])
     :ready_made => tab.click("Surprise")
     :ready_made_by_key => tab.press_in("Rumble", "enter")
+    :flip => tab.click("Forks")
     :link => {
       sent = Sketch { stroke: stroke_of([(900, 2100), (1200, 0)]), seed: u32(turn), listener: 0 }
       tab.visit("/#{sent.code()}")
@@ -191,7 +195,7 @@ test "a key that's held down doesn't cost a bolt its place" {
   for _ in 1..15 { tab.key_repeat("right") }
   is_still_held = each(true, false)
   if is_still_held {
-    tab.click("Rumble")
+    tab.click(each("Rumble", "Forks"))
     tab.back()
   } else {
     tab.key_up("right")

@@ -1,6 +1,6 @@
 // How loud a thunder is, from near and from far.
 import ./bolt { Bolt }
-import ./samples { Reach, branched, scribble, stroke_of }
+import ./samples { Reach, branched, either_way, scribble, stroke_of }
 import ./shapes { Shape }
 import ./sketch { Sketch }
 import ./storm { Storm }
@@ -74,7 +74,7 @@ test "any bolt is a bang from beside its foot, and the rest of its trunk rolls o
   aside: Aside,
 ) {
   set_time_limit(120s)
-  bolt = Bolt.grow(scribble(start, rest), seed)
+  bolt = either_way(Bolt.grow(scribble(start, rest), seed))
   standing = beside_foot(bolt, aside)
   seconds = tenths(heard_from(bolt, standing)).chunks(10).map(top)
   expect seconds[0] >= 16_000
@@ -86,7 +86,7 @@ test "any bolt is a bang from beside its foot, and the rest of its trunk rolls o
 // Only a segment or two at the tip may be within reach, and the rest is end on.
 test "a trunk that only dips toward the listener is a bang, or just less" (dip: Dip, seed: u32) {
   set_time_limit(120s)
-  bolt = Bolt.grow(stroke_of([(-300, 2100), (0, dip), (900, 2000)]), seed)
+  bolt = either_way(Bolt.grow(stroke_of([(-300, 2100), (0, dip), (900, 2000)]), seed))
   least = if is_within(150.0, bolt, 0) { 16_000 } else { 10_000 }
   expect top(tenths(heard_from(bolt, 0))[..10]) >= least
 }
@@ -98,7 +98,7 @@ test "a straight line is louder at its foot than from 1 km or more, where it's s
   aside: Aside,
 ) {
   set_time_limit(120s)
-  bolt = Bolt.grow(scribble(start, [end]), seed)
+  bolt = either_way(Bolt.grow(scribble(start, [end]), seed))
   at_foot = loudness(heard_from(bolt, beside_foot(bolt, 0)))
   for standing in [-1_500, 1_500, 64 * aside].map(offset => beside_foot(bolt, offset)) {
     if is_within(999.9, bolt, standing) { continue }
@@ -128,7 +128,7 @@ test "on the way up to the opening bolt, no step of a meter changes the loudness
 
 test "no bolt's loudness jumps where it stops being close" (end: Reach, seed: u32) {
   set_time_limit(120s)
-  bolt = Bolt.grow(scribble(Reach { x: 0, y: 2_100 }, [end]), seed)
+  bolt = either_way(Bolt.grow(scribble(Reach { x: 0, y: 2_100 }, [end]), seed))
 
   // The listener walks outward, on the side that the bolt leans away from, if there's room.
   pace = if 0 <= bolt.foot().x < 400_000 or bolt.foot().x < -400_000 { 1 } else { -1 }
@@ -140,7 +140,7 @@ test "no bolt's loudness jumps where it stops being close" (end: Reach, seed: u3
 }
 
 fn ready_made(shape: Shape, seed: u32) -> Storm {
-  Storm(Bolt.grow(shape.stroke(seed), seed), shapes.listener)
+  Storm(either_way(Bolt.grow(shape.stroke(seed), seed)), shapes.listener)
 }
 
 test "any Crack is twice as loud as any Rumble, which is still heard" (crack: u32, rumble: u32) {
@@ -158,7 +158,7 @@ test "a branch that lands 100 m away is a close strike, and a bang" (seed: u32) 
 test "a branch that only points at the listener is a bang, or just less" (dip: Dip, seed: u32) {
   set_time_limit(120s)
   bolt = branched(opening_bolt(), [[(420, 1600), (-700, 1400), (-700, dip)]], seed)
-  storm = heard_from(bolt, -700)
+  storm = heard_from(either_way(bolt), -700)
   is_close = bolt.branches[0].segments.any(segment => {
     middle = segment.middle().in_meters()
     (middle.x + 700.0).hypot(middle.y) < 150.01

@@ -27,6 +27,9 @@ pub fn upright_storm(listener: Int, seed: u32 = 1) -> Storm {
   Storm(Bolt.grow(stroke_of([(0, 2100), (0, 0)]), seed), listener * meter)
 }
 
+// A test that calls this runs twice, with the forks and without.
+pub fn either_way(bolt: Bolt) -> Bolt { if each(true, false) { bolt } else { bolt.without_forks() } }
+
 // A branch through these places, from the segment that ends nearest to the first.
 pub fn branch_of(bolt: Bolt, places: [(Int, Int)], seed: u32 = 1) -> Branch {
   start = Point.nearest(place(places[0].0, places[0].1))

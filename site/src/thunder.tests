@@ -1,6 +1,6 @@
 import math { pi }
 import ./bolt { Bolt }
-import ./samples { branched, stroke_of, upright_storm }
+import ./samples { branched, either_way, stroke_of, upright_storm }
 import ./shapes { Shape }
 import ./storm { sample_rate }
 import ./stroke { Stroke }
@@ -103,7 +103,7 @@ test "the densest scribble overhead is a close strike that's on time, and isn't 
   (width, height) = each((300, 30), (300, 100), (140, 20), (140, 130))
   zigzag = List.filled_by(400, i => (width * (i % 2) - width / 2, height + 3 * (i % 7)))
   scribble = stroke_of([(0, 2_000)] + zigzag)
-  storm = Storm(Bolt.grow(scribble, each(1, 2)), 0)
+  storm = Storm(either_way(Bolt.grow(scribble, each(1, 2))), 0)
   expect not scribble.has_ink() and storm.is_close()
 
   thunder = thunder_of(storm)
@@ -124,7 +124,7 @@ test "all the ink in branches overhead is a close strike that's on time, and isn
     bolt = branched(bolt, [[(side, height), (-side, height)]], seed: u32(i))
   }
 
-  storm = Storm(bolt, 0)
+  storm = Storm(either_way(bolt), 0)
   thunder = thunder_of(storm)
   for track in [thunder.left, thunder.right] {
     expect track.find_where(sample => sample != 0) == storm.first().delay

@@ -28,7 +28,9 @@ pub fn upright_storm(listener: Int, seed: u32 = 1) -> Storm {
 }
 
 // A test that calls this runs twice, with the forks and without.
-pub fn either_way(bolt: Bolt) -> Bolt { if each(true, false) { bolt } else { bolt.without_forks() } }
+pub fn either_way(bolt: Bolt) -> Bolt {
+  if each(true, false) { bolt } else { bolt.without_forks() }
+}
 
 // A branch through these places, from the segment that ends nearest to the first.
 pub fn branch_of(bolt: Bolt, places: [(Int, Int)], seed: u32 = 1) -> Branch {

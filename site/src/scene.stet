@@ -1,6 +1,6 @@
 // A sketch, the storm that it grows and that storm's thunder. The link comes from the first, the
 // picture from the second, and the sound and the saved file from the third, so they have to agree.
-import ./bolt { Bolt, segments_in }
+import ./bolt { Bolt, adds_no_stem, segments_in }
 import ./branch { Branch }
 import ./sketch { Sketch }
 import ./storm { Storm }
@@ -15,7 +15,8 @@ pub type Scene {
   pub readonly thunder: Thunder? = none,
 }
   claim @storm.bolt == @sketch.bolt() and @storm.bolt.branches == @sketch.branches
-  claim @storm.bolt.grown() == Bolt.grow(@sketch.stroke, @sketch.seed).grown()
+  claim @storm.bolt.trunk() == Bolt.grow(@sketch.stroke, @sketch.seed).trunk()
+  claim @storm.bolt.grown() == @sketch.grown_from(Bolt.grow(@sketch.stroke, @sketch.seed))
   claim @storm == Storm(@storm.bolt, @sketch.listener)
   claim if @thunder is some(sound) { sound == Thunder.of(@storm, Voices()) }
   // No bolt comes from a line that's under 150 m.
@@ -42,6 +43,11 @@ pub fn Scene.with_branch(self, branch: Branch) -> Scene {
   // Every other segment is just as it was.
   claim result.storm.bolt.segments == @storm.bolt.segments + branch.segments
 
+  spec whole = Bolt.grow(@sketch.stroke, @sketch.seed)
+  proof if not @sketch.has_forks {
+    adds_no_stem(whole.trunk(), whole.forks(), @sketch.branches, branch)
+  }
+
   @with_branches(@sketch.branches + [branch])
 }
 
@@ -50,20 +56,41 @@ pub fn Scene.without_branch(self, cut: Int) -> Scene {
   spec kept = @storm.bolt.branches_without(cut)
   claim result.sketch == Sketch { ..@sketch, branches: kept }
 
-  // The trunk, the forks and each branch that stays are just as they were.
-  claim result.storm.bolt.segments == @storm.bolt.grown() + segments_in(kept)
+  // The trunk, the forks and each branch that stays are just as they were. If the forks are off, a
+  // stem that's no longer needed is left out with the rest.
+  claim result.storm.bolt.drawn() == @storm.bolt.trunk() + segments_in(kept)
+  claim if @sketch.has_forks {
+    result.storm.bolt.segments == @storm.bolt.grown() + segments_in(kept)
+  }
 
   @with_branches(@storm.bolt.branches_without(cut))
 }
 
 fn Scene.with_branches(self, branches: [Branch]) -> Scene {
   claim result.sketch == Sketch { ..@sketch, branches }
-  claim result.storm.bolt.segments == @storm.bolt.grown() + segments_in(branches)
+  claim result.storm.bolt.segments
+    == result.sketch.grown_from(Bolt.grow(@sketch.stroke, @sketch.seed)) + segments_in(branches)
 
   Scene(Sketch { ..@sketch, branches })
 }
 
-pub fn Scene.with_forks(self, has_forks: Bool) -> Scene { Scene(Sketch { ..@sketch, has_forks }) }
+pub fn Scene.with_forks(self, has_forks: Bool) -> Scene {
+  claim result.sketch == Sketch { ..@sketch, has_forks }
+
+  // The trunk, the branches and the listener stay where they are.
+  claim result.storm.bolt.drawn() == @storm.bolt.drawn()
+    and result.storm.listener == @storm.listener
+
+  Scene(Sketch { ..@sketch, has_forks })
+}
+
+// Flipping the forks and flipping them back gives exactly the link, the bolt and the thunder.
+pub proof fn flipping_back_restores(before: Scene, flipped: Scene, after: Scene) {
+  require flipped.sketch == Sketch { ..before.sketch, has_forks: not before.sketch.has_forks }
+  require after.sketch == Sketch { ..flipped.sketch, has_forks: not flipped.sketch.has_forks }
+  claim after.sketch == before.sketch and after.storm == before.storm
+  claim before.thunder is none or after.thunder is none or after.thunder == before.thunder
+}
 
 pub fn Scene.move_listener(edit self, to: Spot) {
   claim @sketch == Sketch { ..old @sketch, listener: to }

@@ -1,6 +1,6 @@
 // All that's needed to grow a storm again, and the code that holds it in a link.
 import codec
-import ./bolt { Bolt, Segment, Strength, all_hang }
+import ./bolt { Bolt, Segment, Strength, all_hang, stems_for }
 import ./branch { Branch, start_on }
 import ./storm { Storm }
 import ./stroke { Stroke, least_length, length_along, longest }
@@ -25,14 +25,19 @@ pub data Sketch {
 
 // The bolt that's seen and heard.
 pub fn Sketch.bolt(self) -> Bolt {
-  if @has_forks { @forked_bolt() } else { @forked_bolt().without_forks() }
+  spec whole = Bolt.grow(@stroke, @seed)
+  claim result.trunk() == whole.trunk() and result.branches == @branches
+  claim result.grown() == @grown_from(whole)
+
+  forked = Bolt.grow(@stroke, @seed).with_branches(@branches)
+  if @has_forks { forked } else { forked.without_forks() }
 }
 
-// The bolt with all of its forks, even if they're off.
-pub fn Sketch.forked_bolt(self) -> Bolt {
-  claim result.grown() == Bolt.grow(@stroke, @seed).grown() and result.branches == @branches
+// The trunk, and then all of the forks or just the stems.
+pub spec fn Sketch.grown_from(self, whole: Bolt) -> [Segment] {
+  if @has_forks { return whole.grown() }
 
-  Bolt.grow(@stroke, @seed).with_branches(@branches)
+  whole.trunk() + stems_for(whole.trunk(), whole.forks(), @branches)
 }
 
 pub fn Sketch.storm(self) -> Storm { Storm(@bolt(), @listener) }
@@ -203,14 +208,15 @@ fn place_in(bytes: [u8]) -> Vector? {
   Vector { x: F64(i16.wrap(try bytes.be16(0))), y: F64(i16.wrap(try bytes.be16(2))) }
 }
 
-// A link never opens with another line, seed, place or branch than the one that it was made from.
+// A link never opens with another line, seed, place or branch than the one that it was made from,
+// or with its forks the other way.
 pub proof fn a_link_is_faithful(sent: Sketch, opened: Sketch) {
   require opened.code() == sent.code()
   claim opened.seed == sent.seed and opened.listener == sent.listener
   claim opened.stroke.points == sent.stroke.points
-  claim are_alike(opened.branches, sent.branches)
+  claim are_alike(opened.branches, sent.branches) and opened.has_forks == sent.has_forks
 
-  if not sent.branches.is_empty() {
+  if not sent.has_forks or not sent.branches.is_empty() {
     // The header says where the trunk ends, and so where the branches begin.
     prove opened.stroke.points.size == sent.stroke.points.size
     branches_are_faithful(opened.branches, sent.branches)

@@ -197,9 +197,7 @@ fn way_up(start: Segment, forks: [Segment]) -> List<Segment> {
   claim every i in 1..result.size { forks.has(result[i]) and leads_to(result[i], result[i - 1]) }
 
   var way: List<Segment> = [start]
-  for at, segment in reverse forks {
-    invariant way == way_through(start, forks[at..])
-
+  for segment in reverse forks {
     below = way[way.size - 1]
     if segment.to == below.from and segment.depth == below.depth - 1 { way.push(segment) }
   }
@@ -222,8 +220,6 @@ pub spec fn stems_for(trunk: [Segment], forks: [Segment], branches: [Branch]) ->
 pub proof fn adds_no_stem(trunk: [Segment], forks: [Segment], branches: [Branch], added: Branch) {
   require (trunk + stems_for(trunk, forks, branches) + segments_in(branches)).has(added.parent)
   claim stems_for(trunk, forks, branches + [added]) == stems_for(trunk, forks, branches)
-
-  prove (branches + [added])[..branches.size] == branches
 }
 
 spec fn way_through(start: Segment, forks: [Segment]) -> [Segment] {

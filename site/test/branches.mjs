@@ -77,11 +77,21 @@ async function spendsAllInk(tab) {
 
   deepEqual((await lookWhenHeard(tab)).figures, full.figures)
 
+  // The chain hangs from the trunk, so all 1,496 segments of the forks go.
+  const flipForks = async () => {
+    await tab.run(() => document.querySelector("[role=switch]").click())
+    return lookWhenHeard(tab)
+  }
+
+  const count = ({ figures }) => Number(figures[3].replace(",", ""))
+  deepEqual(count(await flipForks()), count(full) - 1_496)
+  deepEqual((await flipForks()).figures, full.figures)
+
   // The fifth branch is clear of the forks, and all the later ones hang from it.
   await touch(tab, opening.ground, [[1_440, 600]])
-  const left = Number((await look(tab)).figures[3].replace(",", "")) - 2_065
+  const left = count(await look(tab)) - 2_065
   ok(4 * 20 <= left && left < 5 * 40, `${left} of the branches' segments are left`)
 }
 
-const checks = { "a chain of branches takes all the ink, fits in a link, and goes at a tap": spendsAllInk }
+const checks = { "a chain of branches takes all the ink, fits in a link, outlasts the forks, and goes at a tap": spendsAllInk }
 await runChecks(checks, "", (tab, check) => check(tab))

@@ -48,15 +48,17 @@ return.
 | A bolt runs from cloud to ground | Its trunk has no break, and begins and ends where the joined line does. No segment is longer than 8 m. | That it follows the line in between, and that its forks hang from it, are only tested. | bolt.stet |
 | A branch runs from its parent to its tip | It has no break and no fork, begins at the end of the segment that it hangs from, and ends at its line's last point. Every segment has a strength of 80, to the trunk's 100. Its line is 150 m or more. | That it follows the line in between, that the line ends at the hand, its rules for 2.4 km, and which segment a pointer picks are only tested. | branch.stet |
 | Every branch hangs from the bolt | Each hangs from a segment of the trunk, a fork or an earlier branch, and each of its segments is in the bolt once. | It's checked on every call of `Bolt.with_branches`. That the page never asks for one that doesn't is only tested. | bolt.stet |
-| Adding or removing a branch leaves the rest as it was | After adding, the segments are the old ones and then the branch's. After removing, they're the trunk's, the forks' and those of each branch that stays, unchanged. Just that branch goes, and those that are left with nothing to hang from. The line, the seed and the listener stay. | That a drag or a click makes this change, and that a mouse marks the same branches, are only tested. | scene.stet, bolt.stet |
+| Adding or removing a branch leaves the rest as it was | After adding, the segments are the old ones and then the branch's. After removing, they're the trunk's, the forks' and those of each branch that stays, unchanged. With Forks off, that's the stems that are still needed in place of the forks. Just that branch goes, and those that are left with nothing to hang from. The line, the seed, the listener and the switch stay. | That a drag or a click makes this change, that a mouse marks the same branches, and that a removal brings no stem back, are only tested. | scene.stet, bolt.stet |
+| With Forks off, the bolt is its trunk and its branches | The trunk, the branches and the listener are as they were. If no branch hangs from a fork, there's nothing else. Otherwise there are stems too, which are segments of the forks, and each has a branch or more stem hanging from it. Every other rule here holds for that bolt. | That a stem reaches all the way to the trunk is only tested, and so is that the switch makes this change. | bolt.stet, scene.stet |
+| Turning the forks off and on gives back the bolt | Two flips give the same link, the same storm and the same thunder. | That the switch shows the bolt's state, and keeps it for a new bolt, are only tested. | scene.stet |
 | The trunk's line and the branches share 15 km | No scene has more. A branch that's being drawn never has more than the ink that it was given, and with under 150 m there's no branch. | The total is checked on every call of `Scene.new`. That a branch gets all of the ink that's left is only tested. | scene.stet, sprout.stet |
-| A link holds its storm | Sketches that have the same link have the same line, seed and place, and the same branches, segment for segment. Reading a link never panics. One that opens has no more than 15 km of ink, and every branch hangs from its bolt. | The reader checks on every call that what it read gives the same link. That it accepts a good link, and refuses one that's cut short, are only tested. | sketch.stet |
+| A link holds its storm | Sketches that have the same link have the same line, seed and place, the same branches, segment for segment, and their forks both on or both off. Reading a link never panics. One that opens has no more than 15 km of ink, and every branch hangs from its bolt. | The reader checks on every call that what it read gives the same link. That it accepts a good link, refuses one that's cut short (but see Limits), and reads an old one as it always did, are only tested. | sketch.stet |
 | The saved file is the thunder | It has every sample of both ears, whose tracks are equally long, in order, at 16,000 a second. | The rest of its header is only tested. | wav.stet |
 | The timeline counts every segment | Each tenth of a second has the number that arrive in it. | Drawing the bars is only tested. | summary.stet |
 
 A segment's distance is measured to its middle, and each distance or step is rounded down to a whole
 centimeter. The claims about distance work it out for themselves, and don't call `distance_from`.
-The claims about a scene call `Sketch.bolt` and `Voices.new`, so they say that its parts agree, and
+The claims about a scene call `Bolt.grow` and `Voices.new`, so they say that its parts agree, and
 not what those two make.
 
 `stet test --scripts` needs Chromium. Besides what the table calls only tested, it tests these:
@@ -71,10 +73,12 @@ not what those two make.
   released.
 - Branches on the page, by mouse and by touch: the 20 and 5 pixels, the marks, the leader, the ink and
   the steps of the history. site/test/branches.mjs spends all the ink on a chain of some eighty.
+- The Forks switch, by mouse, touch and keyboard, and that a bang is still a bang with it off. The
+  stems are compared with a slow model. site/test/forks.mjs adds the browser's own history.
 - That Back and Forward bring back the storm that was left, and that the address opens the page's
   storm. site/test/history.mjs adds a key that's held for long, and the browser's own keys for Back.
 - That each bolt is fitted as in a new window, with all of it and the listener on the screen.
-- That the buttons show and no words overlap, on forty screens from 320 pixels wide or 330 high.
+- That the buttons show and no words overlap, on forty-nine screens from 320 pixels wide or 330 high.
 - That the opening bolt is clear of the title and "Draw from here", on thirty-five phone screens.
 - That no reflection is behind the caption or "you". site/test/reflection.mjs reads every pixel there,
   on five screens, as the words move and change.
@@ -141,6 +145,7 @@ A *fork* is grown by the page, and a *branch* is drawn by hand.
   comes back. The trunk and the forks can't be removed.
 - Adding or removing a branch leaves every other segment as it was, and the bolt strikes. A branch
   lights up from where it hangs. A mouse that stays where it let go marks nothing during that strike.
+  With Forks off, a removed branch's stem is no longer shown, as the next section says.
 - Every branch hangs from the bolt. A link with one that doesn't, or with too much ink, is broken. A
   bolt with its forks on and no branches has the link that it always had.
 
@@ -150,8 +155,9 @@ A *fork* is grown by the page, and a *branch* is drawn by hand.
   and a pointer can't pick them. The trunk and the branches stay where they are, and the figures, the
   heading, the timeline and the saved file follow.
 - Turning the forks off and on again gives back exactly the bolt and the thunder that you had.
-- Each flip calls off a drag, strikes the bolt and leaves you where you stand. The switch stays as it
-  is when you walk, add or remove a branch, draw a new bolt or press a ready-made one.
+- Space or Enter flips it too. Each flip calls off a drag, strikes the bolt and leaves you where you
+  stand. The switch stays as it is when you walk, add or remove a branch, draw a new bolt or press a
+  ready-made one.
 - A link brings back the bolt as you saw and heard it, with its forks on or off. Links from before the
   switch have them on, and a bolt with its forks on has the link that it had then.
 - **A branch that was drawn from a fork keeps its *stem*,** which is just the stretch of fork from the

@@ -78,7 +78,7 @@ not what those two make.
 - That Back and Forward bring back the storm that was left, and that the address opens the page's
   storm. site/test/history.mjs adds a key that's held for long, and the browser's own keys for Back.
 - That each bolt is fitted as in a new window, with all of it and the listener on the screen.
-- That the buttons show and no words overlap, on forty-nine screens from 320 pixels wide or 330 high.
+- That the buttons show and no words overlap, on fifty-four screens from 320 pixels wide or 330 high.
 - That the opening bolt is clear of the title and "Draw from here", on thirty-five phone screens.
 - That no reflection is behind the caption or "you". site/test/reflection.mjs reads every pixel there,
   on five screens, as the words move and change.

@@ -76,8 +76,9 @@ fn overlaps(tab: BrowserTab) -> List<Text> {
 test "on any screen, the buttons show, no words overlap, and the sky keeps its height" {
   set_time_limit(3m)
   tab = open_at_size(320, 568, has_touch: each(false, true))
-  upright =
-    [320, 375, 432, 500, 767].flat_map(wide => [481, 553, 568, 640, 673].map(tall => (wide, tall)))
+  upright = [320, 360, 375, 432, 500, 767].flat_map(
+    wide => [481, 553, 568, 640, 673].map(tall => (wide, tall))
+  )
   sideways = [568, 667, 768, 800, 928, 1_060].flat_map(
     wide => [330, 380, 480, 545].map(tall => (wide, tall))
   )

@@ -103,8 +103,20 @@
   }
 }
 
-/* With no room beside Strike, the switch comes last, so that it pushes no button out of sight. */
-@media (width < 27rem) {
+/* On a phone the switch has its word below it, since another row would come out of the sky. */
+@media (22.5rem <= width < 27rem) {
+  .forks {
+    flex-direction: column;
+    justify-content: center;
+    gap: 0.1rem;
+    margin-inline-start: 0.25rem;
+    font-size: 0.75rem;
+    line-height: 1;
+  }
+}
+
+/* With no room even for that, it comes last, so that it pushes no button out of sight. */
+@media (width < 22.5rem) {
   .forks {
     order: 2;
     margin-inline-start: 0;

@@ -30,40 +30,101 @@ It's written in Stet, whose pages are experimental. It has only been tried in Ch
 
 ## The rules
 
-These are proved for every bolt and every place, by `stet prove`. The proofs are about calls that
-return.
+`stet prove` proves what's said under each rule, for every bolt and every place, apart from what's
+marked *only tested* or *checked*. A checked rule is one that the code tests each time, and it doesn't
+go on if the rule is broken. Three gaps are shared by all of them:
 
-| Rule | What's proved | Where the proof stops | Where |
-|-|-|-|-|
-| The first sound comes from the nearest segment, delayed by its distance | Each segment is delayed by its distance at 343 m/s, to the sample. Both ears' tracks are silent until the nearest one is due, and aren't silent at that sample. | At the tracks. Playing them is only tested. | storm.stet, thunder.stet |
-| Every segment contributes exactly once | The arrivals are the bolt's segments, with none lost or repeated. Each sample is the sum of one voice for each, passed through a close strike's swell and a limiter. No voice has a gain of zero or is cut short. | The claim calls the code's own `tone_of`, `Voices.get`, `Swell.apply` and `limited`, so all that's proved of those is in the next three rows. | storm.stet, thunder.stet |
-| A segment sounds like its place | It's never louder in the ear that's turned away. All else being equal, it's no louder or sharper for being farther off, more end on or in a smaller crowd. `Voices.get` gives the voice that was made for that dullness. Below half of the full scale the limiter only scales a sum, and it never makes a greater one quieter. | The gains themselves, how the slant is measured, how `tone_of` puts these parts together, and what a voice sounds like are only tested. | loudness.stet, voices.stet, thunder.stet |
-| A close strike is a bang, whatever its shape | A strike is close exactly when a segment of its trunk or of a branch is within 150 m. Its thunder then has a loudness of 16,000 or more in its first second. The swell that makes it so hides no sound and adds none to a silence. It's confined to the 0.6 s after the nearest of those is heard, and there's none from 300 m or more. | The loudness is checked on every call: the swell is raised until the bang is there. That it gets there is only tested, and so are the fade, the roll that follows, the heading, and that the foot is louder than far off. | storm.stet, bang.stet, thunder.stet |
-| Nothing wraps round or clips | Each sample has the sign of its sum, and none is at the full scale. | That the limiter doesn't flatten the densest scribbles just short of that is only tested. | thunder.stet |
-| Moving the listener leaves the bolt untouched | The bolt is identical after a move, and the storm is the same as one that began at the new place. | That the sound changes is only tested, and so is that a drag or a key makes this move and no other change. | storm.stet, scene.stet |
-| The link, the picture and the sound agree | The page's storm is always the one that its sketch grows. Its thunder is that storm's, or else isn't ready yet. | That the views, the speaker, the address and the two buttons use that one scene is only tested, and so is that a change stops the sound. | scene.stet |
-| Every segment is shown, and glows as it's heard | Every segment is traced, at rest and after the flash. Its glow is traced from the sample at which it's heard, for 0.6 s, and at no other time. The reach that the camera is fitted to covers every segment. | At the call that traces a segment. Its pixels, the camera and the picture's clock are only tested. | lightning.stet, storm.stet |
-| A line ends where it first lands, and is from 150 m to 15 km long | It takes each step of 40 m or more, until it lands or a step would pass 15 km. Only its ends can be on the ground. It's long enough exactly when it's 150 m or more. Joining it to the cloud and the ground keeps all of it. The next row has the exception, at 2.4 km. | How a pointer's place becomes a point is only tested. That a bolt's line is long enough is checked on every call of `Scene.new`. | stroke.stet |
-| What's drawn above 2.4 km is left out at a line's ends | A line that's wholly above is too short. While the hand stays up there, the line and its ink don't change. A line that comes down from there begins at the crossing. One that goes up ends at the crossing, unless it has landed, has run out of ink or is just one point. | The crossing's height is proved, but its place across is only tested. So is what the line becomes when it comes back down, and that the line on the screen is the one that's struck. | pen.stet, stroke.stet |
-| A bolt runs from cloud to ground | Its trunk has no break, and begins and ends where the joined line does. No segment is longer than 8 m. | That it follows the line in between, and that its forks hang from it, are only tested. | bolt.stet |
-| A branch runs from its parent to its tip | It has no break and no fork, begins at the end of the segment that it hangs from, and ends at its line's last point. Every segment has a strength of 80, to the trunk's 100. Its line is 150 m or more. | That it follows the line in between, that the line ends at the hand, its rules for 2.4 km, and which segment a pointer picks are only tested. | branch.stet |
-| Every branch hangs from the bolt | Each hangs from a segment of the trunk, a fork or an earlier branch, and each of its segments is in the bolt once. | It's checked on every call of `Bolt.with_branches`. That the page never asks for one that doesn't is only tested. | bolt.stet |
-| Adding or removing a branch leaves the rest as it was | After adding, the segments are the old ones and then the branch's. After removing, they're the trunk's, the forks' and those of each branch that stays, unchanged. With Forks off, that's the stems that are still needed in place of the forks. Just that branch goes, and those that are left with nothing to hang from. The line, the seed, the listener and the switch stay. | That a drag or a click makes this change, that a mouse marks the same branches, and that a removal brings no stem back, are only tested. | scene.stet, bolt.stet |
-| With Forks off, the bolt is its trunk and its branches | The trunk, the branches and the listener are as they were. If no branch hangs from a fork, there's nothing else. Otherwise there are stems too, which are segments of the forks, and each has a branch or more stem hanging from it. Every other rule here holds for that bolt. | That a stem reaches all the way to the trunk is only tested, and so is that the switch makes this change. | bolt.stet, scene.stet |
-| Turning the forks off and on gives back the bolt | Two flips give the same link, the same storm and the same thunder. | That the switch shows the bolt's state, and keeps it for a new bolt, are only tested. | scene.stet |
-| The trunk's line and the branches share 15 km | No scene has more. A branch that's being drawn never has more than the ink that it was given, and with under 150 m there's no branch. | The total is checked on every call of `Scene.new`. That a branch gets all of the ink that's left is only tested. | scene.stet, sprout.stet |
-| A link holds its storm | Sketches that have the same link have the same line, seed and place, the same branches, segment for segment, and their forks both on or both off. Reading a link never panics. One that opens has no more than 15 km of ink, and every branch hangs from its bolt. | The reader checks on every call that what it read gives the same link. That it accepts a good link, refuses one that's cut short (but see Limits), and reads an old one as it always did, are only tested. | sketch.stet |
-| The saved file is the thunder | It has every sample of both ears, whose tracks are equally long, in order, at 16,000 a second. | The rest of its header is only tested. | wav.stet |
-| The timeline counts every segment | Each tenth of a second has the number that arrive in it. | Drawing the bars is only tested. | summary.stet |
+- **The controls are only tested.** That's how a drag, a click, a key or the Forks switch becomes a
+  change to the bolt, and what the address, Back, Forward, Copy link and Save sound do.
+- **The screen and the speaker are only tested.** The proofs end at the two ears' tracks and at the
+  call that draws a segment. The pixels, the figures, the heading and the playing come after that.
+- **It's only tested that the page finishes its work.** The proofs say what holds when it does.
 
-A segment's distance is measured to its middle, and each distance or step is rounded down to a whole
-centimeter. The claims about distance work it out for themselves, and don't call `distance_from`.
-The claims about a scene call `Bolt.grow` and `Voices.new`, so they say that its parts agree, and
-not what those two make.
+A segment's distance is measured to its middle, and is rounded down to a whole centimeter.
 
-`stet test --scripts` needs Chromium. Besides what the table calls only tested, it tests these:
+### The thunder
 
-- That the bolt finishes growing, and that nothing else panics.
+The claims are in storm, thunder, loudness, voices, bang, summary and wav.
+
+- **The first sound comes from the nearest segment, delayed by its distance.** Each segment's sound
+  travels at 343 m/s. Both ears hear nothing until the nearest is due, and hear it at that very sample.
+- **Every segment contributes exactly once.** The thunder is the sum of one sound for each segment,
+  and none is left out, repeated, cut short or turned down to zero. That sum is then made louder for
+  a nearby strike, and squeezed where it's very loud.
+- **A segment is never louder in the ear that's turned away from it.** All else being equal, the
+  formulas for its loudness and sharpness give no more when it's farther off, more end on, or arrives
+  with fewer others. How those formulas are fed and combined, and what it sounds like, are only tested.
+- **A close strike is a bang, whatever its shape.** A strike is close exactly when a segment of its
+  trunk or of a branch is within 150 m. The sound is then turned up until it's checked to have a
+  loudness of 16,000 in its first second. It's only turned up for 0.6 s after the nearest of those
+  segments is heard, and never from 300 m or more. How the bang fades between 150 and 300 m, and the
+  roll that follows it, are only tested.
+- **Nothing clips.** No sample reaches the full scale or wraps round. That the densest scribbles aren't
+  flattened just short of it is only tested.
+- **The saved file is the thunder.** It has every sample of both ears, in order, at 16,000 a second.
+  The rest of its header is only tested.
+- **The timeline counts every segment,** in the tenth of a second in which it arrives.
+
+### The line and the bolt
+
+The claims are in stroke, pen, bolt and lightning.
+
+- **A line ends where it first lands, and is from 150 m to 15 km long.** This is proved of the points
+  that the page keeps, which are 40 m or more apart, and the 150 m is checked. It isn't proved of your
+  hand's path, and doesn't always hold for it: a line can miss its landing and go on, and one of a
+  little over 150 m can be refused. See bugs 1 and 3 in REVIEWS.md.
+- **What's drawn above 2.4 km is left out at a line's ends.** A line that's wholly above is too short.
+  One that comes down from there begins at 2.4 km. One that goes up ends at 2.4 km, unless it has
+  already landed, has run out of ink or is just one point. Where it crosses that height, and what
+  becomes of a line that goes up and comes back, are only tested.
+- **A bolt runs from cloud to ground.** Its trunk has no break, and runs between the line's two ends,
+  once those are joined to the cloud and the ground. No segment is longer than 8 m. It's only tested
+  that the trunk follows the line in between, that it grows forks, and that they hang from it. Turns
+  of the line within 130 m may be lost.
+- **Every segment is drawn, and glows as it's heard.** It's drawn at rest and after the flash. It glows
+  for 0.6 s from the moment that it's heard, and at no other time. That all of it fits on the screen is
+  only tested.
+
+### Branches and forks
+
+The claims are in branch, sprout, bolt and scene.
+
+- **A branch runs from the bolt to the end of its line,** with no break and no fork. Its line is 150 m
+  or more, but the branch itself may be far shorter: a small loop leaves one that can't be seen or
+  clicked. See bug 2 in REVIEWS.md. It's only tested that a branch follows its line, that the line ends
+  at your hand, and that it keeps the rules for 2.4 km.
+- **Every branch hangs from the bolt,** by a segment of the trunk, a fork or an earlier branch. This is
+  checked whenever the branches change.
+- **Adding or removing a branch leaves the rest as it was.** Adding one adds just its segments.
+  Removing one takes just that branch and those that hang from it, and leaves the trunk, the other
+  branches, your place and the switch. With Forks on it leaves the forks too. With Forks off a stem
+  that's no longer needed goes, and it's only tested that no other comes back.
+- **The trunk's line and the branches share 15 km of ink.** The total is checked for each bolt. A branch
+  that's being drawn never has more ink than it was given, and under 150 m makes no branch. That it's
+  given all that's left is only tested.
+- **With Forks off, the bolt is its trunk and its branches,** and they and you stay in place. The only
+  fork that's left is a *stem*, which leads to a branch that was drawn from a fork. That a stem reaches
+  all the way to the trunk is only tested. Every other rule here holds with Forks off too.
+- **Turning the forks off and on gives back the same bolt,** the same thunder and the same link.
+
+### Moving and sharing
+
+The claims are in storm, scene and sketch.
+
+- **Moving the listener leaves the bolt untouched.** The thunder is the one that you'd have had if you
+  had begun at the new place. That it differs from the old one is only tested.
+- **The link, the bolt and the thunder agree.** The page's bolt is always the one that its link
+  describes. Its thunder is that bolt's, from where you stand, or else isn't ready yet.
+- **A link holds its storm.** Two storms with the same link have the same line, random seed,
+  branches, place and Forks switch. Reading a link never crashes, and one that opens has no more than
+  15 km of ink and no loose branch. It's only tested that a good link opens, that an old one gives the
+  bolt that it always did, and that one that's cut short is refused (but see Limits).
+
+### What else is tested
+
+`stet test --scripts` needs Chromium. Besides what's called only tested above, it tests these:
+
+- That nothing panics.
 - That equal distances make a crack, stretching away makes a rumble, Crack is twice as loud as
   Rumble, and distant thunder can be heard. The sound was tuned by measuring it, and nobody has yet
   checked it by ear.

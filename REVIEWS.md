@@ -68,3 +68,79 @@ README.md names each of these, and I saw each one.
 - That a straight line is louder at its foot than from 1 km, on 72 bolts, with Forks on and off.
 
 I didn't listen to it, or try another browser or a real phone.
+
+## 2027-01-09, of d7ff09b, a second look
+
+The code is the same as above. I drove the built page in Chromium, and looked mostly at the sound,
+fast drags, the timeline and the browser around the page. Cases begin as above, and the bugs'
+numbers go on from there.
+
+### Bugs, worst first
+
+**4. A dense scribble is flattened almost into a square wave.**
+
+- Input: press at (-1300, 2100), and go down to (-1300, 330). Follow the 2 s ring over the figure,
+  through (-1040, 600), (-700, 690) and (-360, 600) to (-100, 330). Go to and fro along it, nine
+  passes in all, and let go. Save the sound, and plot it from 1.9 to 2.2 s.
+- Right answer: a loud crack whose wave keeps its shape. README.md says that "the densest scribbles
+  aren't flattened just short of" the full scale. The ticket in a6813ac has as a must that nothing
+  "clips, even under the densest scribble".
+- What it did: the wave jumps between a flat top and a flat bottom. In three tries, 63 to 68% of the
+  samples in the loudest tenth of a second were above 90% of the full scale, in both ears. From 38 to
+  83 in a row stayed above 95% on one side, and up to 180 with a smoother arc. The opening storm has
+  no sample above 90%.
+- It needn't be a ring. That ticket's own case 6, drawn to and fro between (-850, 300) and
+  (-550, 300), gave 51 and 59%. No sample of these reached 32,700, so the proved rule holds, and they
+  would pass the tests' check for flattening.
+
+**5. A quick stroke strikes past the place where it met the ground.**
+
+- Input: drag through (-2800, 900), (-2380, 690), (-1960, 480), (-1540, 270), (-1120, 60) and
+  (-700, -150), with no places in between. That's a straight line, in moves of 100 pixels.
+- Right answer: a bolt that ends at (-1000, 0), since a line "ends where it first lands". In moves of
+  2 pixels it ends at -994, and is "A rumble" from 297 m.
+- What it did: the line bends, and ends at (-700, 0), on the figure. It's "A close strike" from 3 m.
+- A branch does it too. One through (720, 600), (1120, 420), (1520, 240), (1920, 60) and (2320, -120)
+  meets the ground at 2053, and ends at 2320. Unlike in bug 1, the hand never comes back up.
+
+**6. Three claps is now and then headed "A rumble".** This one is minor.
+
+- Input: press Three claps again and again. It's 25 of the first 10,000 seeds, with Forks on. The page
+  gave me this one:
+  `#AQPkXy38GAAAADUIbgB_CEgAyQgfARAH9AFXB8cBmweWAd4HZAIfBy8CXwb4ApwGvwLXBoQDEAZHAL8E0gDqBKcBEgR8AToETgFfBCABgwPwAaYDvwHGA40B5QNZAgIDJQIdAvACNwK6Ak4CggJkAksCdwIS_20CP_-TAgL_tQHD_9IBgf_rAT7__gD5AA0AswAXAGwAHAAkACQ`
+- Right answer: "Claps and rolls", which the ticket in 1db2223 chose as that bolt's heading.
+- What it did: "A rumble", and "18% of its strength arrives within half a second".
+
+**7. A strike that's hidden in its first half second waits, and sounds when you come back.** Minor too.
+
+- Input: press Strike, and go to another tab 0.3 s later. Come back after 15 s.
+- Right answer: the thunder plays while you're away, and is over when you return. README.md says that
+  "a strike runs on while the page is out of sight", and it does if you leave after a second.
+- What it did: nothing played while I was away. The whole strike began on my return, in 3 of 3 tries.
+
+### For the owner to decide
+
+- **Back reaches only 49 steps,** since Chromium keeps no more. I drew a bolt and pressed Surprise 50
+  times, and the bolt was gone for good. Each flip of Forks uses a step too. README.md doesn't say so.
+- **A wide, low window shows sky that's outside the world, and nothing marks the edge.** At 1280x560
+  that's some 100 pixels on each side. A zigzag between 4600 and 5200 became an upright line at 4500.
+- **Turns that are lost still use ink.** README.md says that turns within 130 m may be lost. A tight
+  zigzag, 120 m wide, from the cloud to the ground left a trunk of 890 segments and no ink for a branch.
+- **Larger text doesn't fit a narrow window.** At 375x667, with the browser's font at 20 pixels, the
+  caption is printed over "you", and Surprise runs off the side.
+
+### What else I tried, and found right
+
+- The proved rules, on 40 random bolts with up to three branches, drawn on six screens. I read the
+  segments from the canvas. Their count, the first sample, the file's length and the bang were right,
+  and a walk moved none. Each saved file had the same checksum as the one that native code makes.
+- Crack's and Rumble's headings on 1,500 seeds, and their loudness on 100, with Forks on and off. The
+  lulls of Three claps on 480, the faintest thunders, and the bang's fading by the meter on 16 bolts.
+- The timeline by mouse, touch and keys, a pen, a second finger, a double click, and Enter held on
+  Surprise.
+- Coming back from another page to an earlier step, a worker that's slow or won't load, and ten odd
+  addresses.
+- Strike and Stop at every second width from 320 to 1,200, the words on six small screens with the
+  listener near and far, and forced colors.
+
+I didn't listen to it either, so bug 4 is judged from the wave. I tried no other browser or real phone.

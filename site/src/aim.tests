@@ -1,10 +1,10 @@
 // Drawing branches on the page, and removing them.
 import test_tabs { BrowserTab, css, wait }
 import ./branch { Branch }
-import ./samples { three_lines }
+import ./samples { steps, three_lines }
 import ./visitor {
   caption, drag_through, has_bolt_at, hold_through, open_at_size, opening_bolt, opening_figures,
-  opening_with, pixel_of, point_to, saved_sound, stage, standing_at, storm_in_address,
+  opening_with, pixel_of, point_to, saved_sound, stage, standing_at, storm_in_address, touch_through,
 }
 import ./world { Point }
 
@@ -13,22 +13,6 @@ with test_tabs
 fn open_wide(address: Str = "/") -> BrowserTab { open_at_size(1_280, 800, address) }
 fn bolt_in(tab: BrowserTab) -> Bolt { storm_in_address(tab).bolt }
 fn figures(tab: BrowserTab) -> List<Text> { tab.texts(css("dd")) }
-
-// The places along a straight drag, in so many equal steps.
-fn steps(from: (Int, Int), to: (Int, Int), count: Int) -> List<(Int, Int)> {
-  List.filled_by(count + 1, i => {
-    (from.0 + (to.0 - from.0) * i / count, from.1 + (to.1 - from.1) * i / count)
-  })
-}
-
-fn touch_through(tab: BrowserTab, places: [(Int, Int)]) {
-  for i, (x, y) in places {
-    (left, top) = pixel_of(tab, x, y)
-    if i == 0 { tab.finger_down(stage, left, top) } else { tab.finger_move(stage, left, top) }
-  }
-
-  tab.finger_up()
-}
 
 fn click_at(tab: BrowserTab, place: (Int, Int)) { drag_through(tab, [place]) }
 

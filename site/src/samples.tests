@@ -22,6 +22,25 @@ pub fn scribble(start: Reach, rest: [Reach]) -> Stroke {
   pen.line
 }
 
+// The places along a straight drag, in so many equal steps.
+pub fn steps(from: (Int, Int), to: (Int, Int), count: Int) -> List<(Int, Int)> {
+  List.filled_by(count + 1, i => {
+    (from.0 + (to.0 - from.0) * i / count, from.1 + (to.1 - from.1) * i / count)
+  })
+}
+
+// The same path, in moves of up to so many meters.
+pub fn in_moves(corners: [(Int, Int)], stride: Int) -> List<(Int, Int)> {
+  var places: List<(Int, Int)> = [corners[0]]
+  for i in 1..corners.size {
+    (from, to) = (corners[i - 1], corners[i])
+    length = ((to.0 - from.0).pow(2) + (to.1 - from.1).pow(2)).isqrt()
+    places.extend(steps(from, to, length / stride + 1)[1..])
+  }
+
+  places
+}
+
 // A bolt that comes straight down at the middle of the world.
 pub fn upright_storm(listener: Int, seed: u32 = 1) -> Storm {
   Storm(Bolt.grow(stroke_of([(0, 2100), (0, 0)]), seed), listener * meter)

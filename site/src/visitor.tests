@@ -62,6 +62,15 @@ pub fn drag_through(tab: BrowserTab, places: [(Int, Int)]) {
   tab.pointer_up()
 }
 
+pub fn touch_through(tab: BrowserTab, places: [(Int, Int)]) {
+  for i, (x, y) in places {
+    (left, top) = pixel_of(tab, x, y)
+    if i == 0 { tab.finger_down(stage, left, top) } else { tab.finger_move(stage, left, top) }
+  }
+
+  tab.finger_up()
+}
+
 pub fn caption(tab: BrowserTab) -> Text { tab.texts(css(".caption")).join("") }
 
 pub fn saved_sound(tab: BrowserTab) -> List<u8> {

@@ -1,0 +1,47 @@
+// Where a drag on the page ends its line. A pixel is 4.7 m here.
+import test_tabs { BrowserTab, css }
+import ./bolt { Bolt }
+import ./samples { in_moves }
+import ./visitor { drag_through, open_at_size, storm_in_address, touch_through }
+import ./world { Point }
+
+with test_tabs
+
+fn open_wide() -> BrowserTab { open_at_size(1_280, 800, has_touch: true) }
+fn bolt_in(tab: BrowserTab) -> Bolt { storm_in_address(tab).bolt }
+
+fn is_on_ground_at(point: Point, x: Int) -> Bool {
+  point.y == 0 and (point.x - x * 100).abs() <= 10 * 100
+}
+
+test "a line ends at the ground, though the hand goes on, by mouse or by touch" {
+  set_time_limit(120s)
+  tab = open_wide()
+  (height, stride, is_touch) =
+    each((10, 9_000, false), (30, 9_000, false), (50, 9_000, true), (30, 28, false), (30, 28, true))
+  hand = in_moves([(-1500, 1900), (-1500, height), (-1500, -200), (-2500, 1200)], stride)
+  if is_touch { touch_through(tab, hand) } else { drag_through(tab, hand) }
+
+  expect is_on_ground_at(bolt_in(tab).foot(), -1500)
+  expect bolt_in(tab).trunk().all(segment => segment.to.x >= -1_800 * 100)
+}
+
+test "a line ends at the ground, though the hand comes back up just beside it" {
+  set_time_limit(120s)
+  tab = open_wide()
+  drag_through(tab, [(0, 2100), (0, 30), (0, -100), (10, -200), (10, 30), (800, 1500)])
+  expect is_on_ground_at(bolt_in(tab).foot(), 0)
+}
+
+test "a line that's begun just above the ground doesn't land at its start" {
+  set_time_limit(120s)
+  tab = open_wide()
+  drag_through(tab, [(-1500, 20), (-1500, -10), (-1500, 300), (-1500, 2100)])
+  expect is_on_ground_at(bolt_in(tab).foot(), -1500)
+}
+
+test "a link that was sent with a missed landing opens as it did" {
+  set_time_limit(120s)
+  tab = open_at_size(1_280, 800, "/#AWsKVNn9RAAA-iQHbPokAB72PASwAAM")
+  expect tab.texts(css("dd")) == ["787 m", "2.3 s", "6.6 s", "3,617"]
+}

@@ -11,6 +11,8 @@ pub type Pen { pub readonly line: Stroke, hand: Vector, course: Course }
   claim (@course is :within) == not is_above(@hand)
   // A line that's wholly above the ceiling is too short, and has used no ink.
   claim if @course is :not_yet_down { not @line.is_long_enough() and @line.has_ink() }
+  // The line is over once the hand is on the ground, unless it has yet to get 40 m from its start.
+  claim if Point.nearest_meter(@hand).y == 0 and @line.is_open() { @line.length < 40 * 100 }
 
 pub fn Pen.new(start: Vector) -> Pen {
   claim result.line == Stroke(start) and identical(result.hand, start)

@@ -1,4 +1,4 @@
-import ./samples { Reach, scribble }
+import ./samples { Reach, in_moves, scribble }
 import ./sketch { Sketch }
 import ./stroke { Stroke }
 
@@ -137,4 +137,21 @@ test "a line whose ink runs out up there ends where it left, unless that's too s
   cut = drawn([(0, 900)] + long_sweep + [(0, 900)])
   expect not cut.has_ink() and places_of(cut) == [(0, 900), (0, 2400)]
   expect drawn([(0, 2300)] + long_sweep + [(0, 900)]).is_long_enough()
+}
+
+// A corner of a path that's too brief to run out of ink, and is often near the ground.
+data Corner { x: Int where -400 <= it <= 400, y: Int where -100 <= it <= 300 }
+type Stride = Int where 1 <= it <= 1_000
+
+fn path_from(start: (Int, Int), corners: [Corner]) -> List<(Int, Int)> {
+  [start] + corners[..min(corners.size, 12)].map(corner => (corner.x, corner.y))
+}
+
+test "nothing that a hand does after it has reached the ground changes its line" (
+  corners: List<Corner>,
+  stride: Stride,
+) {
+  hand = in_moves(path_from((0, 300), corners), stride)
+  landing = hand.find_where(((_, y)) => y <= 0) else return
+  expect drawn(hand) == drawn(hand[..landing + 1]) and drawn(hand).tip().y == 0
 }

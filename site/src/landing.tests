@@ -1,8 +1,8 @@
 // Where a drag on the page ends its line. A pixel is 4.7 m here.
 import test_tabs { BrowserTab, css }
 import ./bolt { Bolt }
-import ./samples { in_moves }
-import ./visitor { drag_through, open_at_size, storm_in_address, touch_through }
+import ./samples { in_moves, steps }
+import ./visitor { caption, drag_through, open_at_size, storm_in_address, touch_through }
 import ./world { Point }
 
 with test_tabs
@@ -44,4 +44,14 @@ test "a link that was sent with a missed landing opens as it did" {
   set_time_limit(120s)
   tab = open_at_size(1_280, 800, "/#AWsKVNn9RAAA-iQHbPokAB72PASwAAM")
   expect tab.texts(css("dd")) == ["787 m", "2.3 s", "6.6 s", "3,617"]
+}
+
+test "a line of 175 m makes a bolt, and one of 140 m doesn't, in any number of moves" {
+  set_time_limit(120s)
+  tab = open_wide()
+  moves = each(1, 5, 37)
+  drag_through(tab, steps((-1500, 1500), (-1500, 1360), moves))
+  expect caption(tab).starts_with("That was too short.") and tab.address() == "/"
+  drag_through(tab, steps((-1500, 1500), (-1500, 1325), moves))
+  expect is_on_ground_at(bolt_in(tab).foot(), -1500)
 }

@@ -155,3 +155,9 @@ test "nothing that a hand does after it has reached the ground changes its line"
   landing = hand.find_where(((_, y)) => y <= 0) else return
   expect drawn(hand) == drawn(hand[..landing + 1]) and drawn(hand).tip().y == 0
 }
+
+test "a line's last few meters count, whichever way they go" {
+  (x, y) = each((0, 1335), (35, 1370), (0, 1405))
+  line = drawn([(0, 1500), (0, 1370), (x, y)])
+  expect line.length == 16_500 and places_of(line).last() == some((x, y))
+}

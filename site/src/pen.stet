@@ -11,6 +11,8 @@ pub type Pen { pub readonly line: Stroke, hand: Vector, course: Course }
   claim (@course is :within) == not is_above(@hand)
   // A line that's wholly above the ceiling is too short, and has used no ink.
   claim if @course is :not_yet_down { not @line.is_long_enough() and @line.has_ink() }
+  // Until it's over, the line goes all the way to the hand.
+  claim if @course is :within and @line.is_open() { @line.tip() == Point.nearest_meter(@hand) }
   // The line is over once the hand is on the ground, unless it has yet to get 40 m from its start.
   claim if Point.nearest_meter(@hand).y == 0 and @line.is_open() { @line.length < 40 * 100 }
 

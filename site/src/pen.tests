@@ -161,3 +161,13 @@ test "a line's last few meters count, whichever way they go" {
   line = drawn([(0, 1500), (0, 1370), (x, y)])
   expect line.length == 16_500 and places_of(line).last() == some((x, y))
 }
+
+test "a straight line is as long as the hand's path, at any speed" (end: Corner, stride: Stride) {
+  from = (0, 1_000)
+  to = (end.x / 2, 1_000 + end.y / 2)
+  line = drawn(in_moves([from, to], stride))
+  expect places_of(line).last() == some(to)
+
+  // Each place on the way is rounded to a meter, and each step down to a centimeter.
+  expect -10 <= line.length - centimeters(from, to) <= 100
+}

@@ -69,13 +69,12 @@ The claims are in storm, thunder, loudness, voices, bang, summary and wav.
 
 The claims are in stroke, pen, bolt and lightning.
 
-- **A line ends where it first lands, and is from 150 m to 15 km long.** This is proved of the points
-  that the page keeps, which are 40 m or more apart, and the 150 m is checked. It isn't proved of your
-  hand's path, and doesn't always hold for it: a line can miss its landing and go on, and one of a
-  little over 150 m can be refused. See bugs 1 and 3 in REVIEWS.md.
+- **A line goes all the way to your hand, until it lands or runs out of ink.** It's over once your
+  hand is on the ground, unless it has yet to get 40 m from its start. It's from 150 m to 15 km long,
+  and the 150 m is checked. That's measured along the points that the page keeps (see Limits).
 - **What's drawn above 2.4 km is left out at a line's ends.** A line that's wholly above is too short.
   One that comes down from there begins at 2.4 km. One that goes up ends at 2.4 km, unless it has
-  already landed, has run out of ink or is just one point. Where it crosses that height, and what
+  already landed or has run out of ink. Where it crosses that height, and what
   becomes of a line that goes up and comes back, are only tested.
 - **A bolt runs from cloud to ground.** Its trunk has no break, and runs between the line's two ends,
   once those are joined to the cloud and the ground. No segment is longer than 8 m. It's only tested
@@ -156,9 +155,9 @@ The claims are in storm, scene and sketch.
   lands, and may be from 150 m to 15 km long. One that begins on the ground hasn't landed until it
   comes back down.
 - Whatever is drawn above 2.4 km at either end of a line is left out, and counts toward neither
-  length. That end is where the line crosses 2.4 km, so a line that's wholly above is too short. It
-  takes the place of any last points within 40 m of it. If the ink runs out on a part that would be
-  pressed flat, the line ends where it went up, unless that would leave it too short.
+  length. That end is where the line crosses 2.4 km, so a line that's wholly above is too short. If the
+  ink runs out on a part that would be pressed flat, the line ends where it went up, unless that
+  would leave it too short.
 - The picture is fitted afresh for each bolt that appears, and when a branch or the forks come or go,
   as it would be in a new window, to show every segment and the listener. So a bolt may grow or shrink
   when you let go. Walking never zooms, and the picture never moves during a drag, so resizing the
@@ -231,6 +230,8 @@ A *fork* is grown by the page, and a *branch* is drawn by hand.
 - A line that rises above 2.4 km in its middle, and comes back down, is pressed flat there.
 - The trunk may touch the ground before its foot, when a line arches back or runs low, and so may a
   branch before its tip.
+- A line keeps a point every 40 m or more, and one at its end. So a sharp turn that's drawn slowly is
+  cut short, and the line counts for a little less than your hand's path.
 - A line's points are on whole meters, so with barely 150 m of ink left, a branch may come out too
   short.
 - The figure wins a press over a branch that's behind it, so you may have to walk away to remove one.

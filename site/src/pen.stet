@@ -44,7 +44,6 @@ pub fn Pen.move_to(edit self, place: Vector) {
 
   claim if not is_above(before.hand) and is_above(place) and before.line.is_open() {
     not @line.has_ink()
-      or @line.points.size == 1
       or @line.tip() == Point.nearest_meter(crossing(low: before.hand, high: place))
   }
 
@@ -57,7 +56,7 @@ pub fn Pen.move_to(edit self, place: Vector) {
     }
     :within if is_above(place) => {
       @course = :risen(extended(@line, place))
-      @line.end_at(crossing(low: last, high: place))
+      @line.extend(crossing(low: last, high: place))
     }
     :within => @line.extend(place)
     :risen(pressed) if is_above(place) => @course = :risen(extended(pressed, place))
@@ -70,14 +69,6 @@ pub fn Pen.move_to(edit self, place: Vector) {
 }
 
 pub fn Pen.has_risen(self) -> Bool { @course is :risen(_) }
-
-// `line` may stop up to a step short of the hand, and this goes all the way.
-pub fn Pen.line_to_hand(self) -> Stroke {
-  var line = @line
-  if @course is :within { line.end_at(@hand) }
-
-  line
-}
 
 fn extended(take stroke: Stroke, place: Vector) -> Stroke {
   stroke.extend(place)

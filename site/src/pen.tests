@@ -23,52 +23,54 @@ fn crossed(low: Reach, high: Reach) -> (Int, Int) {
   (x.round().to_int_clamped(-4_500, 4_500), 2_400)
 }
 
+// The line through these places, and how many of them it took before the ink ran out.
+fn plain_stroke(places: [(Int, Int)]) -> (List<(Int, Int)>, Int) {
+  var far_apart: List<(Int, Int)> = [places[0]], line = copy far_apart
+  for i, place in places {
+    step = centimeters(far_apart[far_apart.size - 1], place)
+    if length_of(far_apart) + step > 1_500_000 { return (line, i) }
+
+    line = if step > 0 { far_apart + [place] } else { far_apart }
+    if step >= 4_000 { far_apart.push(place) }
+    if place.1 == 0 and far_apart.size > 1 { break }
+  }
+
+  (line, places.size)
+}
+
 // README.md's rules, read with the whole of the hand's path in view. It's none for one that's
 // wholly above 2.4 km.
 fn plain_line(hand: [Reach]) -> List<(Int, Int)>? {
   first = try hand.find_where(reach => not is_high(reach))
   last = try hand.find_last_where(reach => not is_high(reach))
-  var line: List<(Int, Int)> = [
-    if first == 0 { pressed(hand[0]) } else { crossed(hand[first], hand[first - 1]) },
-  ]
 
-  for i in first..=last {
-    step = centimeters(line[line.size - 1], pressed(hand[i]))
-    if step < 4_000 { continue }
-    if length_of(line) + step > 1_500_000 {
-      // If the ink runs out on a part that's pressed flat, that part would be an end of the line.
-      low = hand[..i].find_last_where(reach => not is_high(reach)) else return line
-      if not is_high(hand[low + 1]) { return line }
+  // Each place on the way, and the move that reached it.
+  var way = List<((Int, Int), Int)>()
+  if first > 0 { way.push((crossed(hand[first], hand[first - 1]), first)) }
+  for i in first..=last { way.push((pressed(hand[i]), i)) }
+  if last < hand.size - 1 { way.push((crossed(hand[last], hand[last + 1]), last + 1)) }
 
-      cut = try plain_line(hand[..low + 2])
-      return if length_of(cut) >= 15_000 { cut } else { line }
-    }
+  (line, taken) = plain_stroke(way.map(stop => stop.0))
+  (_, dry) = way.get(taken) else return line
 
-    line.push(pressed(hand[i]))
-    if hand[i].y <= 0 { return line }
-  }
+  // If the ink runs out on a part that's pressed flat, that part would be an end of the line.
+  low = hand[..dry].find_last_where(reach => not is_high(reach)) else return line
+  if dry > last or not is_high(hand[low + 1]) { return line }
 
-  if last == hand.size - 1 { return line }
-
-  // The crossing takes the place of any point that's less than a step before it.
-  end = crossed(hand[last], hand[last + 1])
-  line.truncate((line.find_last_where(kept => centimeters(kept, end) >= 4_000) else 0) + 1)
-  if centimeters(line[line.size - 1], end) >= 4_000 and length_of(line + [end]) <= 1_500_000 {
-    line.push(end)
-  }
-
-  line
+  cut = try plain_line(hand[..low + 2])
+  if length_of(cut) >= 15_000 { cut } else { line }
 }
 
-// A hand that's anywhere, one that sweeps in and out of the world's top, or one that trembles
-// there.
-type Manner = anywhere | sweeping | trembling
+// A hand that's anywhere, one that sweeps in and out of the world's top, one that trembles
+// there, or one that skims the ground.
+type Manner = anywhere | sweeping | trembling | skimming
 
 fn hand_of(manner: Manner, reaches: [Reach]) -> List<Reach> {
   reaches.map(reach => match manner {
     :anywhere => reach
     :sweeping => Reach { x: reach.x, y: 2_400 + (reach.y - 1_200) / 5 }
     :trembling => Reach { x: reach.x / 50, y: 2_400 + (reach.y - 1_200) / 20 }
+    :skimming => Reach { x: reach.x / 50, y: reach.y / 20 - 10 }
   })
 }
 

@@ -22,7 +22,7 @@ pub fn Shape.stroke(self, seed: u32) -> Stroke {
     :rumble => [Vector { x: 1_350.0, y: 2_100.0 }, Vector { x: -650.0 }]
     :claps => along_ring(7, from: 64, to: 42)
       + along_ring(5, from: 46, to: 18)
-      + along_ring(3, from: 34, to: 0)
+      + along_ring(3, from: 34, to: 2)
     :surprise => wandering(seed)
   }
 

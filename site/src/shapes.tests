@@ -1,7 +1,13 @@
+import codec
+import sha256
 import ./bolt { Bolt }
 import ./camera { least_reach }
 import ./storm { Storm }
 import ./summary { character, percent_together, segments_by_slot }
+import ./thunder { Thunder }
+import ./visitor { opening_bolt }
+import ./voices { Voices }
+import ./wav
 
 fn storm_of(shape: Shape, seed: u32) -> Storm {
   Storm(Bolt.grow(shape.stroke(seed), seed), listener)
@@ -25,4 +31,16 @@ test "three claps come at three, five and seven seconds, with lulls between" (se
 
 test "every shape fits the narrowest screen" (shape: Shape, seed: u32) {
   expect shape.stroke(seed).points.all(point => meters(point.x).abs() <= least_reach)
+}
+
+fn checksum_of_file(storm: Storm) -> Text {
+  codec.hex(sha256.sha256(wav.encode(Thunder.of(storm, Voices())))[..8])
+}
+
+// Retuning the sound changes these.
+test "the opening storm and the ready-made bolts sound as they always have" {
+  set_time_limit(120s)
+  expect checksum_of_file(Storm(opening_bolt(), -70_000)) == "6a8ceecbf07ad0b4"
+  expect Shape.all.map(shape => checksum_of_file(storm_of(shape, 1)))
+    == ["9071d12532384e8f", "7f7b8ef30d641a87", "a4fd483ab9abc2c7", "df575d44866e5b2e"]
 }

@@ -26,13 +26,13 @@ pub fn Sprout.move_to(edit self, place: Vector) {
   claim @parent == old @parent and @ink == old @ink
 
   // It ends where it first lands, or where the ink runs out.
-  claim if old @is_out_of_ink or not old @line.is_open() { @line == old @line }
+  claim if old @is_out_of_ink or not old @pen.line.is_open() { @line == old @line }
 
-  was_risen = @pen.has_risen()
+  (was_open, was_risen) = (@pen.line.is_open(), @pen.has_risen())
   @pen.move_to(place)
-  if @is_out_of_ink or not @line.is_open() { return }
+  if @is_out_of_ink or not was_open { return }
 
-  whole = @pen.line_to_hand().led_from(@parent.to.in_meters())
+  whole = @pen.line.led_from(@parent.to.in_meters())
   @is_out_of_ink = whole.length > @ink or not whole.has_ink() or not @pen.line.has_ink()
 
   // If the ink ran out before the line came down, the flat part would be its end.
@@ -46,7 +46,7 @@ pub fn Sprout.branch(self, seed: u32) -> Branch? {
   claim if result is some(made) { made.parent == @parent and made.line == @line }
   claim if @ink < 150 * 100 { result is none }
 
-  if not @line.is_long_enough() or not @pen.line_to_hand().is_long_enough() { return none }
+  if not @line.is_long_enough() or not @pen.line.is_long_enough() { return none }
 
   Branch(@parent, @line, seed)
 }

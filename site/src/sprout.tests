@@ -35,13 +35,18 @@ test "the hand has to draw 150 m itself" {
   expect drawn((0, 900), rightward(150, stride)).last() == some((150, 900))
 }
 
-test "a branch ends where it first lands, even after a step that's too small to count" {
+test "a branch ends where it first lands, even after a step of under 40 m" {
   expect drawn((0, 900), [(0, 900), (100, -80), (900, 500)]) == [(0, 900), (100, 0)]
-  expect drawn((0, 900), [(0, 900), (0, 20), (0, -5), (0, 700)]) == [(0, 900), (0, 0)]
+  expect drawn((0, 900), [(0, 900), (0, 20), (0, -5), (0, 700)]) == [(0, 900), (0, 20), (0, 0)]
 }
 
 test "a branch from the bolt's foot hasn't landed until it comes back down" {
   expect drawn((0, 0), [(0, 10), (200, 500), (400, 0)]) == [(0, 0), (200, 500), (400, 0)]
+}
+
+test "a branch that's begun just above the ground doesn't land at its start, away from the bolt" {
+  hand = [(90, each(0, 20)), (90, -10), (90, 300)]
+  expect drawn((0, 30), hand).last() == some((90, 300))
 }
 
 test "a branch stops where the ink runs out, however fast the hand moved" {

@@ -1,7 +1,8 @@
 // The line that someone draws, and how it's completed so that it runs from cloud to ground.
 import ./world { Point, Vector, cloud_base, meter }
 
-// A hand's smaller movements are left out, since the bolt gets its own jitter.
+// A hand's smaller movements are left out, since the bolt gets its own jitter. Only a line's last
+// step may be shorter, so that it ends just where the hand does.
 const least_step = 40 * meter
 
 // Anything shorter is a tap or a slip.
@@ -21,9 +22,9 @@ pub type Stroke {
   claim @points.size >= 1 and every point in @points { point.is_on_meters() }
   // A line is never longer than 15 km.
   claim @length == length_along(@points) and @length <= 15_000 * 100
-  // Its points are 40 m or more apart, so a link has room to count them.
-  claim every i in 1..@points.size { @points[i - 1].distance_to(@points[i]) >= 40 * 100 }
-  claim 40 * 100 * (@points.size - 1) <= @length
+  // Its points, but for the last, are 40 m or more apart, so a link has room to count them.
+  claim every i in 1..@points.size - 1 { @points[i - 1].distance_to(@points[i]) >= 40 * 100 }
+  claim 40 * 100 * (@points.size - 2) <= @length
   // It ends where it first lands, so only its two ends can be on the ground.
   claim every i in 1..@points.size - 1 { @points[i].y > 0 }
   // Running out of ink never leaves someone with a line that's too short to strike.
@@ -65,59 +66,56 @@ pub fn Stroke.is_long_enough(self) -> Bool {
 
 pub fn Stroke.has_ink(self) -> Bool { not @is_out_of_ink }
 
-// Lightning stops where it meets the ground, though a line may be drawn upward from there.
-fn Stroke.has_landed(self) -> Bool { @points.size > 1 and @tip().y == 0 }
+// Lightning stops where it meets the ground, though a line may be drawn upward from there. So it
+// can't land until it has got a full step from its start.
+pub fn Stroke.has_landed(self) -> Bool {
+  claim result == (@tip().y == 0 and length_along(@points) >= 40 * 100)
+
+  @tip().y == 0 and @length >= least_step
+}
 
 pub fn Stroke.is_open(self) -> Bool { @has_ink() and not @has_landed() }
 
+// All of a line's points, but for a tip that's under 40 m from the one before.
+spec fn settled(points: [Point]) -> [Point] {
+  last = points.size - 1
+  is_loose = last > 0 and points[last - 1].distance_to(points[last]) < 40 * 100
+  if is_loose { points[..last] } else { points }
+}
+
+// Takes the line on to this place. A last step of under 40 m gives way to the new one.
 pub fn Stroke.extend(edit self, place: Vector) {
-  // The line takes every step of 40 m or more that fits, until it lands or one doesn't fit.
-  spec before = old @points
-  spec stride = before[before.size - 1].distance_to(Point.nearest_meter(place))
-  spec is_over = not old @has_ink() or (before.size > 1 and before[before.size - 1].y == 0)
-  spec is_wanted = not is_over and stride >= 40 * 100
-  spec fits = length_along(before) + stride <= 15_000 * 100
-  claim @points == if is_wanted and fits { before + [Point.nearest_meter(place)] } else { before }
-  claim @length <= old @length + stride
-  claim @has_ink() == (old @has_ink() and (fits or not is_wanted))
+  // The line takes every step that fits, until it lands or one doesn't fit.
+  spec kept = settled(old @points)
+  spec end = Point.nearest_meter(place)
+  spec stride = kept[kept.size - 1].distance_to(end)
+  spec fits = length_along(kept) + stride <= 15_000 * 100
+  claim if old @is_open() and fits {
+    @tip() == end and @points == if stride > 0 { kept + [end] } else { kept }
+  } else {
+    @points == old @points
+  }
+
+  claim @has_ink() == (old @has_ink() and (fits or old @has_landed()))
 
   if not @is_open() { return }
 
+  var count = @points.size, length = @length
+  if count > 1 and @points[count - 2].distance_to(@tip()) < least_step {
+    length -= @points[count - 2].distance_to(@tip())
+    count -= 1
+  }
+
   point = Point.nearest_meter(place)
-  step = @tip().distance_to(point)
-  if step < least_step { return }
-  if step > longest - @length {
+  step = @points[count - 1].distance_to(point)
+  if step > longest - length {
     @is_out_of_ink = true
     return
   }
 
-  @points.push(point)
-  @length += step
-}
-
-// Extends the line to just this place. A link can't hold a step of under 40 m, so the points that
-// are nearer to it than that give way.
-pub fn Stroke.end_at(edit self, place: Vector) {
-  spec end = Point.nearest_meter(place)
-  claim if old @is_open() and @has_ink() and @points.size > 1 { @tip() == end }
-
-  // Nothing else is lost or added.
-  claim @points[0] == (old @points)[0]
-  claim every i, point in old @points {
-    @points.get(i) == point or point.distance_to(end) < 40 * 100
-  }
-
-  claim every point in @points { point == end or (old @points).has(point) }
-
-  if not @is_open() { return }
-
-  point = Point.nearest_meter(place)
-  while @points.size > 1 and @tip().distance_to(point) < least_step {
-    @length -= @points[@points.size - 2].distance_to(@points[@points.size - 1])
-    @points.truncate(@points.size - 1)
-  }
-
-  @extend(place)
+  @points.truncate(count)
+  if step > 0 { @points.push(point) }
+  @length = length + step
 }
 
 // The same line, with a straight step to it from another place.
@@ -125,7 +123,10 @@ pub fn Stroke.led_from(self, start: Vector) -> Stroke {
   claim result.points[0] == Point.nearest_meter(start)
 
   var line = Stroke(start)
-  for point in @points { line.extend(point.in_meters()) }
+  for i, point in @points {
+    // A line that's begun on the ground hasn't landed there.
+    if i > 0 or point.y > 0 { line.extend(point.in_meters()) }
+  }
 
   line
 }
@@ -146,10 +147,10 @@ pub fn Stroke.cut_to(self, ink: Size) -> Stroke {
       continue
     }
 
-    // An end is rounded to whole meters and may cut a corner, so each is tried, from the farthest.
+    // An end is rounded to whole meters, so each is tried, from the farthest.
     for reach in reverse 0..step / meter {
       var trial = kept
-      trial.end_at(from + (to - from).with_length(F64(reach)))
+      trial.extend(from + (to - from).with_length(F64(reach)))
       if trial.length <= ink { return trial }
     }
 

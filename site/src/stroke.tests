@@ -20,9 +20,10 @@ test "a line ends where it first meets the ground" {
   expect path_of([(0, 2100), (100, -80), (900, -80), (900, 500)]) == [(0, 2100), (100, 0)]
 }
 
-test "a trembling hand draws nothing" {
+test "a trembling hand uses no more ink than the way to where it is" {
   stroke = stroke_of([(0, 1000), (20, 1010), (-15, 990), (0, 1039)])
-  expect stroke.points.size == 1 and not stroke.is_long_enough()
+  expect stroke == stroke_of([(0, 1000), (0, 1039)]) and stroke.length == 39 * meter
+  expect not stroke.is_long_enough()
 }
 
 test "a line needs 150 meters" {

@@ -33,6 +33,41 @@ test "a line ends at the ground, though the hand comes back up just beside it" {
   expect is_on_ground_at(bolt_in(tab).foot(), 0)
 }
 
+test "a stroke strikes where it crosses the ground, and not on the figure, at any speed" {
+  set_time_limit(120s)
+  tab = open_wide()
+  drag_through(tab, steps((-2800, 900), (-700, -150), each(1, 5, 250)))
+  expect is_on_ground_at(bolt_in(tab).foot(), -1000) and tab.texts(css("h2")) != ["A close strike"]
+}
+
+test "a stroke that turns strikes where its last move crosses the ground" {
+  set_time_limit(120s)
+  tab = open_wide()
+  drag_through(tab, [(-1500, 2100), (-1500, 300), (-600, -300)])
+  expect is_on_ground_at(bolt_in(tab).foot(), -1050)
+}
+
+// The picture reaches to 2,930 m, and the window to 3,020.
+test "a stroke strikes where it crosses the ground, though the hand goes on off the picture" {
+  set_time_limit(120s)
+  tab = open_wide()
+  drag_through(tab, [(-2000, 2100), (-2000, 600), (-3000, -150)])
+  expect is_on_ground_at(bolt_in(tab).foot(), -2800)
+}
+
+test "a quick branch ends where it crosses the ground" {
+  set_time_limit(120s)
+  tab = open_wide()
+  (hand, landing) = each(
+    (steps((720, 600), (2320, -120), 4), 2053),
+    ([(330, 1150), (-1200, 300), (-2100, -300)], -1650),
+  )
+
+  drag_through(tab, hand)
+  [branch] = bolt_in(tab).branches else panic("there should be one branch")
+  expect is_on_ground_at(branch.line.tip(), landing)
+}
+
 test "a line that's begun just above the ground doesn't land at its start" {
   set_time_limit(120s)
   tab = open_wide()

@@ -1,4 +1,4 @@
-import ./samples { Reach, in_moves, scribble }
+import ./samples { Corner, Reach, Stride, in_moves, path_from, scribble }
 import ./sketch { Sketch }
 import ./stroke { Stroke }
 
@@ -18,9 +18,18 @@ fn length_of(line: [(Int, Int)]) -> Int {
 
 fn pressed(reach: Reach) -> (Int, Int) { (reach.x.clamp(-4_500, 4_500), reach.y.clamp(0, 2_400)) }
 
-fn crossed(low: Reach, high: Reach) -> (Int, Int) {
-  x = F64(low.x) + F64((high.x - low.x) * (2_400 - low.y)) / F64(high.y - low.y)
-  (x.round().to_int_clamped(-4_500, 4_500), 2_400)
+fn crossed(low: Reach, high: Reach, y: Int = 2_400) -> (Int, Int) {
+  x = F64(low.x) + F64((high.x - low.x) * (y - low.y)) / F64(high.y - low.y)
+  (x.round().to_int_clamped(-4_500, 4_500), y)
+}
+
+// Each meter of the ground that a straight move is on or under, in order.
+fn ground_under(from: Reach, to: Reach) -> List<(Int, Int)> {
+  if from.y > 0 and to.y > 0 { return [] }
+
+  (first, _) = if from.y > 0 { crossed(to, from, y: 0) } else { pressed(from) }
+  (last, _) = if to.y > 0 { crossed(from, to, y: 0) } else { pressed(to) }
+  List.filled_by((last - first).abs() + 1, i => (first + i * (last - first).sign(), 0))
 }
 
 // The line through these places, and how many of them it took before the ink ran out.
@@ -47,8 +56,13 @@ fn plain_line(hand: [Reach]) -> List<(Int, Int)>? {
   // Each place on the way, and the move that reached it.
   var way = List<((Int, Int), Int)>()
   if first > 0 { way.push((crossed(hand[first], hand[first - 1]), first)) }
-  for i in first..=last { way.push((pressed(hand[i]), i)) }
-  if last < hand.size - 1 { way.push((crossed(hand[last], hand[last + 1]), last + 1)) }
+  for i in first..min(last + 2, hand.size) {
+    if i > 0 {
+      way.extend(ground_under(hand[i - 1], hand[i]).map(place => (place, i)))
+    }
+
+    way.push((if i > last { crossed(hand[last], hand[i]) } else { pressed(hand[i]) }, i))
+  }
 
   (line, taken) = plain_stroke(way.map(stop => stop.0))
   (_, dry) = way.get(taken) else return line
@@ -139,14 +153,6 @@ test "a line whose ink runs out up there ends where it left, unless that's too s
   cut = drawn([(0, 900)] + long_sweep + [(0, 900)])
   expect not cut.has_ink() and places_of(cut) == [(0, 900), (0, 2400)]
   expect drawn([(0, 2300)] + long_sweep + [(0, 900)]).is_long_enough()
-}
-
-// A corner of a path that's too brief to run out of ink, and is often near the ground.
-data Corner { x: Int where -400 <= it <= 400, y: Int where -100 <= it <= 300 }
-type Stride = Int where 1 <= it <= 1_000
-
-fn path_from(start: (Int, Int), corners: [Corner]) -> List<(Int, Int)> {
-  [start] + corners[..min(corners.size, 12)].map(corner => (corner.x, corner.y))
 }
 
 test "nothing that a hand does after it has reached the ground changes its line" (

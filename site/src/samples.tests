@@ -41,6 +41,14 @@ pub fn in_moves(corners: [(Int, Int)], stride: Int) -> List<(Int, Int)> {
   places
 }
 
+// A corner of a path that's too brief to run out of ink, and is often near the ground.
+pub data Corner { x: Int where -400 <= it <= 400, y: Int where -100 <= it <= 300 }
+pub type Stride = Int where 1 <= it <= 1_000
+
+pub fn path_from(start: (Int, Int), corners: [Corner]) -> List<(Int, Int)> {
+  [start] + corners[..min(corners.size, 12)].map(corner => (corner.x, corner.y))
+}
+
 // A bolt that comes straight down at the middle of the world.
 pub fn upright_storm(listener: Int, seed: u32 = 1) -> Storm {
   Storm(Bolt.grow(stroke_of([(0, 2100), (0, 0)]), seed), listener * meter)

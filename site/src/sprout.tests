@@ -1,4 +1,4 @@
-import ./samples { Reach, place }
+import ./samples { Corner, Reach, Stride, in_moves, path_from, place }
 import ./world { Point }
 
 fn sprout_from(root: (Int, Int), hand: [(Int, Int)], ink: Size = 12_000) -> Sprout {
@@ -88,5 +88,21 @@ test "any branch is within its ink, ends at the hand unless it's stopped, and fi
   expect Stroke.through(branch.line.points.map(point => point.in_meters())) == branch.line
   if not sprout.is_out_of_ink {
     expect (branch.line.tip().x / 100, branch.line.tip().y / 100) == hand[hand.size - 1]
+  }
+}
+
+test "a line and a branch end where the hand's path first meets the ground, at any speed" (
+  corners: List<Corner>,
+  stride: Stride,
+) {
+  path = path_from((0, 300), corners)
+  down = path.find_where(((_, y)) => y <= 0) else return
+  (from, to) = (place(path[down - 1].0, path[down - 1].1), place(path[down].0, path[down].1))
+  sprout = sprout_from((60, 350), in_moves(path, stride))
+  for line in [sprout.pen.line, sprout.line] {
+    // The hand's places are cut to whole meters, and the tip is rounded to one.
+    (along, offset) = (to - from, line.tip().in_meters() - from)
+    expect line.tip().y == 0
+    expect (offset.x * along.y - offset.y * along.x).abs() / along.length() <= 2.0
   }
 }

@@ -69,9 +69,12 @@ The claims are in storm, thunder, loudness, voices, bang, summary and wav.
 
 The claims are in stroke, pen, bolt and lightning.
 
-- **A line goes all the way to your hand, until it lands or runs out of ink.** It's over once your
-  hand is on the ground, unless it has yet to get 40 m from its start. It's from 150 m to 15 km long,
-  and the 150 m is checked. That's measured along the points that the page keeps (see Limits).
+- **A line ends where your hand first meets the ground,** unless it has yet to get 40 m from its
+  start, and nothing changes it after that. The arithmetic that finds where a move crosses the
+  ground is only tested, and so is the landing of a move that begins above 2.4 km.
+- **A line goes all the way to your hand,** as far as the picture reaches, until it lands or runs out
+  of ink. It's from 150 m to 15 km long, and the 150 m is checked. That's measured along the points
+  that the page keeps (see Limits).
 - **What's drawn above 2.4 km is left out at a line's ends.** A line that's wholly above is too short.
   One that comes down from there begins at 2.4 km. One that goes up ends at 2.4 km, unless it has
   already landed or has run out of ink. Where it crosses that height, and what
@@ -91,7 +94,7 @@ The claims are in branch, sprout, bolt and scene.
 - **A branch runs from the bolt to the end of its line,** with no break and no fork. Its line is 150 m
   or more, but the branch itself may be far shorter: a small loop leaves one that can't be seen or
   clicked. See bug 2 in REVIEWS.md. It's only tested that a branch follows its line, that the line ends
-  at your hand, and that it keeps the rules for 2.4 km.
+  at your hand or its landing, and that it keeps the rules for 2.4 km.
 - **Every branch hangs from the bolt,** by a segment of the trunk, a fork or an earlier branch. This is
   checked whenever the branches change.
 - **Adding or removing a branch leaves the rest as it was.** Adding one adds just its segments.
@@ -151,9 +154,12 @@ The claims are in storm, scene and sketch.
 
 - The world is a flat slice of sky, up to 9 km wide, with the cloud 2 km up. So a distance on the
   screen is the distance that's heard. The hills are only scenery, and there's no wind or echo.
-- A line that stops short is joined straight to the cloud and the ground. It ends where it first
-  lands, and may be from 150 m to 15 km long. One that begins on the ground hasn't landed until it
-  comes back down.
+- A line that stops short is joined straight to the cloud and the ground. It may be from 150 m to
+  15 km long, counted all the way to where you let go.
+- A line ends the first time that your hand reaches the ground, or comes within half a meter of it.
+  Each move of the hand is taken as straight. A line that's begun just above the ground doesn't land
+  until it has got 40 m from its start. If your hand is still down by then it lands there, and is too
+  short.
 - Whatever is drawn above 2.4 km at either end of a line is left out, and counts toward neither
   length. That end is where the line crosses 2.4 km, so a line that's wholly above is too short. If the
   ink runs out on a part that would be pressed flat, the line ends where it went up, unless that

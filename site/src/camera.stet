@@ -30,9 +30,15 @@ pub fn Camera.reach(self) -> F64 {
   min(max(@width / 2.0 - margin, 1.0) / @scale, meters(half_width))
 }
 
-// The place that's under a pixel, kept from going off the sides of the screen.
+// The place that's under a pixel, which may be off the sides of the screen.
+pub fn Camera.place_under(self, pixel: Vector) -> Vector {
+  Vector { x: (pixel.x - @width / 2.0) / @scale, y: (@ground - pixel.y) / @scale }
+}
+
+// The same, kept from going off them.
 pub fn Camera.place_at(self, x: F64, y: F64) -> Vector {
-  Vector { x: ((x - @width / 2.0) / @scale).clamp(-@reach(), @reach()), y: (@ground - y) / @scale }
+  place = @place_under(Vector { x, y })
+  Vector { x: place.x.clamp(-@reach(), @reach()), y: place.y }
 }
 
 test "a wide screen is filled by the sky's height" {

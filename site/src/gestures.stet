@@ -51,16 +51,19 @@ pub live is_clicking = not @is_idle and @click is not none
 pub live is_idle = @gesture is :idle
 pub live is_walking = @gesture is :walking(_, _)
 
-pub fn begin_drawing(id: Int, place: Vector) { begin(id, :drawing(Pen(place))) }
+pub fn begin_drawing(id: Int, pixel: Vector, camera: Camera) {
+  begin(id, :drawing(Pen(camera.place_under(pixel), camera.reach())))
+}
 
 // A drag from up in the cloud makes a new bolt, even if it begins on the old one.
 pub fn starts_branch(place: Vector) -> Bool { place.y < meters(cloud_base) }
 
-pub fn begin_on_bolt(id: Int, pixel: Vector, place: Vector, segment: Segment) {
+pub fn begin_on_bolt(id: Int, pixel: Vector, camera: Camera, segment: Segment) {
+  (place, reach) = (camera.place_under(pixel), camera.reach())
   drag: Gesture = if starts_branch(place) {
-    :branching(Sprout(segment, place, session.sketch.ink_left()))
+    :branching(Sprout(segment, place, session.sketch.ink_left(), reach))
   } else {
-    :drawing(Pen(place))
+    :drawing(Pen(place, reach))
   }
 
   begin(id, drag, unless: Click { pixel, segment })
@@ -86,8 +89,8 @@ pub fn move(id: Int, pixel: Vector, camera: Camera) {
 
   (place, reach) = (camera.place_at(pixel.x, pixel.y), camera.reach())
   if @click is some(pressed) and has_strayed(pressed.pixel, pixel) { @click = none }
-  if edit @gesture is :drawing(pen) { pen.move_to(place) }
-  if edit @gesture is :branching(growing) { growing.move_to(place) }
+  if edit @gesture is :drawing(pen) { pen.move_to(camera.place_under(pixel)) }
+  if edit @gesture is :branching(growing) { growing.move_to(camera.place_under(pixel)) }
   if @gesture is :walking(_, grip) { stand_at((place.x + grip).clamp(-reach, reach)) }
 }
 

@@ -1,68 +1,80 @@
-// Turns a hand's path into a stroke. A tall screen shows cloud above the world's ceiling, and
-// what's drawn up there is left out at either end of the line, and pressed flat in its middle.
+// Turns a hand's path into a stroke, taking each move as straight. A tall screen shows cloud above
+// the world's ceiling, and what's drawn up there is left out at either end of the line, and pressed
+// flat in its middle.
 import ./stroke { Stroke }
 import ./world { Point, Vector, ceiling, meters }
 
 // `risen` holds the line as it will be if the hand comes back down.
 type Course = not_yet_down | within | risen(pressed: Stroke)
 
-// `line` is what would be struck if the hand let go now.
-pub type Pen { pub readonly line: Stroke, hand: Vector, course: Course }
+// `line` is what would be struck if the hand let go now. It keeps within `reach` meters of the
+// middle, though the hand may not.
+pub type Pen { pub readonly line: Stroke, hand: Vector, reach: F64, course: Course }
   claim (@course is :within) == not is_above(@hand)
   // A line that's wholly above the ceiling is too short, and has used no ink.
-  claim if @course is :not_yet_down { not @line.is_long_enough() and @line.has_ink() }
+  claim if @course is :not_yet_down { @line.length == 0 and @line.has_ink() }
   // Until it's over, the line goes all the way to the hand.
-  claim if @course is :within and @line.is_open() { @line.tip() == Point.nearest_meter(@hand) }
+  claim if @course is :within and @line.is_open() { @line.tip() == point_for(@hand, @reach) }
   // The line is over once the hand is on the ground, unless it has yet to get 40 m from its start.
-  claim if Point.nearest_meter(@hand).y == 0 and @line.is_open() { @line.length < 40 * 100 }
+  claim if @hand.y <= 0.0 and @line.is_open() { @line.length < 40 * 100 }
+  // Nothing is kept in store for a line that has landed.
+  claim if @course is :risen(pressed) and @line.has_landed() { pressed == @line }
 
-pub fn Pen.new(start: Vector) -> Pen {
-  claim result.line == Stroke(start) and identical(result.hand, start)
+pub fn Pen.new(start: Vector, reach: F64) -> Pen {
+  claim result.line == Stroke(in_reach(start, reach)) and identical(result.hand, start)
   claim (result.course is :not_yet_down) == is_above(start)
 
   course: Course = if is_above(start) { :not_yet_down } else { :within }
-  Pen { line: Stroke(start), hand: start, course }
+  Pen { line: Stroke(in_reach(start, reach)), hand: start, reach, course }
 }
 
 pub fn Pen.move_to(edit self, place: Vector) {
   spec before = old self
-  claim identical(@hand, place)
+  claim identical(@hand, place) and identical(@reach, before.reach)
   claim (@course is :not_yet_down) == (before.course is :not_yet_down and is_above(place))
 
-  // Below the ceiling, the line just follows the hand.
-  claim if not is_above(before.hand) and not is_above(place) {
-    @line == extended(before.line, place)
+  // Between the ground and the ceiling, the line just follows the hand.
+  claim if is_in_sky(before.hand) and is_in_sky(place) {
+    @line == extended(before.line, in_reach(place, @reach))
   }
+
+  // It lands where a move meets the ground, and nothing changes it after that.
+  spec is_under_way = before.line.is_open() and before.line.length >= 40 * 100
+  claim if is_under_way and is_in_sky(before.hand) and place.y <= 0.0 and @line.has_ink() {
+    @line.tip() == point_for(crossing(place, before.hand, y: 0.0), @reach)
+  }
+
+  claim if before.line.has_landed() { @line == before.line }
 
   // Nothing that's drawn above the ceiling adds to the line, or uses its ink, while it's an end.
   claim if is_above(before.hand) and is_above(place) { identical(@line, before.line) }
 
   // A line that comes down from there begins at the crossing, and one that leaves ends at it.
   claim if before.course is :not_yet_down and not is_above(place) {
-    @line.points[0] == Point.nearest_meter(crossing(low: place, high: before.hand))
+    @line.points[0] == point_for(at_ceiling(low: place, high: before.hand), @reach)
   }
 
-  claim if not is_above(before.hand) and is_above(place) and before.line.is_open() {
-    not @line.has_ink()
-      or @line.tip() == Point.nearest_meter(crossing(low: before.hand, high: place))
+  claim if not is_above(before.hand) and is_above(place) and @line.is_open() {
+    @line.tip() == point_for(at_ceiling(low: before.hand, high: place), @reach)
   }
 
-  last = replace(edit @hand, place)
+  (last, reach) = (replace(edit @hand, place), @reach)
   match replace(edit @course, :within) {
     :not_yet_down if is_above(place) => @course = :not_yet_down
     :not_yet_down => {
-      @line = Stroke(crossing(low: place, high: last))
-      @line.extend(place)
+      top = in_reach(at_ceiling(low: place, high: last), reach)
+      @line = followed(Stroke(top), last, place, reach)
     }
     :within if is_above(place) => {
-      @course = :risen(extended(@line, place))
-      @line.extend(crossing(low: last, high: place))
+      line = along_ground(@line, last, place, reach)
+      @course = :risen(extended(line, in_reach(place, reach)))
+      @line = extended(line, in_reach(at_ceiling(low: last, high: place), reach))
     }
-    :within => @line.extend(place)
-    :risen(pressed) if is_above(place) => @course = :risen(extended(pressed, place))
+    :within => @line = followed(@line, last, place, reach)
+    :risen(pressed) if is_above(place) => @course = :risen(followed(pressed, last, place, reach))
     :risen(pressed) => {
       // If the ink ran out before the line came down, the flat part would be its end.
-      whole = extended(pressed, place)
+      whole = followed(pressed, last, place, reach)
       if whole.has_ink() or not @line.is_long_enough() { @line = whole } else { @line.run_dry() }
     }
   }
@@ -70,10 +82,37 @@ pub fn Pen.move_to(edit self, place: Vector) {
 
 pub fn Pen.has_risen(self) -> Bool { @course is :risen(_) }
 
+// The line after a whole move of the hand.
+fn followed(take line: Stroke, from: Vector, to: Vector, reach: F64) -> Stroke {
+  extended(along_ground(line, from, to, reach), in_reach(to, reach))
+}
+
+// The line after the part of a move that's on or under the ground, if there is one. It lands at the
+// first of those places that it can.
+fn along_ground(take line: Stroke, from: Vector, to: Vector, reach: F64) -> Stroke {
+  if from.y > 0.0 and to.y > 0.0 { return line }
+
+  first = if from.y > 0.0 { crossing(to, from, y: 0.0) } else { from }
+  last = if to.y > 0.0 { crossing(from, to, y: 0.0) } else { to }
+  line.extend(in_reach(first, reach))
+  line.slide_toward(in_reach(last, reach).x)
+  line
+}
+
 fn extended(take stroke: Stroke, place: Vector) -> Stroke {
   stroke.extend(place)
   stroke
 }
+
+fn in_reach(place: Vector, reach: F64) -> Vector {
+  Vector { x: min(max(place.x, -reach), reach), y: place.y }
+}
+
+spec fn point_for(place: Vector, reach: F64) -> Point {
+  Point.nearest_meter(in_reach(place, reach))
+}
+
+spec fn is_in_sky(place: Vector) -> Bool { 0.0 < place.y <= 2_400.0 }
 
 fn is_above(place: Vector) -> Bool {
   claim result == (place.y > 2_400.0)
@@ -81,10 +120,13 @@ fn is_above(place: Vector) -> Bool {
   place.y > meters(ceiling)
 }
 
-// Where a straight move between these two places meets the ceiling.
-fn crossing(low: Vector, high: Vector) -> Vector {
+fn at_ceiling(low: Vector, high: Vector) -> Vector {
   claim Point.nearest_meter(result).y == 2_400 * 100
 
-  y = meters(ceiling)
+  crossing(low, high, y: meters(ceiling))
+}
+
+// Where a straight move between these two places is at the height `y`.
+fn crossing(low: Vector, high: Vector, y: F64) -> Vector {
   Vector { x: low.x + (high.x - low.x) * (y - low.y) / (high.y - low.y), y }
 }

@@ -179,3 +179,16 @@ test "a straight line is as long as the hand's path, at any speed" (end: Corner,
   // Each place on the way is rounded to a meter, and each step down to a centimeter.
   expect -10 <= line.length - centimeters(from, to) <= 100
 }
+
+test "a line keeps within its reach, and lands where the hand did" {
+  var pen = Pen(samples.place(1_600, 2_000), 1_400.0)
+  pen.move_to(samples.place(0, 600))
+  (across, landing) = each((-1_600, -1_200), (-8_000, -1_400))
+  pen.move_to(samples.place(across, -200))
+  expect places_of(pen.line) == [(1_400, 2_000), (0, 600), (landing, 0)]
+}
+
+test "a line that's begun just above the ground lands 40 m from its start, if it stays down" {
+  expect places_of(drawn(in_moves([(0, 24), (300, -300), (300, 2000)], each(1, 9, 5_000))))
+    == [(0, 24), (32, 0)]
+}

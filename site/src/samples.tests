@@ -16,7 +16,7 @@ pub fn stroke_of(places: [(Int, Int)]) -> Stroke {
 }
 
 pub fn scribble(start: Reach, rest: [Reach]) -> Stroke {
-  var pen = Pen(place(start.x, start.y))
+  var pen = Pen(place(start.x, start.y), 4_500.0)
   for reach in rest { pen.move_to(place(reach.x, reach.y)) }
 
   pen.line

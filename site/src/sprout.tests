@@ -4,7 +4,7 @@ import ./world { Point }
 fn sprout_from(root: (Int, Int), hand: [(Int, Int)], ink: Size = 12_000) -> Sprout {
   end = Point.nearest(place(root.0, root.1))
   parent = Segment { from: end, to: end, strength: 100, depth: 0 }
-  var sprout = Sprout(parent, place(hand[0].0, hand[0].1), ink * 100)
+  var sprout = Sprout(parent, place(hand[0].0, hand[0].1), ink * 100, 4_500.0)
   for (x, y) in hand[1..] { sprout.move_to(place(x, y)) }
 
   sprout
@@ -36,7 +36,7 @@ test "the hand has to draw 150 m itself" {
 }
 
 test "a branch ends where it first lands, even after a step of under 40 m" {
-  expect drawn((0, 900), [(0, 900), (100, -80), (900, 500)]) == [(0, 900), (100, 0)]
+  expect drawn((0, 900), [(0, 900), (100, -80), (900, 500)]) == [(0, 900), (92, 0)]
   expect drawn((0, 900), [(0, 900), (0, 20), (0, -5), (0, 700)]) == [(0, 900), (0, 20), (0, 0)]
 }
 

@@ -98,14 +98,14 @@ fn press(event: PointerEvent) {
   @released_at = none
   if event.button != 0 { return }
 
-  place = @camera.place_at(event.x, event.y)
   if starts_walk(pixel_of(event)) {
+    place = @camera.place_at(event.x, event.y)
     is_on_listener = listener.is_under(event.x, event.y, @camera)
     gestures.begin_walking(event.id, place, is_picked_up: is_on_listener)
   } else if aim.segment_at(pixel_of(event), session.storm.bolt, @camera) is some(segment) {
-    gestures.begin_on_bolt(event.id, pixel_of(event), place, segment)
+    gestures.begin_on_bolt(event.id, pixel_of(event), @camera, segment)
   } else {
-    gestures.begin_drawing(event.id, place)
+    gestures.begin_drawing(event.id, pixel_of(event), @camera)
   }
 
   drag(event)

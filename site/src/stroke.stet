@@ -1,5 +1,5 @@
 // The line that someone draws, and how it's completed so that it runs from cloud to ground.
-import ./world { Point, Vector, cloud_base, meter }
+import ./world { Point, Vector, cloud_base, meter, meters }
 
 // A hand's smaller movements are left out, since the bolt gets its own jitter. Only a line's last
 // step may be shorter, so that it ends just where the hand does.
@@ -118,6 +118,16 @@ pub fn Stroke.extend(edit self, place: Vector) {
   @length = length + step
 }
 
+// Takes a line that's too near its start to have landed along the ground, until it's far enough.
+pub fn Stroke.slide_toward(edit self, across: F64) {
+  claim @points[0] == (old @points)[0]
+  claim if not old @is_open() { self == old self }
+
+  start = @points[0].in_meters()
+  aside = max(meters(least_step).powi(2) - start.y.powi(2), 0.0).sqrt().ceil()
+  @extend(Vector { x: across.clamp(start.x - aside, start.x + aside) })
+}
+
 // The same line, with a straight step to it from another place.
 pub fn Stroke.led_from(self, start: Vector) -> Stroke {
   claim result.points[0] == Point.nearest_meter(start)
@@ -140,16 +150,17 @@ pub fn Stroke.cut_to(self, ink: Size) -> Stroke {
 
   var kept = Stroke { points: [@points[0]] }
   for point in @points[1..] {
-    (from, to) = (kept.tip().in_meters(), point.in_meters())
-    step = kept.tip().distance_to(Point.nearest_meter(to))
-    if step <= ink - kept.length {
-      kept.extend(to)
+    var trial = kept
+    trial.extend(point.in_meters())
+    if trial.length <= ink {
+      kept = trial
       continue
     }
 
     // An end is rounded to whole meters, so each is tried, from the farthest.
-    for reach in reverse 0..step / meter {
-      var trial = kept
+    (from, to) = (kept.tip().in_meters(), point.in_meters())
+    for reach in reverse 0..kept.tip().distance_to(point) / meter {
+      trial = kept
       trial.extend(from + (to - from).with_length(F64(reach)))
       if trial.length <= ink { return trial }
     }

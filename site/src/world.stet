@@ -29,6 +29,7 @@ pub fn Point.nearest(place: Vector) -> Point {
 // The same, on whole meters.
 pub fn Point.nearest_meter(place: Vector) -> Point {
   claim result.is_on_meters()
+  claim if place.y <= 0.0 { result.y == 0 }
 
   Point {
     x: place.x.round().to_int_clamped(-half_width / meter, half_width / meter) * meter,

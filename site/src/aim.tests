@@ -4,7 +4,8 @@ import ./branch { Branch }
 import ./samples { steps, three_lines }
 import ./visitor {
   caption, drag_through, has_bolt_at, hold_through, open_at_size, opening_bolt, opening_figures,
-  opening_with, pixel_of, point_to, saved_sound, stage, standing_at, storm_in_address, touch_through,
+  opening_with, pixel_of, point_to, saved_sound, stage, standing_at, storm_in_address,
+  touch_through,
 }
 import ./world { Point }
 

@@ -1,10 +1,13 @@
 // A line that someone has drawn from their bolt, roughened as the trunk is.
 import ./bolt { Segment, is_short, rough_channel }
 import ./stroke { Stroke }
-import ./world { Point }
+import ./world { Point, meter }
 
 // Four fifths of the trunk's.
 const branch_strength = 80
+
+// A branch that keeps nearer than this to where it hangs can be neither seen nor clicked.
+const least_reach = 100 * meter
 
 // `parent` is the segment whose end it hangs from. A branch needs nothing else of the bolt, so it's
 // the same whatever is added or removed around it.
@@ -32,6 +35,14 @@ pub fn Branch.new(parent: Segment, line: Stroke, seed: u32) -> Branch {
   claim result.parent == parent and result.line == line and result.seed == seed
 
   Branch { parent, line, seed, segments: segments_along(parent, line.points, seed) }
+}
+
+// Every new branch has to do this, though one in a link may not. A line's small turns are lost when
+// it's struck, so its length is no guide.
+pub fn Branch.gets_away(self) -> Bool {
+  claim result == any segment in @segments { @parent.to.distance_to(segment.to) >= 100 * 100 }
+
+  @segments.any(segment => @parent.to.distance_to(segment.to) >= least_reach)
 }
 
 // Where a line from this segment begins, since lines are on whole meters.

@@ -36,7 +36,9 @@ pub fn Scene.new(sketch: Sketch) -> Scene {
 }
 
 pub fn Scene.with_branch(self, branch: Branch) -> Scene {
-  require @storm.bolt.segments.has(branch.parent) and branch.line.length <= @sketch.ink_left()
+  require @storm.bolt.segments.has(branch.parent)
+    and branch.line.length <= @sketch.ink_left()
+    and branch.gets_away()
   claim result.sketch == Sketch { ..@sketch, branches: result.sketch.branches }
   claim result.sketch.branches == @sketch.branches + [branch]
 

@@ -45,6 +45,7 @@ pub fn Sprout.move_to(edit self, place: Vector) {
 pub fn Sprout.branch(self, seed: u32) -> Branch? {
   claim if result is some(made) { made.parent == @parent and made.line == @line }
   claim if @ink < 150 * 100 { result is none }
+  claim if result is some(made) { made.gets_away() }
 
   if not @line.is_long_enough() or not @pen.line.is_long_enough() { return none }
 

@@ -106,3 +106,19 @@ test "a line and a branch end where the hand's path first meets the ground, at a
     expect (offset.x * along.y - offset.y * along.x).abs() / along.length() <= 2.0
   }
 }
+
+test "any scribble by the bolt makes a branch that's 100 m out, or none if it keeps close" (
+  corners: List<Corner>,
+  seed: u32,
+) {
+  hand = path_from((0, 0), corners).map(((x, y)) => (x / 3, 900 + y / 3))
+  sprout = sprout_from((0, 900), hand + each([], [(0, 900)]))
+  if sprout.branch(seed) is some(branch) {
+    ends = branch.segments.map(segment => segment.to.in_meters() - place(0, 900))
+    expect ends.any(end => end.length() >= 100.0)
+  } else if sprout.line.is_long_enough() {
+    // A branch passes through its line's tip, and through the first point that's 130 m out.
+    offsets = sprout.line.points.map(point => (point.in_meters() - place(0, 900)).length())
+    expect offsets.all(offset => offset < 130.0) and offsets[offsets.size - 1] < 100.0
+  }
+}

@@ -92,9 +92,11 @@ The claims are in stroke, pen, bolt and lightning.
 The claims are in branch, sprout, bolt and scene.
 
 - **A branch runs from the bolt to the end of its line,** with no break and no fork. Its line is 150 m
-  or more, but the branch itself may be far shorter: a small loop leaves one that can't be seen or
-  clicked. See bug 2 in REVIEWS.md. It's only tested that a branch follows its line, that the line ends
-  at your hand or its landing, and that it keeps the rules for 2.4 km.
+  or more. It's only tested that a branch follows its line, that the line ends at your hand or where
+  that first meets the ground, and that it keeps the rules for 2.4 km.
+- **A new branch gets 100 m from where it hangs.** This is checked of the branch as it's struck, and
+  no line that's long enough is refused for anything else. That a refused drag changes nothing and
+  says why is only tested.
 - **Every branch hangs from the bolt,** by a segment of the trunk, a fork or an earlier branch. This is
   checked whenever the branches change.
 - **Adding or removing a branch leaves the rest as it was.** Adding one adds just its segments.
@@ -204,6 +206,9 @@ A *fork* is grown by the page, and a *branch* is drawn by hand.
   ground. The rules for 2.4 km are a line's.
 - Your own line has to be 150 m long. The way from the bolt to where you pressed is part of the
   branch, and uses ink, but doesn't count toward that.
+- A branch that, as it would be struck, never gets 100 m from where it hangs is refused. That drag
+  changes nothing, doesn't strike and is no step for Back, and the caption says why. A link that has
+  such a branch still opens with it.
 - The trunk's line and the branches share the 15 km of ink, and a branch stops where that runs out.
   With less than 150 m left, a drag from the bolt changes nothing, and the caption says why.
 - A press within 20 pixels of the bolt that never moves 5 pixels is a click, even in the cloud. If

@@ -18,7 +18,7 @@ data Click { pixel: Vector, segment: Segment }
 const click_range = 5.0
 
 // Why a drag made nothing.
-pub type Setback = short_line | short_branch | no_ink
+pub type Setback = short_line | short_branch | hidden_branch | no_ink
 
 var gesture = Gesture.idle
 var pointer_id = 0
@@ -152,8 +152,9 @@ fn finish_click(segment: Segment) {
 // Says why this gesture has made nothing.
 fn explain() {
   mention(match @gesture {
-    :branching(_) if session.sketch.has_ink_for_branch() => :short_branch
-    :branching(_) => :no_ink
+    :branching(_) if not session.sketch.has_ink_for_branch() => :no_ink
+    :branching(growing) if growing.is_long_enough() => :hidden_branch
+    :branching(_) => :short_branch
     else => :short_line
   })
 }

@@ -42,12 +42,18 @@ pub fn Sprout.move_to(edit self, place: Vector) {
 }
 
 // The way from the bolt to the hand doesn't count, or on a phone a slip would make a branch.
+pub fn Sprout.is_long_enough(self) -> Bool { @line.is_long_enough() and @pen.line.is_long_enough() }
+
 pub fn Sprout.branch(self, seed: u32) -> Branch? {
   claim if result is some(made) { made.parent == @parent and made.line == @line }
   claim if @ink < 150 * 100 { result is none }
   claim if result is some(made) { made.gets_away() }
 
-  if not @line.is_long_enough() or not @pen.line.is_long_enough() { return none }
+  // Nothing else is refused.
+  claim (result is not none) == (@is_long_enough() and Branch(@parent, @line, seed).gets_away())
 
-  Branch(@parent, @line, seed)
+  if not @is_long_enough() { return none }
+
+  struck = Branch(@parent, @line, seed)
+  if struck.gets_away() { struck } else { none }
 }

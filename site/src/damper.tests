@@ -5,14 +5,19 @@ import ./sketch { Sketch }
 import ./storm { Storm }
 import ./thunder { Thunder }
 import ./voices { Voices }
+import ./world { Vector }
 
 fn level(samples: [i16]) -> Int {
   (samples.sum(sample => Int(sample) * sample) / 1_600).isqrt()
 }
 
-fn loudness(thunder: Thunder) -> Int {
-  (thunder.left.chunks(1_600).map(level) + thunder.right.chunks(1_600).map(level)).max() else 0
+// The root mean square of each tenth of a second after the flash, in the louder ear.
+fn tenths(thunder: Thunder) -> List<Int> {
+  (left, right) = (thunder.left.chunks(1_600).map(level), thunder.right.chunks(1_600).map(level))
+  List.filled_by(left.size, i => max(left[i], right[i]))
 }
+
+fn top(levels: [Int]) -> Int { levels.max() else panic("there are no levels") }
 
 // Of the 1,600 samples in a tenth, the most that are above 90% of their ear's peak.
 fn flatness(thunder: Thunder) -> Int {
@@ -51,6 +56,44 @@ test "a dense scribble isn't flattened, and is still loud and on time" {
 
   thunder = Thunder.of(storm, Voices())
   expect flatness(thunder) <= 800
-  expect loudness(thunder) >= 20_000
+  expect top(tenths(thunder)) >= 20_000
   expect thunder.left.find_where(sample => sample != 0) == storm.first().delay
+}
+
+// A line that comes down from the cloud, and goes to and fro across the listener's line of sight.
+// Its distance and its width are in meters, and its angle is in degrees from upright.
+data Scribble {
+  distance: Int where 10 <= it <= 900,
+  angle: Int where -80 <= it <= 80,
+  width: Int where 130 <= it <= 500,
+  passes: Int where 2 <= it <= 60,
+  ends_at_listener: Bool,
+  seed: u32,
+}
+
+fn storm_of(scribble: Scribble) -> Storm {
+  angle = F64(scribble.angle).to_radians()
+  outward = Vector { x: angle.sin(), y: angle.cos() }
+  passes = List.filled_by(scribble.passes + 1, i => {
+    aside = F64(scribble.width) * (F64(i % 2) - 0.5)
+    place = outward * F64(scribble.distance) + outward.sideways() * aside
+    (place.x.to_int_clamped(), place.y.to_int_clamped(10, 2_400))
+  })
+
+  ending: List<(Int, Int)> = if scribble.ends_at_listener { [(100, 0)] } else { [] }
+  Storm(Bolt.grow(stroke_of([(passes[0].0, 2_100)] + passes + ending), scribble.seed), 0)
+}
+
+test "no scribble is flattened, a close one is a bang, and the rest of its bolt is heard" (
+  scribble: Scribble,
+) {
+  set_time_limit(120s)
+  storm = storm_of(scribble)
+  thunder = Thunder.of(storm, Voices())
+  seconds = tenths(thunder).chunks(10).map(top)
+  expect flatness(thunder) <= 800
+  expect seconds[0] >= 16_000 or not storm.is_close()
+
+  // The trunk comes down from 2.1 km, which is over six seconds away.
+  expect seconds[3..6].all(second => second >= 1_000)
 }

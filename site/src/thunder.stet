@@ -32,6 +32,9 @@ pub fn Thunder.of(storm: Storm, voices: Voices) -> Thunder {
   // No sample is at the full scale, however much arrives at once.
   claim every sample in result.left + result.right { sample.abs() < 32_767 }
 
+  // Nor is either ear's wave flattened short of it.
+  claim not is_flattened(result.left) and not is_flattened(result.right)
+
   // The picture runs for this long, and then the speaker is hushed.
   claim result.left.size == length_of(storm) and result.right.size == length_of(storm)
 
@@ -58,6 +61,15 @@ spec fn has_bang(second: [i16]) -> Bool {
   second.size == 16_000 and any tenth in 0..10 {
     second[tenth * 1_600..(tenth + 1) * 1_600].sum(sample => sample * sample)
       >= 1_600 * 16_000 * 16_000
+  }
+}
+
+// In some tenth of a second, over half of the samples are above 90% of the track's peak.
+spec fn is_flattened(track: [i16]) -> Bool {
+  peak = track.map(sample => Int(sample).abs()).max() else 0
+  any tenth in 0..track.size.ceil_div(1_600) {
+    samples = track[tenth * 1_600..min((tenth + 1) * 1_600, track.size)]
+    2 * samples.count(sample => 10 * Int(sample).abs() > 9 * peak) > samples.size
   }
 }
 

@@ -44,13 +44,13 @@ A segment's distance is measured to its middle, and is rounded down to a whole c
 
 ### The thunder
 
-The claims are in storm, thunder, loudness, voices, bang, summary and wav.
+The claims are in storm, thunder, loudness, voices, bang, damper, summary and wav.
 
 - **The first sound comes from the nearest segment, delayed by its distance.** Each segment's sound
   travels at 343 m/s. Both ears hear nothing until the nearest is due, and hear it at that very sample.
 - **Every segment contributes exactly once.** The thunder is the sum of one sound for each segment,
   and none is left out, repeated, cut short or turned down to zero. That sum is then made louder for
-  a nearby strike, and squeezed where it's very loud.
+  a nearby strike, turned down where it would be flattened, and squeezed where it's very loud.
 - **A segment is never louder in the ear that's turned away from it.** All else being equal, the
   formulas for its loudness and sharpness give no more when it's farther off, more end on, or arrives
   with fewer others. How those formulas are fed and combined, and what it sounds like, are only tested.
@@ -59,8 +59,11 @@ The claims are in storm, thunder, loudness, voices, bang, summary and wav.
   loudness of 16,000 in its first second. It's only turned up for 0.6 s after the nearest of those
   segments is heard, and never from 300 m or more. How the bang fades between 150 and 300 m, and the
   roll that follows it, are only tested.
-- **Nothing clips.** No sample reaches the full scale or wraps round. That the densest scribbles aren't
-  flattened just short of it is only tested.
+- **Nothing clips.** No sample reaches the full scale or wraps round.
+- **No thunder is flattened.** In no tenth of a second from the flash, in either ear, are over half of
+  the samples above 90% of that ear's peak. The sound is turned down until this is checked to hold,
+  and a thunder that keeps it already isn't turned down at all. It's only tested that a scribble
+  stays loud, and that the rest of its bolt is heard as it would have been.
 - **The saved file is the thunder.** It has every sample of both ears, in order, at 16,000 a second.
   The rest of its header is only tested.
 - **The timeline counts every segment,** in the tenth of a second in which it arrives.
@@ -188,6 +191,9 @@ The claims are in storm, scene and sketch.
   and the branches. Beyond that the shape counts for more than the distance, so a bolt may be louder
   from 2 km, where it's side on, than from 400 m. The faintest thunder, end on from across the world,
   is about 2,000.
+- A thunder that would be flattened is turned down just where it's loudest, by as much in both ears,
+  until no tenth has over a third of its samples near the peak. That's as an ordinary close strike
+  has, and leaves it a loudness of about 24,000.
 - A bolt from a straight line, with no branches, is louder at its foot than from 1 km or more from
   its trunk. One that follows a ring may be as loud from the ring's middle.
 - The bolt's reflection is left out behind the caption and "you".
@@ -259,7 +265,7 @@ It's all in site/src, apart from the scripts in site/test.
 
 | Part | Files |
 |-|-|
-| The rules, with no vars or views | world, stroke, pen, sprout, branch, bolt, storm, voices, loudness, bang, thunder, summary, shapes, sketch, scene, wav |
+| The rules, with no vars or views | world, stroke, pen, sprout, branch, bolt, storm, voices, loudness, bang, damper, thunder, summary, shapes, sketch, scene, wav |
 | The state | session, gestures, playback, speaker, sharing |
 | The picture | camera, aim, canvas, clouds, scenery, lightning, ripples |
 | The views and their words | app, stage, overlay, listener, caption, figures, timeline, toolbar, words |

@@ -9,6 +9,9 @@ const bang_range = 300 * meter
 // No distant straight line comes near this.
 const loudness_at_foot = 25_000
 
+// No close strike's first second is quieter than this.
+pub const least_loudness = 16_000
+
 // A swell dies away in 0.6 seconds.
 const swell_length = sample_rate * 6 / 10
 
@@ -24,6 +27,9 @@ pub fn loudness_at(distance: Size) -> Size {
 
 // It adds `percent` at the sample `start`, and less and less after that.
 pub data Swell { start: Size, percent: Size }
+
+// Makes it a sixteenth louder at its start.
+pub fn Swell.grow(edit self) { @percent += (100 + @percent) / 16 }
 
 // What becomes of the voices' sum at the sample `at`.
 pub fn Swell.apply(self, sum: Int, at: Size) -> Int {

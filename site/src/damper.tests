@@ -1,9 +1,11 @@
 // Thunders that would be flattened if nothing turned them down.
+import test_tabs { css }
 import ./bolt { Bolt }
 import ./samples { stroke_of }
 import ./sketch { Sketch }
 import ./storm { Storm }
 import ./thunder { Thunder }
+import ./visitor { drag_through, open_at_size, saved_sound, storm_in_address }
 import ./voices { Voices }
 import ./world { Vector }
 
@@ -41,10 +43,12 @@ fn along_ring() -> Storm {
   Sketch.from_code(nine_passes)?.storm() else panic("the link is broken")
 }
 
-fn overhead(seed: u32) -> Storm {
-  passes = List.filled_by(41, i => (-850 + 300 * (i % 2), 300))
-  Storm(Bolt.grow(stroke_of([(-850, 2100)] + passes), seed), -70_000)
+// Forty passes, 300 m over the listener's head.
+fn overhead_line() -> List<(Int, Int)> {
+  [(-850, 2100)] + List.filled_by(41, i => (-850 + 300 * (i % 2), 300))
 }
+
+fn overhead(seed: u32) -> Storm { Storm(Bolt.grow(stroke_of(overhead_line()), seed), -70_000) }
 
 test "a dense scribble isn't flattened, and is still loud and on time" {
   set_time_limit(120s)
@@ -58,6 +62,26 @@ test "a dense scribble isn't flattened, and is still loud and on time" {
   expect flatness(thunder) <= 800
   expect top(tenths(thunder)) >= 20_000
   expect thunder.left.find_where(sample => sample != 0) == storm.first().delay
+}
+
+fn ear_in(file: [u8], offset: Int) -> List<i16> {
+  file[44..].chunks(4).map(frame => i16.wrap(frame.le16(offset) else panic("a frame has two ears")))
+}
+
+test "a scribble's saved file isn't flattened, from a link or from a drag" with test_tabs {
+  set_time_limit(120s)
+  is_linked = each(true, false)
+  tab = open_at_size(1_280, 800, if is_linked { "/#{nine_passes}" } else { "/" })
+  if is_linked {
+    expect tab.texts(css("dd")) == ["208 m", "0.6 s", "6.4 s", "6,089"]
+  } else {
+    drag_through(tab, overhead_line())
+  }
+
+  file = saved_sound(tab)
+  thunder = Thunder { left: ear_in(file, 0), right: ear_in(file, 2) }
+  expect flatness(thunder) <= 800 and top(tenths(thunder)) >= 20_000
+  expect thunder.right.find_where(sample => sample != 0) == storm_in_address(tab).first().delay
 }
 
 // A line that comes down from the cloud, and goes to and fro across the listener's line of sight.
@@ -96,4 +120,11 @@ test "no scribble is flattened, a close one is a bang, and the rest of its bolt 
 
   // The trunk comes down from 2.1 km, which is over six seconds away.
   expect seconds[3..6].all(second => second >= 1_000)
+}
+
+test "a damper glides down to a tenth that's lowered and back up, and leaves the others" {
+  var damper = Damper()
+  damper.lower([2, 2])
+  expect List.filled_by(11, half => damper.apply(-1_000, half * 800))
+    == [-1_000, -1_000, -1_000, -900, -800, -800, -800, -900, -1_000, -1_000, -1_000]
 }

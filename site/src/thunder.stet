@@ -1,6 +1,7 @@
 // Adds up one voice for each segment, at the moment when it arrives. There's no recording, echo or
 // background noise. It's all whole numbers, so the claims hold for every sample.
 import ./bang { Swell }
+import ./damper { Damper }
 import ./loudness { Gain, tone_of }
 import ./storm { Arrival, Storm, sample_rate }
 import ./summary { slot_length }
@@ -13,13 +14,16 @@ pub const full_scale = 32_767
 // A sum of this size comes out at half of the full scale.
 const half_loud = 12_000_000
 
+// How the sum is turned up for a bang, and down where it would be flattened.
+data Shaping { swell: Swell, damper: Damper = Damper() }
+
 // Each track begins at the flash, so the wait for the thunder is silence in the track itself.
 pub data Thunder { left: List<i16>, right: List<i16> } where left.size == right.size
 
 pub fn Thunder.of(storm: Storm, voices: Voices) -> Thunder {
   spec sums = (mix(storm, :left, voices), mix(storm, :right, voices))
-  spec bang_swell = swell_for(storm, sums.0[..16_000], sums.1[..16_000])
-  claim result.left == track_of(sums.0, bang_swell) and result.right == track_of(sums.1, bang_swell)
+  spec chosen = shaping_for(storm, sums.0, sums.1)
+  claim result.left == track_of(sums.0, chosen) and result.right == track_of(sums.1, chosen)
 
   // Both ears hear nothing until the nearest segment arrives, and hear it at that very sample.
   claim begins_at(result.left, storm.first().delay) and begins_at(result.right, storm.first().delay)
@@ -39,16 +43,16 @@ pub fn Thunder.of(storm: Storm, voices: Voices) -> Thunder {
   claim result.left.size == length_of(storm) and result.right.size == length_of(storm)
 
   (left, right) = (mix(storm, :left, voices), mix(storm, :right, voices))
-  swell = swell_for(storm, left[..sample_rate], right[..sample_rate])
-  thunder = Thunder { left: track_of(left, swell), right: track_of(right, swell) }
+  shaping = shaping_for(storm, left, right)
+  thunder = Thunder { left: track_of(left, shaping), right: track_of(right, shaping) }
 
-  // The swell was found from the first second by itself, which is the same in the whole track.
+  // The bang was found from the first second by itself, which is the same in the whole track.
   prove if storm.is_close() {
-    has_bang(track_of(left[..16_000], swell)) or has_bang(track_of(right[..16_000], swell))
+    has_bang(track_of(left[..16_000], shaping)) or has_bang(track_of(right[..16_000], shaping))
   }
 
-  prove if track_of(left[..16_000], swell) returns second { thunder.left[..16_000] == second }
-  prove if track_of(right[..16_000], swell) returns second { thunder.right[..16_000] == second }
+  prove if track_of(left[..16_000], shaping) returns second { thunder.left[..16_000] == second }
+  prove if track_of(right[..16_000], shaping) returns second { thunder.right[..16_000] == second }
   thunder
 }
 
@@ -64,13 +68,15 @@ spec fn has_bang(second: [i16]) -> Bool {
   }
 }
 
-// In some tenth of a second, over half of the samples are above 90% of the track's peak.
 spec fn is_flattened(track: [i16]) -> Bool {
+  any tenth in 0..track.size.ceil_div(1_600) { is_flat_in(track, tenth) }
+}
+
+// Over half of this tenth of a second's samples are above 90% of the track's peak.
+spec fn is_flat_in(track: [i16], tenth: Int) -> Bool {
   peak = track.map(sample => Int(sample).abs()).max() else 0
-  any tenth in 0..track.size.ceil_div(1_600) {
-    samples = track[tenth * 1_600..min((tenth + 1) * 1_600, track.size)]
-    2 * samples.count(sample => 10 * Int(sample).abs() > 9 * peak) > samples.size
-  }
+  samples = track[tenth * 1_600..min((tenth + 1) * 1_600, track.size)]
+  2 * samples.count(sample => 10 * Int(sample).abs() > 9 * peak) > samples.size
 }
 
 // How many samples pass from the flash until the last voice has died away.
@@ -126,6 +132,66 @@ fn add_voice(edit track: [Int], voice: Voice, gain: Gain, start: Size) {
   for i, sample in voice.samples { track[start + i] += gain * sample }
 }
 
+// A thunder that isn't flattened only gets its swell. One that is, is damped until it's no flatter
+// than an ordinary close strike. If that takes its bang away, it's swelled again.
+fn shaping_for(storm: Storm, left: [Int], right: [Int]) -> Shaping {
+  require left.size >= sample_rate and right.size >= sample_rate
+  claim result.swell.start == storm.first_drawn().delay
+  claim if storm.first_drawn().distance >= 300 * 100 { result.swell.percent == 0 }
+  claim if storm.is_close() {
+    has_bang(track_of(left[..16_000], result)) or has_bang(track_of(right[..16_000], result))
+  }
+
+  claim not is_flattened(track_of(left, result)) and not is_flattened(track_of(right, result))
+
+  spec undamped = Shaping { swell: swell_for(storm, left[..16_000], right[..16_000]) }
+  claim result == undamped
+    or is_flattened(track_of(left, undamped))
+    or is_flattened(track_of(right, undamped))
+
+  (left_second, right_second) = (left[..sample_rate], right[..sample_rate])
+  var shaping = Shaping { swell: swell_for(storm, left_second, right_second) }
+  if flat_in_either(left, right, shaping, one_in: 2).is_empty() { return shaping }
+
+  loop {
+    flat = flat_in_either(left, right, shaping, one_in: 3)
+    if not flat.is_empty() {
+      shaping.damper.lower(flat)
+    } else if storm.is_close()
+        and loudness_in_either(left_second, right_second, shaping) < bang.least_loudness {
+      shaping.swell.grow()
+    } else {
+      return shaping
+    }
+  }
+}
+
+fn flat_in_either(left: [Int], right: [Int], shaping: Shaping, one_in: Size) -> List<Int> {
+  flat_tenths(track_of(left, shaping), one_in) + flat_tenths(track_of(right, shaping), one_in)
+}
+
+// The tenths in which more than one sample in so many is near the track's peak.
+fn flat_tenths(track: [i16], one_in: Size) -> List<Int> {
+  claim if one_in >= 2 and result.is_empty() { not is_flattened(track) }
+  claim if one_in == 2 and not result.is_empty() { is_flattened(track) }
+
+  peak = track.map(sample => Int(sample).abs()).max() else 0
+  var flat = List<Int>()
+  for tenth in 0..track.size.ceil_div(slot_length) {
+    invariant if one_in >= 2 and flat.is_empty() {
+      every earlier in 0..tenth { not is_flat_in(track, earlier) }
+    }
+
+    invariant if one_in == 2 and not flat.is_empty() { is_flattened(track) }
+
+    samples = track[tenth * slot_length..min((tenth + 1) * slot_length, track.size)]
+    near_peak = samples.count(sample => 10 * Int(sample).abs() > 9 * peak)
+    if one_in * near_peak > samples.size { flat.push(tenth) }
+  }
+
+  flat
+}
+
 // The least swell that makes the bang, to within a sixteenth. How the voices add up depends on the
 // bolt's shape, so it's found by listening to each ear's first second. One that's loud enough
 // already gets none.
@@ -134,17 +200,22 @@ fn swell_for(storm: Storm, left: [Int], right: [Int]) -> Swell {
   claim result.start == storm.first_drawn().delay
   claim if storm.first_drawn().distance >= 300 * 100 { result.percent == 0 }
   claim if storm.is_close() {
-    has_bang(track_of(left, result)) or has_bang(track_of(right, result))
+    has_bang(track_of(left, Shaping { swell: result }))
+      or has_bang(track_of(right, Shaping { swell: result }))
   }
 
   nearest = storm.first_drawn()
   wanted = bang.loudness_at(nearest.distance)
   var swell = Swell { start: nearest.delay, percent: 0 }
-  while max(loudness_of(track_of(left, swell)), loudness_of(track_of(right, swell))) < wanted {
-    swell.percent += (100 + swell.percent) / 16
-  }
+  while loudness_in_either(left, right, Shaping { swell }) < wanted { swell.grow() }
 
   swell
+}
+
+fn loudness_in_either(left: [Int], right: [Int], shaping: Shaping) -> Size {
+  require left.size == sample_rate and right.size == sample_rate
+
+  max(loudness_of(track_of(left, shaping)), loudness_of(track_of(right, shaping)))
 }
 
 // The root mean square of the loudest tenth.
@@ -161,12 +232,14 @@ fn loudness_of(second: [i16]) -> Size {
   (most / slot_length).isqrt()
 }
 
-fn track_of(sums: [Int], swell: Swell) -> List<i16> {
+fn track_of(sums: [Int], shaping: Shaping) -> List<i16> {
   claim result.size == sums.size
-  claim every at, sum in sums { result[at] == limited(swell.apply(sum, at)) }
+  claim every at, sum in sums { result[at] == limited(shaping.apply(sum, at)) }
 
-  List.filled_by(sums.size, at => limited(swell.apply(sums[at], at)))
+  List.filled_by(sums.size, at => limited(shaping.apply(sums[at], at)))
 }
+
+fn Shaping.apply(self, sum: Int, at: Size) -> Int { @damper.apply(@swell.apply(sum, at), at) }
 
 // Scales a sum to a sample. The loudest are squeezed, so that a crack of any size never wraps round
 // or reaches the full scale.

@@ -1,4 +1,5 @@
 import math { pi }
+import random
 import ./bolt { Bolt }
 import ./samples { branched, either_way, stroke_of, upright_storm }
 import ./shapes { Shape }
@@ -132,4 +133,37 @@ test "all the ink in branches overhead is a close strike that's on time, and isn
   }
 
   expect storm.is_close() and peak(thunder.left[..sample_rate]) >= 0.49
+}
+
+test "a scribble is only damped while it's loud, and the rest of its bolt is as it would be" {
+  set_time_limit(120s)
+  passes = List.filled_by(38, i => (300 * (i % 2) - 150, 700))
+  storm = Storm(Bolt.grow(stroke_of([(-150, 2_100)] + passes + [(1_500, 0)]), 1), 0)
+  plain = mix(storm, :left, Voices()).map(limited)
+  (damped, undamped) = (thunder_of(storm).left.chunks(1_600).list(), plain.chunks(1_600).list())
+  expect damped != undamped
+  for tenth, samples in undamped {
+    expect level(damped[tenth]) >= 0.7 * level(samples)
+    if not (17 <= tenth < 27) { expect damped[tenth] == samples }
+  }
+}
+
+// The first second is only loud in its last tenth, just before a crash that has to be damped.
+test "a close strike is swelled again if damping takes its bang away" {
+  var rng = random.new(1)
+  sums = List.filled_by(32_000, at => {
+    size = match at / 1_600 {
+      9 => 40_000_000
+      10 => 4_000_000_000
+      else => 1_000_000
+    }
+
+    rng.between(-size, size)
+  })
+
+  storm = upright_storm(listener: 170)
+  expect storm.is_close() and swell_for(storm, sums[..16_000], sums[..16_000]).percent == 0
+  shaping = shaping_for(storm, sums, sums)
+  expect shaping.swell.percent > 0
+    and peak(track_of(sums, shaping)[..16_000]) * 32_767.0 >= 16_000.0
 }

@@ -23,7 +23,7 @@ It's written in Stet, whose pages are experimental. It has only been tried in Ch
   from there. The arrow keys and Enter do the same. The left ear's wave is above the line.
 - **Back and Forward** go from bolt to bolt, with you where you last stood for each. They stop a
   strike and call off a drag. Each new bolt is one step, and so is adding or removing a branch, or
-  flipping Forks. Nothing else that you do on the page is.
+  flipping Forks. Nothing else that you do on the page is. The browser sets two limits (see Limits).
 - **Escape** calls off a drag, or else stops the thunder.
 - **Copy link** shares the bolt, its branches, your place and whether Forks is on. **Save sound**
   gives a WAV file.
@@ -146,7 +146,8 @@ The claims are in storm, scene and sketch.
 - That Back and Forward bring back the storm that was left, and that the address opens the page's
   storm. site/test/history.mjs adds a key that's held for long, and the browser's own keys for Back.
 - That each bolt is fitted as in a new window, with all of it and the listener on the screen.
-- That the buttons show and no words overlap, on fifty-four screens from 320 pixels wide or 330 high.
+- That the buttons show and no words overlap, on fifty-four screens from 320 pixels wide or 330 high,
+  with text of the usual size.
 - That the opening bolt is clear of the title and "Draw from here", on thirty-five phone screens.
 - That no reflection is behind the caption or "you". site/test/reflection.mjs reads every pixel there,
   on five screens, as the words move and change.
@@ -179,8 +180,8 @@ The claims are in storm, scene and sketch.
 - The address holds the storm, so a reload keeps it. A walk is written there when the drag or the
   held key is let go. Going Back to the plain address brings back the opening storm, and a broken
   link is replaced by the address of the storm that's showing.
-- A strike runs on while the page is out of sight. If the browser pauses the sound for a quarter of a
-  second or more, the sound then skips ahead to where the picture is.
+- Once it has flashed, a strike runs on while the page is out of sight. If the browser pauses the sound
+  for a quarter of a second or more, the sound then skips ahead to where the picture is.
 - Timing is physical, and loudness is only modeled on the real thing. Distance fades a sound less
   than it would outdoors, so that a small speaker can play both a crack and a rumble.
 - A strike is close when any segment of its trunk or of a branch is within 150 m. Grown forks don't
@@ -238,9 +239,9 @@ A *fork* is grown by the page, and a *branch* is drawn by hand.
 - A link brings back the bolt as you saw and heard it, with its forks on or off. Links from before the
   switch have them on, and a bolt with its forks on has the link that it had then.
 - **A branch that was drawn from a fork keeps its *stem*,** which is just the stretch of fork from the
-  trunk to that branch. The ticket leaves out every fork, but every branch has to hang from the bolt,
-  and this one would be left in the air. A stem is seen, heard and counted as the fork that it is. It's
-  only there for its branches, so when the last of them is removed it's left out like any other fork.
+  trunk to that branch. Every branch has to hang from the bolt, and this one would otherwise be left in
+  the air. A stem is seen, heard and counted as the fork that it is. It's only there for its branches,
+  so when the last of them is removed it's left out like any other fork.
 
 ## Limits
 
@@ -254,9 +255,18 @@ A *fork* is grown by the page, and a *branch* is drawn by hand.
 - The figure wins a press over a branch that's behind it, so you may have to walk away to remove one.
 - A link with no branches that's cut at just the wrong place can, rarely, open as a shorter bolt. One
   with its forks off can't.
-- Browsers limit how often an address may change. After some fifty separate presses in quick
-  succession, it can be half a second behind. A Back within that time loses the last few paces, and
-  bolts that are made within it share a step.
+- Back reaches only as far as the browser keeps, which is 49 steps in Chromium. A bolt from before
+  that is gone, unless you copied its link.
+- Quick flips of Forks may share a step, since browsers limit how often an address may change. At three
+  or four a second, that begins after some twenty-five. Quick bolts and presses of a key count too.
+  The address is then behind, and a Back before it catches up loses the last of a walk.
+- A strike that's hidden in its first half second, before the flash, waits until you come back.
+- Three claps is now and then headed "A rumble", about once in 400.
+- A wide, low window shows sky outside the world, and nothing marks the edge. A line that's drawn out
+  there is pressed upright, 4.5 km from the middle.
+- Turns of a line within 130 m may be lost when it's struck, and they still use ink.
+- Larger text may not fit a narrow window. At 375 pixels wide, with the browser's font at 20, the
+  caption is printed over "you", and Surprise runs off the side.
 - The distance to the nearest segment is left off a line that's 70 pixels or shorter.
 
 ## The code

@@ -1,5 +1,7 @@
 # Reviews
 
+Bugs 1 to 5 have since been fixed. The owner has accepted the rest, and README.md gives them.
+
 ## 2027-01-09, of 2ad5056
 
 I drove the built page in Chromium, by mouse, touch and keys. Places are in meters, across from the

@@ -72,9 +72,10 @@ The claims are in storm, thunder, loudness, voices, bang, damper, summary and wa
 
 The claims are in stroke, pen, bolt and lightning.
 
-- **A line ends where your hand first meets the ground,** unless it has yet to get 40 m from its
-  start, and nothing changes it after that. The arithmetic that finds where a move crosses the
-  ground is only tested, and so is the landing of a move that begins above 2.4 km.
+- **A line ends where your hand first meets the ground,** and nothing changes it after that. One that
+  has yet to get 40 m from its start goes on, and one that runs out of ink stops sooner. The
+  arithmetic that finds where a move crosses the ground is only tested. So is the place of the landing
+  when that move begins above 2.4 km, or within 40 m of the line's start.
 - **A line goes all the way to your hand,** as far as the picture reaches, until it lands or runs out
   of ink. It's from 150 m to 15 km long, and the 150 m is checked. That's measured along the points
   that the page keeps (see Limits).

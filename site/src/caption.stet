@@ -35,10 +35,10 @@ fn about_gesture() -> Text? {
 }
 
 table about_setback(setback: Setback) -> Str {
-  :short_line   => "That was too short. Hold, and drag from the cloud to the ground."
-  :short_branch => "That was too short. Hold, and drag from the bolt to add a branch."
+  :short_line    => "That was too short. Hold, and drag from the cloud to the ground."
+  :short_branch  => "That was too short. Hold, and drag from the bolt to add a branch."
   :hidden_branch => "That branch would be too short to see. Drag farther from the bolt."
-  :no_ink       => "The ink is used up. A bolt and its branches share 15 km."
+  :no_ink        => "The ink is used up. A bolt and its branches share 15 km."
 }
 
 fn about_thunder() -> Str {

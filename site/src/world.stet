@@ -45,6 +45,7 @@ pub fn Point.in_meters(self) -> Vector { Vector { x: meters(@x), y: meters(@y) }
 pub fn Point.distance_to(self, other: Point) -> Int {
   spec squared = (@x - other.x) * (@x - other.x) + (@y - other.y) * (@y - other.y)
   claim result >= 0 and result * result <= squared < (result + 1) * (result + 1)
+  claim (result == 0) == (self == other)
 
   (across, up) = (Int(@x) - other.x, Int(@y) - other.y)
   (across * across + up * up).isqrt()

@@ -118,7 +118,8 @@ pub fn Stroke.extend(edit self, place: Vector) {
   @length = length + step
 }
 
-// Takes a line that's too near its start to have landed along the ground, until it's far enough.
+// For a line that has touched the ground too near its start to land. It goes along the ground
+// toward `across`, and lands as soon as it's a full step from its start.
 pub fn Stroke.slide_toward(edit self, across: F64) {
   claim @points[0] == (old @points)[0]
   claim if not old @is_open() { self == old self }

@@ -132,8 +132,8 @@ fn add_voice(edit track: [Int], voice: Voice, gain: Gain, start: Size) {
   for i, sample in voice.samples { track[start + i] += gain * sample }
 }
 
-// A thunder that isn't flattened only gets its swell. One that is, is damped until it's no flatter
-// than an ordinary close strike. If that takes its bang away, it's swelled again.
+// Most thunders only get their swell. A flattened one is then damped until it's no flatter than an
+// ordinary close strike, and swelled again if that takes its bang away.
 fn shaping_for(storm: Storm, left: [Int], right: [Int]) -> Shaping {
   require left.size >= sample_rate and right.size >= sample_rate
   claim result.swell.start == storm.first_drawn().delay

@@ -3,17 +3,13 @@ import test_tabs { BrowserTab, css, wait }
 import ./branch { Branch }
 import ./samples { steps, three_lines }
 import ./visitor {
-  caption, drag_through, has_bolt_at, hold_through, open_at_size, opening_bolt, opening_figures,
-  opening_with, pixel_of, point_to, saved_sound, stage, standing_at, storm_in_address,
+  bolt_in, caption, drag_through, figures, has_bolt_at, hold_through, open_at_size, open_wide,
+  opening_bolt, opening_figures, opening_with, pixel_of, point_to, saved_sound, stage, standing_at,
   touch_through,
 }
 import ./world { Point }
 
 with test_tabs
-
-fn open_wide(address: Str = "/") -> BrowserTab { open_at_size(1_280, 800, address) }
-fn bolt_in(tab: BrowserTab) -> Bolt { storm_in_address(tab).bolt }
-fn figures(tab: BrowserTab) -> List<Text> { tab.texts(css("dd")) }
 
 fn click_at(tab: BrowserTab, place: (Int, Int)) { drag_through(tab, [place]) }
 
@@ -334,7 +330,7 @@ test "a new branch strikes with no mark over it, until the mouse moves on or the
 
 test "a finger leaves no marks, and with no ink there's no place to begin" {
   set_time_limit(120s)
-  tab = open_at_size(1_280, 800, long_zigzag, has_touch: true)
+  tab = open_wide(long_zigzag, has_touch: true)
   touch_through(tab, steps((-2000, 600), (-2000, 1100), 10))
   expect bolt_in(tab).branches.size == 1 and hints(tab) == (0, 0)
   point_to(tab, -2000, 900)

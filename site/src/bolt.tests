@@ -1,4 +1,6 @@
-import ./samples { Reach, branched, fork_line, place, scribble, stroke_of, three_lines }
+import ./samples {
+  Reach, branched, fork_line, loose_segments, place, scribble, stroke_of, three_lines,
+}
 import ./visitor { opening_bolt }
 
 fn upright(seed: u32) -> Bolt { Bolt.grow(stroke_of([(0, 2100), (0, 0)]), seed) }
@@ -51,12 +53,7 @@ test "a bolt has forks, which are weaker than its trunk and stay in the air" (se
 
 test "each segment hangs from an earlier one" (start: Reach, rest: List<Reach>, seed: u32) {
   bolt = Bolt.grow(scribble(start, rest), seed)
-  var ends = Set.of([(bolt.root(), 0)])
-  for segment in bolt.segments {
-    expect ends.has((segment.from, segment.depth))
-    ends.add((segment.to, segment.depth + 1))
-  }
-
+  expect loose_segments(bolt) == []
   expect bolt.segments.size < 9_000
 }
 
@@ -118,12 +115,7 @@ test "leaving out the forks is the same as snipping off their loose ends" (
 
   bare = bolt.without_forks()
   expect in_order(bare.segments) == in_order(snipped(bolt))
-
-  var ends = Set.of([(bare.root(), 0)])
-  for segment in bare.segments {
-    expect ends.has((segment.from, segment.depth))
-    ends.add((segment.to, segment.depth + 1))
-  }
+  expect loose_segments(bare) == []
 }
 
 test "branches all over the forks and their twigs share their stems" {

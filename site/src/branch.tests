@@ -1,5 +1,5 @@
 import ./bolt { Bolt }
-import ./samples { Reach, branch_of, branched, place, three_lines }
+import ./samples { Reach, branch_of, branched, loose_segments, place, three_lines }
 import ./visitor { opening_bolt }
 import ./world { meter }
 
@@ -71,9 +71,5 @@ test "any adding and removing agrees with a family tree" (changes: List<Change>)
     expect bolt.segments == grown.segments + tree.flat_map(planted => planted.segments)
   }
 
-  var ends = Set.of([(bolt.root(), 0)])
-  for segment in bolt.segments {
-    expect ends.has((segment.from, segment.depth))
-    ends.add((segment.to, segment.depth + 1))
-  }
+  expect loose_segments(bolt) == []
 }

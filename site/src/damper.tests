@@ -5,7 +5,7 @@ import ./samples { stroke_of }
 import ./sketch { Sketch }
 import ./storm { Storm }
 import ./thunder { Thunder }
-import ./visitor { drag_through, open_at_size, saved_sound, storm_in_address }
+import ./visitor { drag_through, figures, open_wide, saved_sound, storm_in_address }
 import ./voices { Voices }
 import ./world { Vector }
 
@@ -71,9 +71,9 @@ fn ear_in(file: [u8], offset: Int) -> List<i16> {
 test "a scribble's saved file isn't flattened, from a link or from a drag" with test_tabs {
   set_time_limit(120s)
   is_linked = each(true, false)
-  tab = open_at_size(1_280, 800, if is_linked { "/#{nine_passes}" } else { "/" })
+  tab = open_wide(if is_linked { "/#{nine_passes}" } else { "/" })
   if is_linked {
-    expect tab.texts(css("dd")) == ["208 m", "0.6 s", "6.4 s", "6,089"]
+    expect figures(tab) == ["208 m", "0.6 s", "6.4 s", "6,089"]
   } else {
     drag_through(tab, overhead_line())
   }

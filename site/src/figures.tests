@@ -1,5 +1,7 @@
 import test_tabs { css }
-import ./visitor { first_delay, last_delay, listener, open_page, opening_bolt, opening_delays }
+import ./visitor {
+  figures, first_delay, last_delay, listener, open_page, opening_bolt, opening_delays,
+}
 
 with test_tabs
 
@@ -29,7 +31,7 @@ test "the same bolt is a rumble from under a fork, a close strike by its trunk, 
 
   // At 400 the trunk is 242 m away, and at 500 it's 142 m away.
   for _ in 0..11 { tab.press_in(listener, "right") }
-  expect tab.texts(css("h2")) == ["A rumble"] and tab.texts(css("dd"))[0] == "101 m"
+  expect tab.texts(css("h2")) == ["A rumble"] and figures(tab)[0] == "101 m"
   tab.press_in(listener, "right")
   expect tab.texts(css("h2")) == ["A close strike"]
   tab.press_in(listener, "right")
@@ -41,14 +43,14 @@ test "the same bolt is a rumble from under a fork, a close strike by its trunk, 
 }
 
 test "links that were sent from a bolt's foot, or from far off, keep their figures" {
-  (code, figures, is_close) = each(
+  (code, expected, is_close) = each(
     ("AQAAAAEAAAAAAAAINAAAAAAAAg", "3 m | 0.0 s | 6.1 s | 1,778", true),
     ("AQAAAAHx8AAAAAAINAAAAAAAAg", "3.23 km | 9.4 s | 12.2 s | 1,778", false),
     ("AQAAAAP9dgAABUYINP12AAAAAg", "2 m | 0.0 s | 8.4 s | 2,382", true),
   )
 
   tab = open_page("/#{code}")
-  expect tab.texts(css("dd")).join(" | ") == figures
+  expect figures(tab).join(" | ") == expected
   expect (tab.texts(css("h2")) == ["A close strike"]) == is_close
 }
 

@@ -3,14 +3,12 @@ import test_tabs { BrowserTab, css, role, wait }
 import ./samples { fork_line, stroke_of }
 import ./sketch { Sketch }
 import ./visitor {
-  drag_through, has_bolt_at, has_opening_bolt, listener, open_at_size, opening_figures, saved_sound,
-  standing_at, hold_through, point_to, reach_of, storm_in_address,
+  bolt_in, drag_through, figures, has_bolt_at, has_opening_bolt, hold_through, listener,
+  open_at_size, open_wide, opening_figures, point_to, reach_of, saved_sound, standing_at,
 }
 
 with test_tabs
 
-fn open_wide(address: Str = "/") -> BrowserTab { open_at_size(1_280, 800, address) }
-fn figures(tab: BrowserTab) -> List<Text> { tab.texts(css("dd")) }
 fn has_forks(tab: BrowserTab) -> Bool { tab.is_checked(role(:switch, "Forks")) }
 
 const bare_figures: List<Text> = ["1.34 km", "3.9 s", "6.7 s", "569"]
@@ -80,10 +78,10 @@ test "a bolt that's drawn with Forks off has none until they're turned on" {
   tab = open_wide()
   tab.click("Forks")
   drag_through(tab, [(-2000, 2100), (-1800, -50)])
-  bare = storm_in_address(tab).bolt
+  bare = bolt_in(tab)
   expect not has_forks(tab) and segment_count(tab) == bare.trunk().size
   tab.click("Forks")
-  forked = storm_in_address(tab).bolt
+  forked = bolt_in(tab)
   expect forked.trunk() == bare.segments and segment_count(tab) > bare.segments.size + 100
 }
 
@@ -160,14 +158,14 @@ test "a fork that's left out can't be picked, and a branch from the trunk leaves
   point_to(tab, -126, 798)
   expect tab.count(css(".bud")) == 0
   drag_through(tab, [(720, 600), (2500, 600)])
-  [branch] = storm_in_address(tab).bolt.branches else panic("there should be one branch")
+  [branch] = bolt_in(tab).branches else panic("there should be one branch")
   expect not has_forks(tab) and segment_count(tab) == 569 + branch.segments.size
   tab.click("Forks")
   expect segment_count(tab) == 2_065 + branch.segments.size
 
   tab.click("Forks")
   drag_through(tab, fork_line)
-  expect storm_in_address(tab).bolt.branches == [] and not has_forks(tab)
+  expect bolt_in(tab).branches == [] and not has_forks(tab)
 }
 
 test "a flip calls off a drag, so no branch is left on a fork that has gone" {

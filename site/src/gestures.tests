@@ -1,7 +1,7 @@
 import test_tabs { css, wait }
 import ./visitor {
-  caption, drag_through, has_bolt_at, has_opening_bolt, hold_through, open_at_size, open_page,
-  pixel_of, stage, storm_in_address,
+  bolt_in, caption, drag_through, figures, has_bolt_at, has_opening_bolt, hold_through,
+  open_at_size, open_page, pixel_of, stage,
 }
 import ./world { Point }
 
@@ -85,7 +85,7 @@ test "a line that begins or ends high in the cloud is cut where it crosses 2.4 k
   expect tab.attribute(css(".completion"), "points")?.starts_with("195,80 245,105 ") == true
   expect tab.bounding_box(css(".stroke")).width < 60.0
   tab.pointer_up()
-  bolt = storm_in_address(tab).bolt
+  bolt = bolt_in(tab)
   expect is_at(bolt.root(), 0, 2400) and is_at(bolt.foot(), 400, 0)
 }
 
@@ -93,10 +93,10 @@ test "a line that's wholly above 2.4 km is too short, and changes nothing" {
   set_time_limit(120s)
   tab = open_at_size(390, 800)
   tab.click("Crack")
-  before = (tab.address(), tab.texts(css("dd")))
+  before = (tab.address(), figures(tab))
   drag_through(tab, [(-1000, 2900), (1000, 2500)])
   expect caption(tab).starts_with("That was too short.")
-  expect (tab.address(), tab.texts(css("dd"))) == before
+  expect (tab.address(), figures(tab)) == before
   tab.back()
   expect tab.address() == "/"
 }

@@ -4,8 +4,8 @@ import ./samples { stroke_of }
 import ./sketch { Sketch }
 import ./storm { Storm }
 import ./visitor {
-  drag_through, has_bolt_at, has_opening_bolt, hold_through, listener, open_page, opening_figures,
-  saved_sound, standing_at, storm_in_address,
+  bolt_in, drag_through, figures, has_bolt_at, has_opening_bolt, hold_through, listener, open_page,
+  opening_figures, saved_sound, standing_at, storm_in_address,
 }
 
 with test_tabs
@@ -19,7 +19,7 @@ test "Back brings back a drawn bolt that Crack replaced, and Forward returns" {
   for _ in 0..12 { tab.press_in(listener, "right") }
   sound = saved_sound(tab)
   tab.click("Crack")
-  crack = (tab.address(), tab.texts(css("dd")))
+  crack = (tab.address(), figures(tab))
 
   tab.back()
   wait(1s)
@@ -27,11 +27,11 @@ test "Back brings back a drawn bolt that Crack replaced, and Forward returns" {
   expect saved_sound(tab) == sound
 
   tab.back()
-  expect tab.texts(css("dd")) == opening_figures
+  expect figures(tab) == opening_figures
 
   tab.forward()
   tab.forward()
-  expect (tab.address(), tab.texts(css("dd"))) == crack
+  expect (tab.address(), figures(tab)) == crack
 }
 
 test "walking, striking, copying the link and a tap add no step" {
@@ -49,13 +49,13 @@ test "walking, striking, copying the link and a tap add no step" {
   drag_through(tab, [(2000, 1500)])
   tab.back()
   wait(200ms)
-  expect has_opening_bolt(tab) and tab.texts(css("dd")) == opening_figures
+  expect has_opening_bolt(tab) and figures(tab) == opening_figures
 }
 
 // The number of segments and the listener's place tell the storms of a test apart. The switch has
 // to agree with them.
 fn is_showing(tab: BrowserTab, storm: Storm) -> Bool {
-  tab.texts(css("dd")).last() == storm.bolt.segments.size.with_commas()
+  figures(tab).last() == storm.bolt.segments.size.with_commas()
     and standing_at(tab) * 100 == storm.listener
     and tab.is_checked("Forks") == not storm.bolt.forks().is_empty()
 }
@@ -122,7 +122,7 @@ test "whatever a visitor does, the history is their bolts, and the address opens
       storms.push(storm_in_address(tab))
       at += 1
     } else {
-      expect storm_in_address(tab).bolt == storms[at].bolt
+      expect bolt_in(tab) == storms[at].bolt
       storms[at] = storm_in_address(tab)
     }
 
@@ -181,7 +181,7 @@ test "Back shows the opening storm to someone who came by a broken link" {
   tab = open_page("/#AQAA")
   tab.click("Crack")
   tab.back()
-  expect tab.texts(css("dd")) == opening_figures
+  expect figures(tab) == opening_figures
 }
 
 // site/test/history.mjs holds one for long enough to meet the router's limit.
@@ -200,7 +200,7 @@ test "a key that's held down doesn't cost a bolt its place" {
   } else {
     tab.key_up("right")
     tab.back()
-    expect tab.texts(css("dd")) == opening_figures
+    expect figures(tab) == opening_figures
     tab.forward()
   }
 

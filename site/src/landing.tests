@@ -2,13 +2,10 @@
 import test_tabs { BrowserTab, css }
 import ./bolt { Bolt }
 import ./samples { in_moves, steps }
-import ./visitor { caption, drag_through, open_at_size, storm_in_address, touch_through }
+import ./visitor { bolt_in, caption, drag_through, figures, open_wide, touch_through }
 import ./world { Point }
 
 with test_tabs
-
-fn open_wide() -> BrowserTab { open_at_size(1_280, 800, has_touch: true) }
-fn bolt_in(tab: BrowserTab) -> Bolt { storm_in_address(tab).bolt }
 
 fn is_on_ground_at(point: Point, x: Int) -> Bool {
   point.y == 0 and (point.x - x * 100).abs() <= 10 * 100
@@ -16,7 +13,7 @@ fn is_on_ground_at(point: Point, x: Int) -> Bool {
 
 test "a line ends at the ground, though the hand goes on, by mouse or by touch" {
   set_time_limit(120s)
-  tab = open_wide()
+  tab = open_wide(has_touch: true)
   (height, stride, is_touch) =
     each((10, 9_000, false), (30, 9_000, false), (50, 9_000, true), (30, 28, false), (30, 28, true))
   hand = in_moves([(-1500, 1900), (-1500, height), (-1500, -200), (-2500, 1200)], stride)
@@ -47,7 +44,7 @@ test "a stroke that turns strikes where its last move crosses the ground" {
   expect is_on_ground_at(bolt_in(tab).foot(), -1050)
 }
 
-// The picture reaches to 2,930 m, and the window to 3,020.
+// The picture's edge is at 2,912 m, and the window's just past 3,000.
 test "a stroke strikes where it crosses the ground, though the hand goes on off the picture" {
   set_time_limit(120s)
   tab = open_wide()
@@ -77,8 +74,8 @@ test "a line that's begun just above the ground doesn't land at its start" {
 
 test "a link that was sent with a missed landing opens as it did" {
   set_time_limit(120s)
-  tab = open_at_size(1_280, 800, "/#AWsKVNn9RAAA-iQHbPokAB72PASwAAM")
-  expect tab.texts(css("dd")) == ["787 m", "2.3 s", "6.6 s", "3,617"]
+  tab = open_wide("/#AWsKVNn9RAAA-iQHbPokAB72PASwAAM")
+  expect figures(tab) == ["787 m", "2.3 s", "6.6 s", "3,617"]
 }
 
 test "a line of 175 m makes a bolt, and one of 140 m doesn't, in any number of moves" {

@@ -1,10 +1,8 @@
 // Drags from the bolt that come back to where they began.
 import test_tabs { BrowserTab, css }
-import ./visitor { caption, drag_through, open_at_size, opening_figures }
+import ./visitor { bolt_in, caption, drag_through, figures, open_wide, opening_figures }
 
 with test_tabs
-
-fn figures(tab: BrowserTab) -> List<Text> { tab.texts(css("dd")) }
 
 fn trips(count: Int) -> List<(Int, Int)> {
   List.filled_by(2 * count + 1, i => (720 + 115 * (i % 2), 600))
@@ -12,7 +10,7 @@ fn trips(count: Int) -> List<(Int, Int)> {
 
 test "a small loop changes nothing, doesn't strike, is no step, and says why" {
   set_time_limit(120s)
-  tab = open_at_size(1_280, 800)
+  tab = open_wide()
   tab.click("Forks")
   tab.click("Forks")
   tab.click("Stop")
@@ -30,7 +28,7 @@ test "a small loop changes nothing, doesn't strike, is no step, and says why" {
 
 test "a branch that gets 100 m away is added, even if it comes back, and a click removes it" {
   set_time_limit(120s)
-  tab = open_at_size(1_280, 800)
+  tab = open_wide()
   hand: List<(Int, Int)> = each([(720, 600), (1020, 600), (720, 600)], [(720, 600), (880, 600)])
   drag_through(tab, hand)
   expect figures(tab) != opening_figures and tab.is_visible("Stop")
@@ -42,8 +40,8 @@ test "a link that was sent with a small loop opens as it did, and can take anoth
   set_time_limit(120s)
   code = "AgAFAAEBAAAAC_1EAAAAlghmAaQGQAFKBH4C0AJYAoAAAAAFAAEZQAAA6mAAARlXAADoLGQAAAGh3QHkUQADAtA"
     + "CUgNEAlYC0QJW"
-  tab = open_at_size(1_280, 800, "/#{code}")
+  tab = open_wide("/#{code}")
   expect figures(tab) == ["985 m", "2.9 s", "6.7 s", "2,066"]
   drag_through(tab, [(330, 1150), (-400, 400)])
-  expect visitor.storm_in_address(tab).bolt.branches.size == 2
+  expect bolt_in(tab).branches.size == 2
 }

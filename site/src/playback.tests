@@ -5,7 +5,7 @@ import ./thunder { Thunder }
 import ./voices { Voices }
 import ./wav
 import ./visitor {
-  caption, drag_through, first_delay, has_bolt_at, hold_through, listener, open_page,
+  caption, drag_through, figures, first_delay, has_bolt_at, hold_through, listener, open_page,
   point_to_second, standing_at, timeline,
 }
 
@@ -294,7 +294,7 @@ test "after any change, the sound, the file and the picture are those of the sto
   expect Speaker.played.map(played => played.checksum) == [checksum_of(thunder)]
   expect tab.downloads().map(file => file.body) == [wav.encode(thunder)]
   expect standing_at(tab) * 100 == linked.listener
-  expect tab.texts(css("dd")).last() == storm.bolt.segments.size.with_commas()
+  expect figures(tab).last() == storm.bolt.segments.size.with_commas()
 
   wait(100ms)
   tip = storm.bolt.segments[storm.bolt.segments.size / 2].to

@@ -1,5 +1,5 @@
 import test_tabs { BoundingBox, BrowserTab, css, wait }
-import ./visitor { listener, open_at_size, standing_at }
+import ./visitor { listener, open_at_size, open_wide, standing_at }
 
 with test_tabs
 
@@ -32,7 +32,7 @@ test "on a phone, the opening bolt's reflection isn't behind the caption" {
 
 test "beside the opening bolt's foot, its reflection isn't behind \"you\"" {
   set_time_limit(120s)
-  tab = open_at_size(1_280, 800)
+  tab = open_wide()
   for _ in 0..13 { tab.press_in(listener, "right") }
   wait(100ms)
   words = tab.bounding_box(you)

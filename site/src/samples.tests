@@ -1,5 +1,5 @@
 // Strokes for tests, written in meters.
-import ./bolt { Bolt }
+import ./bolt { Bolt, Segment }
 import ./branch { Branch }
 import ./pen { Pen }
 import ./storm { Storm }
@@ -74,6 +74,17 @@ pub fn branched(take bolt: Bolt, lines: [List<(Int, Int)>], seed: u32 = 1) -> Bo
   }
 
   bolt
+}
+
+// The segments that hang neither from the cloud nor from an earlier one, one step less deep.
+pub fn loose_segments(bolt: Bolt) -> List<Segment> {
+  var ends = Set.of([(bolt.root(), 0)]), loose = List<Segment>()
+  for segment in bolt.segments {
+    if not ends.has((segment.from, segment.depth)) { loose.push(segment) }
+    ends.add((segment.to, segment.depth + 1))
+  }
+
+  loose
 }
 
 // On the opening bolt, the second of these hangs from the first, and the third from the trunk.

@@ -4,7 +4,7 @@ import ./storm { Storm }
 import ./thunder { Thunder }
 import ./voices { Voices }
 import ./visitor {
-  caption, drag_through, has_bolt_at, has_opening_bolt, listener, open_page, standing_at,
+  caption, drag_through, figures, has_bolt_at, has_opening_bolt, listener, open_page, standing_at,
 }
 
 with test_tabs
@@ -20,7 +20,7 @@ test "a copied link opens the same bolt, heard from the same place" {
 
   friend = open_page("/#{link.cut('#').1 else ""}")
   expect has_bolt_at(friend, -1500, 1400) and standing_at(friend) == -600
-  expect friend.texts(css("dd")) == tab.texts(css("dd"))
+  expect figures(friend) == figures(tab)
   expect friend.attribute(css(".wave"), "d") == tab.attribute(css(".wave"), "d")
   expect caption(friend) == "Turn your sound on, and press Strike to hear this bolt."
 }
@@ -29,7 +29,7 @@ test "a link that begins with a level run at 2.4 km opens as it did when it was 
   set_time_limit(120s)
   tab = open_page("/#AQAAAAf9RAAA-1AJYAAACWAAAAAAAAM")
   expect has_bolt_at(tab, -1200, 2400) and has_bolt_at(tab, 0, 2400)
-  expect tab.texts(css("dd")) == ["486 m", "1.4 s", "7.3 s", "3,138"]
+  expect figures(tab) == ["486 m", "1.4 s", "7.3 s", "3,138"]
   expect tab.texts(css("h2")) == ["Claps and rolls"]
 }
 
@@ -41,10 +41,10 @@ test "a reload keeps the storm, and a page that's untouched keeps its plain addr
   tab.click("Surprise")
   wait(700ms)
   expect tab.is_visible("Stop")
-  figures = tab.texts(css("dd"))
+  before = figures(tab)
   tab.reload()
   wait(200ms)
-  expect tab.texts(css("dd")) == figures
+  expect figures(tab) == before
 }
 
 test "a broken link says so, and leaves the opening bolt" {

@@ -1,4 +1,4 @@
-import ./samples { Reach, branch_of, fork_line, scribble, stroke_of, three_lines }
+import ./samples { Reach, branch_of, fork_line, loose_segments, scribble, stroke_of, three_lines }
 import ./visitor { opening_with }
 
 fn example() -> Sketch {
@@ -105,11 +105,7 @@ test "a code with any byte changed is refused, or is a sound bolt" (at: u8, byte
   var bytes = Sketch { ..opening_with(three_lines), has_forks: each(true, false) }.bytes()
   bytes[Int(at) % bytes.size] = byte
   bolt = Sketch.from_code(codec.base64_url(bytes))?.bolt() else return
-  var ends = Set.of([bolt.root()])
-  for segment in bolt.segments {
-    expect ends.has(segment.from)
-    ends.add(segment.to)
-  }
+  expect loose_segments(bolt) == []
 }
 
 test "a link with branches that has been sent goes on giving the same bolt" {

@@ -1,7 +1,9 @@
 import test_tabs { BrowserTab, css, wait }
 import ./samples { stroke_of }
 import ./sketch { Sketch }
-import ./visitor { listener, open_at_size, reach_of, stage, standing_at, storm_in_address }
+import ./visitor {
+  bolt_in, listener, open_at_size, open_wide, reach_of, stage, standing_at, storm_in_address,
+}
 import ./world { meter }
 
 with test_tabs
@@ -20,7 +22,7 @@ fn draw_down_from(tab: BrowserTab, left: F64) {
 
 fn shows_every_tip(tab: BrowserTab) -> Bool {
   (scale, ground) = (175.0 / F64(reach_of(tab)), tab.bounding_box(css(".shore")).y)
-  middles = storm_in_address(tab).bolt.segments.map(segment => segment.middle().in_meters())
+  middles = bolt_in(tab).segments.map(segment => segment.middle().in_meters())
   [middles.min_by(place => place.x), middles.max_by(place => place.x)].all(tip => {
     place = tip else panic("there are no segments")
     left = 195.0 + place.x * scale
@@ -117,7 +119,7 @@ test "walking never zooms, and the picture never moves during a drag" {
 // The picture has to move to fit the window, so it's the drag that gives way.
 test "a resize calls off a drag, and the listener stays on the screen" {
   set_time_limit(120s)
-  tab = open_at_size(1_280, 800)
+  tab = open_wide()
   visit_standing_at(tab, 2_800)
   tab.point_at(stage, 640.0, each(100.0, 600.0))
   tab.pointer_down()

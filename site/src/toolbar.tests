@@ -1,5 +1,5 @@
 import test_tabs { css, role, wait }
-import ./visitor { open_page, standing_at }
+import ./visitor { figures, open_page, standing_at }
 
 with test_tabs
 
@@ -15,9 +15,9 @@ test "a ready-made bolt puts the listener where it sounds as its button says" {
 test "each surprise is a new one" {
   tab = open_page()
   tab.click("Surprise")
-  first = tab.texts(css("dd"))
+  first = figures(tab)
   tab.click("Surprise")
-  expect tab.texts(css("dd")) != first
+  expect figures(tab) != first
 }
 
 test "a button that's only an icon on a narrow screen says what it does" {

@@ -30,6 +30,11 @@ pub fn open_at_size(
   tab
 }
 
+// A laptop's window.
+pub fn open_wide(address: Str = "/", has_touch: Bool = false) -> BrowserTab {
+  open_at_size(1_280, 800, address, has_touch: has_touch)
+}
+
 // Unless it has zoomed out, the stage has 2,560 meters of sky above 76 pixels of lake, and 1,400
 // meters to each side inside a margin of 20 pixels.
 pub fn pixels_per_meter(tab: BrowserTab) -> F64 {
@@ -80,6 +85,9 @@ pub fn saved_sound(tab: BrowserTab) -> List<u8> {
   tab.downloads()[earlier].body
 }
 
+// Nearest, First heard, Last heard and Segments.
+pub fn figures(tab: BrowserTab) -> List<Text> { tab.texts(css("dd")) }
+
 pub const opening_figures: List<Text> = ["985 m", "2.9 s", "6.7 s", "2,065"]
 
 // The most solid of the bolt's pixels at and beside a place.
@@ -108,6 +116,8 @@ pub fn reach_of(tab: BrowserTab) -> Int {
 pub fn storm_in_address(tab: BrowserTab) -> Storm {
   Sketch.from_code(tab.address().cut('#').1 else "")?.storm() else Storm(opening_bolt(), -70_000)
 }
+
+pub fn bolt_in(tab: BrowserTab) -> Bolt { storm_in_address(tab).bolt }
 
 const opening_line = [(150, 2150), (420, 1600), (330, 1150), (720, 600), (640, 0)]
 

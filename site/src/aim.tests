@@ -1,6 +1,7 @@
 // Drawing branches on the page, and removing them.
 import test_tabs { BrowserTab, css, wait }
 import ./branch { Branch }
+import ./hearing { tenths, thunder_in, top }
 import ./samples { steps, three_lines }
 import ./visitor {
   bolt_in, caption, drag_through, figures, has_bolt_at, hold_through, open_at_size, open_wide,
@@ -42,26 +43,14 @@ test "a drag from the trunk adds a branch, and keeps every segment, by mouse or 
   expect has_bolt_at(tab, -400, 400) and not has_bolt_at(tab, -400, 200)
 }
 
-// The root mean square of the saved file's louder ear, in this tenth of a second.
-fn loudness_in(file: [u8], tenth: Int) -> Int {
-  frames = file[44 + tenth * 6_400..44 + (tenth + 1) * 6_400].chunks(4).list()
-  levels = [0, 2].map(ear => {
-    frames.sum(frame => Int(i16.wrap(frame.le16(ear) else panic("a frame has two ears"))).pow(2))
-  })
-
-  (max(levels[0], levels[1]) / 1_600).isqrt()
-}
-
 test "a branch along the 2 s ring puts a clap in the saved file" {
   set_time_limit(120s)
   tab = open_wide()
-  before = saved_sound(tab)
-  expect every tenth in 0..28 { loudness_in(before, tenth) == 0 }
+  expect top(tenths(thunder_in(saved_sound(tab)))[..28]) == 0.0
 
   ring = [(-241, 510), (-443, 636), (-676, 686), (-912, 652), (-1122, 541), (-1210, 459)]
   drag_through(tab, [(330, 1150)] + ring)
-  after = saved_sound(tab)
-  expect any tenth in 18..23 { loudness_in(after, tenth) >= 8_000 }
+  expect top(tenths(thunder_in(saved_sound(tab)))[18..23]) >= 8_000
 }
 
 test "a drag from a fork's tip adds a branch there, and the bolt isn't dimmed meanwhile" {
@@ -167,8 +156,7 @@ test "a branch that lands nearby is a close strike, until it's clicked" {
   drag_through(tab, [(330, 1150), (-600, 0)])
   [branch] = bolt_in(tab).branches else panic("there should be one branch")
   expect meters_from(branch.line.tip(), -600, 0) < 4 and tab.texts(css("h2")) == ["A close strike"]
-  sound = saved_sound(tab)
-  expect any tenth in 0..10 { loudness_in(sound, tenth) >= 16_000 }
+  expect top(tenths(thunder_in(saved_sound(tab)))[..10]) >= 16_000
 
   tab.click("Stop")
   click_at(tab, middle_of(branch))

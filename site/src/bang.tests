@@ -1,30 +1,17 @@
 // How loud a thunder is, from near and from far.
 import ./bolt { Bolt }
+import ./hearing { loudness, tenths, thunder_of, top }
 import ./samples { Reach, branched, either_way, scribble, stroke_of }
 import ./shapes { Shape }
 import ./sketch { Sketch }
 import ./storm { Storm }
 import ./thunder { Thunder }
 import ./visitor { opening_bolt }
-import ./voices { Voices }
 
-fn level(samples: [i16]) -> Int {
-  (samples.sum(sample => Int(sample) * sample) / 1_600).isqrt()
-}
+fn heard_from(bolt: Bolt, standing: Int) -> Thunder { thunder_of(Storm(bolt, standing * 100)) }
 
-// The root mean square of each tenth of a second after the flash, in the louder ear.
-fn tenths(storm: Storm) -> List<Int> {
-  thunder = Thunder.of(storm, Voices())
-  (left, right) = (thunder.left.chunks(1_600).map(level), thunder.right.chunks(1_600).map(level))
-  List.filled_by(left.size, i => max(left[i], right[i]))
-}
-
-fn top(levels: [Int]) -> Int { levels.max() else panic("there are no levels") }
-fn loudness(storm: Storm) -> Int { top(tenths(storm)) }
-fn heard_from(bolt: Bolt, standing: Int) -> Storm { Storm(bolt, standing * 100) }
-
-fn linked(code: Str) -> Storm {
-  Sketch.from_code(code)?.storm() else panic("the link is broken")
+fn linked(code: Str) -> Thunder {
+  thunder_of(Sketch.from_code(code)?.storm() else panic("the link is broken"))
 }
 
 test "the opening bolt is a bang from 42 m, and much louder than from 2.5 km" {
@@ -87,7 +74,7 @@ test "any bolt is a bang from beside its foot, and the rest of its trunk rolls o
 test "a trunk that only dips toward the listener is a bang, or just less" (dip: Dip, seed: u32) {
   set_time_limit(120s)
   bolt = either_way(Bolt.grow(stroke_of([(-300, 2100), (0, dip), (900, 2000)]), seed))
-  least = if is_within(150.0, bolt, 0) { 16_000 } else { 10_000 }
+  least = if is_within(150.0, bolt, 0) { 16_000.0 } else { 10_000.0 }
   expect top(tenths(heard_from(bolt, 0))[..10]) >= least
 }
 
@@ -117,7 +104,7 @@ test "the opening bolt is louder at its foot than from 1 km or more, where it's 
   }
 }
 
-fn are_within_a_quarter(a: Int, b: Int) -> Bool { 4 * max(a, b) <= 5 * min(a, b) }
+fn are_within_a_quarter(a: F64, b: F64) -> Bool { 4 * max(a, b) <= 5 * min(a, b) }
 
 test "on the way up to the opening bolt, no step of a meter changes the loudness by a quarter" {
   set_time_limit(3m)
@@ -139,8 +126,8 @@ test "no bolt's loudness jumps where it stops being close" (end: Reach, seed: u3
   expect are_within_a_quarter(loudness(near), loudness(far))
 }
 
-fn ready_made(shape: Shape, seed: u32) -> Storm {
-  Storm(either_way(Bolt.grow(shape.stroke(seed), seed)), shapes.listener)
+fn ready_made(shape: Shape, seed: u32) -> Thunder {
+  thunder_of(Storm(either_way(Bolt.grow(shape.stroke(seed), seed)), shapes.listener))
 }
 
 test "any Crack is twice as loud as any Rumble, which is still heard" (crack: u32, rumble: u32) {
@@ -150,26 +137,26 @@ test "any Crack is twice as loud as any Rumble, which is still heard" (crack: u3
 
 test "a branch that lands 100 m away is a close strike, and a bang" (seed: u32) {
   set_time_limit(120s)
-  storm = heard_from(branched(opening_bolt(), [[(330, 1150), (-600, 0)]], seed), -700)
-  expect storm.is_close() and top(tenths(storm)[..10]) >= 16_000
+  storm = Storm(branched(opening_bolt(), [[(330, 1150), (-600, 0)]], seed), -700 * 100)
+  expect storm.is_close() and top(tenths(thunder_of(storm))[..10]) >= 16_000
 }
 
 // It's end on, and the trunk is too far off to be heard in the first second.
 test "a branch that only points at the listener is a bang, or just less" (dip: Dip, seed: u32) {
   set_time_limit(120s)
   bolt = branched(opening_bolt(), [[(420, 1600), (-700, 1400), (-700, dip)]], seed)
-  storm = heard_from(either_way(bolt), -700)
+  storm = Storm(either_way(bolt), -700 * 100)
   is_close = bolt.branches[0].segments.any(segment => {
     middle = segment.middle().in_meters()
     (middle.x + 700.0).hypot(middle.y) < 150.01
   })
 
   expect storm.is_close() == is_close
-  expect top(tenths(storm)[..10]) >= if is_close { 16_000 } else { 10_000 }
+  expect top(tenths(thunder_of(storm))[..10]) >= if is_close { 16_000.0 } else { 10_000.0 }
 }
 
 test "a grown fork is still no close strike, on a bolt that has a branch" {
-  storm = heard_from(branched(opening_bolt(), [[(720, 600), (2500, 600)]]), 400)
+  storm = Storm(branched(opening_bolt(), [[(720, 600), (2500, 600)]]), 400 * 100)
   expect storm.first().distance < 150 * 100 and not storm.is_close()
 }
 
@@ -180,6 +167,6 @@ test "a branch along the 2 s ring adds a clap where there was silence" (seed: u3
     ((686.0 * angle.cos()).to_int_clamped() - 700, (686.0 * angle.sin()).to_int_clamped())
   })
 
-  storm = heard_from(branched(opening_bolt(), [[(330, 1150)] + ring], seed), -700)
-  expect top(tenths(storm)[18..23]) >= 8_000
+  storm = Storm(branched(opening_bolt(), [[(330, 1150)] + ring], seed), -700 * 100)
+  expect top(tenths(thunder_of(storm))[18..23]) >= 8_000
 }

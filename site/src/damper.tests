@@ -1,25 +1,13 @@
 // Thunders that would be flattened if nothing turned them down.
-import test_tabs { css }
+import test_tabs
 import ./bolt { Bolt }
+import ./hearing { first_sound, loudness, tenths, thunder_in, thunder_of, top }
 import ./samples { stroke_of }
 import ./sketch { Sketch }
 import ./storm { Storm }
 import ./thunder { Thunder }
 import ./visitor { drag_through, figures, open_wide, saved_sound, storm_in_address }
-import ./voices { Voices }
 import ./world { Vector }
-
-fn level(samples: [i16]) -> Int {
-  (samples.sum(sample => Int(sample) * sample) / 1_600).isqrt()
-}
-
-// The root mean square of each tenth of a second after the flash, in the louder ear.
-fn tenths(thunder: Thunder) -> List<Int> {
-  (left, right) = (thunder.left.chunks(1_600).map(level), thunder.right.chunks(1_600).map(level))
-  List.filled_by(left.size, i => max(left[i], right[i]))
-}
-
-fn top(levels: [Int]) -> Int { levels.max() else panic("there are no levels") }
 
 // Of the 1,600 samples in a tenth, the most that are above 90% of their ear's peak.
 fn flatness(thunder: Thunder) -> Int {
@@ -58,14 +46,10 @@ test "a dense scribble isn't flattened, and is still loud and on time" {
     along_ring()
   }
 
-  thunder = Thunder.of(storm, Voices())
+  thunder = thunder_of(storm)
   expect flatness(thunder) <= 800
-  expect top(tenths(thunder)) >= 20_000
-  expect thunder.left.find_where(sample => sample != 0) == storm.first().delay
-}
-
-fn ear_in(file: [u8], offset: Int) -> List<i16> {
-  file[44..].chunks(4).map(frame => i16.wrap(frame.le16(offset) else panic("a frame has two ears")))
+  expect loudness(thunder) >= 20_000
+  expect first_sound(thunder.left) == storm.first().delay
 }
 
 test "a scribble's saved file isn't flattened, from a link or from a drag" with test_tabs {
@@ -78,10 +62,9 @@ test "a scribble's saved file isn't flattened, from a link or from a drag" with 
     drag_through(tab, overhead_line())
   }
 
-  file = saved_sound(tab)
-  thunder = Thunder { left: ear_in(file, 0), right: ear_in(file, 2) }
-  expect flatness(thunder) <= 800 and top(tenths(thunder)) >= 20_000
-  expect thunder.right.find_where(sample => sample != 0) == storm_in_address(tab).first().delay
+  thunder = thunder_in(saved_sound(tab))
+  expect flatness(thunder) <= 800 and loudness(thunder) >= 20_000
+  expect first_sound(thunder.right) == storm_in_address(tab).first().delay
 }
 
 // A line that comes down from the cloud, and goes to and fro across the listener's line of sight.
@@ -113,7 +96,7 @@ test "no scribble is flattened, a close one is a bang, and the rest of its bolt 
 ) {
   set_time_limit(120s)
   storm = storm_of(scribble)
-  thunder = Thunder.of(storm, Voices())
+  thunder = thunder_of(storm)
   seconds = tenths(thunder).chunks(10).map(top)
   expect flatness(thunder) <= 800
   expect seconds[0] >= 16_000 or not storm.is_close()

@@ -1,5 +1,6 @@
 // The switch that leaves the forks out.
 import test_tabs { BrowserTab, css, role, wait }
+import ./hearing { first_sound, thunder_in }
 import ./samples { fork_line, stroke_of }
 import ./sketch { Sketch }
 import ./visitor {
@@ -13,22 +14,22 @@ fn has_forks(tab: BrowserTab) -> Bool { tab.is_checked(role(:switch, "Forks")) }
 
 const bare_figures: List<Text> = ["1.34 km", "3.9 s", "6.7 s", "569"]
 
-// When a saved file's first sound comes, in seconds.
-fn first_sound(file: [u8]) -> Text {
-  at = file[44..].find_where(byte => byte != 0) else panic("the file is silent")
-  (F64(at / 4) / 16_000.0).to_fixed(1)
+// In seconds, as the figures give it.
+fn first_heard(file: [u8]) -> Text {
+  thunder = thunder_in(file)
+  (F64(min(first_sound(thunder.left), first_sound(thunder.right))) / 16_000.0).to_fixed(1)
 }
 
 test "with Forks off just the trunk is seen and heard, and turning it on brings all of it back" {
   set_time_limit(120s)
   tab = open_wide()
   (sound, wave) = (saved_sound(tab), tab.attribute(css(".wave"), "d"))
-  expect has_forks(tab) and has_bolt_at(tab, -126, 798) and first_sound(sound) == "2.9"
+  expect has_forks(tab) and has_bolt_at(tab, -126, 798) and first_heard(sound) == "2.9"
 
   tab.click("Forks")
   expect tab.is_visible("Stop") and not has_forks(tab) and figures(tab) == bare_figures
   tab.click("Stop")
-  expect first_sound(saved_sound(tab)) == "3.9"
+  expect first_heard(saved_sound(tab)) == "3.9"
   expect has_opening_bolt(tab) and not has_bolt_at(tab, -126, 798)
   expect tab.attribute(css(".bars rect:first-child"), "x") == "3.9"
   expect tab.attribute(css(".wave"), "d") != wave

@@ -1,12 +1,9 @@
-import codec
-import sha256
 import ./bolt { Bolt }
 import ./camera { least_reach }
+import ./hearing { checksum_of, thunder_of }
 import ./storm { Storm }
 import ./summary { character, percent_together, segments_by_slot }
-import ./thunder { Thunder }
 import ./visitor { opening_bolt }
-import ./voices { Voices }
 import ./wav
 
 fn storm_of(shape: Shape, seed: u32) -> Storm {
@@ -33,9 +30,7 @@ test "every shape fits the narrowest screen" (shape: Shape, seed: u32) {
   expect shape.stroke(seed).points.all(point => meters(point.x).abs() <= least_reach)
 }
 
-fn checksum_of_file(storm: Storm) -> Text {
-  codec.hex(sha256.sha256(wav.encode(Thunder.of(storm, Voices())))[..8])
-}
+fn checksum_of_file(storm: Storm) -> Text { checksum_of(wav.encode(thunder_of(storm))) }
 
 // Retuning the sound changes these.
 test "the opening storm and the ready-made bolts sound as they always have" {

@@ -1,8 +1,7 @@
 import test_tabs { css, wait }
+import ./hearing { thunder_of }
 import ./samples { stroke_of }
 import ./storm { Storm }
-import ./thunder { Thunder }
-import ./voices { Voices }
 import ./visitor {
   caption, drag_through, figures, has_bolt_at, has_opening_bolt, listener, open_page, standing_at,
 }
@@ -108,7 +107,7 @@ test "the saved sound is for where the listener stands now, even just after a st
   tab.click("Save sound")
   wait(500ms)
   [file] = tab.downloads() else panic("there should be one file")
-  expected = wav.encode(Thunder.of(Storm(visitor.opening_bolt(), -80_000), Voices()))
+  expected = wav.encode(thunder_of(Storm(visitor.opening_bolt(), -80_000)))
   expect file.name == "thunder.wav" and file.body == expected
   expect tab.has_text(css(".toast"), "comes after {visitor.first_delay(-800).to_fixed(1)} s.")
 }

@@ -1,28 +1,19 @@
 import math { pi }
 import random
 import ./bolt { Bolt }
+import ./hearing { first_sound, level, levels, thunder_of, top }
 import ./samples { branched, either_way, stroke_of, upright_storm }
 import ./shapes { Shape }
 import ./storm { sample_rate }
 import ./stroke { Stroke }
 import ./world { Vector }
 
-fn thunder_of(storm: Storm) -> Thunder { Thunder.of(storm, Voices()) }
+fn loudest(track: [i16]) -> F64 { top(levels(track)) }
 
-// The root mean square, as a share of the full scale.
-fn level(track: [i16]) -> F64 {
-  (F64(track.sum(sample => Int(sample) * sample)) / F64(track.size)).sqrt() / 32_767.0
-}
-
-// The level in each tenth of a second.
-fn levels(track: [i16]) -> List<F64> { track.chunks(sample_rate / 10).map(level) }
-
-fn peak(track: [i16]) -> F64 { levels(track).max() else 0.0 }
-
-// For how many tenths of a second the track is at least half as loud as its peak.
+// For how many tenths of a second the track is at least half as loud as its loudest.
 fn loud_tenths(track: [i16]) -> Int {
-  top = peak(track)
-  levels(track).count(tenth => tenth >= top / 2.0)
+  half = loudest(track) / 2.0
+  levels(track).count(tenth => tenth >= half)
 }
 
 // How fast the wave moves for its size, which is more for a higher sound.
@@ -40,12 +31,12 @@ test "equal distances make a short, loud, sharp crack, and stretching away makes
   crack = thunder_of(arc_around_listener()).left
   rumble = thunder_of(Storm(Bolt.grow(stroke_of([(2600, 2100), (600, 0)]), 1), 0)).left
   expect loud_tenths(crack) <= 6 and loud_tenths(rumble) >= 20
-  expect peak(crack) > 3.0 * peak(rumble)
+  expect loudest(crack) > 3.0 * loudest(rumble)
   expect sharpness(crack) > 1.8 * sharpness(rumble)
 }
 
 test "a rumble is loud enough to hear" {
-  expect peak(thunder_of(upright_storm(listener: 400)).left) > 0.1
+  expect loudest(thunder_of(upright_storm(listener: 400)).left) > 3_277.0
 }
 
 test "a close strike is a sharp bang, and not a rumble that's been turned up" {
@@ -67,7 +58,7 @@ test "a step of one meter changes the thunder" {
 
 test "thunder fades to silence, and doesn't end with a click" {
   track = thunder_of(arc_around_listener()).right
-  expect level(track[track.size - 160..]) < 0.0005
+  expect level(track[track.size - 160..]) < 16.0
 }
 
 test "a greater sum is never quieter" (a: i32, b: i32) {
@@ -87,7 +78,7 @@ test "the first sound can be heard, though it comes from the tip of a fork" {
 test "three claps stand out from the lulls between them" {
   track = thunder_of(Storm(Bolt.grow(Shape.claps.stroke(0), each(1, 2, 3)), shapes.listener)).right
   around =
-    [3, 4, 5, 6, 7].map(second => peak(track[second * 16_000 - 1_600..second * 16_000 + 3_200]))
+    [3, 4, 5, 6, 7].map(second => loudest(track[second * 16_000 - 1_600..second * 16_000 + 3_200]))
   expect min(around[0], min(around[2], around[4])) > 1.8 * max(around[1], around[3])
 }
 
@@ -95,11 +86,11 @@ test "the longest scribble has a thunder, from right under it and from across th
   scribble = stroke_of(List.filled_by(400, i => (4_300 + 200 * (i % 2), 2_300 - 20 * i)))
   storm = Storm(Bolt.grow(scribble, 1), each(-450_000, 440_000))
   expect not scribble.has_ink()
-  expect thunder_of(storm).left.find_where(sample => sample != 0) == storm.first().delay
+  expect first_sound(thunder_of(storm).left) == storm.first().delay
 }
 
-// The limiter can't reach the full scale, but a wave that it flattened would clip just the same.
-test "the densest scribble overhead is a close strike that's on time, and isn't flattened" {
+// The claims only keep a sample from the full scale itself, which is 32,767.
+test "the densest scribble overhead is a close strike that's on time, and stays under 32,700" {
   set_time_limit(120s)
   (width, height) = each((300, 30), (300, 100), (140, 20), (140, 130))
   zigzag = List.filled_by(400, i => (width * (i % 2) - width / 2, height + 3 * (i % 7)))
@@ -109,14 +100,15 @@ test "the densest scribble overhead is a close strike that's on time, and isn't 
 
   thunder = thunder_of(storm)
   for track in [thunder.left, thunder.right] {
-    expect track.find_where(sample => sample != 0) == storm.first().delay
+    expect first_sound(track) == storm.first().delay
     expect track.all(sample => Int(sample).abs() < 32_700)
   }
 
-  expect max(peak(thunder.left[..sample_rate]), peak(thunder.right[..sample_rate])) >= 0.49
+  expect max(loudest(thunder.left[..sample_rate]), loudest(thunder.right[..sample_rate]))
+    >= 16_056.0
 }
 
-test "all the ink in branches overhead is a close strike that's on time, and isn't flattened" {
+test "all the ink in branches overhead is a close strike that's on time, and stays under 32,700" {
   set_time_limit(120s)
   height = each(30, 130)
   var bolt = Bolt.grow(stroke_of([(80, 2_000), (80, height), (400, 0)]), 1)
@@ -128,11 +120,11 @@ test "all the ink in branches overhead is a close strike that's on time, and isn
   storm = Storm(either_way(bolt), 0)
   thunder = thunder_of(storm)
   for track in [thunder.left, thunder.right] {
-    expect track.find_where(sample => sample != 0) == storm.first().delay
+    expect first_sound(track) == storm.first().delay
     expect track.all(sample => Int(sample).abs() < 32_700)
   }
 
-  expect storm.is_close() and peak(thunder.left[..sample_rate]) >= 0.49
+  expect storm.is_close() and loudest(thunder.left[..sample_rate]) >= 16_056.0
 }
 
 test "a scribble is only damped while it's loud, and the rest of its bolt is as it would be" {
@@ -164,6 +156,5 @@ test "a close strike is swelled again if damping takes its bang away" {
   storm = upright_storm(listener: 170)
   expect storm.is_close() and swell_for(storm, sums[..16_000], sums[..16_000]).percent == 0
   shaping = shaping_for(storm, sums, sums)
-  expect shaping.swell.percent > 0
-    and peak(track_of(sums, shaping)[..16_000]) * 32_767.0 >= 16_000.0
+  expect shaping.swell.percent > 0 and loudest(track_of(sums, shaping)[..16_000]) >= 16_000.0
 }

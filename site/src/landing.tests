@@ -1,6 +1,5 @@
 // Where a drag on the page ends its line. A pixel is 4.7 m here.
 import test_tabs { BrowserTab, css }
-import ./bolt { Bolt }
 import ./samples { in_moves, steps }
 import ./visitor { bolt_in, caption, drag_through, figures, open_wide, touch_through }
 import ./world { Point }

@@ -67,6 +67,11 @@ pub fn branch_of(bolt: Bolt, places: [(Int, Int)], seed: u32 = 1) -> Branch {
   Branch(parent, Stroke.through([parent.to.in_meters()] + rest) else panic("no places"), seed)
 }
 
+pub fn middle_of(branch: Branch) -> (Int, Int) {
+  end = branch.segments[branch.segments.size / 2].to
+  (end.x / 100, end.y / 100)
+}
+
 // The bolt with a branch for each of these lines, in turn.
 pub fn branched(take bolt: Bolt, lines: [List<(Int, Int)>], seed: u32 = 1) -> Bolt {
   for line in lines {
@@ -94,5 +99,11 @@ pub const three_lines: List<List<(Int, Int)>> = [
   [(720, 600), (2500, 600)],
 ]
 
+// The first of those lines, 200 m before its tip.
+pub const on_first_line = (-260, 543)
+
 // On the opening bolt, this begins at the tip of a fork.
 pub const fork_line: List<(Int, Int)> = [(-126, 798), (-900, 900)]
+
+// The address of a bolt whose line leaves 318 m of ink.
+pub const long_zigzag = "/#AQAAAAUAAAAAAAAINAfQBwj4MAV4B9AD6PgwAlj4MAAAAAY"

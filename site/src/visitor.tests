@@ -67,6 +67,8 @@ pub fn drag_through(tab: BrowserTab, places: [(Int, Int)]) {
   tab.pointer_up()
 }
 
+pub fn click_at(tab: BrowserTab, place: (Int, Int)) { drag_through(tab, [place]) }
+
 pub fn touch_through(tab: BrowserTab, places: [(Int, Int)]) {
   for i, (x, y) in places {
     (left, top) = pixel_of(tab, x, y)

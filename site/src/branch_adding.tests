@@ -3,9 +3,9 @@ import test_tabs { css, wait }
 import ./hearing { tenths, thunder_in, top }
 import ./samples { long_zigzag, middle_of, steps }
 import ./visitor {
-  bolt_in, caption, click_at, drag_through, figures, has_bolt_at, hold_through, open_at_size,
-  open_wide, opening_bolt, opening_figures, pixel_of, reach_of, saved_sound, stage, standing_at,
-  touch_through,
+  bolt_in, caption, click_at, drag_through, figures, goes_through, has_bolt_at, hold_through,
+  open_at_size, open_wide, opening_bolt, opening_figures, pixel_of, reach_of, saved_sound, stage,
+  standing_at, touch_through,
 }
 import ./world { Point }
 
@@ -193,4 +193,12 @@ test "a link that was sent with a small loop opens as it did, and can take anoth
   expect figures(tab) == ["985 m", "2.9 s", "6.7 s", "2,066"]
   drag_through(tab, [(330, 1150), (-400, 400)])
   expect bolt_in(tab).branches.size == 2
+}
+
+test "a branch turns at the picture's edge, and ends at 2.4 km, though the hand passes both" {
+  set_time_limit(120s)
+  tab = open_wide()
+  drag_through(tab, [(720, 600), (2990, 900), (2000, 1500), (2000, 2520)])
+  [branch] = bolt_in(tab).branches else panic("there should be one branch")
+  expect goes_through(branch.line, [(720, 600), (2912, 900), (2000, 1500), (2000, 2400)])
 }

@@ -1,9 +1,11 @@
 // Removing branches on the page, by a click or a tap.
 import test_tabs { css }
-import ./samples { middle_of, on_first_line, three_lines }
+import ./samples { long_zigzag, middle_of, on_first_line, three_lines }
+import ./sketch { Sketch }
 import ./visitor {
-  bolt_in, click_at, drag_through, figures, hold_through, open_at_size, open_wide, opening_bolt,
-  opening_figures, opening_with, pixel_of, saved_sound, stage, standing_at, touch_through,
+  bolt_in, caption, click_at, drag_through, figures, hold_through, open_at_size, open_wide,
+  opening_bolt, opening_figures, opening_with, pixel_of, saved_sound, stage, standing_at,
+  touch_through,
 }
 
 with test_tabs
@@ -95,4 +97,40 @@ test "a second finger's tap removes nothing while the first draws a branch" {
   tab.finger_up()
   branches = bolt_in(tab).branches
   expect branches.size == 4 and branches[..3] == sketch.branches
+}
+
+test "a click on the trunk in the cloud changes nothing, and says how to draw a bolt" {
+  set_time_limit(120s)
+  tab = open_wide()
+  click_at(tab, (150, 2150))
+  expect tab.address() == "/" and figures(tab) == opening_figures and tab.is_visible("Strike")
+  expect caption(tab) == "That was too short. Hold, and drag from the cloud to the ground."
+}
+
+test "a click on the trunk with no ink left changes nothing, and says so" {
+  set_time_limit(120s)
+  tab = open_wide(long_zigzag)
+  drag_through(tab, [(-2000, 600), (-2000, 1100)])
+  before = tab.address()
+  click_at(tab, (2000, 1000))
+  expect tab.address() == before
+  expect caption(tab) == "The ink is used up. A bolt and its branches share 15 km."
+}
+
+// A pixel is 25 m here, so a trembling hand draws 150 m without ever moving 5 pixels.
+test "a click on the trunk draws nothing, however far the picture has zoomed out" {
+  set_time_limit(120s)
+  sketch = Sketch { ..opening_with([]), listener: -440_000 }
+  tab = open_at_size(390, 800, "/#{sketch.code()}")
+  (height, advice) = each(
+    (1_150.0, "That branch would be too short to see. Drag farther from the bolt."),
+    (2_150.0, "That was too short. Hold, and drag from the cloud to the ground."),
+  )
+
+  y = tab.bounding_box(css(".shore")).y - height * 175.0 / 4_400.0
+  tab.point_at(stage, 205.0, y)
+  tab.pointer_down()
+  for x in [201.0, 209.0] { tab.point_at(stage, x, y) }
+  tab.pointer_up()
+  expect tab.address() == "/#{sketch.code()}" and caption(tab) == advice
 }

@@ -1,6 +1,6 @@
 // The switch that leaves the forks out.
 import test_tabs { BrowserTab, css, role, wait }
-import ./hearing { first_sound, thunder_in }
+import ./hearing { checksum_of, first_sound, thunder_in }
 import ./samples { fork_line, stroke_of }
 import ./sketch { Sketch }
 import ./visitor {
@@ -195,4 +195,22 @@ test "each flip fits the picture afresh, and keeps the listener on it" {
   tab.press_in(listener, "home")
   tab.click("Forks")
   expect standing_at(tab) == -forked and reach_of(tab) >= forked - 1
+}
+
+// The opening storm's link with Forks off, but for the two letters that have its version.
+const after_version = "AFAAABAAAAC_1EAAAAlghmAaQGQAFKBH4C0AJYAoAAAAAF"
+
+test "with Forks off, the opening storm has the link and the file that it always has" {
+  set_time_limit(120s)
+  tab = open_wide()
+  tab.click("Forks")
+  expect tab.address() == "/#Aw{after_version}"
+  expect checksum_of(saved_sound(open_wide(tab.address()))) == "8087bbe8041a9d96"
+}
+
+test "that link is broken if its version says that it has branches, or is unknown" {
+  set_time_limit(120s)
+  tab = open_wide("/#{each("Ag", "BA")}{after_version}")
+  expect tab.has_text(css(".toast"), "That link has no bolt in it.")
+  expect figures(tab) == opening_figures and has_forks(tab)
 }

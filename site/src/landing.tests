@@ -1,7 +1,10 @@
 // Where a drag on the page ends its line. A pixel is 4.7 m here.
 import test_tabs { BrowserTab, css }
 import ./samples { in_moves, steps }
-import ./visitor { bolt_in, caption, drag_through, figures, open_wide, touch_through }
+import ./visitor {
+  bolt_in, caption, drag_through, figures, goes_through, open_wide, opening_figures,
+  sketch_in_address, touch_through,
+}
 import ./world { Point }
 
 with test_tabs
@@ -85,4 +88,26 @@ test "a line of 175 m makes a bolt, and one of 140 m doesn't, in any number of m
   expect caption(tab).starts_with("That was too short.") and tab.address() == "/"
   drag_through(tab, steps((-1500, 1500), (-1500, 1325), moves))
   expect is_on_ground_at(bolt_in(tab).foot(), -1500)
+}
+
+test "a line turns at the picture's edge, though the hand goes past it" {
+  set_time_limit(120s)
+  tab = open_wide()
+  drag_through(tab, [(2000, 2100), (2990, 1200), (2000, 0)])
+  expect goes_through(sketch_in_address(tab).stroke, [(2000, 2100), (2912, 1200), (2000, 0)])
+}
+
+test "a line that's begun just above the ground, and stays down for 40 m, is too short" {
+  set_time_limit(120s)
+  tab = open_wide()
+  drag_through(tab, [(-1500, 20), (-1500, -100), (-1200, -100), (-1200, 2000)])
+  expect tab.address() == "/" and figures(tab) == opening_figures
+  expect caption(tab) == "That was too short. Hold, and drag from the cloud to the ground."
+}
+
+test "one move from the lake to above 2.4 km takes a line that hasn't landed up to there" {
+  set_time_limit(120s)
+  tab = open_wide()
+  drag_through(tab, [(-1500, 20), (-1500, -10), (-1500, 2520)])
+  expect goes_through(sketch_in_address(tab).stroke, [(-1500, 20), (-1500, 2400)])
 }

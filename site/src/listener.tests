@@ -1,7 +1,7 @@
 import test_tabs { BrowserTab, css, wait }
 import ./visitor {
-  caption, drag_through, has_opening_bolt, hold_through, listener, open_page, pixel_of, point_to,
-  point_to_second, standing_at,
+  caption, drag_through, has_opening_bolt, hold_through, listener, open_page, open_wide, pixel_of,
+  point_to, point_to_second, standing_at,
 }
 
 with test_tabs
@@ -118,4 +118,13 @@ test "a key's line stays until the focus leaves or a strike begins, and doesn't 
 
   tab.focus(listener)
   expect tab.count(css(".nearest")) == 0
+}
+
+// Someone who is held by their side keeps that far from the pointer.
+test "a walk stops when the pointer gets to the picture's edge" {
+  set_time_limit(120s)
+  tab = open_wide()
+  (from, end) = each(((1500, -100), 2912), ((-750, 80), 2912), ((-650, 80), 2862))
+  drag_through(tab, [from, (2990, from.1)])
+  expect is_about(standing_at(tab), end)
 }

@@ -1,9 +1,10 @@
 import test_tabs { css, wait }
-import ./hearing { thunder_of }
+import ./hearing { checksum_of, thunder_of }
 import ./samples { stroke_of }
 import ./storm { Storm }
 import ./visitor {
-  caption, drag_through, figures, has_bolt_at, has_opening_bolt, listener, open_page, standing_at,
+  caption, drag_through, figures, has_bolt_at, has_opening_bolt, listener, open_page, open_wide,
+  saved_sound, standing_at,
 }
 
 with test_tabs
@@ -110,4 +111,28 @@ test "the saved sound is for where the listener stands now, even just after a st
   expected = wav.encode(thunder_of(Storm(visitor.opening_bolt(), -80_000)))
   expect file.name == "thunder.wav" and file.body == expected
   expect tab.has_text(css(".toast"), "comes after {visitor.first_delay(-800).to_fixed(1)} s.")
+}
+
+const close_link = "AQAAAAsCWAAAAJYIZgGkBkABSgR-AtACWAKAAAAABQ"
+
+// This is 222 m from the trunk, where the bang is fading.
+const fading_link = "AQAAAAsBpAAAAJYIZgGkBkABSgR-AtACWAKAAAAABQ"
+
+// This is turned up for its bang, and turned down where it would be flattened.
+const scribble_link = "AQAAAAH9RAAA_HwINPx8Alj-DAJY_HwCWP4MAlj8fAJY_gwCWPx8Alj-DAJY_HwCWP4MAlj8fAJY"
+  + "_gwCWPx8Alj-DAJY_HwCWP4MAlj8fAJY_gwCWPx8Alj-DAJY_HwCWAAW"
+
+// Retuning the sound changes the checksums.
+test "a link whose thunder is turned up or down saves the file that it always has" {
+  set_time_limit(120s)
+  (sent, shown, size, checksum) = each(
+    (close_link, "A close strike | 42 m | 0.1 s | 6.4 s | 2,065", 457_416, "83a7ea07cb2e522e"),
+    (fading_link, "A rumble | 88 m | 0.3 s | 6.3 s | 2,065", 451_860, "df15afd689077860"),
+    (scribble_link, "A crack | 147 m | 0.4 s | 6.1 s | 5,025", 441_224, "ea8b19a86b74ae92"),
+  )
+
+  tab = open_wide("/#{sent}")
+  expect tab.texts(css("h2, dd")).join(" | ") == shown
+  file = saved_sound(tab)
+  expect file.size == size and checksum_of(file) == checksum
 }

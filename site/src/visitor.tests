@@ -1,9 +1,10 @@
 // What a visitor does and sees, for the page tests. Places are in meters.
 import test_tabs { BrowserTab, TestColor, css, open_blank_tab, open_tab, wait }
 import ./bolt { Bolt }
-import ./samples { branched, stroke_of }
+import ./samples { branched, place, stroke_of }
 import ./sketch { Sketch }
 import ./storm { Storm }
+import ./stroke { Stroke }
 
 pub const stage = css(".stage")
 
@@ -115,11 +116,20 @@ pub fn reach_of(tab: BrowserTab) -> Int {
   tab.attribute(listener, "aria-valuemax")?.to_float()?.to_int() else panic("no limit is given")
 }
 
-pub fn storm_in_address(tab: BrowserTab) -> Storm {
-  Sketch.from_code(tab.address().cut('#').1 else "")?.storm() else Storm(opening_bolt(), -70_000)
+pub fn sketch_in_address(tab: BrowserTab) -> Sketch {
+  Sketch.from_code(tab.address().cut('#').1 else "") else opening_with([])
 }
 
+pub fn storm_in_address(tab: BrowserTab) -> Storm { sketch_in_address(tab).storm() }
+
 pub fn bolt_in(tab: BrowserTab) -> Bolt { storm_in_address(tab).bolt }
+
+// Whether the line has just these points, each to within 10 m.
+pub fn goes_through(line: Stroke, places: [(Int, Int)]) -> Bool {
+  line.points.size == places.size and every i, (x, y) in places {
+    (line.points[i].in_meters() - place(x, y)).length() <= 10.0
+  }
+}
 
 const opening_line = [(150, 2150), (420, 1600), (330, 1150), (720, 600), (640, 0)]
 

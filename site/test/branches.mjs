@@ -6,21 +6,17 @@ import { runChecks } from "./chromium.mjs"
 const [width, height] = [880, 560]
 
 const look = tab => tab.run(async () => {
-  const find = selector => document.querySelector(selector)
-  do await new Promise(requestAnimationFrame); while (!find(".shore"))
-  await new Promise(requestAnimationFrame)
+  await until(() => find(".shore"))
+  await frame()
   return {
-    figures: [...document.querySelectorAll("dd")].map(figure => figure.textContent),
+    figures: figures(),
     caption: find(".caption").textContent,
     ground: find(".shore").getBoundingClientRect().y,
   }
 })
 
 async function lookWhenHeard(tab) {
-  await tab.run(async () => {
-    while (!document.querySelector(".wave")) await new Promise(requestAnimationFrame)
-  })
-
+  await tab.run(() => ready())
   return look(tab)
 }
 
@@ -66,20 +62,19 @@ async function spendsAllInk(tab) {
 
   // The router holds the address back after so many quick changes.
   await tab.run(async () => {
-    const pause = () => new Promise(done => setTimeout(done, 1_500))
-    await pause()
+    await pause(1_500)
     const link = location.hash
     location.hash = ""
-    await pause()
+    await pause(1_500)
     location.hash = link
-    await pause()
+    await pause(1_500)
   })
 
   deepEqual((await lookWhenHeard(tab)).figures, full.figures)
 
   // The chain hangs from the trunk, so all 1,496 segments of the forks go.
   const flipForks = async () => {
-    await tab.run(() => document.querySelector("[role=switch]").click())
+    await tab.run(() => find("[role=switch]").click())
     return lookWhenHeard(tab)
   }
 

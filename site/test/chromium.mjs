@@ -7,6 +7,7 @@ import { tmpdir } from "node:os"
 import { extname, join } from "node:path"
 
 const contentTypes = { ".html": "text/html", ".js": "text/javascript", ".svg": "image/svg+xml" }
+const pageHelpers = readFileSync(new URL("page.js", import.meta.url), "utf8")
 
 async function serve(folder) {
   const server = createServer((request, response) => {
@@ -45,8 +46,8 @@ function connect(browser) {
   })
 }
 
-// Each `visit(steps)` opens the site in a new tab that has run `preload`, and passes that to `steps`.
-// The tab's `send` takes a DevTools command, and its `run` calls a function in the page.
+// Each `visit(steps)` opens the site in a new tab that has run page.js and `preload`, and passes that
+// to `steps`. The tab's `send` takes a DevTools command, and its `run` calls a function in the page.
 async function openSite(folder, preload) {
   const server = await serve(folder)
   const profile = mkdtempSync(join(tmpdir(), "thunder-"))
@@ -77,7 +78,7 @@ async function openSite(folder, preload) {
 
     try {
       await inTab("Page.enable")
-      await inTab("Page.addScriptToEvaluateOnNewDocument", { source: preload })
+      await inTab("Page.addScriptToEvaluateOnNewDocument", { source: pageHelpers + preload })
       await inTab("Page.navigate", { url: `http://127.0.0.1:${server.address().port}/` })
       await steps({ send: inTab, run })
     } finally {

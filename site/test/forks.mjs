@@ -8,17 +8,14 @@ const on = { isOn: true, segments: "2,065" }, off = { isOn: false, segments: "56
 
 // The pause gives the browser time to do that.
 const look = tab => tab.run(async () => {
-  do await new Promise(requestAnimationFrame); while (!document.querySelector(".wave"))
-  await new Promise(done => setTimeout(done, 300))
-  return {
-    isOn: document.querySelector("[role=switch]").checked,
-    segments: document.querySelector("dl div:last-child dd").textContent,
-  }
+  await ready()
+  await pause(300)
+  return { isOn: find("[role=switch]").checked, segments: figures()[3] }
 })
 
 async function flip(tab) {
   const { x, y } = await tab.run(() => {
-    const label = document.querySelector(".forks")
+    const label = find(".forks")
     label.scrollIntoView()
     const box = label.getBoundingClientRect()
     return { x: box.right - 10, y: box.y + box.height / 2 }

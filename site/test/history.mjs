@@ -6,11 +6,7 @@ import { runChecks } from "./chromium.mjs"
 
 // These run in the page.
 const helpers = `
-  const find = selector => document.querySelector(selector)
-  const frame = () => new Promise(requestAnimationFrame)
-  const look = () => [find("dl div:last-child dd").textContent, find(".listener").ariaValueNow]
-
-  async function ready() { do await frame(); while (!find(".wave")) }
+  const look = () => [figures()[3], find(".listener").ariaValueNow]
 
   async function tryShape(index) {
     document.querySelectorAll(".shapes button")[index].click()
@@ -22,7 +18,7 @@ const helpers = `
     const key = { key: "ArrowRight", shiftKey: true, bubbles: true }
     for (let press = 0; press < 230; press++) {
       find(".listener").dispatchEvent(new KeyboardEvent("keydown", { ...key, repeat: press > 0 }))
-      await new Promise(resolve => setTimeout(resolve))
+      await pause(0)
     }
 
     find(".listener").dispatchEvent(new KeyboardEvent("keyup", key))

@@ -8,11 +8,10 @@ const [width, height] = [800, 600]
 
 // The page has a frame or two to draw each move before it's read.
 const look = tab => tab.run(async () => {
-  const find = selector => document.querySelector(selector)
-  do await new Promise(requestAnimationFrame); while (!find(".wave"))
-  await new Promise(requestAnimationFrame)
+  await ready()
+  await frame()
   return {
-    segments: find("dl div:last-child dd").textContent,
+    segments: figures()[3],
     standing: find(".listener").ariaValueNow,
     isDragging: find(".rings.in-use") !== null,
   }
@@ -32,7 +31,7 @@ function mouseOf(tab) {
 }
 
 const middleOf = (tab, selector) => tab.run(`() => {
-  const { x, y, width, height } = document.querySelector("${selector}").getBoundingClientRect()
+  const { x, y, width, height } = find("${selector}").getBoundingClientRect()
   return [x + width / 2, y + height / 2]
 }`)
 
@@ -53,7 +52,7 @@ const starts = {
   "a line": () => [100, 50],
   "a branch": async tab => {
     // The trunk passes through (330, 1150), and the sky is 2,560 m high.
-    const ground = await tab.run(() => document.querySelector(".shore").getBoundingClientRect().y)
+    const ground = await tab.run(() => find(".shore").getBoundingClientRect().y)
     return [width / 2 + 330 * ground / 2_560, ground - 1_150 * ground / 2_560]
   },
   "a walk from the ground": tab => middleOf(tab, ".shore"),

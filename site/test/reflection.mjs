@@ -11,13 +11,12 @@ const zigzag = "AQAAAAEAAAAA-ogETPtuABT8VARM_ToAFP4gBEz_BgAU_-wETADSABQBuARMAp4A
 const screens = [[320, 568, 2], [375, 553, 3], [390, 900, 1], [800, 380, 1.5], [1_280, 800, 1]]
 
 const look = tab => tab.run(async () => {
-  const find = selector => document.querySelector(selector)
-  do await new Promise(requestAnimationFrame); while (!find(".wave"))
-  await new Promise(requestAnimationFrame)
+  await ready()
+  await frame()
 
-  const canvas = find("#bolt"), frame = canvas.getBoundingClientRect()
+  const canvas = find("#bolt"), bounds = canvas.getBoundingClientRect()
   const painted = ({ x, y, width, height }) => {
-    const box = [x - frame.x, y - frame.y, width, height].map(size => size * canvas.width / frame.width)
+    const box = [x - bounds.x, y - bounds.y, width, height].map(size => size * canvas.width / bounds.width)
     const { data } = canvas.getContext("2d").getImageData(...box)
     return data.filter((alpha, at) => at % 4 === 3 && alpha > 0).length
   }
@@ -50,10 +49,10 @@ async function keepsWordsClear(tab, [width, height, deviceScaleFactor]) {
 
   const press = (selector, key) => tab.run(`() => {
     const event = new KeyboardEvent("keydown", { key: "${key}", bubbles: true })
-    document.querySelector("${selector}").dispatchEvent(event)
+    find("${selector}").dispatchEvent(event)
   }`)
 
-  const shore = () => tab.run(() => document.querySelector(".shore").getBoundingClientRect().y + 9)
+  const shore = () => tab.run(() => find(".shore").getBoundingClientRect().y + 9)
   const steps = {
     "opening a link": () => tab.run(`() => { location.hash = "${zigzag}" }`),
     "beginning a line": () => mouse("mousePressed", 60, 100),
@@ -64,9 +63,7 @@ async function keepsWordsClear(tab, [width, height, deviceScaleFactor]) {
     // There's nothing to reflect until the bolt has come down.
     "a flash": async () => {
       await mouse("mouseReleased", width * 0.6, await shore())
-      await tab.run(async () => {
-        while (!document.querySelector(".cursor")) await new Promise(requestAnimationFrame)
-      })
+      await tab.run(() => until(() => find(".cursor")))
     },
     "stopping it": () => press(".listener", "Escape"),
     "a moment of the thunder": () => press(".plot", "ArrowRight"),

@@ -13,7 +13,7 @@ const checks = {
     expectSound(heard, track)
 
     // The distance is shown to the nearest meter, and half a meter takes 24 samples.
-    const due = parseFloat(find("dd").textContent) / 343 * rate
+    const due = parseFloat(figures()[0]) / 343 * rate
     for (const first of heard.map(firstSample)) {
       expect(Math.abs(first - due) <= 24, `the first sound is at sample ${first}, and not ${due}`)
     }
@@ -141,18 +141,18 @@ async function staysInStep(seed) {
   let now = 0, shown = 0
   for (let step = 1; step <= 25; step++) {
     steps[step / 5] = async () => {
-      const pause = pick([0, 0, 0, 0, 0, 0, 300, 900])
+      const gap = pick([0, 0, 0, 0, 0, 0, 300, 900])
       browser.latency = pick([browser.latency, browser.latency, 0, 0.2, 0.5])
 
       // Some browsers say that they've paused the sound, and some don't.
-      browser.allowsSound = pause === 0 || pick([true, false])
-      await advance(200 + pause)
+      browser.allowsSound = gap === 0 || pick([true, false])
+      await advance(200 + gap)
       if (!browser.allowsSound) {
         browser.allowsSound = true
         await advance(0)
       }
 
-      sinceFlash[step / 5] = now += 200 + pause
+      sinceFlash[step / 5] = now += 200 + gap
       shown = Math.max(shown, now - 1_000 * browser.latency)
       const isOver = shown / 1_000 >= track[0].length / rate
       const wanted = isOver ? null : `${(shown / 1_000).toFixed(1)} s`

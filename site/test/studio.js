@@ -33,24 +33,14 @@ URL.createObjectURL = blob => {
   return addressOf(blob)
 }
 
-const find = selector => document.querySelector(selector)
-
 function expect(isTrue, complaint) {
   if (!isTrue) throw new Error(complaint)
-}
-
-async function until(condition) {
-  const deadline = Date.now() + 30_000
-  while (!condition()) {
-    expect(Date.now() < deadline, `this never came true: ${condition}`)
-    await new Promise(resolve => setTimeout(resolve, 10))
-  }
 }
 
 // Moves the picture's clock on, and lets the page notice.
 async function advance(milliseconds) {
   browser.frameTime += milliseconds
-  for (let frame = 0; frame < 3; frame++) await new Promise(requestFrame)
+  for (let count = 0; count < 3; count++) await frame()
 }
 
 async function click(label) {
@@ -73,7 +63,7 @@ async function strike() {
 
 // The two tracks of the file that "Save sound" gives, from -1 to 1.
 async function savedSound() {
-  await until(() => find(".wave"))
+  await ready()
   browser.file = null
   await click("Save sound")
   await until(() => browser.file)

@@ -1,6 +1,6 @@
 // Turns a thunder down where so much arrives at once that its wave would be flattened. It glides
 // from one tenth of a second to the next, so it makes no click, and leaves the rest as it was.
-import ./summary { slot_length }
+import ./storm { tenth_length }
 
 const whole = 10_000
 type Share = Int where 1 <= it <= whole
@@ -32,9 +32,9 @@ pub fn Damper.apply(self, sum: Int, at: Size) -> Int {
   claim result.sign() == sum.sign() and result.abs() <= sum.abs()
   claim if @is_idle() { result == sum }
 
-  (tenth, along) = (at / slot_length, at % slot_length)
+  (tenth, along) = (at / tenth_length, at % tenth_length)
   if tenth >= @shares.size { return sum }
 
-  share = (@share(tenth) * (slot_length - along) + @share(tenth + 1) * along) / slot_length
+  share = (@share(tenth) * (tenth_length - along) + @share(tenth + 1) * along) / tenth_length
   sum.sign() * (sum.abs() * share).ceil_div(whole)
 }

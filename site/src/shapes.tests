@@ -2,7 +2,7 @@ import ./bolt { Bolt }
 import ./camera { least_reach }
 import ./hearing { checksum_of, thunder_of }
 import ./storm { Storm }
-import ./summary { character, percent_together, segments_by_slot }
+import ./summary { character, percent_together }
 import ./visitor { opening_bolt }
 import ./wav
 

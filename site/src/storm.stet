@@ -8,6 +8,9 @@ pub const speed_of_sound = 343 * meter
 // Time is counted in samples of sound, from the flash. This many make a second.
 pub const sample_rate = 16_000
 
+// The sound is measured, and the timeline is counted, a tenth of a second at a time.
+pub const tenth_length = sample_rate / 10
+
 // A strike is close when its trunk or a branch comes this near.
 const close_range = 150 * meter
 

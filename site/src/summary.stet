@@ -1,19 +1,16 @@
 // The figures that describe a thunder, for the timeline and the list beside it.
-import ./storm { Storm, sample_rate }
-
-// A tenth of a second, in samples.
-pub const slot_length = sample_rate / 10
+import ./storm { Storm, sample_rate, tenth_length }
 
 // How many segments arrive in each tenth of a second after the flash.
-pub fn segments_by_slot(storm: Storm) -> List<Int> {
-  claim every slot in 0..result.size {
-    result[slot] == storm.arrivals.count(arrival => arrival.delay / 1_600 == slot)
+pub fn segments_by_tenth(storm: Storm) -> List<Int> {
+  claim every tenth in 0..result.size {
+    result[tenth] == storm.arrivals.count(arrival => arrival.delay / 1_600 == tenth)
   }
 
   claim result.sum() == storm.bolt.segments.size
 
-  var counts = List.filled(storm.last().delay / slot_length + 1, 0)
-  for arrival in storm.arrivals { counts[arrival.delay / slot_length] += 1 }
+  var counts = List.filled(storm.last().delay / tenth_length + 1, 0)
+  for arrival in storm.arrivals { counts[arrival.delay / tenth_length] += 1 }
 
   counts
 }

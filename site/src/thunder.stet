@@ -2,9 +2,8 @@
 // background noise. It's all whole numbers, so the claims hold for every sample.
 import ./bang { Swell }
 import ./damper { Damper }
-import ./loudness { Gain, tone_of }
-import ./storm { Arrival, Storm, sample_rate }
-import ./summary { slot_length }
+import ./storm { Arrival, Storm, sample_rate, tenth_length }
+import ./tone { Gain, tone_of }
 import ./voices { Voice, Voices, voice_length }
 
 pub type Ear = left | right
@@ -177,14 +176,14 @@ fn flat_tenths(track: [i16], one_in: Size) -> List<Int> {
 
   peak = track.map(sample => Int(sample).abs()).max() else 0
   var flat = List<Int>()
-  for tenth in 0..track.size.ceil_div(slot_length) {
+  for tenth in 0..track.size.ceil_div(tenth_length) {
     invariant if one_in >= 2 and flat.is_empty() {
       every earlier in 0..tenth { not is_flat_in(track, earlier) }
     }
 
     invariant if one_in == 2 and not flat.is_empty() { is_flattened(track) }
 
-    samples = track[tenth * slot_length..min((tenth + 1) * slot_length, track.size)]
+    samples = track[tenth * tenth_length..min((tenth + 1) * tenth_length, track.size)]
     near_peak = samples.count(sample => 10 * Int(sample).abs() > 9 * peak)
     if one_in * near_peak > samples.size { flat.push(tenth) }
   }
@@ -225,11 +224,11 @@ fn loudness_of(second: [i16]) -> Size {
 
   var most = 0
   for tenth in 0..10 {
-    samples = second[tenth * slot_length..(tenth + 1) * slot_length]
+    samples = second[tenth * tenth_length..(tenth + 1) * tenth_length]
     most = max(most, samples.sum(sample => Int(sample) * sample))
   }
 
-  (most / slot_length).isqrt()
+  (most / tenth_length).isqrt()
 }
 
 fn track_of(sums: [Int], shaping: Shaping) -> List<i16> {

@@ -3,8 +3,8 @@
 import ./lightning { hue_at }
 import ./playback
 import ./session
-import ./storm { sample_rate, seconds }
-import ./summary { slot_length }
+import ./storm { sample_rate, seconds, tenth_length }
+import ./summary
 import ./thunder { full_scale, length_of }
 import ./words
 
@@ -30,8 +30,8 @@ fn press_key(event: KeyEvent) {
 
   here = @cursor else session.storm.first().delay
   match event.key {
-    "ArrowLeft" | "ArrowDown" => playback.seek(max(here - slot_length, 0))
-    "ArrowRight" | "ArrowUp" => playback.seek(min(here + slot_length, length_of(session.storm)))
+    "ArrowLeft" | "ArrowDown" => playback.seek(max(here - tenth_length, 0))
+    "ArrowRight" | "ArrowUp" => playback.seek(min(here + tenth_length, length_of(session.storm)))
     "Enter" | " " => playback.play_from(here)
     else => return
   }
@@ -109,14 +109,14 @@ fn outline(track: [i16], upward: F64) -> Text {
 }
 
 view Bars() {
-  live counts = summary.segments_by_slot(session.storm)
+  live counts = summary.segments_by_tenth(session.storm)
   live most = @counts.max() else 1
 
   <g class="bars">
-    for slot, count in @counts key slot {
+    for tenth, count in @counts key tenth {
       if count == 0 { continue }
       height = tallest_bar * F64(count) / F64(@most)
-      <rect x={seconds(slot * slot_length)} y={baseline - height} width="0.08" height={height}/>
+      <rect x={seconds(tenth * tenth_length)} y={baseline - height} width="0.08" height={height}/>
     }
   </g>
 }

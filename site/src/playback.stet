@@ -1,9 +1,9 @@
 // Runs a strike: the leader feels its way down, the bolt flashes, and the thunder arrives.
+import ./mixer { length_of }
 import ./session
 import ./sketch { Sketch }
 import ./speaker { Speaker }
 import ./storm { sample_rate }
-import ./thunder { length_of }
 
 // The leader also covers the time that it takes to work out the thunder.
 const leader_ms = 500.0

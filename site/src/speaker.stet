@@ -1,7 +1,8 @@
 // Plays a thunder. It's a port so that tests can hear what the page plays.
 import browser
+import ./limiter { full_scale }
 import ./storm { sample_rate, seconds }
-import ./thunder { Thunder, full_scale }
+import ./thunder { Thunder }
 
 pub port Speaker {
   // A browser only allows sound that begins with a press, so call this during one.

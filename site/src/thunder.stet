@@ -1,17 +1,11 @@
-// Adds up one voice for each segment, at the moment when it arrives. There's no recording, echo or
-// background noise. It's all whole numbers, so the claims hold for every sample.
+// A storm's thunder. The mixer adds up its voices, and their sums are then shaped into samples.
+// It's all whole numbers, so the claims hold for every sample.
 import ./bang { Swell }
 import ./damper { Damper }
-import ./storm { Arrival, Storm, sample_rate, tenth_length }
-import ./tone { Gain, tone_of }
-import ./voices { Voice, Voices, voice_length }
-
-pub type Ear = left | right
-
-pub const full_scale = 32_767
-
-// A sum of this size comes out at half of the full scale.
-const half_loud = 12_000_000
+import ./limiter { limited }
+import ./mixer { length_of, mix }
+import ./storm { Storm, sample_rate, tenth_length }
+import ./voices { Voices }
 
 // How the sum is turned up for a bang, and down where it would be flattened.
 data Shaping { swell: Swell, damper: Damper = Damper() }
@@ -76,59 +70,6 @@ spec fn is_flat_in(track: [i16], tenth: Int) -> Bool {
   peak = track.map(sample => Int(sample).abs()).max() else 0
   samples = track[tenth * 1_600..min((tenth + 1) * 1_600, track.size)]
   2 * samples.count(sample => 10 * Int(sample).abs() > 9 * peak) > samples.size
-}
-
-// How many samples pass from the flash until the last voice has died away.
-pub fn length_of(storm: Storm) -> Size { storm.last().delay + voice_length }
-
-fn mix(storm: Storm, ear: Ear, voices: Voices) -> List<Int> {
-  // Every sample is the sum of what each segment gives, counted once.
-  claim every at in 0..result.size {
-    result[at] == storm.arrivals.sum(arrival => share(arrival, at, storm, ear, voices))
-  }
-
-  claim result.size == length_of(storm)
-
-  // No voice is cut short.
-  claim every arrival in storm.arrivals { arrival.delay + voice_length <= result.size }
-  claim result.size > storm.first().delay and result[storm.first().delay] > 0
-  claim every at in 0..storm.first().delay { result[at] == 0 }
-
-  spec start = storm.first().delay
-  var track = List.filled(length_of(storm), 0)
-  for done, arrival in storm.arrivals {
-    invariant every at in 0..track.size {
-      track[at] == storm.arrivals[..done].sum(heard => share(heard, at, storm, ear, voices))
-    }
-
-    invariant if done == 0 { track[start] == 0 } else { track[start] > 0 }
-
-    tone = tone_of(arrival, storm)
-    voice = voices.get(tone.dullness, pick: arrival.segment.from.x)
-    add_voice(edit track, voice, if ear == :left { tone.left } else { tone.right }, arrival.delay)
-  }
-
-  track
-}
-
-// What one segment gives to one ear at one moment.
-spec fn share(arrival: Arrival, at: Int, storm: Storm, ear: Ear, voices: Voices) -> Int {
-  if at < arrival.delay or at >= arrival.delay + voice_length { return 0 }
-
-  tone = tone_of(arrival, storm)
-  voice = voices.get(tone.dullness, pick: arrival.segment.from.x)
-  (if ear == :left { tone.left } else { tone.right }) * voice.samples[at - arrival.delay]
-}
-
-fn add_voice(edit track: [Int], voice: Voice, gain: Gain, start: Size) {
-  require start + voice_length <= track.size
-  claim every at in 0..track.size {
-    track[at]
-      == (old track)[at]
-        + (if start <= at < start + voice_length { gain * voice.samples[at - start] } else { 0 })
-  }
-
-  for i, sample in voice.samples { track[start + i] += gain * sample }
 }
 
 // Most thunders only get their swell. A flattened one is then damped until it's no flatter than an
@@ -239,33 +180,3 @@ fn track_of(sums: [Int], shaping: Shaping) -> List<i16> {
 }
 
 fn Shaping.apply(self, sum: Int, at: Size) -> Int { @damper.apply(@swell.apply(sum, at), at) }
-
-// Scales a sum to a sample. The loudest are squeezed, so that a crack of any size never wraps round
-// or reaches the full scale.
-fn limited(sum: Int) -> i16 {
-  claim result.sign() == sum.sign() and result.abs() < 32_767
-
-  // Up to half of the full scale it only scales, to within one step.
-  claim if sum.abs() <= half_loud {
-    (result * 2 * half_loud - sum * 32_767).abs() < 2 * half_loud
-  }
-
-  size = if sum.abs() <= half_loud {
-    (sum.abs() * full_scale).ceil_div(2 * half_loud)
-  } else {
-    full_scale - (full_scale / 2 * half_loud).ceil_div(sum.abs())
-  }
-
-  i16(sum.sign() * size)
-}
-
-// Past that, a greater sum is still never quieter.
-pub proof fn limiting_keeps_order(less: Int, more: Int) {
-  require -Int.max_value() <= less <= more
-
-  claim limited(less) <= limited(more)
-
-  spec squeeze = full_scale / 2 * half_loud
-  if less > 0 { prove squeeze.ceil_div(more) <= squeeze.ceil_div(less) }
-  if more < 0 { prove squeeze.ceil_div(-less) <= squeeze.ceil_div(-more) }
-}

@@ -2,6 +2,7 @@ import math { pi }
 import random
 import ./bolt { Bolt }
 import ./hearing { first_sound, level, levels, thunder_of, top }
+import ./limiter { full_scale }
 import ./samples { branched, either_way, stroke_of, upright_storm }
 import ./shapes { Shape }
 import ./storm { sample_rate }
@@ -60,13 +61,6 @@ test "thunder fades to silence, and doesn't end with a click" {
   track = thunder_of(arc_around_listener()).right
   expect level(track[track.size - 160..]) < 16.0
 }
-
-test "a greater sum is never quieter" (a: i32, b: i32) {
-  expect limited(min(a, b)) <= limited(max(a, b))
-}
-
-expect limited(12_000_000) == 16_384
-expect limited(-1_000_000_000_000) == -32_766
 
 test "the first sound can be heard, though it comes from the tip of a fork" {
   storm = upright_storm(listener: 1_200, seed: each(1, 2, 3))

@@ -1,11 +1,12 @@
 // The thunder from left to right, from the flash until it has died away. It has the sound's wave
 // above the number of segments that make it, both in the bolt's own colors.
 import ./lightning { hue_at }
+import ./limiter { full_scale }
+import ./mixer { length_of }
 import ./playback
 import ./session
 import ./storm { sample_rate, seconds, tenth_length }
 import ./summary
-import ./thunder { full_scale, length_of }
 import ./words
 
 // The drawing is in seconds across, and in these units down.

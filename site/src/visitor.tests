@@ -126,9 +126,8 @@ pub fn bolt_in(tab: BrowserTab) -> Bolt { storm_in_address(tab).bolt }
 
 // Whether the line has just these points, each to within 10 m.
 pub fn goes_through(line: Stroke, places: [(Int, Int)]) -> Bool {
-  line.points.size == places.size and every i, (x, y) in places {
-    (line.points[i].in_meters() - place(x, y)).length() <= 10.0
-  }
+  line.points.size == places.size
+    and every i, (x, y) in places { (line.points[i].in_meters() - place(x, y)).length() <= 10.0 }
 }
 
 const opening_line = [(150, 2150), (420, 1600), (330, 1150), (720, 600), (640, 0)]

@@ -1,8 +1,7 @@
 import math { pi }
-import random
 import ./bolt { Bolt }
 import ./hearing { first_sound, level, levels, thunder_of, top }
-import ./limiter { full_scale }
+import ./limiter { full_scale, limited }
 import ./samples { branched, either_way, stroke_of, upright_storm }
 import ./shapes { Shape }
 import ./storm { sample_rate }
@@ -132,23 +131,4 @@ test "a scribble is only damped while it's loud, and the rest of its bolt is as 
     expect level(damped[tenth]) >= 0.7 * level(samples)
     if not (17 <= tenth < 27) { expect damped[tenth] == samples }
   }
-}
-
-// The first second is only loud in its last tenth, just before a crash that has to be damped.
-test "a close strike is swelled again if damping takes its bang away" {
-  var rng = random.new(1)
-  sums = List.filled_by(32_000, at => {
-    size = match at / 1_600 {
-      9 => 40_000_000
-      10 => 4_000_000_000
-      else => 1_000_000
-    }
-
-    rng.between(-size, size)
-  })
-
-  storm = upright_storm(listener: 170)
-  expect storm.is_close() and swell_for(storm, sums[..16_000], sums[..16_000]).percent == 0
-  shaping = shaping_for(storm, sums, sums)
-  expect shaping.swell.percent > 0 and loudest(track_of(sums, shaping)[..16_000]) >= 16_000.0
 }

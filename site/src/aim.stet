@@ -1,6 +1,7 @@
 // Which part of the bolt a pointer is at.
-import ./bolt { Bolt, Segment }
+import ./bolt { Bolt }
 import ./camera { Camera }
+import ./segment { Segment }
 import ./world { Vector }
 
 // In pixels, so that a finger can hit the bolt at any zoom.

@@ -1,31 +1,12 @@
 // Grows forked lightning along a stroke, and hangs branches from it. It knows nothing of the
 // listener.
-import random { Rng }
+import random
 import ./branch { Branch }
+import ./forking { forks_of }
+import ./roughness { channel, knots_of, roughen }
+import ./segment { Segment, is_short }
 import ./stroke { Stroke }
-import ./world { Point, Vector, meter }
-
-pub const longest_segment = 8 * meter
-
-// The bolt passes through a point of the stroke about this often, and wanders in between.
-const knot_spacing = 130 * meter
-const widest_kink_meters = 60.0
-
-// A share of the trunk's current, in percent. It sets both how bright a segment is and how loud.
-pub type Strength = Int where 1 <= it <= 100
-
-// `depth` is the number of segments between this one and the cloud.
-pub data Segment { from: Point, to: Point, strength: Strength, depth: Int }
-
-// A segment's sound comes from here.
-pub fn Segment.middle(self) -> Point {
-  claim (2 * result.x - @from.x - @to.x).abs() <= 1 and (2 * result.y - @from.y - @to.y).abs() <= 1
-
-  Point { x: (Int(@from.x) + @to.x) / 2, y: (Int(@from.y) + @to.y) / 2 }
-}
-
-// The claims give their limits in figures, so that a slip in a constant doesn't change them too.
-pub spec fn is_short(segment: Segment) -> Bool { segment.from.distance_to(segment.to) <= 8 * 100 }
+import ./world { Point }
 
 // The trunk's segments come first, in order, and then those of the forks, which makes `grown_size`
 // of them. The rest are the branches'.
@@ -263,127 +244,3 @@ pub fn Bolt.root(self) -> Point { @segments[0].from }
 
 // Where the bolt meets the ground.
 pub fn Bolt.foot(self) -> Point { @segments[@trunk_size - 1].to }
-
-// Segments of one strength along a path, which is roughened as a trunk's is.
-pub fn rough_channel(path: [Point], strength: Strength, depth: Int, seed: u32) -> List<Segment> {
-  require path.size >= 2
-
-  var rng = random.new(seed)
-  channel(roughen(knots_of(path), edit rng), u8(strength), fading: 0, depth: depth)
-}
-
-spec fn has_same_ends(a: [Point], b: [Point]) -> Bool {
-  a.first() == b.first() and a.last() == b.last()
-}
-
-// Thins out a path, keeping both of its ends.
-fn knots_of(path: [Point]) -> List<Point> {
-  require path.size >= 2
-  claim result.size >= 2 and has_same_ends(result, path)
-
-  var knots: List<Point> = [path[0]]
-  for point in path[1..path.size - 1] {
-    if point.distance_to(knots[knots.size - 1]) >= knot_spacing { knots.push(point) }
-  }
-
-  knots.push(path[path.size - 1])
-  knots
-}
-
-// Walks through the knots, and kinks each stretch again and again until all of them are short.
-fn roughen(knots: [Point], edit rng: Rng) -> List<Point> {
-  require knots.size >= 2
-  claim result.size >= 2 and has_same_ends(result, knots)
-  claim every i in 1..result.size { result[i - 1].distance_to(result[i]) <= longest_segment }
-
-  var path: List<Point> = [knots[0]]
-  var ahead = knots[1..].reversed()
-  while not ahead.is_empty() {
-    invariant if ahead.is_empty() {
-      path.size >= 2 and path.last() == knots.last()
-    } else {
-      ahead.first() == knots.last()
-    }
-
-    (here, next) = (path[path.size - 1], ahead[ahead.size - 1])
-    if here.distance_to(next) <= longest_segment {
-      path.push(next)
-      ahead.truncate(ahead.size - 1)
-    } else {
-      ahead.push(kink(here.in_meters(), next.in_meters(), edit rng))
-    }
-  }
-
-  path
-}
-
-// A point near the middle of a stretch, and off to one side. It's closer to each end than the ends
-// are to each other, so the kinking comes to an end.
-fn kink(from: Vector, to: Vector, edit rng: Rng) -> Point {
-  along = to - from
-  widest = min(along.length() * 0.3, widest_kink_meters)
-  share = 0.5 + 0.15 * wobble(edit rng)
-  Point.nearest(from + along * share + along.sideways().with_length(widest * wobble(edit rng)))
-}
-
-// The segments along a path. They lose `fading` of their strength by its end.
-fn channel(path: [Point], strength: u8, fading: u8, depth: Int) -> List<Segment> {
-  require path.size >= 2 and depth <= 1 << 62
-  claim never panics
-  claim every segment in result { segment.depth < depth + path.size }
-
-  List.filled_by(path.size - 1, i => Segment {
-    from: path[i],
-    to: path[i + 1],
-    strength: (Int(strength) - Int(fading) * i / path.size).clamp(1, 100),
-    depth: depth + i,
-  })
-}
-
-// One fork for each of `count` equal parts of the parent, so that they don't bunch up.
-fn forks_of(parent: [Segment], count: Int, edit rng: Rng) -> List<Segment> {
-  require count <= 0 or not parent.is_empty()
-  require every segment in parent { segment.depth < 1 << 60 }
-  claim never panics
-  claim result.all(is_short)
-
-  // A trunk's forks are shallow enough to have forks of their own.
-  claim if every segment in parent { segment.depth < 1 << 58 } {
-    every segment in result { segment.depth < 1 << 60 }
-  }
-
-  var forks = List<Segment>()
-  for part in 0..count {
-    index = Int((i128(part) * parent.size + rng.below(parent.size)) / count)
-    forks.append(fork_from(parent[index], edit rng))
-  }
-
-  forks
-}
-
-// A fork wanders outward and down, and dies out before it reaches the ground.
-fn fork_from(parent: Segment, edit rng: Rng) -> List<Segment> {
-  require parent.depth < 1 << 60
-  claim never panics
-  claim every segment in result {
-    is_short(segment) and segment.depth <= parent.depth + (1 << 57)
-  }
-
-  var place = parent.to.in_meters()
-  length = min(F64(parent.strength) * (2.5 + 5.5 * rng.float()), place.y * 0.8)
-  if length < 40.0 { return [] }
-
-  side = if rng.below(2) == 0 { -1.0 } else { 1.0 }
-  var knots: List<Point> = [parent.to]
-  for leg in 0..4 {
-    heading = Vector { x: side + 0.6 * wobble(edit rng), y: -0.15 - 0.2 * F64(leg) - rng.float() }
-    place += heading.with_length(length / 4.0)
-    knots.push(Point.nearest(place))
-  }
-
-  strength = u8(parent.strength * 45 / 100)
-  channel(roughen(knots, edit rng), strength, fading: strength * 2 / 3, depth: parent.depth + 1)
-}
-
-// A number from -1 to 1.
-fn wobble(edit rng: Rng) -> F64 { 2.0 * rng.float() - 1.0 }

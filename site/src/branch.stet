@@ -1,5 +1,6 @@
 // A line that someone has drawn from their bolt, roughened as the trunk is.
-import ./bolt { Segment, is_short, rough_channel }
+import ./roughness { rough_channel }
+import ./segment { Segment, is_short }
 import ./stroke { Stroke }
 import ./world { Point, meter }
 

@@ -1,4 +1,3 @@
-import ./bolt { Bolt }
 import ./samples { Reach, branch_of, branched, loose_segments, place, three_lines }
 import ./visitor { opening_bolt }
 import ./world { meter }

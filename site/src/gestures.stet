@@ -1,9 +1,9 @@
 // What the pointer and the keys are doing on the stage. The pointer does one thing at a time, so a
 // second finger is ignored. Nothing is lost if a gesture is called off.
-import ./bolt { Segment }
 import ./camera { Camera }
 import ./pen { Pen }
 import ./playback
+import ./segment { Segment }
 import ./session
 import ./sprout { Sprout }
 import ./stroke { Stroke }

@@ -1,8 +1,8 @@
 // Paints the bolt, at each phase of a strike.
 import browser
-import ./bolt { Segment, Strength }
 import ./camera { Camera }
 import ./playback { Phase }
+import ./segment { Segment, Strength }
 import ./storm { Arrival, Storm, sample_rate, seconds }
 
 // Segments are painted in batches, since each change of the pen takes time.

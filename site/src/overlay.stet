@@ -1,9 +1,9 @@
 // The guides that are drawn over the landscape.
-import ./bolt { Segment }
 import ./branch { Branch }
 import ./camera { Camera }
 import ./gestures
 import ./playback
+import ./segment { Segment }
 import ./session
 import ./storm { sample_rate, seconds, speed_of_sound }
 import ./stroke { Stroke }

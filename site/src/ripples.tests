@@ -1,4 +1,4 @@
-import ./bolt { Segment }
+import ./segment { Segment }
 import ./world { Point }
 
 test "a ripple has come a quarter of the way after a quarter of its delay" {

@@ -1,7 +1,8 @@
 // Strokes for tests, written in meters.
-import ./bolt { Bolt, Segment }
+import ./bolt { Bolt }
 import ./branch { Branch }
 import ./pen { Pen }
+import ./segment { Segment }
 import ./storm { Storm }
 import ./stroke { Stroke }
 import ./world { Point, Vector, meter }

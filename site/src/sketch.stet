@@ -1,7 +1,8 @@
 // All that's needed to grow a storm again, and the code that holds it in a link.
 import codec
-import ./bolt { Bolt, Segment, Strength, all_hang, stems_for }
+import ./bolt { Bolt, all_hang, stems_for }
 import ./branch { Branch, start_on }
+import ./segment { Segment, Strength }
 import ./storm { Storm }
 import ./stroke { Stroke, least_length, length_along, longest }
 import ./world { Across, Height, Point, Spot, Vector, meter }

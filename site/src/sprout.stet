@@ -1,7 +1,7 @@
 // Turns a hand's path into the line of a branch, while it's being drawn.
-import ./bolt { Segment }
 import ./branch { Branch, start_on }
 import ./pen { Pen }
+import ./segment { Segment }
 import ./stroke { Stroke }
 import ./world { Vector }
 

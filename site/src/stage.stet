@@ -1,7 +1,6 @@
 // The landscape, with all that's drawn over it.
 import browser
 import ./aim
-import ./bolt { Segment }
 import ./camera { Camera }
 import ./canvas { fresh_pen }
 import ./caption
@@ -13,6 +12,7 @@ import ./overlay { Overlay }
 import ./playback
 import ./ripples
 import ./scenery
+import ./segment { Segment }
 import ./session
 import ./world { Vector, meters }
 

@@ -1,5 +1,6 @@
 // A bolt, a listener, and the moment when each segment's sound reaches them.
-import ./bolt { Bolt, Segment }
+import ./bolt { Bolt }
+import ./segment { Segment }
 import ./world { Across, Point, meter }
 
 // In centimeters a second.

@@ -1,5 +1,5 @@
-import ./bolt { Segment, Strength }
 import ./samples { upright_storm }
+import ./segment { Segment, Strength }
 import ./world { Point }
 
 // A segment 10 m long, whose middle is 3 km to the right of the listener and 2,250 m up, and so

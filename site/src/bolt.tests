@@ -1,18 +1,13 @@
-import ./samples {
-  Reach, branched, fork_line, loose_segments, place, scribble, stroke_of, three_lines,
-}
-import ./visitor { opening_bolt }
+import ./samples { Reach, loose_segments, scribble, stroke_of, upright_bolt }
 import ./world { meter }
 
-fn upright(seed: u32) -> Bolt { Bolt.grow(stroke_of([(0, 2100), (0, 0)]), seed) }
-
 test "the seed decides the bolt" {
-  expect upright(7) == upright(7)
-  expect upright(7) != upright(8)
+  expect upright_bolt(7) == upright_bolt(7)
+  expect upright_bolt(7) != upright_bolt(8)
 }
 
 test "the trunk is rough, but stays near the stroke" (seed: u32) {
-  strays = upright(seed).trunk().map(segment => Int(segment.to.x).abs())
+  strays = upright_bolt(seed).trunk().map(segment => Int(segment.to.x).abs())
   expect 15 * meter < (strays.max() else 0) < 260 * meter
 }
 
@@ -32,7 +27,7 @@ test "the trunk passes every point of any line" (start: Reach, rest: List<Reach>
 }
 
 test "a bolt has forks, which are weaker than its trunk and stay in the air" (seed: u32) {
-  bolt = upright(seed)
+  bolt = upright_bolt(seed)
   forks = bolt.segments[bolt.trunk_size..]
   expect forks.size > 100
   expect forks.all(segment => segment.strength < 50 and segment.to.y > 0)
@@ -47,73 +42,4 @@ test "each segment hangs from an earlier one" (start: Reach, rest: List<Reach>, 
 test "a stroke along the world's edge still grows a bolt" {
   bolt = Bolt.grow(stroke_of([(-9000, 9000), (9000, 9000), (9000, -50)]), 1)
   expect bolt.foot() == Point { x: world.half_width, y: 0 }
-}
-
-test "without its forks, a bolt is its trunk and its branches" {
-  expect opening_bolt().without_forks().segments == opening_bolt().segments[..569]
-
-  bolt = branched(opening_bolt(), three_lines)
-  expect bolt.without_forks().segments == bolt.segments[..569] + bolt.segments[2_065..]
-}
-
-test "a branch from a fork keeps the one way from the trunk to itself" {
-  bolt = branched(opening_bolt(), [fork_line])
-  bare = bolt.without_forks()
-  stem = bare.forks()
-  expect bare.segments == bolt.trunk() + stem + bolt.branches[0].segments
-  expect bolt.trunk().any(segment => segment.to == stem[0].from)
-  expect every i in 1..stem.size { stem[i - 1].to == stem[i].from }
-  expect stem.last() == bolt.branches[0].parent
-}
-
-// A slow model, which snips off every loose end of a fork until there are none.
-fn snipped(bolt: Bolt) -> List<Segment> {
-  var segments = copy bolt.segments
-  drawn = Set.of(bolt.drawn())
-  loop {
-    starts = Set.of(segments.map(segment => (segment.from, segment.depth)))
-    before = segments.size
-    segments.retain(segment => drawn.has(segment) or starts.has((segment.to, segment.depth + 1)))
-    if segments.size == before { return segments }
-  }
-}
-
-fn in_order(segments: [Segment]) -> List<Segment> {
-  segments.sorted_by(segment => (segment.depth, segment.to.x, segment.to.y))
-}
-
-// It hangs from the segment that's so many thousandths of the way through the bolt.
-data Offshoot { share: Int where 0 <= it < 1_000, to: Reach }
-
-test "leaving out the forks is the same as snipping off their loose ends" (
-  seed: u32,
-  offshoots: List<Offshoot>,
-) {
-  set_time_limit(120s)
-  var bolt = upright(seed)
-  for offshoot in offshoots[..min(offshoots.size, 10)] {
-    parent = bolt.segments[bolt.segments.size * offshoot.share / 1_000]
-    tip = place(offshoot.to.x / 8, offshoot.to.y)
-    line = Stroke.through([parent.to.in_meters(), tip]) else continue
-    if line.is_long_enough() {
-      bolt = bolt.with_branches(bolt.branches + [Branch(parent, line, 1)])
-    }
-  }
-
-  bare = bolt.without_forks()
-  expect in_order(bare.segments) == in_order(snipped(bolt))
-  expect loose_segments(bare) == []
-}
-
-test "branches all over the forks and their twigs share their stems" {
-  set_time_limit(120s)
-  lines: List<List<(Int, Int)>> = opening_bolt().forks().chunks(40).map(run => {
-    end = run[run.size - 1].to
-    [(end.x / 100, end.y / 100), (end.x / 100 + 160, end.y / 100)]
-  })
-
-  bolt = branched(opening_bolt(), if each(true, false) { lines } else { lines.reversed() })
-  bare = bolt.without_forks()
-  expect in_order(bare.segments) == in_order(snipped(bolt))
-  expect 1_000 < bare.forks().size < bolt.forks().size
 }

@@ -51,8 +51,10 @@ pub fn path_from(start: (Int, Int), corners: [Corner]) -> List<(Int, Int)> {
 }
 
 // A bolt that comes straight down at the middle of the world.
+pub fn upright_bolt(seed: u32) -> Bolt { Bolt.grow(stroke_of([(0, 2100), (0, 0)]), seed) }
+
 pub fn upright_storm(listener: Int, seed: u32 = 1) -> Storm {
-  Storm(Bolt.grow(stroke_of([(0, 2100), (0, 0)]), seed), listener * meter)
+  Storm(upright_bolt(seed), listener * meter)
 }
 
 // A test that calls this runs twice, with the forks and without.

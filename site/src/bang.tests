@@ -1,9 +1,9 @@
 // How loud a thunder is, from near and from far.
 import ./bolt { Bolt }
 import ./hearing { loudness, tenths, thunder_of, top }
+import ./link { sketch_in }
 import ./samples { Reach, branched, either_way, scribble, stroke_of }
 import ./shapes { Shape }
-import ./sketch { Sketch }
 import ./storm { Storm }
 import ./thunder { Thunder }
 import ./visitor { opening_bolt }
@@ -11,7 +11,7 @@ import ./visitor { opening_bolt }
 fn heard_from(bolt: Bolt, standing: Int) -> Thunder { thunder_of(Storm(bolt, standing * 100)) }
 
 fn linked(code: Str) -> Thunder {
-  thunder_of(Sketch.from_code(code)?.storm() else panic("the link is broken"))
+  thunder_of(sketch_in(code)?.storm() else panic("the link is broken"))
 }
 
 test "the opening bolt is a bang from 42 m, and much louder than from 2.5 km" {

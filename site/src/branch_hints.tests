@@ -2,8 +2,8 @@
 import test_tabs { BrowserTab, css, wait }
 import ./samples { long_zigzag, on_first_line, steps, three_lines }
 import ./visitor {
-  bolt_in, caption, drag_through, hold_through, listener, open_at_size, open_wide, opening_with,
-  pixel_of, point_to, touch_through,
+  address_of, bolt_in, caption, drag_through, hold_through, listener, open_at_size, open_wide,
+  opening_with, pixel_of, point_to, touch_through,
 }
 
 with test_tabs
@@ -16,7 +16,7 @@ fn hints(tab: BrowserTab) -> (Int, Int) {
 test "a mouse shows where a branch would begin, and which ones a click would remove" {
   set_time_limit(120s)
   into_cloud: List<(Int, Int)> = [(2500, 600), (2500, 2300)]
-  tab = open_wide("/#{opening_with(three_lines + [into_cloud]).code()}")
+  tab = open_wide(address_of(opening_with(three_lines + [into_cloud])))
   for (place, shown) in [
     ((420, 1600), (1, 0)),
     ((-126, 798), (1, 0)),
@@ -44,7 +44,7 @@ test "a mouse shows where a branch would begin, and which ones a click would rem
 
 test "the marks stay for a click, and go with a drag or with their branch" {
   set_time_limit(120s)
-  tab = open_wide("/#{opening_with(three_lines).code()}")
+  tab = open_wide(address_of(opening_with(three_lines)))
   hold_through(tab, [(2500, 600)])
   expect hints(tab) == (1, 1)
   tab.pointer_up()

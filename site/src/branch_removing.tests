@@ -3,8 +3,8 @@ import test_tabs { css }
 import ./samples { long_zigzag, middle_of, on_first_line, three_lines }
 import ./sketch { Sketch }
 import ./visitor {
-  bolt_in, caption, click_at, drag_through, figures, hold_through, open_at_size, open_wide,
-  opening_bolt, opening_figures, opening_with, pixel_of, saved_sound, stage, standing_at,
+  address_of, bolt_in, caption, click_at, drag_through, figures, hold_through, open_at_size,
+  open_wide, opening_bolt, opening_figures, opening_with, pixel_of, saved_sound, stage, standing_at,
   touch_through,
 }
 
@@ -54,7 +54,7 @@ test "a copied link brings its branches to another window, and is broken if it's
 test "a tap removes a branch on a phone, even up in the cloud" {
   set_time_limit(120s)
   sketch = opening_with([[(330, 1150), (-1200, 1400), (-1200, 2300)]])
-  tab = open_at_size(375, 553, "/#{sketch.code()}", has_touch: true)
+  tab = open_at_size(375, 553, address_of(sketch), has_touch: true)
   touch_through(tab, each([(-1200, 1700)], [(-1200, 2250), (-1160, 2230)]))
   expect figures(tab) == opening_figures and tab.is_visible("Stop")
 }
@@ -62,7 +62,7 @@ test "a tap removes a branch on a phone, even up in the cloud" {
 test "a press that moves 5 pixels removes nothing, even if it comes back" {
   set_time_limit(120s)
   sketch = opening_with(three_lines)
-  tab = open_wide("/#{sketch.code()}")
+  tab = open_wide(address_of(sketch))
   (x, y) = pixel_of(tab, 2500, 600)
   stray = each(4.0, 6.0)
   tab.point_at(stage, x, y)
@@ -77,18 +77,18 @@ test "a press that moves 5 pixels removes nothing, even if it comes back" {
 test "a click beside a branch removes nothing if the trunk is nearer, or if it's called off" {
   set_time_limit(120s)
   sketch = opening_with(three_lines)
-  tab = open_wide("/#{sketch.code()}")
+  tab = open_wide(address_of(sketch))
   click_at(tab, (670, 560))
   hold_through(tab, [(2500, 600)])
   tab.press("escape")
   tab.pointer_up()
-  expect tab.address() == "/#{sketch.code()}" and tab.is_visible("Strike")
+  expect tab.address() == address_of(sketch) and tab.is_visible("Strike")
 }
 
 test "a second finger's tap removes nothing while the first draws a branch" {
   set_time_limit(120s)
   sketch = opening_with(three_lines)
-  tab = open_wide("/#{sketch.code()}")
+  tab = open_wide(address_of(sketch))
   ((x, y), (other_x, other_y)) = (pixel_of(tab, 2500, 600), pixel_of(tab, -1200, 600))
   tab.finger_down(stage, x, y)
   tab.finger_down(stage, other_x, other_y, finger: 2)
@@ -121,7 +121,7 @@ test "a click on the trunk with no ink left changes nothing, and says so" {
 test "a click on the trunk draws nothing, however far the picture has zoomed out" {
   set_time_limit(120s)
   sketch = Sketch { ..opening_with([]), listener: -440_000 }
-  tab = open_at_size(390, 800, "/#{sketch.code()}")
+  tab = open_at_size(390, 800, address_of(sketch))
   (height, advice) = each(
     (1_150.0, "That branch would be too short to see. Drag farther from the bolt."),
     (2_150.0, "That was too short. Hold, and drag from the cloud to the ground."),
@@ -132,5 +132,5 @@ test "a click on the trunk draws nothing, however far the picture has zoomed out
   tab.pointer_down()
   for x in [201.0, 209.0] { tab.point_at(stage, x, y) }
   tab.pointer_up()
-  expect tab.address() == "/#{sketch.code()}" and caption(tab) == advice
+  expect tab.address() == address_of(sketch) and caption(tab) == advice
 }

@@ -2,8 +2,8 @@
 import test_tabs
 import ./bolt { Bolt }
 import ./hearing { first_sound, loudness, tenths, thunder_in, thunder_of, top }
+import ./link { sketch_in }
 import ./samples { stroke_of }
-import ./sketch { Sketch }
 import ./storm { Storm }
 import ./thunder { Thunder }
 import ./visitor { drag_through, figures, open_wide, saved_sound, storm_in_address }
@@ -28,7 +28,7 @@ const nine_passes = "AQAAAAH9RAAA-uwINPrsAUr78AJY_UQCsv6YAlj_nAFK_pgCWP1EArL78AJ
   + "_pgCWP1EArL78AJY-uwBSvvwAlj9RAKy_pgCWP-cAUoAJg"
 
 fn along_ring() -> Storm {
-  Sketch.from_code(nine_passes)?.storm() else panic("the link is broken")
+  sketch_in(nine_passes)?.storm() else panic("the link is broken")
 }
 
 // Forty passes, 300 m over the listener's head.

@@ -4,7 +4,7 @@ import ./hearing { checksum_of, first_sound, thunder_in }
 import ./samples { fork_line, stroke_of }
 import ./sketch { Sketch }
 import ./visitor {
-  bolt_in, drag_through, figures, has_bolt_at, has_opening_bolt, hold_through, listener,
+  address_of, bolt_in, drag_through, figures, has_bolt_at, has_opening_bolt, hold_through, listener,
   open_at_size, open_wide, opening_figures, point_to, reach_of, saved_sound, standing_at,
 }
 
@@ -184,7 +184,7 @@ test "a flip calls off a drag, so no branch is left on a fork that has gone" {
 test "each flip fits the picture afresh, and keeps the listener on it" {
   set_time_limit(120s)
   sketch = Sketch { stroke: stroke_of([(1400, 2100), (1400, 0)]), seed: 1, listener: -70_000 }
-  tab = open_at_size(390, 800, "/#{sketch.code()}")
+  tab = open_at_size(390, 800, address_of(sketch))
   forked = reach_of(tab)
   tab.click("Forks")
   expect reach_of(tab) < forked - 200

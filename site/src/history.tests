@@ -4,8 +4,8 @@ import ./samples { stroke_of }
 import ./sketch { Sketch }
 import ./storm { Storm }
 import ./visitor {
-  bolt_in, drag_through, figures, has_bolt_at, has_opening_bolt, hold_through, listener, open_page,
-  opening_figures, saved_sound, standing_at, storm_in_address,
+  address_of, bolt_in, drag_through, figures, has_bolt_at, has_opening_bolt, hold_through, listener,
+  open_page, opening_figures, saved_sound, standing_at, storm_in_address,
 }
 
 with test_tabs
@@ -85,7 +85,7 @@ fn make(tab: BrowserTab, move: Move, turn: Int) {
     :flip => tab.click("Forks")
     :link => {
       sent = Sketch { stroke: stroke_of([(900, 2100), (1200, 0)]), seed: u32(turn), listener: 0 }
-      tab.visit("/#{sent.code()}")
+      tab.visit(address_of(sent))
       expect is_showing(tab, sent.storm())
     }
     :broken_link => tab.visit("/#AQ{turn}")

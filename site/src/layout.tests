@@ -1,7 +1,9 @@
 import test_tabs { BrowserTab, css, wait }
 import ./samples { stroke_of }
 import ./sketch { Sketch }
-import ./visitor { listener, open_at_size, opening_bolt, pixel_of, pixels_per_meter, stage }
+import ./visitor {
+  address_of, listener, open_at_size, opening_bolt, pixel_of, pixels_per_meter, stage,
+}
 import ./world { meter }
 
 with test_tabs
@@ -106,7 +108,7 @@ test "on a small screen, no words overlap during a strike, wherever the bolt is"
   overhead = stroke_of([(-1_300, 2_100), (1_400, 2_000), (4_000, 1_900), (4_000, 0)])
   near = stroke_of([(-1_400, 2_100), (1_400, 2_000), (1_400, 0)])
   for (stroke, standing) in [(near, -900), (overhead, 0), (level, -2_000), (level, -4_500)] {
-    tab.visit("/#{Sketch { stroke, seed: 1, listener: standing * meter }.code()}")
+    tab.visit(address_of(Sketch { stroke, seed: 1, listener: standing * meter }))
     tab.press_in(listener, "enter")
     for _ in 0..3 {
       wait(1_100ms)

@@ -2,8 +2,8 @@ import test_tabs { BrowserTab, TestColor, css, wait }
 import ./samples { stroke_of }
 import ./sketch { Sketch }
 import ./visitor {
-  listener, bolt_color, first_delay, open_page, opening_bolt, opening_delays, opening_with,
-  pixel_of, pixels_per_meter, timeline,
+  address_of, bolt_color, first_delay, listener, open_page, opening_bolt, opening_delays,
+  opening_with, pixel_of, pixels_per_meter, timeline,
 }
 import ./world
 
@@ -98,7 +98,7 @@ test "every segment shows, down to the faintest twig" {
   sketch = opening_with(samples.three_lines)
   segments = sketch.bolt().segments
   expect Weight.all.all(weight => segments.any(segment => weight_of(segment.strength) == weight))
-  expect colors_of(open_page("/#{sketch.code()}"), segments).count(color => color.a < 20) == 0
+  expect colors_of(open_page(address_of(sketch)), segments).count(color => color.a < 20) == 0
 }
 
 test "a phone shows the forks that reach out past the line" {
@@ -106,7 +106,7 @@ test "a phone shows the forks that reach out past the line" {
   tab.resize(390, 800)
   wait(100ms)
   sketch = Sketch { stroke: stroke_of([(1400, 2100), (1400, 0)]), seed: 1, listener: -70_000 }
-  tab.visit("/#{sketch.code()}")
+  tab.visit(address_of(sketch))
   wait(200ms)
 
   // The listener is 700 m left of the middle, on the ground, which tells where the camera is.
@@ -145,7 +145,7 @@ expect weight_of(80).width.is_near(0.8 * weight_of(100).width, 0.001)
 test "the leader lights a branch from where it hangs, all the way to its tip" {
   set_time_limit(120s)
   sketch = opening_with([[(720, 600), (1500, 900), (2700, 900), (2700, 2200)]])
-  tab = open_page("/#{sketch.code()}")
+  tab = open_page(address_of(sketch))
   tab.set_frame_rate(50)
   tab.click("Strike")
   lit = List.filled_by(4, _ => {

@@ -1,3 +1,4 @@
+import ./link { code_for, sketch_in }
 import ./samples { Corner, Reach, Stride, in_moves, path_from, scribble }
 import ./sketch { Sketch }
 import ./stroke { Stroke }
@@ -110,8 +111,8 @@ test "a line fits in a link, wherever it was cut" (manner: Manner, reaches: List
   stroke = scribble(start, hand_of(manner, reaches[1..]))
   if not stroke.is_long_enough() { return }
 
-  code = Sketch { stroke, seed: 1, listener: 0 }.code()
-  expect Sketch.from_code(code)?.stroke.points == stroke.points
+  code = code_for(Sketch { stroke, seed: 1, listener: 0 })
+  expect sketch_in(code)?.stroke.points == stroke.points
 }
 
 test "a line ends where it crosses 2.4 km, however fast the hand moved" {

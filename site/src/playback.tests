@@ -1,12 +1,13 @@
 import test_tabs { BrowserTab, becomes_true, css, wait }
+import ./link { sketch_in }
 import ./samples { stroke_of }
 import ./sketch { Sketch }
 import ./thunder { Thunder }
 import ./voices { Voices }
 import ./wav
 import ./visitor {
-  caption, drag_through, figures, first_delay, has_bolt_at, hold_through, listener, open_page,
-  point_to_second, standing_at, timeline,
+  address_of, caption, drag_through, figures, first_delay, has_bolt_at, hold_through, listener,
+  open_page, point_to_second, standing_at, timeline,
 }
 
 // `begins` is the first sample that isn't silent.
@@ -202,7 +203,7 @@ test "the caption blames the browser, or offers a link's bolt, just while that's
       }
       :linked => {
         sent = Sketch { stroke: stroke_of([(900, 2100), (1200, 0)]), seed: u32(turn), listener: 0 }
-        tab.visit("/#{sent.code()}")
+        tab.visit(address_of(sent))
         is_link_unheard = true
       }
     }
@@ -269,7 +270,7 @@ fn make_change(tab: BrowserTab, change: Change) {
     :ready_made => tab.click("Rumble")
     :link => {
       sent = Sketch { stroke: stroke_of([(900, 2100), (1200, 0)]), seed: 5, listener: 30_000 }
-      tab.visit("/#{sent.code()}")
+      tab.visit(address_of(sent))
     }
   }
 }
@@ -288,7 +289,7 @@ test "after any change, the sound, the file and the picture are those of the sto
   tab.click("Save sound")
   tab.click("Copy link")
 
-  linked = Sketch.from_code(tab.copied()?.cut('#').1 else "") else panic("the link was refused")
+  linked = sketch_in(tab.copied()?.cut('#').1 else "") else panic("the link was refused")
   storm = linked.storm()
   thunder = Thunder.of(storm, Voices())
   expect Speaker.played.map(played => played.checksum) == [checksum_of(thunder)]

@@ -1,7 +1,7 @@
 import test_tabs { BrowserTab, TestColor, css, wait }
 import ./samples { stroke_of }
 import ./sketch { Sketch }
-import ./visitor { listener, open_page }
+import ./visitor { address_of, listener, open_page }
 
 with test_tabs
 
@@ -11,7 +11,7 @@ fn open_with_reach(width: Int, height: Int, reach: Int) -> BrowserTab {
   tab.resize(width, height)
   wait(100ms)
   sketch = Sketch { stroke: stroke_of([(0, 2100), (0, 0)]), seed: 1, listener: -reach * meter }
-  tab.visit("/#{sketch.code()}")
+  tab.visit(address_of(sketch))
   wait(200ms)
   tab
 }

@@ -4,8 +4,8 @@ import browser
 import router
 import widgets/toasts
 import ./gestures
+import ./link
 import ./session
-import ./sketch { Sketch }
 import ./wav
 import ./words
 
@@ -13,7 +13,7 @@ import ./words
 pub live is_from_link = @opened_code == @code
 
 var opened_code = ""
-live code = session.sketch.code()
+live code = link.code_for(session.sketch)
 
 // Two steps of the history may have the same address, so this waits for a move and not a change.
 task follow_history {
@@ -28,7 +28,7 @@ fn open_address() {
   linked = router.fragment()
   if linked.is_empty() {
     session.start_over()
-  } else if Sketch.from_code(linked) is some(sketch) {
+  } else if link.sketch_in(linked) is some(sketch) {
     session.open(sketch)
     @opened_code = linked
   } else {

@@ -1,10 +1,11 @@
 import test_tabs { css, wait }
 import ./hearing { checksum_of, thunder_of }
 import ./samples { stroke_of }
+import ./sketch { Sketch }
 import ./storm { Storm }
 import ./visitor {
-  caption, drag_through, figures, has_bolt_at, has_opening_bolt, listener, open_page, open_wide,
-  saved_sound, standing_at,
+  address_of, caption, drag_through, figures, has_bolt_at, has_opening_bolt, listener, open_page,
+  open_wide, saved_sound, standing_at,
 }
 
 with test_tabs
@@ -91,7 +92,7 @@ test "a link from a wide screen fits a phone" {
   tab.resize(390, 800)
   wait(100ms)
   wide = Sketch { stroke: stroke_of([(4000, 2100), (4000, 0)]), seed: 1, listener: -400_000 }
-  tab.visit("/#{wide.code()}")
+  tab.visit(address_of(wide))
   wait(200ms)
   figure = tab.bounding_box(listener)
   expect standing_at(tab) == -4000

@@ -2,7 +2,8 @@ import test_tabs { BrowserTab, css, wait }
 import ./samples { stroke_of }
 import ./sketch { Sketch }
 import ./visitor {
-  bolt_in, listener, open_at_size, open_wide, reach_of, stage, standing_at, storm_in_address,
+  address_of, bolt_in, listener, open_at_size, open_wide, reach_of, stage, standing_at,
+  storm_in_address,
 }
 import ./world { meter }
 
@@ -55,7 +56,7 @@ fn picture(tab: BrowserTab) -> (Text?, F64) {
 // It's the same bolt each time, and only the listener's place sets the zoom.
 fn visit_standing_at(tab: BrowserTab, across: Int) {
   sketch = Sketch { stroke: stroke_of([(0, 2100), (0, 0)]), seed: 1, listener: across * meter }
-  tab.visit("/#{sketch.code()}")
+  tab.visit(address_of(sketch))
 }
 
 type Entrance = drawn | drawn_at_edge | ready_made | near_link | far_link | back | forward

@@ -1,6 +1,7 @@
 // What a visitor does and sees, for the page tests. Places are in meters.
 import test_tabs { BrowserTab, TestColor, css, open_blank_tab, open_tab, wait }
 import ./bolt { Bolt }
+import ./link { code_for, sketch_in }
 import ./samples { branched, place, stroke_of }
 import ./sketch { Sketch }
 import ./storm { Storm }
@@ -116,8 +117,10 @@ pub fn reach_of(tab: BrowserTab) -> Int {
   tab.attribute(listener, "aria-valuemax")?.to_float()?.to_int() else panic("no limit is given")
 }
 
+pub fn address_of(sketch: Sketch) -> Text { "/#{code_for(sketch)}" }
+
 pub fn sketch_in_address(tab: BrowserTab) -> Sketch {
-  Sketch.from_code(tab.address().cut('#').1 else "") else opening_with([])
+  sketch_in(tab.address().cut('#').1 else "") else opening_with([])
 }
 
 pub fn storm_in_address(tab: BrowserTab) -> Storm { sketch_in_address(tab).storm() }

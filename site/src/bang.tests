@@ -2,7 +2,7 @@
 import ./bolt { Bolt }
 import ./hearing { loudness, tenths, thunder_of, top }
 import ./link { sketch_in }
-import ./samples { Reach, branched, either_way, scribble, stroke_of }
+import ./samples { Position, branched, either_way, scribble, stroke_of }
 import ./shapes { Shape }
 import ./storm { Storm }
 import ./thunder { Thunder }
@@ -55,8 +55,8 @@ type Aside = Int where -140 <= it <= 140
 type Dip = Int where 100 <= it <= 200
 
 test "any bolt is a bang from beside its foot, and the rest of its trunk rolls on after" (
-  start: Reach,
-  rest: List<Reach>,
+  start: Position,
+  rest: List<Position>,
   seed: u32,
   aside: Aside,
 ) {
@@ -70,7 +70,7 @@ test "any bolt is a bang from beside its foot, and the rest of its trunk rolls o
   expect seconds[1..(farthest / 343.0).to_int_clamped(5, 30)].all(second => second >= 300)
 }
 
-// Only a segment or two at the tip may be within reach, and the rest is end on.
+// Only a segment or two at the tip may be within 150 m, and the rest is end on.
 test "a trunk that only dips toward the listener is a bang, or just less" (dip: Dip, seed: u32) {
   set_time_limit(120s)
   bolt = either_way(Bolt.grow(stroke_of([(-300, 2100), (0, dip), (900, 2000)]), seed))
@@ -79,8 +79,8 @@ test "a trunk that only dips toward the listener is a bang, or just less" (dip: 
 }
 
 test "a straight line is louder at its foot than from 1 km or more, where it's still heard" (
-  start: Reach,
-  end: Reach,
+  start: Position,
+  end: Position,
   seed: u32,
   aside: Aside,
 ) {
@@ -113,9 +113,9 @@ test "on the way up to the opening bolt, no step of a meter changes the loudness
   expect every i in 1..walk.size { are_within_a_quarter(walk[i - 1], walk[i]) }
 }
 
-test "no bolt's loudness jumps where it stops being close" (end: Reach, seed: u32) {
+test "no bolt's loudness jumps where it stops being close" (end: Position, seed: u32) {
   set_time_limit(120s)
-  bolt = either_way(Bolt.grow(scribble(Reach { x: 0, y: 2_100 }, [end]), seed))
+  bolt = either_way(Bolt.grow(scribble(Position { x: 0, y: 2_100 }, [end]), seed))
 
   // The listener walks outward, on the side that the bolt leans away from, if there's room.
   pace = if 0 <= bolt.foot().x < 400_000 or bolt.foot().x < -400_000 { 1 } else { -1 }

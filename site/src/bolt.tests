@@ -1,4 +1,4 @@
-import ./samples { Reach, loose_segments, scribble, stroke_of, upright_bolt }
+import ./samples { Position, loose_segments, scribble, stroke_of, upright_bolt }
 import ./world { meter }
 
 test "the seed decides the bolt" {
@@ -18,7 +18,7 @@ test "the trunk turns each corner of the stroke" (seed: u32) {
 }
 
 // The claims only pin down the trunk's two ends.
-test "the trunk passes every point of any line" (start: Reach, rest: List<Reach>, seed: u32) {
+test "the trunk passes every point of any line" (start: Position, rest: List<Position>, seed: u32) {
   stroke = scribble(start, rest)
   bolt = Bolt.grow(stroke, seed)
   for point in stroke.points {
@@ -33,7 +33,7 @@ test "a bolt has forks, which are weaker than its trunk and stay in the air" (se
   expect forks.all(segment => segment.strength < 50 and segment.to.y > 0)
 }
 
-test "each segment hangs from an earlier one" (start: Reach, rest: List<Reach>, seed: u32) {
+test "each segment hangs from an earlier one" (start: Position, rest: List<Position>, seed: u32) {
   bolt = Bolt.grow(scribble(start, rest), seed)
   expect loose_segments(bolt) == []
   expect bolt.segments.size < 9_000

@@ -8,7 +8,7 @@ import ./world { Point, meter }
 const branch_strength = 80
 
 // A branch that keeps nearer than this to where it hangs can be neither seen nor clicked.
-const least_reach = 100 * meter
+const getaway_distance = 100 * meter
 
 // `parent` is the segment whose end it hangs from. A branch needs nothing else of the bolt, so it's
 // the same whatever is added or removed around it.
@@ -43,7 +43,7 @@ pub fn Branch.new(parent: Segment, line: Stroke, seed: u32) -> Branch {
 pub fn Branch.gets_away(self) -> Bool {
   claim result == any segment in @segments { @parent.to.distance_to(segment.to) >= 100 * 100 }
 
-  @segments.any(segment => @parent.to.distance_to(segment.to) >= least_reach)
+  @segments.any(segment => @parent.to.distance_to(segment.to) >= getaway_distance)
 }
 
 // Where a line from this segment begins, since lines are on whole meters.

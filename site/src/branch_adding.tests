@@ -3,9 +3,9 @@ import test_tabs { css, wait }
 import ./hearing { tenths, thunder_in, top }
 import ./samples { long_zigzag, middle_of, steps }
 import ./visitor {
-  bolt_in, caption, click_at, drag_through, figures, goes_through, has_bolt_at, hold_through,
-  open_at_size, open_wide, opening_bolt, opening_figures, pixel_of, reach_of, saved_sound, stage,
-  standing_at, touch_through,
+  bolt_in, caption, click_at, drag_through, edge_of, figures, goes_through, has_bolt_at,
+  hold_through, open_at_size, open_wide, opening_bolt, opening_figures, pixel_of, saved_sound,
+  stage, standing_at, touch_through,
 }
 import ./world { Point }
 
@@ -114,7 +114,7 @@ test "the picture is fitted to a branch, as it is in a new window" {
   tab = open_at_size(390, 800)
   drag_through(tab, [(720, 600), (1400, 700), (1400, 1900)])
   wait(200ms)
-  expect 1_400 < reach_of(tab) == reach_of(open_at_size(390, 800, tab.address()))
+  expect 1_400 < edge_of(tab) == edge_of(open_at_size(390, 800, tab.address()))
 }
 
 test "a branch stops where the ink runs out, and no other can be drawn until it's removed" {

@@ -4,8 +4,8 @@ import ./hearing { checksum_of, first_sound, thunder_in }
 import ./samples { fork_line, stroke_of }
 import ./sketch { Sketch }
 import ./visitor {
-  address_of, bolt_in, drag_through, figures, has_bolt_at, has_opening_bolt, hold_through, listener,
-  open_at_size, open_wide, opening_figures, point_to, reach_of, saved_sound, standing_at,
+  address_of, bolt_in, drag_through, edge_of, figures, has_bolt_at, has_opening_bolt, hold_through,
+  listener, open_at_size, open_wide, opening_figures, point_to, saved_sound, standing_at,
 }
 
 with test_tabs
@@ -185,16 +185,16 @@ test "each flip fits the picture afresh, and keeps the listener on it" {
   set_time_limit(120s)
   sketch = Sketch { stroke: stroke_of([(1400, 2100), (1400, 0)]), seed: 1, listener: -70_000 }
   tab = open_at_size(390, 800, address_of(sketch))
-  forked = reach_of(tab)
+  forked = edge_of(tab)
   tab.click("Forks")
-  expect reach_of(tab) < forked - 200
-  expect reach_of(tab) == reach_of(open_at_size(390, 800, tab.address()))
+  expect edge_of(tab) < forked - 200
+  expect edge_of(tab) == edge_of(open_at_size(390, 800, tab.address()))
   tab.click("Forks")
-  expect reach_of(tab) == forked
+  expect edge_of(tab) == forked
 
   tab.press_in(listener, "home")
   tab.click("Forks")
-  expect standing_at(tab) == -forked and reach_of(tab) >= forked - 1
+  expect standing_at(tab) == -forked and edge_of(tab) >= forked - 1
 }
 
 // The opening storm's link with Forks off, but for the two letters that have its version.

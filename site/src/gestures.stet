@@ -52,27 +52,27 @@ pub live is_idle = @gesture is :idle
 pub live is_walking = @gesture is :walking(_, _)
 
 pub fn begin_drawing(id: Int, pixel: Vector, camera: Camera) {
-  begin(id, :drawing(Pen(camera.place_under(pixel), camera.reach())))
+  begin(id, :drawing(Pen(camera.place_under(pixel), camera.edge())))
 }
 
 // A drag from up in the cloud makes a new bolt, even if it begins on the old one.
 pub fn starts_branch(place: Vector) -> Bool { place.y < meters(cloud_base) }
 
 pub fn begin_on_bolt(id: Int, pixel: Vector, camera: Camera, segment: Segment) {
-  (place, reach) = (camera.place_under(pixel), camera.reach())
+  (place, edge) = (camera.place_under(pixel), camera.edge())
   drag: Gesture = if starts_branch(place) {
-    :branching(Sprout(segment, place, session.sketch.ink_left(), reach))
+    :branching(Sprout(segment, place, session.sketch.ink_left(), edge))
   } else {
-    :drawing(Pen(place, reach))
+    :drawing(Pen(place, edge))
   }
 
   begin(id, drag, unless: Click { pixel, segment })
 }
 
 // A listener who is picked up stays where they are, and otherwise they come to the pointer.
-pub fn begin_walking(id: Int, place: Vector, is_picked_up: Bool) {
-  start = session.sketch.listener
-  begin(id, :walking(start, if is_picked_up { meters(start) - place.x } else { 0.0 }))
+pub fn begin_walking(id: Int, pixel: Vector, camera: Camera, is_picked_up: Bool) {
+  (start, hand) = (session.sketch.listener, camera.within_edges(camera.place_under(pixel).x))
+  begin(id, :walking(start, if is_picked_up { meters(start) - hand } else { 0.0 }))
 }
 
 fn begin(id: Int, started: Gesture, unless: Click? = none) {
@@ -87,11 +87,14 @@ fn begin(id: Int, started: Gesture, unless: Click? = none) {
 pub fn move(id: Int, pixel: Vector, camera: Camera) {
   if id != @pointer_id { return }
 
-  (place, reach) = (camera.place_at(pixel.x, pixel.y), camera.reach())
+  place = camera.place_under(pixel)
   if @click is some(pressed) and has_strayed(pressed.pixel, pixel) { @click = none }
-  if edit @gesture is :drawing(pen) { pen.move_to(camera.place_under(pixel)) }
-  if edit @gesture is :branching(growing) { growing.move_to(camera.place_under(pixel)) }
-  if @gesture is :walking(_, grip) { stand_at((place.x + grip).clamp(-reach, reach)) }
+  if edit @gesture is :drawing(pen) { pen.move_to(place) }
+  if edit @gesture is :branching(growing) { growing.move_to(place) }
+  if @gesture is :walking(_, grip) {
+    hand = camera.within_edges(place.x)
+    stand_at(camera.within_edges(hand + grip))
+  }
 }
 
 pub fn has_strayed(from: Vector, to: Vector) -> Bool { (to - from).length() >= click_range }

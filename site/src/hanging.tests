@@ -1,4 +1,4 @@
-import ./samples { Reach, branched, loose_segments, place, three_lines }
+import ./samples { Position, branched, loose_segments, place, three_lines }
 import ./visitor { opening_bolt }
 
 test "removing a branch takes what hangs from it, and nothing else" {
@@ -20,7 +20,7 @@ test "a bolt can't hold a branch without its parent, or before it" {
 }
 
 // A new branch hangs from the grown bolt, or from a branch that's there.
-type Change = add(owner: u8, segment: u16, to: Reach) | remove(u8)
+type Change = add(owner: u8, segment: u16, to: Position) | remove(u8)
 
 // `family` has the turns at which it and all that it hangs from were added.
 data Planted { family: List<Int>, segments: List<Segment> }

@@ -1,11 +1,18 @@
-import ./samples { Reach, branch_of, fork_line, loose_segments, scribble, stroke_of, three_lines }
+import ./samples {
+  Position, branch_of, fork_line, loose_segments, scribble, stroke_of, three_lines,
+}
 import ./visitor { opening_with }
 
 fn example() -> Sketch {
   Sketch { stroke: stroke_of([(-300, 2100), (500, 900), (450, 0)]), seed: 7, listener: -120_000 }
 }
 
-test "a code gives back its storm" (start: Reach, rest: List<Reach>, seed: u32, at: Reach) {
+test "a code gives back its storm" (
+  start: Position,
+  rest: List<Position>,
+  seed: u32,
+  at: Position,
+) {
   listener = Point.nearest(samples.place(at.x, 0)).x
   sketch = Sketch { stroke: scribble(start, rest), seed, listener, has_forks: each(true, false) }
   read = sketch_in(code_for(sketch))
@@ -25,21 +32,21 @@ test "any bytes are either refused or grow a bolt" (bytes: List<u8>) {
 
 // Random bytes are nearly always refused for their size, so these have the right shape.
 test "a made-up plain link only opens if a hand could have drawn its line" (
-  places: List<Reach>,
+  places: List<Position>,
   seed: u32,
 ) {
   var bytes: List<u8> = [plain_version]
   bytes.put_be32(seed)
-  for reach in [Reach { x: 0, y: 0 }] + places {
-    bytes.put_be16(u16.wrap(reach.x))
-    bytes.put_be16(u16.wrap(reach.y))
+  for position in [Position { x: 0, y: 0 }] + places {
+    bytes.put_be16(u16.wrap(position.x))
+    bytes.put_be16(u16.wrap(position.y))
   }
 
   bytes.put_be16(u16(places.size))
-  drawn = Stroke.through(places.map(reach => samples.place(reach.x, reach.y)))
+  drawn = Stroke.through(places.map(position => samples.place(position.x, position.y)))
   is_drawable = drawn is some(line)
     and line.is_long_enough()
-    and line.points.map(point => Reach { x: point.x / 100, y: point.y / 100 }) == places
+    and line.points.map(point => Position { x: point.x / 100, y: point.y / 100 }) == places
 
   read = sketch_in(codec.base64_url(bytes))
   expect (read is not none) == is_drawable
@@ -55,7 +62,7 @@ test "a link that has been sent goes on giving the same bolt" {
 }
 
 // It hangs from any segment that's there by then.
-data Offshoot { parent: u16, places: List<Reach>, seed: u32 }
+data Offshoot { parent: u16, places: List<Position>, seed: u32 }
 
 test "a code gives back every branch, unless there's too much ink" (offshoots: List<Offshoot>) {
   set_time_limit(120s)
@@ -63,7 +70,7 @@ test "a code gives back every branch, unless there's too much ink" (offshoots: L
   for offshoot in offshoots[..min(offshoots.size, 8)] {
     segments = sketch.bolt().segments
     parent = segments[segments.size - 1 - Int(offshoot.parent) % segments.size]
-    places = offshoot.places.map(reach => samples.place(reach.x / 8, reach.y / 2))
+    places = offshoot.places.map(position => samples.place(position.x / 8, position.y / 2))
     line = Stroke.through([parent.to.in_meters()] + places) else continue
     if line.is_long_enough() { sketch.branches.push(Branch(parent, line, offshoot.seed)) }
   }

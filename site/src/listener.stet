@@ -8,15 +8,15 @@ import ./world { meters }
 
 pub view Listener(camera: Camera) {
   live place = meters(session.storm.listener)
-  live reach = camera.reach().floor()
+  live edge = camera.edge().floor()
 
   <div
     class="listener"
     role="slider"
     tabindex="0"
     aria-label="Where you stand"
-    aria-valuemin={-@reach}
-    aria-valuemax={@reach}
+    aria-valuemin={-@edge}
+    aria-valuemax={@edge}
     aria-valuenow={@place}
     aria-valuetext={words.bearing(session.storm.listener - session.storm.bolt.foot().x)}
     style.left="{camera.x(session.storm.listener)}px"
@@ -32,12 +32,12 @@ pub view Listener(camera: Camera) {
       target = match event.key {
         "ArrowLeft" | "ArrowDown" => @place - stride
         "ArrowRight" | "ArrowUp" => @place + stride
-        "Home" => -@reach
-        "End" => @reach
+        "Home" => -@edge
+        "End" => @edge
         else => return
       }
       event.prevent_default()
-      gestures.step_to(target.clamp(-@reach, @reach), is_repeat: event.repeat)
+      gestures.step_to(target.clamp(-@edge, @edge), is_repeat: event.repeat)
     }
   >
     <svg viewBox="-20 -40 40 40" aria-hidden="true">

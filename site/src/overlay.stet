@@ -84,7 +84,7 @@ fn going_with(cut: Int) -> List<Branch> {
 
 // A line that draws itself, to show a newcomer what to do.
 view Invitation(camera: Camera) {
-  live x = camera.width / 2.0 - min(camera.reach() * 0.8, 1_900.0) * camera.scale
+  live x = camera.width / 2.0 - min(camera.edge() * 0.8, 1_900.0) * camera.scale
   live top = max(camera.y(cloud_base), below_title)
   live drop = camera.ground - 60.0 - @top
 

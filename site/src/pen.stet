@@ -7,41 +7,41 @@ import ./world { Point, Vector, ceiling, meters }
 // `risen` holds the line as it will be if the hand comes back down.
 type Course = not_yet_down | within | risen(pressed: Stroke)
 
-// `line` is what would be struck if the hand let go now. It keeps within `reach` meters of the
+// `line` is what would be struck if the hand let go now. It keeps within `edge` meters of the
 // middle, though the hand may not.
-pub type Pen { pub readonly line: Stroke, hand: Vector, reach: F64, course: Course }
+pub type Pen { pub readonly line: Stroke, hand: Vector, edge: F64, course: Course }
   claim (@course is :within) == not is_above(@hand)
   // A line that's wholly above the ceiling is too short, and has used no ink.
   claim if @course is :not_yet_down { @line.length == 0 and @line.has_ink() }
   // Until it's over, the line goes all the way to the hand.
-  claim if @course is :within and @line.is_open() { @line.tip() == point_for(@hand, @reach) }
+  claim if @course is :within and @line.is_open() { @line.tip() == point_for(@hand, @edge) }
   // The line is over once the hand is on the ground, unless it has yet to get 40 m from its start.
   claim if @hand.y <= 0.0 and @line.is_open() { @line.length < 40 * 100 }
   // Nothing is kept in store for a line that has landed.
   claim if @course is :risen(pressed) and @line.has_landed() { pressed == @line }
 
-pub fn Pen.new(start: Vector, reach: F64) -> Pen {
-  claim result.line == Stroke(in_reach(start, reach)) and identical(result.hand, start)
+pub fn Pen.new(start: Vector, edge: F64) -> Pen {
+  claim result.line == Stroke(within_edges(start, edge)) and identical(result.hand, start)
   claim (result.course is :not_yet_down) == is_above(start)
 
   course: Course = if is_above(start) { :not_yet_down } else { :within }
-  Pen { line: Stroke(in_reach(start, reach)), hand: start, reach, course }
+  Pen { line: Stroke(within_edges(start, edge)), hand: start, edge, course }
 }
 
 pub fn Pen.move_to(edit self, place: Vector) {
   spec before = old self
-  claim identical(@hand, place) and identical(@reach, before.reach)
+  claim identical(@hand, place) and identical(@edge, before.edge)
   claim (@course is :not_yet_down) == (before.course is :not_yet_down and is_above(place))
 
   // Between the ground and the ceiling, the line just follows the hand.
   claim if is_in_sky(before.hand) and is_in_sky(place) {
-    @line == extended(before.line, in_reach(place, @reach))
+    @line == extended(before.line, within_edges(place, @edge))
   }
 
   // It lands where a move meets the ground, and nothing changes it after that.
   spec is_under_way = before.line.is_open() and before.line.length >= 40 * 100
   claim if is_under_way and is_in_sky(before.hand) and place.y <= 0.0 and @line.has_ink() {
-    @line.tip() == point_for(crossing(place, before.hand, y: 0.0), @reach)
+    @line.tip() == point_for(crossing(place, before.hand, y: 0.0), @edge)
   }
 
   claim if before.line.has_landed() { @line == before.line }
@@ -51,30 +51,30 @@ pub fn Pen.move_to(edit self, place: Vector) {
 
   // A line that comes down from there begins at the crossing, and one that leaves ends at it.
   claim if before.course is :not_yet_down and not is_above(place) {
-    @line.points[0] == point_for(at_ceiling(low: place, high: before.hand), @reach)
+    @line.points[0] == point_for(at_ceiling(low: place, high: before.hand), @edge)
   }
 
   claim if not is_above(before.hand) and is_above(place) and @line.is_open() {
-    @line.tip() == point_for(at_ceiling(low: before.hand, high: place), @reach)
+    @line.tip() == point_for(at_ceiling(low: before.hand, high: place), @edge)
   }
 
-  (last, reach) = (replace(edit @hand, place), @reach)
+  (last, edge) = (replace(edit @hand, place), @edge)
   match replace(edit @course, :within) {
     :not_yet_down if is_above(place) => @course = :not_yet_down
     :not_yet_down => {
-      top = in_reach(at_ceiling(low: place, high: last), reach)
-      @line = followed(Stroke(top), last, place, reach)
+      top = within_edges(at_ceiling(low: place, high: last), edge)
+      @line = followed(Stroke(top), last, place, edge)
     }
     :within if is_above(place) => {
-      line = along_ground(@line, last, place, reach)
-      @course = :risen(extended(line, in_reach(place, reach)))
-      @line = extended(line, in_reach(at_ceiling(low: last, high: place), reach))
+      line = along_ground(@line, last, place, edge)
+      @course = :risen(extended(line, within_edges(place, edge)))
+      @line = extended(line, within_edges(at_ceiling(low: last, high: place), edge))
     }
-    :within => @line = followed(@line, last, place, reach)
-    :risen(pressed) if is_above(place) => @course = :risen(followed(pressed, last, place, reach))
+    :within => @line = followed(@line, last, place, edge)
+    :risen(pressed) if is_above(place) => @course = :risen(followed(pressed, last, place, edge))
     :risen(pressed) => {
       // If the ink ran out before the line came down, the flat part would be its end.
-      whole = followed(pressed, last, place, reach)
+      whole = followed(pressed, last, place, edge)
       if whole.has_ink() or not @line.is_long_enough() { @line = whole } else { @line.run_dry() }
     }
   }
@@ -83,19 +83,19 @@ pub fn Pen.move_to(edit self, place: Vector) {
 pub fn Pen.has_risen(self) -> Bool { @course is :risen(_) }
 
 // The line after a whole move of the hand.
-fn followed(take line: Stroke, from: Vector, to: Vector, reach: F64) -> Stroke {
-  extended(along_ground(line, from, to, reach), in_reach(to, reach))
+fn followed(take line: Stroke, from: Vector, to: Vector, edge: F64) -> Stroke {
+  extended(along_ground(line, from, to, edge), within_edges(to, edge))
 }
 
 // The line after the part of a move that's on or under the ground, if there is one. It lands at the
 // first of those places that it can.
-fn along_ground(take line: Stroke, from: Vector, to: Vector, reach: F64) -> Stroke {
+fn along_ground(take line: Stroke, from: Vector, to: Vector, edge: F64) -> Stroke {
   if from.y > 0.0 and to.y > 0.0 { return line }
 
   first = if from.y > 0.0 { crossing(to, from, y: 0.0) } else { from }
   last = if to.y > 0.0 { crossing(from, to, y: 0.0) } else { to }
-  line.extend(in_reach(first, reach))
-  line.slide_toward(in_reach(last, reach).x)
+  line.extend(within_edges(first, edge))
+  line.slide_toward(within_edges(last, edge).x)
   line
 }
 
@@ -104,12 +104,12 @@ fn extended(take stroke: Stroke, place: Vector) -> Stroke {
   stroke
 }
 
-fn in_reach(place: Vector, reach: F64) -> Vector {
-  Vector { x: min(max(place.x, -reach), reach), y: place.y }
+fn within_edges(place: Vector, edge: F64) -> Vector {
+  Vector { x: min(max(place.x, -edge), edge), y: place.y }
 }
 
-spec fn point_for(place: Vector, reach: F64) -> Point {
-  Point.nearest_meter(in_reach(place, reach))
+spec fn point_for(place: Vector, edge: F64) -> Point {
+  Point.nearest_meter(within_edges(place, edge))
 }
 
 spec fn is_in_sky(place: Vector) -> Bool { 0.0 < place.y <= 2_400.0 }

@@ -1,9 +1,9 @@
 import ./link { code_for, sketch_in }
-import ./samples { Corner, Reach, Stride, in_moves, path_from, scribble }
+import ./samples { Corner, Position, Stride, in_moves, path_from, scribble }
 import ./sketch { Sketch }
 import ./stroke { Stroke }
 
-fn is_high(reach: Reach) -> Bool { reach.y > 2_400 }
+fn is_high(position: Position) -> Bool { position.y > 2_400 }
 
 fn places_of(stroke: Stroke) -> List<(Int, Int)> {
   stroke.points.map(point => (point.x / 100, point.y / 100))
@@ -17,15 +17,17 @@ fn length_of(line: [(Int, Int)]) -> Int {
   List.filled_by(line.size - 1, i => centimeters(line[i], line[i + 1])).sum()
 }
 
-fn pressed(reach: Reach) -> (Int, Int) { (reach.x.clamp(-4_500, 4_500), reach.y.clamp(0, 2_400)) }
+fn pressed(position: Position) -> (Int, Int) {
+  (position.x.clamp(-4_500, 4_500), position.y.clamp(0, 2_400))
+}
 
-fn crossed(low: Reach, high: Reach, y: Int = 2_400) -> (Int, Int) {
+fn crossed(low: Position, high: Position, y: Int = 2_400) -> (Int, Int) {
   x = F64(low.x) + F64((high.x - low.x) * (y - low.y)) / F64(high.y - low.y)
   (x.round().to_int_clamped(-4_500, 4_500), y)
 }
 
 // Each meter of the ground that a straight move is on or under, in order.
-fn ground_under(from: Reach, to: Reach) -> List<(Int, Int)> {
+fn ground_under(from: Position, to: Position) -> List<(Int, Int)> {
   if from.y > 0 and to.y > 0 { return [] }
 
   (first, _) = if from.y > 0 { crossed(to, from, y: 0) } else { pressed(from) }
@@ -50,9 +52,9 @@ fn plain_stroke(places: [(Int, Int)]) -> (List<(Int, Int)>, Int) {
 
 // README.md's rules, read with the whole of the hand's path in view. It's none for one that's
 // wholly above 2.4 km.
-fn plain_line(hand: [Reach]) -> List<(Int, Int)>? {
-  first = try hand.find_where(reach => not is_high(reach))
-  last = try hand.find_last_where(reach => not is_high(reach))
+fn plain_line(hand: [Position]) -> List<(Int, Int)>? {
+  first = try hand.find_where(position => not is_high(position))
+  last = try hand.find_last_where(position => not is_high(position))
 
   // Each place on the way, and the move that reached it.
   var way = List<((Int, Int), Int)>()
@@ -69,7 +71,7 @@ fn plain_line(hand: [Reach]) -> List<(Int, Int)>? {
   (_, dry) = way.get(taken) else return line
 
   // If the ink runs out on a part that's pressed flat, that part would be an end of the line.
-  low = hand[..dry].find_last_where(reach => not is_high(reach)) else return line
+  low = hand[..dry].find_last_where(position => not is_high(position)) else return line
   if dry > last or not is_high(hand[low + 1]) { return line }
 
   cut = try plain_line(hand[..low + 2])
@@ -80,21 +82,21 @@ fn plain_line(hand: [Reach]) -> List<(Int, Int)>? {
 // there, or one that skims the ground.
 type Manner = anywhere | sweeping | trembling | skimming
 
-fn hand_of(manner: Manner, reaches: [Reach]) -> List<Reach> {
-  reaches.map(reach => match manner {
-    :anywhere => reach
-    :sweeping => Reach { x: reach.x, y: 2_400 + (reach.y - 1_200) / 5 }
-    :trembling => Reach { x: reach.x / 50, y: 2_400 + (reach.y - 1_200) / 20 }
-    :skimming => Reach { x: reach.x / 50, y: reach.y / 20 - 10 }
+fn hand_of(manner: Manner, positions: [Position]) -> List<Position> {
+  positions.map(position => match manner {
+    :anywhere => position
+    :sweeping => Position { x: position.x, y: 2_400 + (position.y - 1_200) / 5 }
+    :trembling => Position { x: position.x / 50, y: 2_400 + (position.y - 1_200) / 20 }
+    :skimming => Position { x: position.x / 50, y: position.y / 20 - 10 }
   })
 }
 
 // The claims begin at the points, so this also checks how a hand's places become those.
 test "a line agrees with a plain reading of its rules, after each move" (
   manner: Manner,
-  reaches: List<Reach>,
+  positions: List<Position>,
 ) {
-  hand = hand_of(manner, reaches)
+  hand = hand_of(manner, positions)
   for moves in 1..=hand.size {
     stroke = scribble(hand[0], hand[1..moves])
     if plain_line(hand[..moves]) is some(line) {
@@ -106,9 +108,9 @@ test "a line agrees with a plain reading of its rules, after each move" (
   }
 }
 
-test "a line fits in a link, wherever it was cut" (manner: Manner, reaches: List<Reach>) {
-  [start, ..] = hand_of(manner, reaches) else return
-  stroke = scribble(start, hand_of(manner, reaches[1..]))
+test "a line fits in a link, wherever it was cut" (manner: Manner, positions: List<Position>) {
+  [start, ..] = hand_of(manner, positions) else return
+  stroke = scribble(start, hand_of(manner, positions[1..]))
   if not stroke.is_long_enough() { return }
 
   code = code_for(Sketch { stroke, seed: 1, listener: 0 })
@@ -118,7 +120,7 @@ test "a line fits in a link, wherever it was cut" (manner: Manner, reaches: List
 test "a line ends where it crosses 2.4 km, however fast the hand moved" {
   stride = each(1, 3, 7, 25, 50, 175, 350)
   rising =
-    List.filled_by(350 / stride + 1, i => { Reach { x: i * stride, y: 2_000 + 2 * i * stride } })
+    List.filled_by(350 / stride + 1, i => { Position { x: i * stride, y: 2_000 + 2 * i * stride } })
 
   up = places_of(scribble(rising[0], rising[1..]))
   down = places_of(scribble(rising[rising.size - 1], rising.reversed()[1..]))
@@ -128,7 +130,7 @@ test "a line ends where it crosses 2.4 km, however fast the hand moved" {
 }
 
 fn drawn(places: [(Int, Int)]) -> Stroke {
-  hand = places.map(((x, y)) => Reach { x, y })
+  hand = places.map(((x, y)) => Position { x, y })
   scribble(hand[0], hand[1..])
 }
 
@@ -181,7 +183,7 @@ test "a straight line is as long as the hand's path, at any speed" (end: Corner,
   expect -10 <= line.length - centimeters(from, to) <= 100
 }
 
-test "a line keeps within its reach, and lands where the hand did" {
+test "a line keeps within the picture's edges, and lands where the hand did" {
   var pen = Pen(samples.place(1_600, 2_000), 1_400.0)
   pen.move_to(samples.place(0, 600))
   (across, landing) = each((-1_600, -1_200), (-8_000, -1_400))

@@ -7,8 +7,8 @@ import ./storm { Storm }
 import ./stroke { Stroke }
 import ./world { Point, Vector, meter }
 
-// A place that a hand may reach, which includes some that are outside the world.
-pub data Reach { x: Int where -5_000 <= it <= 5_000, y: Int where -300 <= it <= 2_700 }
+// Where a hand may be, in whole meters, which may be outside the world.
+pub data Position { x: Int where -5_000 <= it <= 5_000, y: Int where -300 <= it <= 2_700 }
 
 pub fn place(x: Int, y: Int) -> Vector { Vector { x: F64(x), y: F64(y) } }
 
@@ -16,9 +16,9 @@ pub fn stroke_of(places: [(Int, Int)]) -> Stroke {
   Stroke.through(places.map(((x, y)) => place(x, y))) else panic("a stroke needs a place")
 }
 
-pub fn scribble(start: Reach, rest: [Reach]) -> Stroke {
+pub fn scribble(start: Position, rest: [Position]) -> Stroke {
   var pen = Pen(place(start.x, start.y), 4_500.0)
-  for reach in rest { pen.move_to(place(reach.x, reach.y)) }
+  for position in rest { pen.move_to(place(position.x, position.y)) }
 
   pen.line
 }

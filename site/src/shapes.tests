@@ -1,5 +1,5 @@
 import ./bolt { Bolt }
-import ./camera { least_reach }
+import ./camera { least_extent }
 import ./hearing { checksum_of, thunder_of }
 import ./storm { Storm }
 import ./summary { character, percent_together }
@@ -27,7 +27,7 @@ test "three claps come at three, five and seven seconds, with lulls between" (se
 }
 
 test "every shape fits the narrowest screen" (shape: Shape, seed: u32) {
-  expect shape.stroke(seed).points.all(point => meters(point.x).abs() <= least_reach)
+  expect shape.stroke(seed).points.all(point => meters(point.x).abs() <= least_extent)
 }
 
 fn checksum_of_file(storm: Storm) -> Text { checksum_of(wav.encode(thunder_of(storm))) }

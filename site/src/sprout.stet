@@ -16,10 +16,10 @@ pub type Sprout {
 }
   claim @line.points[0] == start_on(@parent) and @line.length <= @ink
 
-pub fn Sprout.new(parent: Segment, start: Vector, ink: Size, reach: F64) -> Sprout {
+pub fn Sprout.new(parent: Segment, start: Vector, ink: Size, edge: F64) -> Sprout {
   claim result.parent == parent and result.ink == ink
 
-  Sprout { parent, ink, line: Stroke(parent.to.in_meters()), pen: Pen(start, reach) }
+  Sprout { parent, ink, line: Stroke(parent.to.in_meters()), pen: Pen(start, edge) }
 }
 
 pub fn Sprout.move_to(edit self, place: Vector) {

@@ -1,4 +1,4 @@
-import ./samples { Corner, Reach, Stride, in_moves, path_from, place }
+import ./samples { Corner, Position, Stride, in_moves, path_from, place }
 import ./world { Point }
 
 fn sprout_from(root: (Int, Int), hand: [(Int, Int)], ink: Size = 12_000) -> Sprout {
@@ -75,13 +75,14 @@ type Ink = Int where 0 <= it <= 3_000
 
 test "any branch is within its ink, ends at the hand unless it's stopped, and fits in a link" (
   root: Point,
-  reaches: List<Reach>,
+  positions: List<Position>,
   ink: Ink,
   is_slow: Bool,
 ) {
   (x, y) = (root.x / 200, 300 + root.y / 200)
   shrink = if is_slow { 40 } else { 4 }
-  hand = [(x + 60, y)] + reaches.map(reach => (x + reach.x / shrink, y + reach.y / shrink))
+  hand =
+    [(x + 60, y)] + positions.map(position => (x + position.x / shrink, y + position.y / shrink))
   sprout = sprout_from((x, y), hand, ink: ink)
   branch = sprout.branch(1) else return
   expect 15_000 <= branch.line.length <= ink * 100

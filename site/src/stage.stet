@@ -38,7 +38,7 @@ live pointed: Segment? = if @mouse is some(pixel)
 }
 
 live can_branch_here = @mouse is some(pixel)
-  and gestures.starts_branch(@camera.place_at(pixel.x, pixel.y))
+  and gestures.starts_branch(@camera.place_under(pixel))
   and session.sketch.has_ink_for_branch()
 
 fn follow_size(element: HTMLElement) {
@@ -49,7 +49,7 @@ fn follow_size(element: HTMLElement) {
 fn refit(width: F64, height: F64) {
   // The picture never moves under a drag.
   gestures.call_off()
-  @camera = Camera.fit(width, height, reach: meters(session.storm.reach()))
+  @camera = Camera.fit(width, height, extent: meters(session.storm.extent()))
 }
 
 task fit_each_bolt {
@@ -89,7 +89,7 @@ task paint_lightning {
 fn pixel_of(event: PointerEvent) -> Vector { Vector { x: event.x, y: event.y } }
 
 fn starts_walk(pixel: Vector) -> Bool {
-  listener.is_under(pixel.x, pixel.y, @camera) or @camera.place_at(pixel.x, pixel.y).y <= 0.0
+  listener.is_under(pixel.x, pixel.y, @camera) or @camera.place_under(pixel).y <= 0.0
 }
 
 fn press(event: PointerEvent) {
@@ -99,9 +99,8 @@ fn press(event: PointerEvent) {
   if event.button != 0 { return }
 
   if starts_walk(pixel_of(event)) {
-    place = @camera.place_at(event.x, event.y)
     is_on_listener = listener.is_under(event.x, event.y, @camera)
-    gestures.begin_walking(event.id, place, is_picked_up: is_on_listener)
+    gestures.begin_walking(event.id, pixel_of(event), @camera, is_picked_up: is_on_listener)
   } else if aim.segment_at(pixel_of(event), session.storm.bolt, @camera) is some(segment) {
     gestures.begin_on_bolt(event.id, pixel_of(event), @camera, segment)
   } else {

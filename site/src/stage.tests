@@ -2,7 +2,7 @@ import test_tabs { BrowserTab, css, wait }
 import ./samples { stroke_of }
 import ./sketch { Sketch }
 import ./visitor {
-  address_of, bolt_in, listener, open_at_size, open_wide, reach_of, stage, standing_at,
+  address_of, bolt_in, edge_of, listener, open_at_size, open_wide, stage, standing_at,
   storm_in_address,
 }
 import ./world { meter }
@@ -22,7 +22,7 @@ fn draw_down_from(tab: BrowserTab, left: F64) {
 }
 
 fn shows_every_tip(tab: BrowserTab) -> Bool {
-  (scale, ground) = (175.0 / F64(reach_of(tab)), tab.bounding_box(css(".shore")).y)
+  (scale, ground) = (175.0 / F64(edge_of(tab)), tab.bounding_box(css(".shore")).y)
   middles = bolt_in(tab).segments.map(segment => segment.middle().in_meters())
   [middles.min_by(place => place.x), middles.max_by(place => place.x)].all(tip => {
     place = tip else panic("there are no segments")
@@ -35,17 +35,17 @@ test "six bolts at a phone's edge don't leave the picture small" {
   set_time_limit(120s)
   tab = open_at_size(390, 800)
   for _ in 0..6 { draw_down_from(tab, 385.0) }
-  expect reach_of(tab) > 2_000
+  expect edge_of(tab) > 2_000
 
   tab.click("Crack")
-  expect reach_of(tab) == reach_of(open_at_size(390, 800, tab.address()))
+  expect edge_of(tab) == edge_of(open_at_size(390, 800, tab.address()))
 
   tab.back()
   wait(200ms)
   expect shows_every_tip(tab)
 
   for _ in 0..6 { tab.back() }
-  expect reach_of(tab) == 1_400
+  expect edge_of(tab) == 1_400
 }
 
 // A ring's radius gives the scale, and the shore where the ground is.
@@ -89,7 +89,7 @@ test "however a bolt appears, and whatever the zoom was, it looks as it does in 
 
     fresh = open_at_size(390, 800, tab.address())
     expect picture(tab) == picture(fresh)
-    expect storm_in_address(tab).reach() <= (reach_of(tab) + 1) * meter
+    expect storm_in_address(tab).extent() <= (edge_of(tab) + 1) * meter
     fresh.close()
   }
 }
@@ -130,5 +130,5 @@ test "a resize calls off a drag, and the listener stays on the screen" {
   tab.resize(390, 800)
   wait(200ms)
   expect tab.count(css(".rings.in-use")) == 0
-  expect standing_at(tab) == 2_800 and reach_of(tab) == 2_800
+  expect standing_at(tab) == 2_800 and edge_of(tab) == 2_800
 }

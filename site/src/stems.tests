@@ -1,4 +1,4 @@
-import ./samples { Reach, branched, fork_line, loose_segments, place, three_lines, upright_bolt }
+import ./samples { Position, branched, fork_line, loose_segments, place, three_lines, upright_bolt }
 import ./visitor { opening_bolt }
 
 test "without its forks, a bolt is its trunk and its branches" {
@@ -35,7 +35,7 @@ fn in_order(segments: [Segment]) -> List<Segment> {
 }
 
 // It hangs from the segment that's so many thousandths of the way through the bolt.
-data Offshoot { share: Int where 0 <= it < 1_000, to: Reach }
+data Offshoot { share: Int where 0 <= it < 1_000, to: Position }
 
 test "leaving out the forks is the same as snipping off their loose ends" (
   seed: u32,

@@ -90,7 +90,7 @@ fn arrival_at(listener: Across, segment: Segment) -> Arrival {
 pub fn Storm.ear(self) -> Point { Point { x: @listener, y: 0 } }
 
 // How far any of the bolt, or the listener, is from the middle of the world.
-pub fn Storm.reach(self) -> Int {
+pub fn Storm.extent(self) -> Int {
   claim @listener.abs() <= result
   claim every segment in @bolt.segments { max(segment.from.x.abs(), segment.to.x.abs()) <= result }
 
@@ -98,12 +98,12 @@ pub fn Storm.reach(self) -> Int {
   claim result == @listener.abs()
     or any segment in @bolt.segments { max(segment.from.x.abs(), segment.to.x.abs()) == result }
 
-  var reach = Int(@listener).abs()
+  var extent = Int(@listener).abs()
   for segment in @bolt.segments {
-    reach = max(reach, max(Int(segment.from.x).abs(), Int(segment.to.x).abs()))
+    extent = max(extent, max(Int(segment.from.x).abs(), Int(segment.to.x).abs()))
   }
 
-  reach
+  extent
 }
 
 pub fn Storm.first(self) -> Arrival {

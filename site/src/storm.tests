@@ -1,4 +1,4 @@
-import ./samples { Reach, scribble, upright_storm }
+import ./samples { Position, scribble, upright_storm }
 
 test "a segment 343 meters away is heard after a second" {
   segment = Segment {
@@ -18,7 +18,11 @@ test "someone at the foot of a bolt hears its foot at once, and its top some six
   expect 6.0 < seconds(storm.last().delay) < 6.4
 }
 
-test "the first sound agrees with a plain search" (start: Reach, rest: List<Reach>, at: Across) {
+test "the first sound agrees with a plain search" (
+  start: Position,
+  rest: List<Position>,
+  at: Across,
+) {
   storm = Storm(Bolt.grow(scribble(start, rest), 3), at)
   distances = storm.bolt.segments.map(segment => {
     middle = (segment.from.in_meters() + segment.to.in_meters()) / 2.0
@@ -38,9 +42,14 @@ test "walking away and back again changes the arrivals and then restores them" {
   expect storm == before
 }
 
-test "any move changes when the sounds arrive" (end: Reach, seed: u32, from: Reach, to: Reach) {
+test "any move changes when the sounds arrive" (
+  end: Position,
+  seed: u32,
+  from: Position,
+  to: Position,
+) {
   (here, there) = (from.x.clamp(-4_500, 4_500), to.x.clamp(-4_500, 4_500))
-  var storm = Storm(Bolt.grow(scribble(Reach { x: 0, y: 2_100 }, [end]), seed), here * meter)
+  var storm = Storm(Bolt.grow(scribble(Position { x: 0, y: 2_100 }, [end]), seed), here * meter)
   before = storm.arrivals.map(arrival => arrival.delay)
   storm.move_listener(there * meter)
   expect (storm.arrivals.map(arrival => arrival.delay) == before) == (here == there)

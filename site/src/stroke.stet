@@ -160,9 +160,9 @@ pub fn Stroke.cut_to(self, ink: Size) -> Stroke {
 
     // An end is rounded to whole meters, so each is tried, from the farthest.
     (from, to) = (kept.tip().in_meters(), point.in_meters())
-    for reach in reverse 0..kept.tip().distance_to(point) / meter {
+    for meters_along in reverse 0..kept.tip().distance_to(point) / meter {
       trial = kept
-      trial.extend(from + (to - from).with_length(F64(reach)))
+      trial.extend(from + (to - from).with_length(F64(meters_along)))
       if trial.length <= ink { return trial }
     }
 

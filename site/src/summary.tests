@@ -1,8 +1,12 @@
 import ./bolt { Bolt }
-import ./samples { Reach, scribble, upright_storm }
+import ./samples { Position, scribble, upright_storm }
 import ./world { Across }
 
-test "what arrives together agrees with a plain search" (start: Reach, end: Reach, at: Across) {
+test "what arrives together agrees with a plain search" (
+  start: Position,
+  end: Position,
+  at: Across,
+) {
   storm = Storm(Bolt.grow(scribble(start, [end]), 5), at)
   windows = storm.arrivals.map(opener => {
     storm.arriving(opener.delay, opener.delay + 8_000).sum(heard => Int(heard.segment.strength))

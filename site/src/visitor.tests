@@ -113,7 +113,7 @@ pub fn standing_at(tab: BrowserTab) -> Int {
 }
 
 // How far the listener can walk to each side, which is as far as the picture shows.
-pub fn reach_of(tab: BrowserTab) -> Int {
+pub fn edge_of(tab: BrowserTab) -> Int {
   tab.attribute(listener, "aria-valuemax")?.to_float()?.to_int() else panic("no limit is given")
 }
 

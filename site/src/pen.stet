@@ -1,6 +1,7 @@
-// Turns a hand's path into a stroke, taking each move as straight. A tall screen shows cloud above
-// the world's ceiling, and what's drawn up there is left out at either end of the line, and pressed
-// flat in its middle.
+// Turns a hand's path into a stroke. A tall screen shows cloud above the world's ceiling, and
+// what's drawn up there is left out at either end of the line, and pressed flat in its middle.
+// That's all that a pen decides, since each `Move` deals with the ground and the picture's edges.
+import ./hand { Move, at_ceiling, crossing, within_edges }
 import ./stroke { Stroke }
 import ./world { Point, Vector, ceiling, meters }
 
@@ -58,23 +59,19 @@ pub fn Pen.move_to(edit self, place: Vector) {
     @line.tip() == point_for(at_ceiling(low: before.hand, high: place), @edge)
   }
 
-  (last, edge) = (replace(edit @hand, place), @edge)
+  move = Move { from: replace(edit @hand, place), to: place, edge: @edge }
   match replace(edit @course, :within) {
     :not_yet_down if is_above(place) => @course = :not_yet_down
-    :not_yet_down => {
-      top = within_edges(at_ceiling(low: place, high: last), edge)
-      @line = followed(Stroke(top), last, place, edge)
-    }
+    :not_yet_down => @line = move.draw_from_ceiling()
     :within if is_above(place) => {
-      line = along_ground(@line, last, place, edge)
-      @course = :risen(extended(line, within_edges(place, edge)))
-      @line = extended(line, within_edges(at_ceiling(low: last, high: place), edge))
+      @course = :risen(move.draw(@line))
+      @line = move.draw_to_ceiling(@line)
     }
-    :within => @line = followed(@line, last, place, edge)
-    :risen(pressed) if is_above(place) => @course = :risen(followed(pressed, last, place, edge))
+    :within => @line = move.draw(@line)
+    :risen(pressed) if is_above(place) => @course = :risen(move.draw(pressed))
     :risen(pressed) => {
       // If the ink ran out before the line came down, the flat part would be its end.
-      whole = followed(pressed, last, place, edge)
+      whole = move.draw(pressed)
       if whole.has_ink() or not @line.is_long_enough() { @line = whole } else { @line.run_dry() }
     }
   }
@@ -82,30 +79,10 @@ pub fn Pen.move_to(edit self, place: Vector) {
 
 pub fn Pen.has_risen(self) -> Bool { @course is :risen(_) }
 
-// The line after a whole move of the hand.
-fn followed(take line: Stroke, from: Vector, to: Vector, edge: F64) -> Stroke {
-  extended(along_ground(line, from, to, edge), within_edges(to, edge))
-}
-
-// The line after the part of a move that's on or under the ground, if there is one. It lands at the
-// first of those places that it can.
-fn along_ground(take line: Stroke, from: Vector, to: Vector, edge: F64) -> Stroke {
-  if from.y > 0.0 and to.y > 0.0 { return line }
-
-  first = if from.y > 0.0 { crossing(to, from, y: 0.0) } else { from }
-  last = if to.y > 0.0 { crossing(from, to, y: 0.0) } else { to }
-  line.extend(within_edges(first, edge))
-  line.slide_toward(within_edges(last, edge).x)
-  line
-}
-
-fn extended(take stroke: Stroke, place: Vector) -> Stroke {
-  stroke.extend(place)
-  stroke
-}
-
-fn within_edges(place: Vector, edge: F64) -> Vector {
-  Vector { x: min(max(place.x, -edge), edge), y: place.y }
+spec fn extended(stroke: Stroke, place: Vector) -> Stroke {
+  var longer = stroke
+  longer.extend(place)
+  longer
 }
 
 spec fn point_for(place: Vector, edge: F64) -> Point {
@@ -118,15 +95,4 @@ fn is_above(place: Vector) -> Bool {
   claim result == (place.y > 2_400.0)
 
   place.y > meters(ceiling)
-}
-
-fn at_ceiling(low: Vector, high: Vector) -> Vector {
-  claim Point.nearest_meter(result).y == 2_400 * 100
-
-  crossing(low, high, y: meters(ceiling))
-}
-
-// Where a straight move between these two places is at the height `y`.
-fn crossing(low: Vector, high: Vector, y: F64) -> Vector {
-  Vector { x: low.x + (high.x - low.x) * (y - low.y) / (high.y - low.y), y }
 }

@@ -1,9 +1,9 @@
 // The line that someone draws, and how it's completed so that it runs from cloud to ground.
-import ./world { Point, Vector, cloud_base, meter, meters }
+import ./world { Point, Vector, cloud_base, meter }
 
 // A hand's smaller movements are left out, since the bolt gets its own jitter. Only a line's last
 // step may be shorter, so that it ends just where the hand does.
-const least_step = 40 * meter
+pub const least_step = 40 * meter
 
 // Anything shorter is a tap or a slip.
 pub const least_length = 150 * meter
@@ -116,17 +116,6 @@ pub fn Stroke.extend(edit self, place: Vector) {
   @points.truncate(count)
   if step > 0 { @points.push(point) }
   @length = length + step
-}
-
-// For a line that has touched the ground too near its start to land. It goes along the ground
-// toward `across`, and lands as soon as it's a full step from its start.
-pub fn Stroke.slide_toward(edit self, across: F64) {
-  claim @points[0] == (old @points)[0]
-  claim if not old @is_open() { self == old self }
-
-  start = @points[0].in_meters()
-  aside = max(meters(least_step).powi(2) - start.y.powi(2), 0.0).sqrt().ceil()
-  @extend(Vector { x: across.clamp(start.x - aside, start.x + aside) })
 }
 
 // The same line, with a straight step to it from another place.

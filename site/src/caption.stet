@@ -19,7 +19,7 @@ fn about_gesture() -> Text? {
   }
 
   if gestures.sprout is some(sprout) {
-    if not session.sketch.has_ink_for_branch() { return about_setback(:no_ink) }
+    if not session.sketch.has_ink_for_branch() { return about_setback(:no_branch(:no_ink)) }
     return if sprout.is_out_of_ink {
       "That's the last of the ink. Let go to strike."
     } else {
@@ -35,10 +35,10 @@ fn about_gesture() -> Text? {
 }
 
 table about_setback(setback: Setback) -> Str {
-  :short_line    => "That was too short. Hold, and drag from the cloud to the ground."
-  :short_branch  => "That was too short. Hold, and drag from the bolt to add a branch."
-  :hidden_branch => "That branch would be too short to see. Drag farther from the bolt."
-  :no_ink        => "The ink is used up. A bolt and its branches share 15 km."
+  :short_line            => "That was too short. Hold, and drag from the cloud to the ground."
+  :no_branch(:too_short) => "That was too short. Hold, and drag from the bolt to add a branch."
+  :no_branch(:too_close) => "That branch would be too short to see. Drag farther from the bolt."
+  :no_branch(:no_ink)    => "The ink is used up. A bolt and its branches share 15 km."
 }
 
 fn about_thunder() -> Str {

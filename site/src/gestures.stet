@@ -5,7 +5,7 @@ import ./pen { Pen }
 import ./playback
 import ./segment { Segment }
 import ./session
-import ./sprout { Sprout }
+import ./sprout { Refusal, Sprout }
 import ./stroke { Stroke }
 import ./world { Point, Spot, Vector, cloud_base, meters }
 
@@ -18,7 +18,7 @@ data Click { pixel: Vector, segment: Segment }
 const click_range = 5.0
 
 // Why a drag made nothing.
-pub type Setback = short_line | short_branch | hidden_branch | no_ink
+pub type Setback = short_line | no_branch(Refusal)
 
 var gesture = Gesture.idle
 var pointer_id = 0
@@ -135,31 +135,30 @@ pub fn finish(id: Int) {
       session.grow_bolt(pen.line)
       playback.strike()
     }
-    :branching(growing) if growing.branch(session.new_seed()) is some(branch) => {
-      session.add_branch(branch)
-      playback.strike()
-    }
-    :drawing(_) | :branching(_) => explain()
+    :drawing(_) => mention(:short_line)
+    :branching(growing) => finish_branch(growing)
     :walking(_, _) => playback.strike()
   }
 
   @gesture = :idle
 }
 
-fn finish_click(segment: Segment) {
-  cut = session.storm.bolt.branch_with(segment) else return explain()
-  session.remove_branch(cut)
+fn finish_branch(growing: Sprout) {
+  branch = growing.branch(session.new_seed()) catch refusal { return mention(:no_branch(refusal)) }
+  session.add_branch(branch)
   playback.strike()
 }
 
-// Says why this gesture has made nothing.
-fn explain() {
-  mention(match @gesture {
-    :branching(_) if not session.sketch.has_ink_for_branch() => :no_ink
-    :branching(growing) if growing.is_long_enough() => :hidden_branch
-    :branching(_) => :short_branch
-    else => :short_line
-  })
+// The trunk and the forks can't be removed, so a click on one is a drag that didn't get anywhere.
+fn finish_click(segment: Segment) {
+  if session.storm.bolt.branch_with(segment) is some(cut) {
+    session.remove_branch(cut)
+    playback.strike()
+  } else if @gesture is :branching(growing) {
+    mention(:no_branch(growing.shortfall() else :too_close))
+  } else {
+    mention(:short_line)
+  }
 }
 
 action mention(reason: Setback) {

@@ -2,8 +2,11 @@
 import ./branch { Branch, start_on }
 import ./pen { Pen }
 import ./segment { Segment }
-import ./stroke { Stroke }
+import ./stroke { Stroke, least_length }
 import ./world { Vector }
+
+// Why a line makes no branch. One that's too close never gets far enough from where it hangs.
+pub type Refusal = no_ink | too_short | too_close
 
 // `pen` has the hand's own line. `line` leads from the bolt along that, for as far as `ink` allows,
 // and is what would be struck if the hand let go now.
@@ -42,18 +45,25 @@ pub fn Sprout.move_to(edit self, place: Vector) {
 }
 
 // The way from the bolt to the hand doesn't count, or on a phone a slip would make a branch.
-pub fn Sprout.is_long_enough(self) -> Bool { @line.is_long_enough() and @pen.line.is_long_enough() }
+fn Sprout.is_long_enough(self) -> Bool { @line.is_long_enough() and @pen.line.is_long_enough() }
 
-pub fn Sprout.branch(self, seed: u32) -> Branch? {
-  claim if result is some(made) { made.parent == @parent and made.line == @line }
-  claim if @ink < 150 * 100 { result is none }
-  claim if result is some(made) { made.gets_away() }
+// What the line lacks, before it's even struck.
+pub fn Sprout.shortfall(self) -> Refusal? {
+  if @ink < least_length { :no_ink } else if not @is_long_enough() { :too_short } else { none }
+}
+
+pub fn Sprout.branch(self, seed: u32) -> Branch {
+  claim if succeeds { result.parent == @parent and result.line == @line }
+  claim (fails :no_ink) == (@ink < 150 * 100)
+  claim if succeeds { result.gets_away() }
 
   // Nothing else is refused.
-  claim (result is not none) == (@is_long_enough() and Branch(@parent, @line, seed).gets_away())
+  claim succeeds == (@is_long_enough() and Branch(@parent, @line, seed).gets_away())
 
-  if not @is_long_enough() { return none }
+  if @shortfall() is some(refusal) { fail refusal }
 
   struck = Branch(@parent, @line, seed)
-  if struck.gets_away() { struck } else { none }
+  if not struck.gets_away() { fail Refusal.too_close }
+
+  struck
 }

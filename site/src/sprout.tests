@@ -12,7 +12,7 @@ fn sprout_from(root: (Int, Int), hand: [(Int, Int)], ink: Size = 12_000) -> Spro
 
 // The branch's line in meters, which is empty if there's no branch.
 fn drawn(root: (Int, Int), hand: [(Int, Int)], ink: Size = 12_000) -> List<(Int, Int)> {
-  branch = sprout_from(root, hand, ink: ink).branch(1) else return []
+  branch = sprout_from(root, hand, ink: ink).branch(1) catch _ { return [] }
   branch.line.points.map(point => (point.x / 100, point.y / 100))
 }
 
@@ -57,6 +57,12 @@ test "a branch stops where the ink runs out, however fast the hand moved" {
   expect drawn((0, 900), hand, ink: 149) == []
 }
 
+test "a refusal says why, and a lack of ink comes first" {
+  expect sprout_from((0, 900), rightward(each(100, 900), 50), ink: 149).branch(1) fails :no_ink
+  expect sprout_from((0, 900), rightward(149, 50), ink: 150).branch(1) fails :too_short
+  expect sprout_from((0, 900), [(0, 900), (90, 900), (0, 900)]).branch(1) fails :too_close
+}
+
 test "the last of the ink makes a branch, though some goes on the way to the hand" {
   expect drawn((-100, 900), rightward(400, 10), ink: 160).last() == some((60, 900))
 }
@@ -84,7 +90,7 @@ test "any branch is within its ink, ends at the hand unless it's stopped, and fi
   hand =
     [(x + 60, y)] + positions.map(position => (x + position.x / shrink, y + position.y / shrink))
   sprout = sprout_from((x, y), hand, ink: ink)
-  branch = sprout.branch(1) else return
+  branch = sprout.branch(1) catch _ { return }
   expect 15_000 <= branch.line.length <= ink * 100
   expect Stroke.through(branch.line.points.map(point => point.in_meters())) == branch.line
   if not sprout.is_out_of_ink {
@@ -114,7 +120,7 @@ test "any scribble by the bolt makes a branch that's 100 m out, or none if it ke
 ) {
   hand = path_from((0, 0), corners).map(((x, y)) => (x / 3, 900 + y / 3))
   sprout = sprout_from((0, 900), hand + each([], [(0, 900)]))
-  if sprout.branch(seed) is some(branch) {
+  if sprout.branch(seed) returns branch {
     ends = branch.segments.map(segment => segment.to.in_meters() - place(0, 900))
     expect ends.any(end => end.length() >= 100.0)
   } else if sprout.line.is_long_enough() {

@@ -10,10 +10,13 @@ import ./stroke { Stroke }
 import ./world { Point, Spot, Vector, cloud_base, meters }
 
 // `grip` is how many meters the listener is to the right of the pointer that holds them.
-type Gesture = idle | drawing(Pen) | branching(Sprout) | walking(start: Spot, grip: F64)
+type Gesture = idle | clicking(Click) | dragging(Drag) | walking(start: Spot, grip: F64)
 
-// A press by this segment, which is a click until the pointer has moved `click_range` pixels.
-data Click { pixel: Vector, segment: Segment }
+type Drag = drawing(Pen) | branching(Sprout)
+
+// A press by this segment. It turns into its drag once the pointer has moved `click_range` pixels,
+// and until then that follows the pointer unseen.
+data Click { pixel: Vector, segment: Segment, drag: Drag }
 
 const click_range = 5.0
 
@@ -22,7 +25,6 @@ pub type Setback = short_line | no_branch(Refusal)
 
 var gesture = Gesture.idle
 var pointer_id = 0
-var click: Click? = none
 var last_setback = Setback.short_line
 
 // Whether a key has walked the listener, and the figure has kept the focus with no strike since.
@@ -34,39 +36,27 @@ pub var is_key_held = false
 // This lasts for a few seconds after the drag.
 pub live setback: Setback? = if mention.running { @last_setback } else { none }
 
-// A click draws nothing.
-pub live stroke: Stroke? = if @click is none and @gesture is :drawing(pen) {
-  pen.line
-} else {
-  none
-}
+pub live stroke: Stroke? = if @gesture is :dragging(:drawing(pen)) { pen.line } else { none }
+pub live sprout: Sprout? = if @gesture is :dragging(:branching(growing)) { growing } else { none }
 
-pub live sprout: Sprout? = if @click is none and @gesture is :branching(growing) {
-  growing
-} else {
-  none
-}
-
-pub live is_clicking = not @is_idle and @click is not none
+pub live is_clicking = @gesture is :clicking(_)
 pub live is_idle = @gesture is :idle
 pub live is_walking = @gesture is :walking(_, _)
-
-pub fn begin_drawing(id: Int, pixel: Vector, camera: Camera) {
-  begin(id, :drawing(Pen(camera.place_under(pixel), camera.edge())))
-}
 
 // A drag from up in the cloud makes a new bolt, even if it begins on the old one.
 pub fn starts_branch(place: Vector) -> Bool { place.y < meters(cloud_base) }
 
-pub fn begin_on_bolt(id: Int, pixel: Vector, camera: Camera, segment: Segment) {
+// `pressed` is the segment that the pointer is at, if it's by the bolt.
+pub fn begin_in_sky(id: Int, pixel: Vector, camera: Camera, pressed: Segment?) {
   (place, edge) = (camera.place_under(pixel), camera.edge())
-  drag: Gesture = if starts_branch(place) {
-    :branching(Sprout(segment, place, session.sketch.ink_left(), edge))
+  drag: Drag = if pressed is some(parent) and starts_branch(place) {
+    :branching(Sprout(parent, place, session.sketch.ink_left(), edge))
   } else {
     :drawing(Pen(place, edge))
   }
 
-  begin(id, drag, unless: Click { pixel, segment })
+  segment = pressed else return begin(id, :dragging(drag))
+  begin(id, :clicking(Click { pixel, segment, drag }))
 }
 
 // A listener who is picked up stays where they are, and otherwise they come to the pointer.
@@ -75,12 +65,11 @@ pub fn begin_walking(id: Int, pixel: Vector, camera: Camera, is_picked_up: Bool)
   begin(id, :walking(start, if is_picked_up { meters(start) - hand } else { 0.0 }))
 }
 
-fn begin(id: Int, started: Gesture, unless: Click? = none) {
+fn begin(id: Int, started: Gesture) {
   if @gesture is not :idle { return }
 
   @gesture = started
   @pointer_id = id
-  @click = unless
   mention.stop()
 }
 
@@ -88,12 +77,22 @@ pub fn move(id: Int, pixel: Vector, camera: Camera) {
   if id != @pointer_id { return }
 
   place = camera.place_under(pixel)
-  if @click is some(pressed) and has_strayed(pressed.pixel, pixel) { @click = none }
-  if edit @gesture is :drawing(pen) { pen.move_to(place) }
-  if edit @gesture is :branching(growing) { growing.move_to(place) }
+  if @gesture is :clicking(click) and has_strayed(click.pixel, pixel) {
+    @gesture = :dragging(click.drag)
+  }
+
+  if edit @gesture is :clicking(click) { click.drag.move_to(place) }
+  if edit @gesture is :dragging(drag) { drag.move_to(place) }
   if @gesture is :walking(_, grip) {
     hand = camera.within_edges(place.x)
     stand_at(camera.within_edges(hand + grip))
+  }
+}
+
+fn Drag.move_to(edit self, place: Vector) {
+  match edit self {
+    :drawing(pen) => pen.move_to(place)
+    :branching(growing) => growing.move_to(place)
   }
 }
 
@@ -130,17 +129,20 @@ pub fn finish(id: Int) {
 
   match @gesture {
     :idle => {}
-    _ if @click is some(clicked) => finish_click(clicked.segment)
-    :drawing(pen) if pen.line.is_long_enough() => {
-      session.grow_bolt(pen.line)
-      playback.strike()
-    }
-    :drawing(_) => mention(:short_line)
-    :branching(growing) => finish_branch(growing)
+    :clicking(click) => finish_click(click)
+    :dragging(:drawing(pen)) => finish_line(pen.line)
+    :dragging(:branching(growing)) => finish_branch(growing)
     :walking(_, _) => playback.strike()
   }
 
   @gesture = :idle
+}
+
+fn finish_line(line: Stroke) {
+  if not line.is_long_enough() { return mention(:short_line) }
+
+  session.grow_bolt(line)
+  playback.strike()
 }
 
 fn finish_branch(growing: Sprout) {
@@ -150,11 +152,11 @@ fn finish_branch(growing: Sprout) {
 }
 
 // The trunk and the forks can't be removed, so a click on one is a drag that didn't get anywhere.
-fn finish_click(segment: Segment) {
-  if session.storm.bolt.branch_with(segment) is some(cut) {
+fn finish_click(click: Click) {
+  if session.storm.bolt.branch_with(click.segment) is some(cut) {
     session.remove_branch(cut)
     playback.strike()
-  } else if @gesture is :branching(growing) {
+  } else if click.drag is :branching(growing) {
     mention(:no_branch(growing.shortfall() else :too_close))
   } else {
     mention(:short_line)

@@ -98,13 +98,13 @@ fn press(event: PointerEvent) {
   @released_at = none
   if event.button != 0 { return }
 
-  if starts_walk(pixel_of(event)) {
-    is_on_listener = listener.is_under(event.x, event.y, @camera)
-    gestures.begin_walking(event.id, pixel_of(event), @camera, is_picked_up: is_on_listener)
-  } else if aim.segment_at(pixel_of(event), session.storm.bolt, @camera) is some(segment) {
-    gestures.begin_on_bolt(event.id, pixel_of(event), @camera, segment)
+  pixel = pixel_of(event)
+  if starts_walk(pixel) {
+    is_on_listener = listener.is_under(pixel.x, pixel.y, @camera)
+    gestures.begin_walking(event.id, pixel, @camera, is_picked_up: is_on_listener)
   } else {
-    gestures.begin_drawing(event.id, pixel_of(event), @camera)
+    pressed = aim.segment_at(pixel, session.storm.bolt, @camera)
+    gestures.begin_in_sky(event.id, pixel, @camera, pressed)
   }
 
   drag(event)

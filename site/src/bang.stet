@@ -72,7 +72,7 @@ fn loudness_at(distance: Size) -> Size {
 }
 
 // The samples that these sums make with this swell, and no damping.
-fn swelled(sums: [Int], swell: Swell) -> List<i16> {
+pub fn swelled(sums: [Int], swell: Swell) -> List<i16> {
   claim result.size == sums.size
   claim every at, sum in sums { result[at] == limited(swell.apply(sum, at)) }
 

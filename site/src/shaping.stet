@@ -14,7 +14,7 @@ pub fn shaping_for(storm: Storm, left: [Int], right: [Int]) -> Shaping {
   claim result.swell.start == storm.first_drawn().delay
   claim if storm.first_drawn().distance >= 300 * 100 { result.swell.percent == 0 }
   claim if storm.is_close() {
-    has_bang(track_of(left[..16_000], result)) or has_bang(track_of(right[..16_000], result))
+    has_bang(track_of(left, result)[..16_000]) or has_bang(track_of(right, result)[..16_000])
   }
 
   claim not is_flattened(track_of(left, result)) and not is_flattened(track_of(right, result))
@@ -26,18 +26,30 @@ pub fn shaping_for(storm: Storm, left: [Int], right: [Int]) -> Shaping {
 
   (left_second, right_second) = (left[..sample_rate], right[..sample_rate])
   var shaping = Shaping { swell: bang.swell_for(storm, left_second, right_second) }
+
+  // Until it's damped, a track begins with just the second that the swell was found for.
+  proof undamped_start(left, shaping)
+  proof undamped_start(right, shaping)
   if not damper.is_needed(track_of(left, shaping), track_of(right, shaping)) { return shaping }
 
   loop {
-    flat = damper.tenths_to_lower(track_of(left, shaping), track_of(right, shaping))
+    (left_track, right_track) = (track_of(left, shaping), track_of(right, shaping))
+    flat = damper.tenths_to_lower(left_track, right_track)
     if not flat.is_empty() {
       shaping.damper.lower(flat)
     } else if storm.is_close()
-        and not bang.is_heard(track_of(left_second, shaping), track_of(right_second, shaping)) {
+        and not bang.is_heard(left_track[..sample_rate], right_track[..sample_rate]) {
       shaping.swell.grow()
     } else {
       return shaping
     }
+  }
+}
+
+proof fn undamped_start(sums: [Int], shaping: Shaping) {
+  require sums.size >= 16_000 and shaping.damper.is_idle()
+  claim if track_of(sums, shaping) returns track {
+    if bang.swelled(sums[..16_000], shaping.swell) returns second { track[..16_000] == second }
   }
 }
 

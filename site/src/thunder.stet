@@ -34,16 +34,7 @@ pub fn Thunder.of(storm: Storm, voices: Voices) -> Thunder {
 
   (left, right) = (mix(storm, :left, voices), mix(storm, :right, voices))
   shaping = shaping_for(storm, left, right)
-  thunder = Thunder { left: track_of(left, shaping), right: track_of(right, shaping) }
-
-  // The bang was found from the first second by itself, which is the same in the whole track.
-  prove if storm.is_close() {
-    has_bang(track_of(left[..16_000], shaping)) or has_bang(track_of(right[..16_000], shaping))
-  }
-
-  prove if track_of(left[..16_000], shaping) returns second { thunder.left[..16_000] == second }
-  prove if track_of(right[..16_000], shaping) returns second { thunder.right[..16_000] == second }
-  thunder
+  Thunder { left: track_of(left, shaping), right: track_of(right, shaping) }
 }
 
 spec fn begins_at(track: [i16], start: Int) -> Bool {

@@ -1,7 +1,22 @@
-import test_tabs { css, open_tab, wait }
+import test_tabs { BrowserTab, css, open_tab, wait }
 import ./visitor { caption, drag_through, listener, open_page }
 
 with test_tabs
+
+fn summary(tab: BrowserTab) -> Text { tab.texts(css("h2, dd")).join(" | ") }
+
+test "README.md's first thunder goes as it says" {
+  set_time_limit(120s)
+  tab = open_page()
+  expect summary(tab) == "Claps and rolls | 985 m | 2.9 s | 6.7 s | 2,065"
+  tab.click("Strike")
+  tab.click(listener)
+  for _ in 0..13 { tab.press("right") }
+  tab.press("enter")
+  expect summary(tab) == "A close strike | 42 m | 0.1 s | 6.4 s | 2,065" and tab.is_visible("Stop")
+  tab.click("Forks")
+  expect summary(tab) == "A close strike | 42 m | 0.1 s | 6.4 s | 569"
+}
 
 test "the landscape is dark, and fills the window at any size" {
   tab = open_tab("/")

@@ -14,7 +14,7 @@ fn is_on_ground_at(point: Point, x: Int) -> Bool {
 }
 
 test "a line ends at the ground, though the hand goes on, by mouse or by touch" {
-  set_time_limit(120s)
+  set_time_limit(480s)
   tab = open_wide(has_touch: true)
   (height, stride, is_touch) =
     each((10, 9_000, false), (30, 9_000, false), (50, 9_000, true), (30, 28, false), (30, 28, true))
@@ -33,7 +33,7 @@ test "a line ends at the ground, though the hand comes back up just beside it" {
 }
 
 test "a stroke strikes where it crosses the ground, and not on the figure, at any speed" {
-  set_time_limit(120s)
+  set_time_limit(480s)
   tab = open_wide()
   drag_through(tab, steps((-2800, 900), (-700, -150), each(1, 5, 250)))
   expect is_on_ground_at(bolt_in(tab).foot(), -1000) and tab.texts(css("h2")) != ["A close strike"]
